@@ -1,0 +1,25 @@
+// The squared paper that the floor plan is drawn on. Columns and rows count from 1.
+
+pub const columns = 16
+pub const rows = 10
+
+pub type Across = Int where 1 <= it <= columns, "Choose a number from 1 to 16."
+pub type Down = Int where 1 <= it <= rows, "Choose a number from 1 to 10."
+
+// A rectangle of squares, which begins at its top left one.
+pub data Area { column: Across, row: Down, width: Across, depth: Down }
+
+// The first column to the right of the area.
+pub fn Area.right(self) -> Int { @column + @width }
+
+// The first row below the area.
+pub fn Area.bottom(self) -> Int { @row + @depth }
+
+pub fn Area.is_on_grid(self) -> Bool { @right() <= columns + 1 and @bottom() <= rows + 1 }
+
+pub fn Area.overlaps(self, other: Area) -> Bool {
+  @column < other.right()
+    and other.column < @right()
+    and @row < other.bottom()
+    and other.row < @bottom()
+}
