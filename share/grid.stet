@@ -23,3 +23,20 @@ pub fn Area.overlaps(self, other: Area) -> Bool {
     and @row < other.bottom()
     and other.row < @bottom()
 }
+
+// A line between squares, which runs down or across from the top left corner of one.
+pub data Border { column: Int, row: Int, length: Int, runs_down: Bool }
+
+// Where two areas touch. It's none if they're apart, or meet only at a corner.
+pub fn Area.border_with(self, other: Area) -> Border? {
+  (column, row) = (max(@column, other.column), max(@row, other.row))
+  shared_width = min(@right(), other.right()) - column
+  shared_depth = min(@bottom(), other.bottom()) - row
+  if shared_width == 0 and shared_depth > 0 {
+    Border { column, row, length: shared_depth, runs_down: true }
+  } else if shared_depth == 0 and shared_width > 0 {
+    Border { column, row, length: shared_width, runs_down: false }
+  } else {
+    none
+  }
+}

@@ -1,15 +1,8 @@
 // The floor plan, which everyone sees and the keepers draw.
-import calls
+import calls { Edit, Seen }
 import server/backend { Staff, Tx, User }
-import ../share/grid { Area }
-import ../share/plan { HeadCount, Plan, Section, SectionName }
+import ../share/plan { Plan, Section, SectionDetails, Wall }
 import ./state { State }
-
-pub data SectionDetails { name: SectionName, capacity: HeadCount, area: Area }
-
-fn SectionDetails.with_id(self, id: Str) -> Section {
-  Section { id, name: @name, capacity: @capacity, area: @area }
-}
 
 export query current(_user: User, db: State) -> Plan { db.plan }
 
@@ -17,6 +10,44 @@ export mutation add_section(_keeper: Staff, edit db: State, edit tx: Tx, details
   var changed = db.plan
   changed.sections.push(details.with_id(tx.new_id()))
   adopt(edit db, changed)
+}
+
+export mutation change_section(
+  _keeper: Staff,
+  edit db: State,
+  id: Text,
+  change: Edit<SectionDetails>,
+) -> SectionDetails {
+  details = change.over(saved_section(db, id).details())
+  sections = db.plan.sections.map(it => if it.id == id { details.with_id(id) } else { it })
+  adopt(edit db, Plan { ..db.plan, sections })
+  details
+}
+
+// Its folding walls go with it.
+export mutation remove_section(
+  _keeper: Staff,
+  edit db: State,
+  id: Text,
+  seen: Seen<SectionDetails>,
+) {
+  seen.check_unchanged(saved_section(db, id).details())
+  var changed = db.plan
+  changed.sections.retain(section => section.id != id)
+  changed.folding_walls.retain(wall => wall.one != id and wall.other != id)
+  adopt(edit db, changed)
+}
+
+export mutation set_wall(_keeper: Staff, edit db: State, one: Text, other: Text, folds: Bool) {
+  wall = Wall { one: saved_section(db, one).id, other: saved_section(db, other).id }
+  var changed = db.plan
+  changed.folding_walls.retain(it => not it.is_between(one, other))
+  if folds { changed.folding_walls.push(wall) }
+  adopt(edit db, changed)
+}
+
+fn saved_section(db: State, id: Str) -> Section {
+  db.plan.section(id) else fail calls.not_found("That section has been removed.")
 }
 
 // Every change to the plan goes through here.

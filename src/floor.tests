@@ -1,5 +1,6 @@
 import server/scenarios { anonymous }
-import ../share/grid { Across, Down }
+import ../share/grid { Across, Area, Down }
+import ../share/plan { HeadCount, SectionName }
 import ./account { joined, signed_in }
 import ./main { play }
 
@@ -39,5 +40,33 @@ test "a section needs a name and a place of its own" {
     }
 
     keeper.send(Server.floor.add_section(square("Den", 5, 14, 8)))
+  })
+}
+
+test "a wall folds only between sections that touch, and goes when one of them does" {
+  play(() => {
+    keeper = signed_in("admin")
+    (west, east) = (square("West", 30, 1), square("East", 20, 4))
+    for details in [west, east, square("Den", 5, 4, 4)] {
+      keeper.send(Server.floor.add_section(details))
+    }
+
+    ids = keeper.send(Server.floor.current()).sections.map(it => copy it.id)
+
+    // West and Den meet only at a corner.
+    expect keeper.send(Server.floor.set_wall(ids[0], ids[2], true)) fails e
+      and e.message == "The sections on each side of the folding wall West / Den have to touch."
+    expect keeper.send(Server.floor.set_wall(ids[0], ids[0], true)) fails _
+    keeper.send(Server.floor.set_wall(ids[0], ids[1], true))
+    keeper.send(Server.floor.set_wall(ids[1], ids[0], true))
+    expect keeper.send(Server.floor.current()).folding_walls.size == 1
+
+    moving_away = Server.floor.change_section(ids[1], Edit.of(east, square("East", 20, 5)))
+    expect keeper.send(moving_away) fails e and e.message.contains("have to touch")
+    keeper.send(Server.floor.remove_section(ids[0], Seen.of(west)))
+    expect keeper.send(Server.floor.current()).folding_walls.is_empty()
+    expect keeper.send(moving_away).area.column == 5
+    expect keeper.send(Server.floor.remove_section(ids[1], Seen.of(east))) fails e
+      and e.code == "changed_elsewhere"
   })
 }
