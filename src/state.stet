@@ -1,8 +1,11 @@
 // What the server saves, and the rules that it follows. Rows are held in memory, and each change is
 // synced to a log on disk before the reply is sent.
+import tzdata
 import server/members
 import server/saved_state
 import server/store
+import ../share/clock { HallTime, quarter_hour }
+import ../share/hall_settings { Settings }
 import ../share/plan { Plan }
 import ./roles { Role }
 
@@ -13,10 +16,19 @@ pub type UserName = Text
 pub type State {
   // By user id. Show these to others, and not email addresses.
   pub names: store.Table<Text, UserName> = store.Table(),
+  pub settings: Settings = Settings {},
   pub plan: Plan = Plan {},
 }
 
 pub State is store.Tables
+
+// What the hall's clock shows at `now`, rounded down to a quarter hour.
+pub fn State.hall_time(self, now: Moment) -> HallTime {
+  zone = tzdata.load(@settings.time_zone) else panic("only a known time zone is saved")
+  local = zone.to_local(now)
+  minute = local.time.hour * 60 + local.time.minute / quarter_hour * quarter_hour
+  HallTime { date: local.date, minute }
+}
 
 pub const database = saved_state.Database<State>.new()
 
@@ -40,7 +52,7 @@ pub State is saved_state.Stored {
   // nothing is saved. state.tests breaks each one on purpose.
   fn rules(before: State, after: State, edit tx: saved_state.Tx) {
     // A new table won't compile until it's listed here. Give it a rule, or write `name: _`.
-    State { names, plan } = after
+    State { names, settings, plan } = after
 
     only_own_name = names.all_changes(before.names, (member_id, _, _) => member_id == tx.user_id)
     tx.guard_rule(
@@ -49,7 +61,8 @@ pub State is saved_state.Stored {
     )
 
     is_same_plan = plan == before.plan
-    tx.guard_rule("only a keeper changes the plan", is_same_plan or tx.role >= Role.keeper.rank())
+    is_same_hall = is_same_plan and settings == before.settings
+    tx.guard_rule("only a keeper changes the hall", is_same_hall or tx.role >= Role.keeper.rank())
     tx.guard_rule("the plan could be built", is_same_plan or plan.flaw() is none)
   }
 }

@@ -30,3 +30,8 @@ test "only a keeper changes the plan, and only to one that could be built" {
     current.plan.sections = [west, section("den", 1)]
   })
 }
+
+test "only a keeper changes the settings" {
+  expect is_allowed("kim", Role.keeper.rank(), current => { current.settings.opens = 0 })
+  expect not is_allowed("ann", current => { current.settings.opens = 0 })
+}

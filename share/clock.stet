@@ -1,0 +1,29 @@
+// Times as the hall's own clock and calendar show them, wherever the reader is.
+import time { Date }
+
+pub const quarter_hour = 15
+pub const midnight = 24 * 60
+
+// Minutes since the day began.
+pub type Minute = Int
+  where 0 <= it <= midnight and it % quarter_hour == 0, "Choose a time on a quarter hour."
+
+pub data HallTime { date: Date, minute: Minute }
+
+// Lists the quarter hours from `first` to `last`, including both.
+pub fn quarters(first: Int, last: Int) -> List<Minute> {
+  var found = List<Minute>()
+  for minute in first..=last {
+    if Minute.of(minute) is some(quarter) { found.push(quarter) }
+  }
+
+  found
+}
+
+// As in 09:30. The end of the day is 24:00.
+pub fn time_text(minute: Minute) -> Text {
+  "{(minute / 60).zero_pad(2)}:{(minute % 60).zero_pad(2)}"
+}
+
+expect quarters(530, 570).map(it => time_text(it)) == ["09:00", "09:15", "09:30"]
+expect quarters(1430, 1500).map(it => time_text(it)) == ["24:00"]
