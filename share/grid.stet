@@ -9,6 +9,8 @@ pub type Down = Int where 1 <= it <= rows, "Choose a number from 1 to 10."
 // A rectangle of squares, which begins at its top left one.
 pub data Area { column: Across, row: Down, width: Across, depth: Down }
 
+pub const whole = Area { column: 1, row: 1, width: columns, depth: rows }
+
 // The first column to the right of the area.
 pub fn Area.right(self) -> Int { @column + @width }
 
@@ -22,6 +24,13 @@ pub fn Area.overlaps(self, other: Area) -> Bool {
     and other.column < @right()
     and @row < other.bottom()
     and other.row < @bottom()
+}
+
+// The smallest area that covers two which are on the grid.
+pub fn Area.stretched_over(self, other: Area) -> Area {
+  (column, row) = (min(@column, other.column), min(@row, other.row))
+  (right, bottom) = (max(@right(), other.right()), max(@bottom(), other.bottom()))
+  Area { column, row, width: right - column, depth: bottom - row }
 }
 
 // A line between squares, which runs down or across from the top left corner of one.

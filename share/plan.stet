@@ -57,6 +57,27 @@ pub fn Plan.border(self, wall: Wall) -> Border? {
   one.area.border_with(other.area)
 }
 
+// Every wall that has a section on each side, whether or not it folds.
+pub fn Plan.shared_walls(self) -> List<Wall> {
+  var walls = List<Wall>()
+  for i, one in @sections {
+    for other in @sections[i + 1..] {
+      if one.area.border_with(other.area) is not none {
+        walls.push(Wall { one: one.id, other: other.id })
+      }
+    }
+  }
+
+  walls
+}
+
+// The part of the grid that the building takes up.
+pub fn Plan.outline(self) -> Area {
+  var outline = @sections.first()?.area else return grid.whole
+  for section in @sections { outline = outline.stretched_over(section.area) }
+  outline
+}
+
 // Says why no real building could have this plan, or returns none if one could.
 pub fn Plan.flaw(self) -> Text? {
   if @sections.size > max_sections { return "A hall can have up to {max_sections} sections." }

@@ -1,3 +1,4 @@
+import test_tabs { css }
 import server/scenarios { anonymous }
 import ../share/grid { Across, Area, Down }
 import ../share/plan { HeadCount, SectionName }
@@ -68,5 +69,30 @@ test "a wall folds only between sections that touch, and goes when one of them d
     expect keeper.send(moving_away).area.column == 5
     expect keeper.send(Server.floor.remove_section(ids[1], Seen.of(east))) fails e
       and e.code == "changed_elsewhere"
+  })
+}
+
+// ## Through the page
+
+test "a wall that's switched to folding is drawn where its sections touch" with test_tabs {
+  play(() => {
+    keeper = signed_in("admin")
+    for details in [square("West", 30, 2, 2), square("East", 20, 5, 3), square("Den", 5, 9, 2)] {
+      keeper.send(Server.floor.add_section(details))
+    }
+
+    office = keeper.open_tab("/")
+    expect office.texts(css(".wall-switches label")) == ["West / East"]
+    office.click("West / East")
+
+    tab = joined("ann").open_tab("/")
+    expect tab.texts(css(".section small")) == ["Holds 30", "Holds 20", "Holds 5"]
+    expect tab.count(css(".wall-switches")) == 0
+    (east, wall) = (tab.bounding_box(css(".section:nth-child(2)")), tab.bounding_box(css(".wall")))
+    expect (wall.x + wall.width / 2.0 - east.x).abs() < 1.0
+    expect (wall.y + wall.height / 2.0 - (east.y + east.height / 3.0)).abs() < 1.0
+
+    office.click("West / East")
+    expect keeper.send(Server.floor.current()).folding_walls.is_empty()
   })
 }

@@ -1,14 +1,57 @@
-// The building's sections.
+// The building's sections and walls.
+import ../../share/plan { Plan, Wall }
+import ../../src/account
 import ../../src/floor
+import ./diagram { Diagram, SectionLabel }
 import ./layout { Shell }
 
 view PlanScreen() at "/" in Shell {
   live plan = await Server.floor.current()
+  live is_keeper = await Server.account.is_keeper()
 
+  <title>"Floor plan"</title>
   <header>
-    <h1>"Floor plan"</h1>
+    <hgroup>
+      <h1>"Floor plan"</h1>
+      <p>
+        "A zigzag is a folding wall. It opens to join two sections, and sound carries through it."
+      </p>
+    </hgroup>
   </header>
-  <ul class="list">
-    for section in @plan.sections { <li>"{section.name} holds {section.capacity}"</li> }
-  </ul>
+  if @plan.sections.is_empty() {
+    <p class="empty">"The keeper hasn't drawn the floor plan yet."</p>
+  } else {
+    <Diagram plan={@plan} frame={@plan.outline()}>
+      view label(section) { <SectionLabel section={section}/> }
+    </Diagram>
+  }
+  if @is_keeper and not @plan.shared_walls().is_empty() { <WallSwitches plan={@plan}/> }
+}
+
+view WallSwitches(plan: Plan) {
+  <section>
+    <h2>"Which walls fold?"</h2>
+    <div class="wall-switches">
+      for wall in plan.shared_walls() key (wall.one, wall.other) {
+        <WallSwitch plan={plan} wall={wall}/>
+      }
+    </div>
+  </section>
+}
+
+// The switch moves at once, and goes back if the server refuses.
+view WallSwitch(plan: Plan, wall: Wall) {
+  live saving = Server.floor.set_wall.pending.last_where(
+    call => wall.is_between(call.args.one, call.args.other)
+  )
+
+  <label>
+    <input
+      type="checkbox"
+      role="switch"
+      checked={@saving?.args.folds else plan.folds_between(wall.one, wall.other)}
+      on.change={Server.floor.set_wall(wall.one, wall.other, checked)}
+    />
+    {plan.wall_name(wall)}
+  </label>
 }

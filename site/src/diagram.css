@@ -1,0 +1,43 @@
+.diagram {
+  --solid: 4px;
+  --strip: 12px;
+  display: grid;
+  grid-template: repeat(var(--rows), minmax(0, 1fr)) / repeat(var(--columns), minmax(0, 1fr));
+  aspect-ratio: var(--columns) / var(--rows);
+  width: min(100%, calc(var(--tallest, 24rem) * var(--columns) / var(--rows)));
+  min-height: 0;
+  margin-inline: auto;
+  isolation: isolate;
+  print-color-adjust: exact;
+}
+
+/* An outline is centered on the edge, so two neighbors draw the same wall. */
+.section {
+  container-type: size;
+  outline: var(--solid) solid var(--masonry);
+  outline-offset: calc(var(--solid) / -2);
+  background: var(--tone, var(--floor));
+  color: var(--tone-text, var(--foreground));
+}
+
+.along { z-index: 1; display: grid; pointer-events: none }
+
+.along.down {
+  --direction: to bottom;
+  --zigzag: url(/zigzag-down.svg) center top / 100% auto repeat-y;
+  grid-row-end: span var(--length);
+  width: var(--strip);
+  margin: calc(var(--solid) / 2) calc(var(--strip) / -2);
+}
+
+.along.across {
+  --direction: to right;
+  --zigzag: url(/zigzag-across.svg) left center / auto 100% repeat-x;
+  grid-column-end: span var(--length);
+  height: var(--strip);
+  margin: calc(var(--strip) / -2) calc(var(--solid) / 2);
+}
+
+/* A folding wall paints over the solid one that the sections have drawn. */
+.wall { display: grid; background: var(--tone, var(--floor)) }
+.wall::before { content: ""; background: var(--timber); mask: var(--zigzag) }

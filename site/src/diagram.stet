@@ -1,0 +1,47 @@
+// Draws the building from above.
+import ../../share/grid { Area, Border }
+import ../../share/plan { Plan, Section }
+
+// `frame` is the part of the grid to show, and `label` draws what's inside a section. The children
+// go on the same grid.
+pub view Diagram(plan: Plan, frame: Area, label: view(Section), children: view(), ...div) {
+  <div class="diagram" style.--columns={frame.width} style.--rows={frame.depth} ...>
+    for section in plan.sections {
+      <Placed area={section.area} frame={frame} class="section">label(section)</Placed>
+    }
+    for wall in plan.folding_walls key (wall.one, wall.other) {
+      border = plan.border(wall) else continue
+      <Along border={border} frame={frame}>
+        <span class="wall closed" role="img" aria-label="{plan.wall_name(wall)}: closed"></span>
+      </Along>
+    }
+    children()
+  </div>
+}
+
+// A box that covers an area of a Diagram.
+pub view Placed(area: Area, frame: Area, children: view(), ...div) {
+  <div
+    style.grid-column="{area.column - frame.column + 1} / span {area.width}"
+    style.grid-row="{area.row - frame.row + 1} / span {area.depth}"
+    ...
+  >
+    children()
+  </div>
+}
+
+// A strip that lies along a border in a Diagram.
+view Along(border: Border, frame: Area, children: view()) {
+  <div
+    class={if border.runs_down { "along down" } else { "along across" }}
+    style.grid-column-start={border.column - frame.column + 1}
+    style.grid-row-start={border.row - frame.row + 1}
+    style.--length={border.length}
+  >
+    children()
+  </div>
+}
+
+pub view SectionLabel(section: Section) {
+  <span class="tile"><strong>{section.name}</strong><small>"Holds {section.capacity}"</small></span>
+}
