@@ -78,6 +78,23 @@ pub fn Plan.outline(self) -> Area {
   outline
 }
 
+pub fn Plan.empty_squares(self) -> List<Area> {
+  var squares = List<Area>()
+  for row in 1..=grid.rows {
+    for column in 1..=grid.columns { squares.push(Area { column, row, width: 1, depth: 1 }) }
+  }
+
+  squares.filter(square => not @sections.any(section => section.area.overlaps(square)))
+}
+
+// The plan with a section and its folding walls taken out.
+pub fn Plan.without(self, id: Str) -> Plan {
+  Plan {
+    sections: @sections.filter(section => section.id != id),
+    folding_walls: @folding_walls.filter(wall => wall.one != id and wall.other != id),
+  }
+}
+
 // Says why no real building could have this plan, or returns none if one could.
 pub fn Plan.flaw(self) -> Text? {
   if @sections.size > max_sections { return "A hall can have up to {max_sections} sections." }

@@ -24,7 +24,6 @@ export mutation change_section(
   details
 }
 
-// Its folding walls go with it.
 export mutation remove_section(
   _keeper: Staff,
   edit db: State,
@@ -32,10 +31,7 @@ export mutation remove_section(
   seen: Seen<SectionDetails>,
 ) {
   seen.check_unchanged(saved_section(db, id).details())
-  var changed = db.plan
-  changed.sections.retain(section => section.id != id)
-  changed.folding_walls.retain(wall => wall.one != id and wall.other != id)
-  adopt(edit db, changed)
+  adopt(edit db, db.plan.without(id))
 }
 
 export mutation set_wall(_keeper: Staff, edit db: State, one: Text, other: Text, folds: Bool) {

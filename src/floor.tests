@@ -96,3 +96,37 @@ test "a wall that's switched to folding is drawn where its sections touch" with 
     expect keeper.send(Server.floor.current()).folding_walls.is_empty()
   })
 }
+
+test "a keeper marks out a section by dragging or by two clicks, changes it and removes it"
+    with test_tabs {
+  play(() => {
+    keeper = signed_in("admin")
+    tab = keeper.open_tab("/")
+    (corner, opposite) = (css(`[data-square="6,2"]`), css(`[data-square="4,4"]`))
+    if each(true, false) {
+      tab.drag(corner, opposite)
+    } else {
+      tab.click(corner)
+      tab.click(opposite)
+    }
+
+    tab.hover(css(`[data-square="9,9"]`))
+    tab.type("Name", "Studio")
+    tab.type("People it holds", "25")
+    tab.click("Add section")
+    expect keeper.send(Server.floor.current()).sections[0].details() == square("Studio", 25, 4, 2)
+
+    tab.click("Change Studio")
+    tab.type("People it holds", "0")
+    tab.click("Save")
+    expect tab.is_visible("Enter a number of people from 1 to 5,000.")
+    tab.type("People it holds", "18")
+    tab.click("Save")
+    expect tab.texts(css(".section small")) == ["Holds 18"]
+
+    tab.click("Change Studio")
+    tab.click("Remove")
+    tab.click("Remove it")
+    expect tab.count(css(".section")) == 0
+  })
+}

@@ -4,6 +4,7 @@ import ../../src/account
 import ../../src/floor
 import ./diagram { Diagram, SectionLabel }
 import ./layout { Shell }
+import ./plan_editor { PlanEditor }
 
 view PlanScreen() at "/" in Shell {
   live plan = await Server.floor.current()
@@ -18,7 +19,9 @@ view PlanScreen() at "/" in Shell {
       </p>
     </hgroup>
   </header>
-  if @plan.sections.is_empty() {
+  if @is_keeper {
+    <PlanEditor plan={@plan}/>
+  } else if @plan.sections.is_empty() {
     <p class="empty">"The keeper hasn't drawn the floor plan yet."</p>
   } else {
     <Diagram plan={@plan} frame={@plan.outline()}>
