@@ -54,6 +54,7 @@ fn set_up_users(name: Str) -> Customer {
       "/_calls/people/*",
       "/_calls/hall/change_settings",
       "/_calls/hall/time_zones",
+      "/_calls/sample/*",
       "/_calls/floor/* except /_calls/floor/current",
     ],
     refused: [(signed_out, "/_calls/account/my_name"), (clerk, only_for_admins)],

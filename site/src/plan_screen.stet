@@ -2,6 +2,7 @@
 import ../../share/plan { Plan, Wall }
 import ../../src/account
 import ../../src/floor
+import ../../src/sample
 import ./diagram { Diagram, SectionLabel }
 import ./layout { Shell }
 import ./plan_editor { PlanEditor }
@@ -18,6 +19,9 @@ view PlanScreen() at "/" in Shell {
         "A zigzag is a folding wall. It opens to join two sections, and sound carries through it."
       </p>
     </hgroup>
+    if @is_keeper and @plan.sections.is_empty() {
+      <button on.click={await Server.sample.load()}>"Load a sample hall"</button>
+    }
   </header>
   if @is_keeper {
     <PlanEditor plan={@plan}/>
