@@ -25,5 +25,17 @@ pub fn time_text(minute: Minute) -> Text {
   "{(minute / 60).zero_pad(2)}:{(minute % 60).zero_pad(2)}"
 }
 
+const weekday_names: [Str; 7] = [
+  "Monday", "Tuesday", "Wednesday", "Thursday", "Friday", "Saturday", "Sunday",
+]
+
+pub fn weekday_name(date: Date) -> Text { weekday_names[date.weekday() - 1] }
+
+// As in Tue 2 Mar. The server words its refusals with this, so the page uses it too.
+pub fn date_text(date: Date) -> Text {
+  "{weekday_name(date).first_bytes(3)} {date.day} {time.month_names[date.month - 1].first_bytes(3)}"
+}
+
+expect date_text(Date { year: 2027, month: 12, day: 5 }) == "Sun 5 Dec"
 expect quarters(530, 570).map(it => time_text(it)) == ["09:00", "09:15", "09:30"]
 expect quarters(1430, 1500).map(it => time_text(it)) == ["24:00"]

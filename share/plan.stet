@@ -31,6 +31,8 @@ pub fn Wall.is_between(self, a: Str, b: Str) -> Bool {
   (@one == a and @other == b) or (@one == b and @other == a)
 }
 
+pub fn Wall.is_inside(self, room: [Text]) -> Bool { room.has(@one) and room.has(@other) }
+
 pub data Plan { sections: List<Section> = [], folding_walls: List<Wall> = [] }
 
 // The page is sent the whole plan, since none of it is private.

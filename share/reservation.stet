@@ -1,0 +1,23 @@
+// What a booking takes up, and when two of them can't both stand.
+import ./plan { HeadCount, Plan }
+import ./rooms { Room }
+import ./slot { Slot }
+
+pub type Noise = quiet | ordinary | loud
+
+pub data Reservation { slot: Slot, people: HeadCount, noise: Noise, room: Room }
+
+pub type Clash = same_section | noise
+
+table can_be_neighbors(one: Noise, other: Noise) -> Bool {
+  :loud  | :quiet => false
+  :quiet | :loud  => false
+  _      | _      => true
+}
+
+pub fn Reservation.clash_with(self, other: Reservation, plan: Plan) -> Clash? {
+  if not @slot.overlaps(other.slot) { return none }
+  if @room.any(id => other.room.has(id)) { return :same_section }
+  if can_be_neighbors(@noise, other.noise) { return none }
+  if @room.any(id => rooms.adjoins(plan, other.room, id)) { :noise } else { none }
+}
