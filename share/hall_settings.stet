@@ -1,6 +1,7 @@
 // What a keeper says about the hall as a whole.
 import json { Json }
 import ./clock { Minute }
+import ./slot { Slot }
 
 pub type HallName = Text
   where not it.is_blank() and it.char_count() <= 60, "Enter a name of up to 60 characters."
@@ -13,3 +14,7 @@ pub data Settings {
 }
 
 pub Settings is Json
+
+pub fn Settings.is_open_for(self, slot: Slot) -> Bool {
+  @opens <= slot.start and slot.end <= @closes
+}

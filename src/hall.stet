@@ -4,6 +4,7 @@ import tzdata
 import server/backend { Now, Staff, User }
 import ../share/clock { HallTime }
 import ../share/hall_settings { Settings }
+import ./refusals
 import ./state { State }
 
 export query settings(_user: User, db: State) -> Settings { db.settings }
@@ -16,6 +17,7 @@ export query time_zones(_keeper: Staff) -> List<Text> { tzdata.names() }
 export mutation change_settings(
   _keeper: Staff,
   edit db: State,
+  now: Now,
   change: Edit<Settings>,
 ) -> Settings {
   changed = change.over(db.settings)
@@ -25,5 +27,6 @@ export mutation change_settings(
   }
 
   db.settings = changed
+  refusals.check_nobody_is_displaced(db, now)
   changed
 }

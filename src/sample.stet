@@ -1,8 +1,9 @@
 // A hall to try the app with, which a keeper can load in place of drawing one.
 import calls
-import server/backend { Staff }
+import server/backend { Now, Staff }
 import ../share/grid { Across, Area, Down }
 import ../share/plan { HeadCount, Plan, Section, SectionName, Wall }
+import ./floor
 import ./state { State }
 
 // A ~ is a folding wall.
@@ -43,7 +44,7 @@ fn section(
   Section { id: name.lower_ascii(), name, capacity, area: Area { column, row, width, depth } }
 }
 
-export mutation load(_keeper: Staff, edit db: State) {
+export mutation load(_keeper: Staff, edit db: State, now: Now) {
   if not db.plan.sections.is_empty() { fail calls.invalid("This hall already has a floor plan.") }
-  db.plan = floor_plan()
+  floor.adopt(edit db, now, floor_plan())
 }

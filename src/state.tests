@@ -1,12 +1,17 @@
 // These tests break each rule in `State.rules` on purpose. The mutations never do, so nothing else
 // would notice if a rule were weakened or removed. The same works for a rule that you add.
-import ../share/grid { Across, Area }
-import ../share/plan { Section, SectionName }
+import ../share/reservation { reserve }
+import ../share/rooms { row_of_four }
+import ../share/slot { hours, march }
 
-// Returns whether the rules let `user_id` make this edit.
+// Returns whether the rules let `user_id` make this edit at 09:00 on Monday. Ann has one booking
+// that's over, and a loud one on Tuesday.
 fn is_allowed(user_id: Str, role: Int = 0, make_edit: fn(edit State)) -> Bool {
-  before = State {}
-  var after = copy before, tx = saved_state.fake_tx(user_id, Moment.epoch(), role)
+  var before = State { plan: row_of_four() }
+  before.bookings.insert("over", booked_by("ann", reserve("a", slot: hours(8, 9, day: 1))))
+  before.bookings.insert("band", booked_by("ann", reserve("a b", :loud)))
+  now = march(1).start_of_day() + 9h
+  var after = copy before, tx = saved_state.fake_tx(user_id, now, role)
   make_edit(edit after)
   saved_state.run_rules(before, after, edit tx)
   tx.broken_rule is none  // It's an Error, whose text() is the rule's message, or else its name.
@@ -18,20 +23,48 @@ test "only a keeper can set someone else's name" {
   expect is_allowed("bo", Role.keeper.rank(), current => current.names.put("ann", "Ann"))
 }
 
-fn section(name: SectionName, column: Across) -> Section {
-  Section { id: name, name, capacity: 20, area: Area { column, row: 1, width: 1, depth: 1 } }
+fn booked_by(leader_id: Str, reservation: Reservation) -> Booking {
+  Booking { leader_id, title: "Band", reservation }
 }
 
 test "only a keeper changes the plan, and only to one that could be built" {
-  (keeper, west) = (Role.keeper.rank(), section("west", 1))
-  expect is_allowed("kim", keeper, current => current.plan.sections.push(west))
-  expect not is_allowed("ann", current => current.plan.sections.push(west))
-  expect not is_allowed("kim", keeper, current => {
-    current.plan.sections = [west, section("den", 1)]
-  })
+  keeper = Role.keeper.rank()
+  expect is_allowed("kim", keeper, current => { current.plan.sections[3].area.column = 9 })
+  expect not is_allowed("ann", current => { current.plan.sections[3].area.column = 9 })
+  expect not is_allowed("kim", keeper, current => { current.plan.sections[3].area.column = 1 })
 }
 
 test "only a keeper changes the settings" {
   expect is_allowed("kim", Role.keeper.rank(), current => { current.settings.opens = 0 })
   expect not is_allowed("ann", current => { current.settings.opens = 0 })
+}
+
+test "a change to the hall displaces nobody" {
+  expect not is_allowed("kim", Role.keeper.rank(), current => current.plan.folding_walls.clear())
+  expect not is_allowed("kim", Role.keeper.rank(), current => { current.settings.closes = 660 })
+}
+
+fn may_put(user_id: Str, id: Str, booking: Booking, role: Int = 0) -> Bool {
+  is_allowed(user_id, role, current => current.bookings.put(id, booking))
+}
+
+test "a booking fits its room, and clashes with no other" {
+  expect may_put("bo", "new", booked_by("bo", reserve("c")))
+  unfit = each(reserve("b"), reserve("c", :quiet), reserve("c d"), reserve("c", people: 31))
+  expect not may_put("bo", "new", booked_by("bo", unfit))
+}
+
+test "only its leader makes or changes a booking" {
+  role = each(0, Role.keeper.rank())
+  expect may_put("ann", "band", booked_by("ann", reserve("d")))
+  expect not may_put("bo", each("band", "new"), booked_by("ann", reserve("d")), role)
+  expect not may_put("bo", "band", booked_by("bo", reserve("d")), role)
+  expect not is_allowed("bo", role, current => current.bookings.remove("band"))
+}
+
+test "the past doesn't change" {
+  expect is_allowed("ann", current => current.bookings.remove("band"))
+  expect not is_allowed("ann", current => current.bookings.remove("over"))
+  expect not may_put("ann", "over", booked_by("ann", reserve("d")))
+  expect not may_put("ann", "new", booked_by("ann", reserve("d", slot: hours(8, 10, day: 1))))
 }

@@ -1,0 +1,46 @@
+// Whether a reservation can stand in the hall as it is. `State.rules` asks this of every change,
+// and refusals.stet puts the answers into words.
+import ../share/clock { HallTime }
+import ../share/reservation { Clash, Reservation }
+import ../share/rooms
+import ./state { Booking, State }
+
+pub type Misfit = no_such_room | too_small | outside_hours
+
+// Why the hall couldn't take this reservation even if it were empty.
+pub fn misfit(db: State, wanted: Reservation) -> Misfit? {
+  if not rooms.is_one_piece(db.plan, wanted.room) { return :no_such_room }
+  if rooms.capacity(db.plan, wanted.room) < wanted.people { return :too_small }
+  if not db.settings.is_open_for(wanted.slot) { return :outside_hours }
+  none
+}
+
+pub data Obstacle { booking: Booking, clash: Clash }
+
+// Finds a saved booking that's in the way. One isn't in its own way, so `own_id` is passed over.
+pub fn obstacle(db: State, wanted: Reservation, own_id: Str) -> Obstacle? {
+  for row in db.bookings.all_with_key(it => it.date, wanted.slot.date) {
+    if row.key() == own_id { continue }
+    booking = row.value()
+    if wanted.clash_with(booking.reservation, db.plan) is some(clash) {
+      return Obstacle { booking, clash }
+    }
+  }
+
+  none
+}
+
+pub fn can_stand(db: State, id: Str, wanted: Reservation) -> Bool {
+  misfit(db, wanted) is none and obstacle(db, wanted, id) is none
+}
+
+// Finds a booking that hasn't ended and can't stand, as a change to the hall might leave one.
+pub fn first_displaced(db: State, now: HallTime) -> (Text, Booking)? {
+  for row in db.bookings.all() {
+    (id, booking) = (row.key(), row.value())
+    if booking.reservation.slot.has_ended(now) { continue }
+    if not can_stand(db, id, booking.reservation) { return (id, booking) }
+  }
+
+  none
+}

@@ -1,0 +1,23 @@
+// Making a booking.
+import server/backend { Tx, User }
+import ../share/reservation { Reservation }
+import ./refusals
+import ./state { Booking, State }
+
+pub type Title = state.Title
+
+// Returns the booking's id. Changes are saved one at a time, so of two requests that clash, the
+// second finds the first in its way.
+export mutation book(
+  _user: User,
+  edit db: State,
+  edit tx: Tx,
+  wanted: Reservation,
+  title: Title,
+) -> Text {
+  id = tx.new_id()
+  refusals.check_time(db, wanted.slot, db.hall_time(tx.now))
+  refusals.check_room(db, id, wanted)
+  db.bookings.insert(id, Booking { leader_id: tx.user_id, title, reservation: wanted })
+  id
+}

@@ -1,0 +1,122 @@
+import calls { Edit, ExportCall, Seen }
+import tasks
+import server/scenarios { TestClient, anonymous, kill, start, wait }
+import ../share/hall_settings { Settings }
+import ../share/plan { SectionDetails }
+import ../share/reservation { reserve }
+import ../share/slot { Slot, hours, march }
+import ./account { joined }
+import ./hall { changing_to }
+import ./main { play }
+import ./sample { keeper_of_sample }
+import ./floor
+
+with scenarios
+
+pub fn booking(title: Title, wanted: Reservation) -> ExportCall<Text> {
+  Server.bookings.book(wanted, title)
+}
+
+// Sends a call that should be refused, and returns what the person is told.
+pub fn refusal<T: Owned>(person: TestClient, call: ExportCall<T>) -> Text {
+  _ = person.send(call) catch error { return error.message }
+  "It wasn't refused."
+}
+
+test "a joined room is free only when every section in it is" {
+  play(() => {
+    (_, ann, bo) = (keeper_of_sample(), joined("ann"), joined("bo"))
+    _ = ann.send(booking("Chess", reserve("middle")))
+    expect refusal(bo, booking("Fair", reserve("west middle east", slot: hours(11, 14))))
+      == "“Chess” already has Middle on Tue 2 Mar, 10:00–12:00."
+    _ = bo.send(booking("Fair", reserve("west middle east", slot: hours(12, 14))))
+    expect refusal(ann, booking("Chess", reserve("east", slot: hours(13, 15))))
+      == "“Fair” already has West + Middle + East on Tue 2 Mar, 12:00–14:00."
+  })
+}
+
+test "a loud group isn't let in beside a quiet one, even after a restart" {
+  play(() => {
+    (_, ann, bo) = (keeper_of_sample(), joined("ann"), joined("bo"))
+    _ = ann.send(booking("Yoga", reserve("studio", :quiet)))
+    kill()
+    start([])
+    expect refusal(bo, booking("Drums", reserve("middle east", :loud)))
+      == "“Yoga” is quiet, and already has Studio on Tue 2 Mar, 10:00–12:00, with only a folding wall between."
+    _ = bo.send(booking("Drums", reserve("west middle", :loud)))
+  })
+}
+
+test "of a loud and a quiet request that come together, just one stands" {
+  play(() => {
+    _ = keeper_of_sample()
+    leaders = [joined("ann"), joined("bo")]
+    requests = [
+      booking("Drums", reserve("west", :loud)),
+      booking("Yoga", reserve("middle", :quiet)),
+    ]
+    simulate(only: [], () => {
+      replies = tasks.map_index(2, i => leaders[i].post_call(requests[i]))
+      expect replies.count(reply => reply.status() == 200) == 1
+      expect replies.count(reply => reply.contains("only a folding wall between")) == 1
+    })
+  })
+}
+
+test "a room that the hall doesn't have, or that's too small, is refused" {
+  play(() => {
+    (_, ann) = (keeper_of_sample(), joined("ann"))
+    for ids in ["", "attic", "west east", "west library", "west west"] {
+      expect refusal(ann, booking("Fair", reserve(ids))) == "The floor plan doesn't have that room."
+    }
+
+    expect refusal(ann, booking("Fair", reserve("west middle", people: 71)))
+      == "West + Middle holds only 70, and 71 are coming."
+    fair = booking("Fair", reserve("west middle", people: 70))
+    expect anonymous().send(fair) fails e and e.kind is :signed_out
+    _ = ann.send(fair)
+  })
+}
+
+test "a time that has passed, is over a year off or is out of hours is refused" {
+  play(() => {
+    (_, ann) = (keeper_of_sample(), joined("ann"))
+    _ = ann.send(booking("Chess", reserve("west", slot: hours(9, 10, day: 1))))
+    wait(15m)
+    expect refusal(ann, booking("Chess", reserve("east", slot: hours(9, 10, day: 1))))
+      == "That time has already passed."
+
+    far_off = Slot { ..hours(9, 10), date: march(1).plus_days(367) else never }
+    expect refusal(ann, booking("Chess", reserve("east", slot: far_off)))
+      == "The hall can be booked up to a year ahead."
+    for closed in [hours(7, 9), hours(21, 23)] {
+      expect refusal(ann, booking("Chess", reserve("east", slot: closed)))
+        == "The hall is open from 08:00 to 22:00."
+    }
+
+    _ = ann.send(booking("Chess", reserve("east", slot: hours(8, 22))))
+  })
+}
+
+test "a keeper can't change the hall under a booking until it has ended" {
+  play(() => {
+    (keeper, ann, today) = (keeper_of_sample(), joined("ann"), hours(9, 10, day: 1))
+    _ = ann.send(booking("Band", reserve("west middle", :loud, today, people: 70)))
+    _ = ann.send(booking("Chess", reserve("library", :quiet, today)))
+    west = (sample.floor_plan().section("west") else never).details()
+    shrinking =
+      Server.floor.change_section("west", Edit.of(west, SectionDetails { ..west, capacity: 39 }))
+    because = "With that change, “Band” couldn't go ahead on Mon 1 Mar, 09:00–10:00."
+    expect refusal(keeper, shrinking) == "{because} West + Middle holds only 69, and 70 are coming."
+    expect refusal(keeper, changing_to(Settings { opens: 600 })).starts_with(because)
+
+    rebuilding = [
+      Server.floor.set_wall("west", "middle", false),
+      Server.floor.set_wall("west", "library", true),
+      Server.floor.remove_section("west", Seen.of(west)),
+    ]
+    for change in rebuilding { expect refusal(keeper, change).starts_with(because) }
+    wait(1h)
+    for change in rebuilding { keeper.send(change) }
+  })
+}

@@ -1,0 +1,64 @@
+// Refuses what the rules wouldn't allow, in words that say what's in the way.
+import calls
+import time
+import ../share/clock { HallTime, time_text }
+import ../share/reservation { Reservation }
+import ../share/rooms
+import ../share/slot { Slot }
+import ./availability { Misfit, Obstacle }
+import ./state { State }
+
+const max_days_ahead = 366
+
+pub fn check_time(db: State, wanted: Slot, now: HallTime) {
+  if wanted.began_before(now) { fail calls.invalid("That time has already passed.") }
+  if time.days_between(now.date, wanted.date) > max_days_ahead {
+    fail calls.invalid("The hall can be booked up to a year ahead.")
+  }
+
+  if not db.settings.is_open_for(wanted) { fail calls.invalid(opening_hours(db)) }
+}
+
+// `id` is the one that the booking has, or is about to get.
+pub fn check_room(db: State, id: Str, wanted: Reservation) {
+  if reason(db, id, wanted) is some(text) { fail calls.invalid(text) }
+}
+
+// Call this after changing the plan or the settings. If it fails, that change isn't saved.
+pub fn check_nobody_is_displaced(db: State, now: Moment) {
+  (id, booking) = availability.first_displaced(db, db.hall_time(now)) else return
+  why = reason(db, id, booking.reservation) else ""
+  fail calls.invalid(
+    "With that change, “{booking.title}” couldn't go ahead on {booking.reservation.slot.text()}. {why}"
+  )
+}
+
+fn reason(db: State, id: Str, wanted: Reservation) -> Text? {
+  if availability.misfit(db, wanted) is some(misfit) { return misfit_text(db, wanted, misfit) }
+  obstacle_text(db, try availability.obstacle(db, wanted, id))
+}
+
+fn misfit_text(db: State, wanted: Reservation, misfit: Misfit) -> Text {
+  match misfit {
+    :no_such_room => "The floor plan doesn't have that room."
+    :too_small => {
+      capacity = rooms.capacity(db.plan, wanted.room)
+      "{rooms.name(db.plan, wanted.room)} holds only {capacity}, and {wanted.people} are coming."
+    }
+    :outside_hours => opening_hours(db)
+  }
+}
+
+fn obstacle_text(db: State, obstacle: Obstacle) -> Text {
+  (title, taken) = (obstacle.booking.title, obstacle.booking.reservation)
+  place = "{rooms.name(db.plan, taken.room)} on {taken.slot.text()}"
+  match obstacle.clash {
+    :same_section => "“{title}” already has {place}."
+    :noise =>
+      "“{title}” is {taken.noise.name}, and already has {place}, with only a folding wall between."
+  }
+}
+
+fn opening_hours(db: State) -> Text {
+  "The hall is open from {time_text(db.settings.opens)} to {time_text(db.settings.closes)}."
+}

@@ -1,0 +1,53 @@
+// The rules in NOTES.md that are about saved data. They run after every change, whichever mutation,
+// job or sign-up made it, and if one is broken, nothing is saved. state.tests breaks each of them.
+part of state
+
+pub State is saved_state.Stored {
+  keeps_members = true
+  keeps_jobs = true
+  staff_role = Role.keeper.rank()  // The lowest rank for an export that takes `Staff`.
+
+  fn rules(before: State, after: State, edit tx: saved_state.Tx) {
+    // A new table won't compile until it's listed here.
+    State { names, settings, plan, bookings } = after
+    is_keeper = tx.role >= Role.keeper.rank()
+    now = after.hall_time(tx.now)
+
+    only_own_name = names.all_changes(before.names, (member_id, _, _) => member_id == tx.user_id)
+    tx.guard_rule("only a keeper can set someone else's name", only_own_name or is_keeper)
+
+    is_same_plan = plan == before.plan
+    is_same_hall = is_same_plan and settings == before.settings
+    tx.guard_rule("only a keeper changes the hall", is_same_hall or is_keeper)
+    tx.guard_rule("the plan could be built", is_same_plan or plan.flaw() is none)
+
+    displaces_nobody = is_same_hall or availability.first_displaced(after, now) is none
+    tx.guard_rule("a change to the hall displaces nobody", displaces_nobody)
+
+    all_fit = bookings.all_changes(before.bookings, (id, old_booking, new_booking) => {
+      wanted = new_booking?.reservation else return true
+      old_booking?.reservation == wanted or availability.can_stand(after, id, wanted)
+    })
+
+    tx.guard_rule("a booking fits its room, and clashes with no other", all_fit)
+
+    only_own = bookings.all_old_rows(before.bookings, booking => booking.leader_id == tx.user_id)
+      and bookings.all_new_values(
+        before.bookings,
+        booking => booking.leader_id,
+        id => id == tx.user_id,
+      )
+    tx.guard_rule("only its leader makes or changes a booking", only_own)
+
+    past_is_fixed = bookings.all_old_rows(
+      before.bookings,
+      it => not it.reservation.slot.has_ended(now),
+    )
+      and bookings.all_new_values(
+        before.bookings,
+        it => it.reservation,
+        it => not it.slot.began_before(now),
+      )
+    tx.guard_rule("the past doesn't change", past_is_fixed)
+  }
+}
