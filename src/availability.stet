@@ -3,6 +3,7 @@
 import ../share/clock { HallTime }
 import ../share/reservation { Clash, Reservation }
 import ../share/rooms
+import ./guarantees
 import ./state { Booking, State }
 
 pub type Misfit = no_such_room | too_small | outside_hours
@@ -19,6 +20,12 @@ pub data Obstacle { booking: Booking, clash: Clash }
 
 // Finds a saved booking that's in the way. One isn't in its own way, so `own_id` is passed over.
 pub fn obstacle(db: State, wanted: Reservation, own_id: Str) -> Obstacle? {
+  claim (result is none) == every id: Text {
+    if id != own_id and db.bookings.row(id) is some(saved) {
+      wanted.clash_with(saved.reservation, db.plan) is none
+    }
+  }
+
   for row in db.bookings.all_with_key(it => it.date, wanted.slot.date) {
     if row.key() == own_id { continue }
     booking = row.value()
@@ -36,6 +43,14 @@ pub fn can_stand(db: State, id: Str, wanted: Reservation) -> Bool {
 
 // Finds a booking that hasn't ended and can't stand, as a change to the hall might leave one.
 pub fn first_displaced(db: State, now: HallTime) -> (Text, Booking)? {
+  claim (result is none) == every id: Text {
+    if db.bookings.row(id) is some(saved) and not saved.reservation.slot.has_ended(now) {
+      can_stand(db, id, saved.reservation)
+    }
+  }
+
+  claim if result is none { guarantees.is_peaceful(db, now) }
+
   for row in db.bookings.all() {
     (id, booking) = (row.key(), row.value())
     if booking.reservation.slot.has_ended(now) { continue }

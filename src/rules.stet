@@ -18,18 +18,22 @@ pub State is saved_state.Stored {
 
     is_same_plan = plan == before.plan
     is_same_hall = is_same_plan and settings == before.settings
-    tx.guard_rule("only a keeper changes the hall", is_same_hall or is_keeper)
-    tx.guard_rule("the plan could be built", is_same_plan or plan.flaw() is none)
+    kept_keepers_only = tx.keeps_rule("only a keeper changes the hall", is_same_hall or is_keeper)
+    proved require kept_keepers_only
+    kept_buildable = tx.keeps_rule("the plan could be built", is_same_plan or plan.flaw() is none)
+    proved require kept_buildable
 
     displaces_nobody = is_same_hall or availability.first_displaced(after, now) is none
-    tx.guard_rule("a change to the hall displaces nobody", displaces_nobody)
+    kept_displaces_nobody = tx.keeps_rule("a change to the hall displaces nobody", displaces_nobody)
+    proved require kept_displaces_nobody
 
     all_fit = bookings.all_changes(before.bookings, (id, old_booking, new_booking) => {
       wanted = new_booking?.reservation else return true
       old_booking?.reservation == wanted or availability.can_stand(after, id, wanted)
     })
 
-    tx.guard_rule("a booking fits its room, and clashes with no other", all_fit)
+    kept_all_fit = tx.keeps_rule("a booking fits its room, and clashes with no other", all_fit)
+    proved require kept_all_fit
 
     only_own = bookings.all_old_rows(before.bookings, booking => booking.leader_id == tx.user_id)
       and bookings.all_new_values(
@@ -37,7 +41,8 @@ pub State is saved_state.Stored {
         booking => booking.leader_id,
         id => id == tx.user_id,
       )
-    tx.guard_rule("only its leader makes or changes a booking", only_own)
+    kept_only_own = tx.keeps_rule("only its leader makes or changes a booking", only_own)
+    proved require kept_only_own
 
     past_is_fixed = bookings.all_old_rows(
       before.bookings,
@@ -48,6 +53,14 @@ pub State is saved_state.Stored {
         it => it.reservation,
         it => not it.slot.began_before(now),
       )
-    tx.guard_rule("the past doesn't change", past_is_fixed)
+    kept_past_is_fixed = tx.keeps_rule("the past doesn't change", past_is_fixed)
+    proved require kept_past_is_fixed
+
+    // A change to the hall may set its clock back, so that has to end in peace however it began.
+    if not tx.skips_proof {
+      proved require if not is_same_hall or guarantees.is_peaceful(before, now) {
+        guarantees.is_peaceful(after, now)
+      }
+    }
   }
 }

@@ -12,6 +12,7 @@ import ../share/hall_settings { Settings }
 import ../share/plan { Plan }
 import ../share/reservation { Reservation }
 import ./availability
+import ./guarantees
 import ./roles { Role }
 
 // A form shows the message that follows each `where`.

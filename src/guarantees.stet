@@ -1,0 +1,51 @@
+// What the hall's users are promised, in terms of who is where at each moment. Only proofs use
+// this. It calls none of the code that looks for clashes, so a slip there can't hide in both.
+import ../share/clock { HallTime }
+import ../share/plan { Plan }
+import ../share/reservation { Reservation }
+import ./state { State }
+
+// No two bookings that have yet to end get in each other's way.
+pub spec fn is_peaceful(db: State, now: HallTime) -> Bool {
+  every one_id: Text {
+    every other_id: Text {
+      if one_id != other_id
+          and db.bookings.row(one_id) is some(one)
+          and db.bookings.row(other_id) is some(other)
+          and is_still_to_end(one.reservation, now)
+          and is_still_to_end(other.reservation, now) {
+        get_along(one.reservation, other.reservation, db.plan)
+      }
+    }
+  }
+}
+
+spec fn is_still_to_end(reservation: Reservation, now: HallTime) -> Bool {
+  now.date < reservation.slot.date
+    or (now.date == reservation.slot.date and now.minute < reservation.slot.end)
+}
+
+spec fn get_along(one: Reservation, other: Reservation, plan: Plan) -> Bool {
+  if one.slot.date == other.slot.date
+      and max(one.slot.start, other.slot.start) < min(one.slot.end, other.slot.end) {
+    (every id in one.room { not other.room.has(id) })
+      and not disturbs(one, other, plan)
+      and not disturbs(other, one, plan)
+  } else {
+    true
+  }
+}
+
+spec fn disturbs(noisy: Reservation, hushed: Reservation, plan: Plan) -> Bool {
+  noisy.noise == :loud and hushed.noise == :quiet and any wall in plan.folding_walls {
+    (noisy.room.has(wall.one) and hushed.room.has(wall.other))
+      or (noisy.room.has(wall.other) and hushed.room.has(wall.one))
+  }
+}
+
+// The code finds every pair that wouldn't get along, and turns away no other.
+pub proof fn clashes_are_exact(one: Reservation, other: Reservation, plan: Plan) {
+  claim (one.clash_with(other, plan) is none) == get_along(one, other, plan)
+}
+
+pub proof fn a_new_hall_is_peaceful(now: HallTime) { claim is_peaceful(State {}, now) }
