@@ -38,6 +38,8 @@ pub data Plan { sections: List<Section> = [], folding_walls: List<Wall> = [] }
 // The page is sent the whole plan, since none of it is private.
 pub Plan is Json
 
+pub fn Plan.section_ids(self) -> List<Text> { @sections.map(section => section.id) }
+
 pub fn Plan.section(self, id: Str) -> Section? {
   @sections.first_where(section => section.id == id)
 }

@@ -7,6 +7,13 @@ pub type Noise = quiet | ordinary | loud
 
 pub data Reservation { slot: Slot, people: HeadCount, noise: Noise, room: Room }
 
+// What a leader asks for, before they've chosen a room.
+pub data Need { slot: Slot, people: HeadCount, noise: Noise }
+
+pub fn Need.in_room(self, room: [Text]) -> Reservation {
+  Reservation { slot: @slot, people: @people, noise: @noise, room }
+}
+
 pub type Clash = same_section | noise
 
 table can_be_neighbors(one: Noise, other: Noise) -> Bool {

@@ -4,6 +4,8 @@ import ./plan { Plan, Section, Wall }
 // The ids of its sections.
 pub type Room = List<Text>
 
+pub fn single(section_id: Str) -> Room { [section_id] }
+
 // In the plan's order.
 pub fn sections(plan: Plan, room: [Text]) -> List<Section> {
   plan.sections.filter(section => room.has(section.id))
@@ -22,13 +24,19 @@ pub fn walls_to_open(plan: Plan, room: [Text]) -> List<Wall> {
 // Whether these are different sections of the plan, which make one space once the folding walls
 // between them are open.
 pub fn is_one_piece(plan: Plan, room: [Text]) -> Bool {
-  if room.is_empty() or sections(plan, room).size != room.size { return false }
-  var reached: Room = [room[0]]
-  while room.first_where(id => not reached.has(id) and adjoins(plan, reached, id)) is some(next) {
+  first = room.first() else return false
+  sections(plan, room).size == room.size and reachable(plan, room, first).size == room.size
+}
+
+// The sections that can be joined to `start`, going only through those that are `allowed`.
+pub fn reachable(plan: Plan, allowed: [Text], start: Str) -> Room {
+  var reached = single(start)
+  while allowed.first_where(id => not reached.has(id) and adjoins(plan, reached, id))
+      is some(next) {
     reached.push(next)
   }
 
-  reached.size == room.size
+  reached
 }
 
 // Whether a folding wall lies between a section and any part of the room.

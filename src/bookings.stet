@@ -16,8 +16,7 @@ export mutation book(
   title: Title,
 ) -> Text {
   id = tx.new_id()
-  refusals.check_time(db, wanted.slot, db.hall_time(tx.now))
-  refusals.check_room(db, id, wanted)
+  refusals.check_reservation(db, id, wanted, db.hall_time(tx.now))
   db.bookings.insert(id, Booking { leader_id: tx.user_id, title, reservation: wanted })
   id
 }

@@ -10,17 +10,18 @@ import ./state { State }
 
 const max_days_ahead = 366
 
-pub fn check_time(db: State, wanted: Slot, now: HallTime) {
-  if wanted.began_before(now) { fail calls.invalid("That time has already passed.") }
+pub fn time_problem(db: State, wanted: Slot, now: HallTime) -> Text? {
+  if wanted.began_before(now) { return "That time has already passed." }
   if time.days_between(now.date, wanted.date) > max_days_ahead {
-    fail calls.invalid("The hall can be booked up to a year ahead.")
+    return "The hall can be booked up to a year ahead."
   }
 
-  if not db.settings.is_open_for(wanted) { fail calls.invalid(opening_hours(db)) }
+  if db.settings.is_open_for(wanted) { none } else { opening_hours(db) }
 }
 
 // `id` is the one that the booking has, or is about to get.
-pub fn check_room(db: State, id: Str, wanted: Reservation) {
+pub fn check_reservation(db: State, id: Str, wanted: Reservation, now: HallTime) {
+  if time_problem(db, wanted.slot, now) is some(text) { fail calls.invalid(text) }
   if reason(db, id, wanted) is some(text) { fail calls.invalid(text) }
 }
 

@@ -6,6 +6,7 @@ import ./account_mail
 import ./bookings
 import ./floor
 import ./hall
+import ./offers
 import ./people
 import ./reset
 import ./sample
@@ -24,6 +25,7 @@ pub fn add(edit router: backend.Router) {
   bookings.add_routes(edit router)
   floor.add_routes(edit router)
   hall.add_routes(edit router)
+  offers.add_routes(edit router)
   people.add_routes(edit router)
   reset.add_routes(edit router)
   sample.add_routes(edit router)
