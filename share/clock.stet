@@ -36,6 +36,17 @@ pub fn date_text(date: Date) -> Text {
   "{weekday_name(date).first_bytes(3)} {date.day} {time.month_names[date.month - 1].first_bytes(3)}"
 }
 
+// As in Tuesday 2 March 2027.
+pub fn long_date_text(date: Date) -> Text {
+  "{weekday_name(date)} {date.day} {time.month_names[date.month - 1]} {date.year}"
+}
+
+// This stops at the first and last days that a Date can be.
+pub fn days_after(date: Date, days: Int) -> Date { time.date(date.start_of_day() + 24h * days) }
+
+// The days from the Monday to the Sunday around a date.
+pub fn week_of(date: Date) -> List<Date> { date.monday().through(days_after(date.monday(), 6)) }
+
 expect date_text(Date { year: 2027, month: 12, day: 5 }) == "Sun 5 Dec"
 expect quarters(530, 570).map(it => time_text(it)) == ["09:00", "09:15", "09:30"]
 expect quarters(1430, 1500).map(it => time_text(it)) == ["24:00"]

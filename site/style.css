@@ -13,6 +13,28 @@
 .short-form { max-width: 32rem }
 .pair { display: grid; grid-template-columns: repeat(2, minmax(0, 1fr)); gap: 0.75rem }
 
+.date-buttons { --gap: 0.375rem; flex-wrap: nowrap }
+.date-buttons input { width: auto }
+
+/* Each noise level has its colors, which a section, a wall or anything that's `toned` takes on. */
+.quiet {
+  --tone: light-dark(#d7e6f7, #1e3550);
+  --tone-edge: light-dark(#3f7cc0, #6ea8e6);
+  --tone-text: light-dark(#173c66, #d3e5fa);
+}
+.ordinary {
+  --tone: light-dark(#dcebcd, #283d20);
+  --tone-edge: light-dark(#5c9140, #8cc06c);
+  --tone-text: light-dark(#27481a, #dbeecb);
+}
+.loud {
+  --tone: light-dark(#fbd8c9, #55261a);
+  --tone-edge: light-dark(#d9572b, #f08a63);
+  --tone-text: light-dark(#76250b, #fddccf);
+}
+.toned { background: var(--tone); color: var(--tone-text); print-color-adjust: exact }
+a.toned:hover { box-shadow: inset 0 0 0 1px var(--tone-edge) }
+
 .with-sidebar { display: grid; grid-template-columns: minmax(0, 1fr); gap: 2rem; align-items: start }
 @media (min-width: 56rem) { .with-sidebar { grid-template-columns: minmax(0, 1fr) 21rem } }
 
@@ -36,7 +58,9 @@
   text-decoration: none;
   overflow-wrap: anywhere;
 }
-.tile small { color: inherit; font-size: 0.85em; opacity: 0.8 }
+.tile small { color: inherit; font-size: 0.85em; opacity: 0.85 }
+.tile .detail { display: flex; align-items: center; gap: 0.3em }
+@container (max-width: 6rem) { .tile .detail { display: none } }
 
 .sign-in { width: 100%; max-width: 24rem; margin-inline: auto }
 .signed-out { visibility: hidden }

@@ -15,6 +15,7 @@ test "each route keeps users apart" with scenarios {
     :shared("/_calls/reset/*"),
     :shared("/_calls/floor/current"),
     :shared("/_calls/hall/settings"),
+    :shared("/_calls/calendar/week"),
   ])
 }
 

@@ -81,11 +81,11 @@ test "a wall that's switched to folding is drawn where its sections touch" with 
       keeper.send(Server.floor.add_section(details))
     }
 
-    office = keeper.open_tab("/")
+    office = keeper.open_tab("/plan")
     expect office.texts(css(".wall-switches label")) == ["West / East"]
     office.click("West / East")
 
-    tab = joined("ann").open_tab("/")
+    tab = joined("ann").open_tab("/plan")
     expect tab.texts(css(".section small")) == ["Holds 30", "Holds 20", "Holds 5"]
     expect tab.count(css(".wall-switches")) == 0
     (east, wall) = (tab.bounding_box(css(".section:nth-child(2)")), tab.bounding_box(css(".wall")))
@@ -101,7 +101,7 @@ test "a keeper marks out a section by dragging or by two clicks, changes it and 
     with test_tabs {
   play(() => {
     keeper = signed_in("admin")
-    tab = keeper.open_tab("/")
+    tab = keeper.open_tab("/plan")
     (corner, opposite) = (css(`[data-square="6,2"]`), css(`[data-square="4,4"]`))
     if each(true, false) {
       tab.drag(corner, opposite)

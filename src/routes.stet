@@ -4,6 +4,7 @@ import server/http
 import ./account
 import ./account_mail
 import ./bookings
+import ./calendar
 import ./floor
 import ./hall
 import ./offers
@@ -23,6 +24,7 @@ pub fn config() -> http.Config {
 pub fn add(edit router: backend.Router) {
   account.add_routes(edit router)
   bookings.add_routes(edit router)
+  calendar.add_routes(edit router)
   floor.add_routes(edit router)
   hall.add_routes(edit router)
   offers.add_routes(edit router)

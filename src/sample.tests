@@ -16,7 +16,7 @@ test "a keeper loads the sample hall, but never over their own" with test_tabs {
   play(() => {
     expect joined("ann").send(Server.sample.load()) fails e and e.kind is :forbidden
     keeper = signed_in("admin")
-    tab = keeper.open_tab("/")
+    tab = keeper.open_tab("/plan")
     tab.click("Load a sample hall")
     expect tab.count(css(".section")) == 8 and tab.count(css(".wall")) == 5
     expect not tab.is_visible("Load a sample hall")

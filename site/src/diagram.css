@@ -41,3 +41,25 @@
 /* A folding wall paints over the solid one that the sections have drawn. */
 .wall { display: grid; background: var(--tone, var(--floor)) }
 .wall::before { content: ""; background: var(--timber); mask: var(--zigzag) }
+
+/* An open wall is stacked at each end of its track. */
+.wall.open { position: relative }
+
+.wall.open::before {
+  background: linear-gradient(var(--direction), var(--timber) 9%, transparent 0 91%, var(--timber) 0);
+}
+
+.wall.open::after {
+  content: var(--open-label, "open");
+  position: absolute;
+  top: 50%;
+  left: 50%;
+  translate: -50% -50%;
+  color: var(--tone-text);
+  font-size: 0.6rem;
+  letter-spacing: 0.12em;
+  text-transform: uppercase;
+  white-space: nowrap;
+}
+
+.down .wall.open::after { rotate: -90deg }

@@ -1,18 +1,38 @@
 // Draws the building from above.
 import ../../share/grid { Area, Border }
 import ../../share/plan { Plan, Section }
+import ../../share/reservation { Reservation }
 
-// `frame` is the part of the grid to show, and `label` draws what's inside a section. The children
-// go on the same grid.
-pub view Diagram(plan: Plan, frame: Area, label: view(Section), children: view(), ...div) {
+// `frame` is the part of the grid to show, and `label` draws what's inside a section. The rooms
+// that are `in_use` get their noise level's color, and their walls are drawn open. The children go
+// on the same grid.
+pub view Diagram(
+  plan: Plan,
+  frame: Area,
+  in_use: [Reservation] = [],
+  label: view(Section),
+  children: view(),
+  ...div,
+) {
   <div class="diagram" style.--columns={frame.width} style.--rows={frame.depth} ...>
     for section in plan.sections {
-      <Placed area={section.area} frame={frame} class="section">label(section)</Placed>
+      occupant = in_use.first_where(it => it.room.has(section.id))
+      <Placed area={section.area} frame={frame} class="section {occupant?.noise.name else "free"}">
+        label(section)
+      </Placed>
     }
     for wall in plan.folding_walls key (wall.one, wall.other) {
       border = plan.border(wall) else continue
       <Along border={border} frame={frame}>
-        <span class="wall closed" role="img" aria-label="{plan.wall_name(wall)}: closed"></span>
+        if in_use.first_where(it => wall.is_inside(it.room)) is some(occupant) {
+          <span
+            class="wall open {occupant.noise.name}"
+            role="img"
+            aria-label="{plan.wall_name(wall)}: open"
+          ></span>
+        } else {
+          <span class="wall closed" role="img" aria-label="{plan.wall_name(wall)}: closed"></span>
+        }
       </Along>
     }
     children()

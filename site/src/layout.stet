@@ -37,7 +37,10 @@ pub view Shell(children: view()) in Layout {
     <header>
       <a class="brand" href="/"><Icon name={icons.map}/><span>{@settings.name}</span></a>
       <nav>
-        <NavLink href="/" screens={[""]}><Icon name={icons.pencil_ruler}/>"Floor plan"</NavLink>
+        <NavLink href="/" screens={[""]}><Icon name={icons.clock}/>"Day"</NavLink>
+        <NavLink href="/plan" screens={["plan"]}>
+          <Icon name={icons.pencil_ruler}/>"Floor plan"
+        </NavLink>
       </nav>
       <AccountMenu name={@name} is_keeper={@is_keeper}/>
     </header>

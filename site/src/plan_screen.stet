@@ -7,7 +7,7 @@ import ./diagram { Diagram, SectionLabel }
 import ./layout { Shell }
 import ./plan_editor { PlanEditor }
 
-view PlanScreen() at "/" in Shell {
+view PlanScreen() at "/plan" in Shell {
   live plan = await Server.floor.current()
   live is_keeper = await Server.account.is_keeper()
 

@@ -1,0 +1,37 @@
+// What's on at the hall. Everyone who is signed in sees the same calendar.
+import time { Date }
+import server/backend { Now, User }
+import ../share/clock { HallTime, days_after }
+import ../share/plan { Plan }
+import ../share/reservation { Reservation }
+import ./account
+import ./state { Booking, State }
+
+pub data Entry { key id: Text, title: Text, leader: Text, is_mine: Bool, reservation: Reservation }
+
+pub fn entry(db: State, user: User, id: Str, booking: Booking) -> Entry {
+  Entry {
+    id,
+    title: booking.title,
+    leader: account.name_of(db, booking.leader_id),
+    is_mine: booking.leader_id == user.id,
+    reservation: booking.reservation,
+  }
+}
+
+// `entries` run from the Monday to the Sunday around `date`, earliest first.
+pub data Week { now: HallTime, date: Date, plan: Plan, entries: List<Entry> }
+
+// With no date, it's the hall's today.
+export query week(user: User, db: State, now: Now, date: Date?) -> Week {
+  hall_time = db.hall_time(now)
+  chosen = date else hall_time.date
+  rows =
+    db.bookings.all_by(it => it.date).from(chosen.monday()).through(days_after(chosen.monday(), 6))
+  entries = rows.map(row => entry(db, user, row.key(), row.value()))
+  Week { now: hall_time, date: chosen, plan: db.plan, entries: earliest_first(entries) }
+}
+
+fn earliest_first(entries: [Entry]) -> List<Entry> {
+  entries.sorted_by(it => (it.reservation.slot.date, it.reservation.slot.start))
+}

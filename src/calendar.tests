@@ -1,0 +1,74 @@
+import test_tabs { css }
+import server/scenarios { TestClient, wait }
+import ../share/reservation { reserve }
+import ../share/slot { hours }
+import ./account { joined }
+import ./bookings { booking }
+import ./main { play }
+import ./sample { keeper_of_sample }
+
+with scenarios, test_tabs
+
+// Makes three bookings on Tuesday, one on Sunday and one on the next Monday. Returns Ann and Bo.
+pub fn busy_week() -> (TestClient, TestClient) {
+  (_, ann, bo) = (keeper_of_sample(), joined("ann"), joined("bo"))
+  _ = bo.send(booking("Fair", reserve("middle east studio", slot: hours(14, 17), people: 90)))
+  _ = ann.send(booking("Band", reserve("west middle", :loud)))
+  _ = bo.send(booking("Chess", reserve("library", :quiet, hours(11, 13))))
+  for day in 7..=8 {
+    _ = ann.send(booking("Tea", reserve("kitchen", slot: hours(15, 16, day: day))))
+  }
+
+  (ann, bo)
+}
+
+test "the floor shows who is where at the chosen time, and which walls are open" {
+  play(() => {
+    tab = busy_week().0.open_tab("/")
+    expect tab.is_visible("Monday 1 March 2027") and tab.is_visible("The floor at 09:00")
+    expect tab.count(css(".section strong")) == 0 and tab.count(css(".wall.open")) == 0
+
+    tab.click("Tue 2 Mar, 3 bookings")
+    expect tab.is_visible("The floor at 10:00")
+    expect tab.texts(css(".section.loud small:first-child")) == ["West", "Middle"]
+    expect tab.attribute(css(".wall.open"), "aria-label") == "West / Middle: open"
+
+    tab.type("Slide the time", "705")
+    expect tab.texts(css(".section strong")) == ["Band", "Band", "Chess"]
+    tab.type("Slide the time", "720")
+    expect tab.texts(css(".section strong")) == ["Chess"] and tab.count(css(".wall.open")) == 0
+  })
+}
+
+test "a booking's bars cover its own hours and sections" {
+  play(() => {
+    tab = busy_week().0.open_tab("/?date=2027-03-02")
+    expect tab.texts(css(".bar")) == ["Band", "Chess", "Fair", "Fair"]
+    bar = tab.bounding_box(css(".bar", text: "Band"))
+    expect (bar.x - tab.bounding_box(css(".hour", text: "10:00")).x).abs() < 3.0
+    expect (bar.x + bar.width - tab.bounding_box(css(".hour", text: "12:00")).x).abs() < 3.0
+    expect (bar.y - tab.bounding_box(css(".name", text: "West")).y).abs() < 3.0
+    expect (bar.y + bar.height - tab.bounding_box(css(".name", text: "East")).y).abs() < 3.0
+  })
+}
+
+test "a screen that's left open follows other people's bookings, and the clock" {
+  play(() => {
+    (ann, bo) = busy_week()
+    tab = ann.open_tab("/")
+    _ = bo.send(booking("Coffee", reserve("garden", slot: hours(9, 10, day: 1))))
+    wait(5s)
+    expect tab.texts(css(".section strong")) == ["Coffee"]
+    wait(17m)
+    expect tab.is_visible("The floor at 09:15")
+  })
+}
+
+test "the first and last days of the calendar can be opened" {
+  play(() => {
+    tab = keeper_of_sample().open_tab("/?date=9999-12-31&minute=1440")
+    expect tab.is_visible("The floor at 21:45")
+    tab.visit("/?date=0000-01-01")
+    expect tab.is_visible("The floor at 08:00")
+  })
+}
