@@ -72,3 +72,27 @@ test "the first and last days of the calendar can be opened" {
     expect tab.is_visible("The floor at 08:00")
   })
 }
+
+test "the day lists the walls to move, in order" {
+  play(() => {
+    tab = busy_week().0.open_tab("/")
+    expect tab.is_visible("Every folding wall stays closed all day.")
+    tab.click("Next day")
+    expect tab.texts(css(".wall-moves div > span")) == [
+      "Open West / Middle",
+      "Close West / Middle",
+      "Open Middle / East",
+      "Open East / Studio",
+      "Close Middle / East",
+      "Close East / Studio",
+    ]
+    expect tab.texts(css(".wall-moves small")) == [
+      "By 10:00",
+      "Between 12:00 and 14:00",
+      "Between 12:00 and 14:00",
+      "By 14:00",
+      "After 17:00",
+      "After 17:00",
+    ]
+  })
+}

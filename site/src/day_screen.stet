@@ -12,6 +12,7 @@ import ../../src/hall
 import ./floor_at { FloorAt }
 import ./layout { Shell }
 import ./timeline { Timeline }
+import ./wall_list { WallList }
 
 view DayScreen(date: Date? = none, edit minute: Minute? = none) at "/" in Shell {
   live week = await Server.calendar.week(date)
@@ -35,7 +36,10 @@ view DayScreen(date: Date? = none, edit minute: Minute? = none) at "/" in Shell 
     </div>
   } else {
     <WeekStrip week={@week}/>
-    <FloorAt plan={@week.plan} entries={@entries} moment={@moment}/>
+    <div class="with-sidebar">
+      <FloorAt plan={@week.plan} entries={@entries} moment={@moment}/>
+      <WallList plan={@week.plan} entries={@entries}/>
+    </div>
     <Timeline
       plan={@week.plan}
       entries={@entries}
