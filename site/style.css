@@ -36,7 +36,13 @@
 a.toned:hover { box-shadow: inset 0 0 0 1px var(--tone-edge) }
 
 .with-sidebar { display: grid; grid-template-columns: minmax(0, 1fr); gap: 2rem; align-items: start }
-@media (min-width: 56rem) { .with-sidebar { grid-template-columns: minmax(0, 1fr) 21rem } }
+@media (min-width: 56rem) {
+  .with-sidebar { grid-template-columns: minmax(0, 1fr) 21rem }
+  .with-sidebar.first { grid-template-columns: 21rem minmax(0, 1fr) }
+}
+
+.facts { display: grid; grid-template-columns: fit-content(35%) minmax(0, 1fr); gap: 0.5rem 1.25rem; margin: 0 }
+.facts dd { margin: 0; overflow-wrap: anywhere }
 
 .wall-switches { display: grid; grid-template-columns: repeat(auto-fill, minmax(17rem, 1fr)); gap: 0.75rem }
 

@@ -1,4 +1,5 @@
-import server/scenarios { TestClient }
+import test_tabs { BrowserTab, css }
+import server/scenarios { TestClient, wait }
 import ../share/plan { HeadCount }
 import ../share/reservation { reserve }
 import ../share/slot { hours }
@@ -6,6 +7,7 @@ import ./account { joined }
 import ./bookings { booking }
 import ./main { play }
 import ./sample { keeper_of_sample }
+import ./calendar
 
 with scenarios
 
@@ -61,5 +63,78 @@ test "a request that could never be met says why" {
     _ = keeper_of_sample()
     expect ask(ann, 181).refusal == "The hall's largest room holds 180."
     expect ask(ann, 5, slot: hours(8, 10, day: 1)).refusal == "That time has already passed."
+  })
+}
+
+// ## Through the page
+
+// Asks for Tuesday from 10:00 to 11:00.
+pub fn open_finder(leader: TestClient, people: Int, noise: Str) -> BrowserTab {
+  tab = leader.open_tab("/find?date=2027-03-02&start=600")
+  tab.type("People", "{people}")
+  tab.click(noise)
+  tab
+}
+
+test "a leader books a joined room once, even if the reply is lost" with test_tabs {
+  play(() => {
+    (_, ann) = (keeper_of_sample(), joined("ann"))
+    tab = open_finder(ann, 70, "Loud")
+    tab.type("Until", "12:00")
+    tab.type("From", "18:00")
+    expect tab.texts(css(".offer strong")) == ["West + Middle", "East + Studio", "Middle + East"]
+    expect tab.texts(css(".offer small")) == [70, 75, 80].map(it => "Holds {it}, with 1 wall open")
+    tab.click("Choose East + Studio")
+    tab.type("What's it for?", "Ceilidh")
+    tab.set_network(each(:ok, :lost_reply(1)))
+    tab.click("Book it")
+    wait(45s)
+    expect tab.texts(css(".section.loud strong")) == ["Ceilidh", "Ceilidh"]
+    expect ann.send(Server.calendar.week(none)).entries.map(it => it.reservation)
+      == [reserve("east studio", :loud, hours(18, 20), people: 70)]
+  })
+}
+
+test "of two leaders who are offered neighboring rooms, the second is told of the first"
+    with test_tabs {
+  play(() => {
+    _ = keeper_of_sample()
+    (drums, yoga) = (open_finder(joined("ann"), 20, "Loud"), open_finder(joined("bo"), 20, "Quiet"))
+    drums.click("Choose Garden")
+    yoga.click("Choose Studio")
+    drums.type("What's it for?", "Drums")
+    yoga.type("What's it for?", "Yoga")
+    drums.click("Book it")
+    yoga.click("Book it")
+    expect yoga.has_text(css("dialog"), "“Drums” is loud, and already has Garden")
+    yoga.click("Back")
+    wait(5s)
+    expect yoga.texts(css(".offer strong")) == ["Middle", "West", "East"]
+    expect yoga.texts(css(".offers dt")) == ["Garden", "Studio"]
+    expect yoga.texts(css(".offers dd")) == [
+      "Taken by Drums (Tue 2 Mar, 10:00–11:00)",
+      "A folding wall away from Drums, which is loud (Tue 2 Mar, 10:00–11:00)",
+    ]
+  })
+}
+
+test "a suggested time can be taken with one press" with test_tabs {
+  play(() => {
+    (_, ann) = (keeper_of_sample(), joined("ann"))
+    _ = ann.send(booking("Band", reserve("middle")))
+    tab = open_finder(ann, 180, "Ordinary")
+    expect tab.texts(css(".empty button")) == ["Try 09:00–10:00", "Try 12:00–13:00"]
+    tab.click("Try 12:00–13:00")
+    expect tab.is_visible("Rooms for 180 people on Tue 2 Mar, 12:00–13:00")
+  })
+}
+
+test "the form begins at the next hour that the hall is open" with test_tabs {
+  play(() => {
+    keeper = keeper_of_sample()
+    expect keeper.open_tab("/find?date=2020-01-01")
+      .is_visible("Rooms for 10 people on Mon 1 Mar, 10:00–11:00")
+    wait(12h)
+    expect keeper.open_tab("/find").is_visible("Rooms for 10 people on Tue 2 Mar, 08:00–09:00")
   })
 }

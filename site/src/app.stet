@@ -5,6 +5,7 @@ import site
 import ./layout { Porch }
 import ./account_screen
 import ./day_screen
+import ./find_screen
 import ./plan_screen
 import ./people_screen
 import ./reset_screens

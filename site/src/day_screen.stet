@@ -28,7 +28,13 @@ view DayScreen(date: Date? = none, edit minute: Minute? = none) at "/" in Shell 
   }
 
   <title>"{date_text(@week.date)} at {@settings.name}"</title>
-  <header><h1>{long_date_text(@week.date)}</h1><DayButtons date={@week.date}/></header>
+  <header>
+    <h1>{long_date_text(@week.date)}</h1>
+    <DayButtons date={@week.date}/>
+    <a class="button primary wide-only" href="/find?date={@week.date}&start={@moment.minute}">
+      "Book a room"
+    </a>
+  </header>
   if @week.plan.sections.is_empty() {
     <div class="empty">
       <p>"Rooms can be booked once the keeper has drawn the floor plan."</p>

@@ -63,3 +63,6 @@
 }
 
 .down .wall.open::after { rotate: -90deg }
+
+.thumbnail { --solid: 2px; --strip: 6px; --tallest: 8rem; --open-label: "" }
+.thumbnail .section:not(.free), .thumbnail .wall.open { background: color-mix(in srgb, var(--tone-edge) 45%, var(--tone)) }

@@ -65,3 +65,12 @@ view Along(border: Border, frame: Area, children: view()) {
 pub view SectionLabel(section: Section) {
   <span class="tile"><strong>{section.name}</strong><small>"Holds {section.capacity}"</small></span>
 }
+
+// The building with one room picked out. A small one has no words on it.
+pub view RoomDiagram(plan: Plan, shown: Reservation, is_small: Bool = false) {
+  <Diagram plan={plan} frame={plan.outline()} in_use={[shown]} class.thumbnail={is_small}>
+    view label(section) {
+      if not is_small { <SectionLabel section={section}/> }
+    }
+  </Diagram>
+}

@@ -1,0 +1,86 @@
+// Where a leader asks for a room, and books one of those that are offered.
+import router
+import time { Date }
+import widgets/dialog
+import widgets/toasts
+import ../../share/clock { HallTime, Minute, days_after, quarter_hour }
+import ../../share/hall_settings { Settings }
+import ../../share/plan { Plan }
+import ../../share/reservation { Reservation }
+import ../../share/rooms
+import ../../src/bookings
+import ../../src/floor
+import ../../src/hall
+import ./layout { Field, Shell }
+import ./need_fields { Asked, NeedFields }
+import ./noise { NoiseBadge }
+import ./offer_list { OfferList }
+
+view FindScreen(date: Date? = none, start: Minute? = none) at "/find" in Shell {
+  live plan = await Server.floor.current()
+  live settings = await Server.hall.settings()
+  live now = await Server.hall.time_now()
+  var asked =
+    first_guess(HallTime { date: date else @now.date, minute: start else 0 }, @now, @settings)
+  var chosen: Reservation? = none
+
+  <title>"Find a room"</title>
+  <h1>"Find a room"</h1>
+  <div class="with-sidebar first">
+    <div class="card stack"><NeedFields asked={edit @asked} settings={@settings}/></div>
+    if @asked.need() is some(need) {
+      <OfferList
+        plan={@plan}
+        need={need}
+        on.choose={@chosen = value}
+        on.retime={@asked.start_at(value.start, @settings.closes)}
+      />
+    } else {
+      <p class="empty">"Enter a date, and a number of people from 1 to 5,000."</p>
+    }
+  </div>
+  if @chosen is some(wanted) {
+    <BookDialog plan={@plan} wanted={wanted} on.close={@chosen = none}/>
+  }
+}
+
+// The form begins with the first hour from `wish` on that's still to come, and when the hall is
+// open.
+fn first_guess(wish: HallTime, now: HallTime, settings: Settings) -> Asked {
+  next_hour = (now.minute / 60 + 1) * 60
+  var date = if wish.date > now.date { wish.date } else { now.date }
+  var start = max(max(wish.minute, settings.opens), if date == now.date { next_hour } else { 0 })
+  if start >= settings.closes { (date, start) = (days_after(date, 1), settings.opens) }
+  Asked { date, start, end: min(start + 60, settings.closes), people: 10, noise: :ordinary }
+}
+
+view BookDialog(plan: Plan, wanted: Reservation, on.close) {
+  live name = rooms.name(plan, wanted.room)
+
+  <dialog.Dialog aria-label="Book {@name}" on.close={on.close()}>
+    <form
+      on.submit={
+        _ = await Server.bookings.book(wanted, form)
+        toasts.show("{@name} is booked.", kind: :success)
+        router.push("/?date={wanted.slot.date}&minute={wanted.slot.start}")
+      }
+    >
+      <h2>"Book {@name}"</h2>
+      <p class="row">
+        "{wanted.slot.text()}, for {wanted.people.with_noun("person", "people")}"
+        <NoiseBadge noise={wanted.noise}/>
+      </p>
+      <Field
+        label="What's it for?"
+        name="title"
+        placeholder="Everyone sees this on the calendar"
+        required
+        autofocus
+      />
+      <footer>
+        <button type="button" on.click={on.close()}>"Back"</button>
+        <button class="primary">"Book it"</button>
+      </footer>
+    </form>
+  </dialog.Dialog>
+}

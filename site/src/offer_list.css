@@ -1,0 +1,25 @@
+ul {
+  display: grid;
+  grid-template-columns: repeat(auto-fill, minmax(min(13rem, 45%), 1fr));
+  gap: 0.75rem;
+  margin: 0;
+  padding: 0;
+  list-style: none;
+}
+
+li { display: grid; margin: 0 }
+
+.offer {
+  display: flex;
+  flex-direction: column;
+  align-items: stretch;
+  justify-content: start;
+  gap: 0;
+  padding: 0.9rem;
+  border: 1px solid var(--border);
+  background: var(--card);
+  text-align: start;
+}
+
+.offer:hover { border-color: var(--primary); box-shadow: 0 0 0 1px var(--primary) }
+.room { margin-top: 0.7rem; overflow-wrap: anywhere }
