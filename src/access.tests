@@ -1,38 +1,77 @@
+import calls { Edit }
 import server/access_test { Customer }
-import server/scenarios { anonymous }
+import server/scenarios { TestClient, anonymous }
 import server/two_worlds
+import ../share/reservation { Need, reserve }
+import ../share/slot { hours }
 import ./account { joined, signed_in }
+import ./bookings { Details }
 import ./main { play }
 import ./people { invited }
+import ./sample { keeper_of_sample }
+import ./offers
 
-// This fails if a user can see or change what's another's, or use what's only for staff. It finds
-// each export by itself, so keep it when you replace the example. If the app is meant to share
-// something, list that here.
+// This fails if a leader can see or change what's another's, or use what's only for keepers. It
+// finds each export by itself. What's listed is the calendar, which everyone shares.
 test "each route keeps users apart" with scenarios {
   set_time_limit(5m)
-  access_test.run(play, set_up_users, [
+  access_test.run(in_sample_hall, set_up_users, [
     :shared("/_calls/account/join"),
     :shared("/_calls/reset/*"),
     :shared("/_calls/floor/current"),
     :shared("/_calls/hall/settings"),
     :shared("/_calls/calendar/week"),
+    :shared("/_calls/bookings/show"),
+    :shared("/_calls/offers/find"),
   ])
 }
 
-// The test above lets a `:shared` route send anything. This one plays a scene twice, changing only
-// a secret, and fails if any route then sends an outsider something different. Copy it for each
-// thing that your app hides, such as a private title or a bid.
-test "only staff can tell what a member's email address is" with scenarios {
+// The test above lets a `:shared` route send anything. These play a scene twice, changing only a
+// secret, and fail if any route then sends an outsider something different.
+test "only keepers can tell what a member's email address is" with scenarios {
   set_time_limit(5m)
   two_worlds.run(play, worlds => {
-    (admin, (bo, _)) = (signed_in("admin"), invited("bo"))
+    (admin, (bo, _)) = (keeper_of_sample(), invited("bo"))
     _ = worlds.secretly_either(
       owner: admin,
       outsiders: [bo, anonymous()],
       () => admin.post_call(Server.people.invite("Ann", "ann@example.com", :leader)),
       () => admin.post_call(Server.people.invite("Ann", "amy@example.com", :leader)),
     )
+    use_the_hall(bo, "east")
   })
+}
+
+test "another leader can't tell whether a booking has a note" with scenarios {
+  set_time_limit(5m)
+  two_worlds.run(play, worlds => {
+    (_, ann, bo) = (keeper_of_sample(), joined("ann"), joined("bo"))
+    (plain, noted) = (Details { title: "Band" }, Details { title: "Band", note: "Ring 555 0100" })
+    id = ann.send(Server.bookings.book(reserve("west"), plain))
+    _ = worlds.secretly(
+      owner: ann,
+      outsiders: [copy bo, anonymous()],
+      () => ann.post_call(Server.bookings.describe(id, Edit.of(plain, noted))),
+    )
+    _ = bo.post_call(Server.bookings.describe(id, Edit.of(noted, plain)))
+    use_the_hall(bo, "east")
+  })
+}
+
+fn in_sample_hall(scene: fn()) {
+  play(() => {
+    _ = keeper_of_sample()
+    scene()
+  })
+}
+
+// Makes each of a leader's calls once, since these tests can't make up arguments that would work.
+fn use_the_hall(leader: TestClient, section: Str) {
+  _ = leader.send(Server.offers.find(Need { slot: hours(10, 12), people: 10, noise: :quiet }))
+  (first, second) =
+    (Details { title: "Club" }, Details { title: "Club", note: "Chairs in {section}" })
+  id = leader.send(Server.bookings.book(reserve(section), first))
+  _ = leader.send(Server.bookings.describe(id, Edit.of(first, second)))
 }
 
 // List what a lower role may use after `except`, so that a route that's added later is refused too.
@@ -48,6 +87,8 @@ fn set_up_users(name: Str) -> Customer {
   expect signed_out.post("/_calls/sign_out", "").status() == 204
   ((clerk, _), (leaver, leaver_id)) =
     (invited("clerk-{name}", :keeper), invited("left-{name}", :keeper))
+  is_first = name == access_test.names[0]
+  use_the_hall(user, if is_first { "west" } else { "east" })
   Customer {
     people: [user],
     staff: [copy admin, copy clerk],  // They may see every user's data.

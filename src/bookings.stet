@@ -1,22 +1,67 @@
-// Making a booking.
-import server/backend { Tx, User }
+// Making a booking, looking at it and changing it.
+import calls { Edit }
+import server/backend { Now, Tx, User }
+import server/private_rows { Private }
 import ../share/reservation { Reservation }
+import ./access { Action }
+import ./calendar { Entry }
 import ./refusals
-import ./state { Booking, State }
+import ./state { Booking, Note, NoteText, State, Title }
 
-pub type Title = state.Title
+pub data Details { title: Title, note: NoteText = "" }
 
 // Returns the booking's id. Changes are saved one at a time, so of two requests that clash, the
 // second finds the first in its way.
 export mutation book(
-  _user: User,
+  user: User,
   edit db: State,
   edit tx: Tx,
   wanted: Reservation,
-  title: Title,
+  details: Details,
 ) -> Text {
   id = tx.new_id()
   refusals.check_reservation(db, id, wanted, db.hall_time(tx.now))
-  db.bookings.insert(id, Booking { leader_id: tx.user_id, title, reservation: wanted })
+  db.bookings.insert(id, Booking { leader_id: user.id, title: details.title, reservation: wanted })
+  save_note(edit db, user, id, details.note)
   id
+}
+
+// The note is empty for someone who may not read it.
+pub data Shown { entry: Entry, details: Details, allowed: List<Action> }
+
+export query show(user: User, db: State, now: Now, id: Text) -> Shown {
+  hall_time = db.hall_time(now)
+  saved = access.booking(db, user, id, :see, hall_time)
+  Shown {
+    entry: calendar.entry(db, user, id, saved),
+    details: Details { title: saved.title, note: note_for(db, user, id) },
+    allowed: Action.all.filter(action => access.refusal(user, saved, action, hall_time) is none),
+  }
+}
+
+export mutation describe(
+  user: User,
+  edit db: State,
+  now: Now,
+  id: Text,
+  change: Edit<Details>,
+) -> Details {
+  saved = access.booking(db, user, id, :describe, db.hall_time(now))
+  details = change.over(Details { title: saved.title, note: note_for(db, user, id) })
+  db.bookings.put(id, Booking { ..saved, title: details.title })
+  save_note(edit db, user, id, details.note)
+  details
+}
+
+fn note_for(db: State, user: User, id: Str) -> NoteText {
+  stored = db.notes.get(id) else return ""
+  access.opened(user, stored)?.text else ""
+}
+
+fn save_note(edit db: State, leader: User, id: Str, text: NoteText) {
+  if text.is_empty() {
+    db.notes.remove(id)
+  } else {
+    db.notes.put(id, Private(leader.id, Note { text }))
+  }
 }

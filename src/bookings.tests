@@ -1,5 +1,6 @@
 import calls { Edit, ExportCall, Seen }
 import tasks
+import test_tabs { css }
 import server/scenarios { TestClient, anonymous, kill, start, wait }
 import ../share/hall_settings { Settings }
 import ../share/plan { SectionDetails }
@@ -14,7 +15,7 @@ import ./floor
 with scenarios
 
 pub fn booking(title: Title, wanted: Reservation) -> ExportCall<Text> {
-  Server.bookings.book(wanted, title)
+  Server.bookings.book(wanted, Details { title })
 }
 
 // Sends a call that should be refused, and returns what the person is told.
@@ -118,5 +119,33 @@ test "a keeper can't change the hall under a booking until it has ended" {
     for change in rebuilding { expect refusal(keeper, change).starts_with(because) }
     wait(1h)
     for change in rebuilding { keeper.send(change) }
+  })
+}
+
+test "a leader edits a booking, and only they and the keeper see its note" with test_tabs {
+  play(() => {
+    (keeper, ann, bo) = (keeper_of_sample(), joined("ann"), joined("bo"))
+    id = ann.send(booking("Band", reserve("west middle", :loud, people: 55)))
+    tab = ann.open_tab("/?date=2027-03-02")
+    tab.click(css(".bar"))
+    tab.click("Edit title or note")
+    tab.type("What's it for?", "Brass band")
+    tab.type("Note for the keeper", "Ring 555 0100")
+    tab.click("Save")
+    expect tab.texts(css("h1")) == ["Brass band"]
+
+    public: List<Text> = ["West + Middle", "West / Middle", "55, with room for 70", "Loud", "ann"]
+    expect tab.texts(css("dd")) == public + ["Ring 555 0100"]
+    expect keeper.open_tab("/bookings/{id}").texts(css("dd")) == public + ["Ring 555 0100"]
+    expect bo.open_tab("/bookings/{id}").texts(css("dd")) == public
+
+    renaming = Server.bookings.describe(
+      id,
+      Edit.of(Details { title: "Brass band" }, Details { title: "Mine" }),
+    )
+    for other in [bo, keeper] {
+      expect not other.open_tab("/bookings/{id}").is_visible("Edit title or note")
+      expect refusal(other, renaming) == "Only its leader can change that booking."
+    }
   })
 }

@@ -9,7 +9,7 @@ pub State is saved_state.Stored {
 
   fn rules(before: State, after: State, edit tx: saved_state.Tx) {
     // A new table won't compile until it's listed here.
-    State { names, settings, plan, bookings } = after
+    State { names, settings, plan, bookings, notes } = after
     is_keeper = tx.role >= Role.keeper.rank()
     now = after.hall_time(tx.now)
 
@@ -55,6 +55,14 @@ pub State is saved_state.Stored {
       )
     kept_past_is_fixed = tx.keeps_rule("the past doesn't change", past_is_fixed)
     proved require kept_past_is_fixed
+
+    only_own_notes = notes.all_changes(before.notes, (id, _, note) => {
+      booking = bookings.get(id) else return note is none
+      booking.leader_id == tx.user_id and (note is none or note?.owner == tx.user_id)
+    })
+
+    kept_own_notes = tx.keeps_rule("only its leader writes a booking's note", only_own_notes)
+    proved require kept_own_notes
 
     // A change to the hall may set its clock back, so that has to end in peace however it began.
     if not tx.skips_proof {

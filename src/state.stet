@@ -5,6 +5,7 @@ part rules
 import time { Date }
 import tzdata
 import server/members
+import server/private_rows { Private }
 import server/saved_state
 import server/store
 import ../share/clock { HallTime, quarter_hour }
@@ -30,12 +31,18 @@ pub BookingIndexes is store.Indexes<Text, Booking> {
   fn add_keys(edit self, _id: Text, booking: Booking) { @date.add(booking.reservation.slot.date) }
 }
 
+pub type NoteText = Text where it.char_count() <= 500, "Keep the note to 500 characters."
+
+// What a leader tells the keepers about a booking.
+pub data Note { text: NoteText }
+
 pub type State {
   // By user id. Show these to others, and not email addresses.
   pub names: store.Table<Text, UserName> = store.Table(),
   pub settings: Settings = Settings {},
   pub plan: Plan = Plan {},
   pub bookings: store.Table<Text, Booking, store.InMemory, BookingIndexes> = store.Table(),
+  pub notes: store.Table<Text, Private<Note>> = store.Table(),  // by booking id
 }
 
 pub State is store.Tables

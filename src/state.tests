@@ -68,3 +68,13 @@ test "the past doesn't change" {
   expect not may_put("ann", "over", booked_by("ann", reserve("d")))
   expect not may_put("ann", "new", booked_by("ann", reserve("d", slot: hours(8, 10, day: 1))))
 }
+
+test "only its leader writes a booking's note" {
+  note = Note { text: "Chairs" }
+  expect is_allowed("ann", current => current.notes.put("band", Private("ann", note)))
+  expect not is_allowed("ann", current => current.notes.put("band", Private("bo", note)))
+  expect not is_allowed(
+    "bo",
+    current => current.notes.put(each("band", "gone"), Private("bo", note)),
+  )
+}

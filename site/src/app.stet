@@ -4,6 +4,7 @@ import calls { CallError }
 import site
 import ./layout { Porch }
 import ./account_screen
+import ./booking_screen
 import ./day_screen
 import ./find_screen
 import ./plan_screen

@@ -1,4 +1,5 @@
 // Where a leader asks for a room, and books one of those that are offered.
+import editing { Draft }
 import router
 import time { Date }
 import widgets/dialog
@@ -8,10 +9,11 @@ import ../../share/hall_settings { Settings }
 import ../../share/plan { Plan }
 import ../../share/reservation { Reservation }
 import ../../share/rooms
-import ../../src/bookings
+import ../../src/bookings { Details }
 import ../../src/floor
 import ../../src/hall
-import ./layout { Field, Shell }
+import ./details_fields { DetailsFields }
+import ./layout { Shell }
 import ./need_fields { Asked, NeedFields }
 import ./noise { NoiseBadge }
 import ./offer_list { OfferList }
@@ -56,9 +58,12 @@ fn first_guess(wish: HallTime, now: HallTime, settings: Settings) -> Asked {
 
 view BookDialog(plan: Plan, wanted: Reservation, on.close) {
   live name = rooms.name(plan, wanted.room)
+  var draft = Draft<Details>.blank()
 
   <dialog.Dialog aria-label="Book {@name}" on.close={on.close()}>
     <form
+      edits={edit @draft}
+      key={1}
       on.submit={
         _ = await Server.bookings.book(wanted, form)
         toasts.show("{@name} is booked.", kind: :success)
@@ -70,13 +75,7 @@ view BookDialog(plan: Plan, wanted: Reservation, on.close) {
         "{wanted.slot.text()}, for {wanted.people.with_noun("person", "people")}"
         <NoiseBadge noise={wanted.noise}/>
       </p>
-      <Field
-        label="What's it for?"
-        name="title"
-        placeholder="Everyone sees this on the calendar"
-        required
-        autofocus
-      />
+      <DetailsFields details={edit @draft}/>
       <footer>
         <button type="button" on.click={on.close()}>"Back"</button>
         <button class="primary">"Book it"</button>

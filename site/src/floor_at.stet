@@ -34,11 +34,11 @@ pub view FloorAt(plan: Plan, entries: [Entry], moment: HallTime) {
 }
 
 view Occupant(section: Section, entry: Entry) {
-  <span class="tile">
+  <a class="tile" href="/bookings/{entry.id}">
     <small>{section.name}</small>
     <strong>{entry.title}</strong>
     <small class="detail">
       <NoiseIcon noise={entry.reservation.noise}/>{entry.reservation.slot.hours_text()}
     </small>
-  </span>
+  </a>
 }

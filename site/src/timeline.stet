@@ -41,7 +41,8 @@ pub view Timeline(plan: Plan, entries: [Entry], hours: Slot, minute: Minute, on.
 view Bar(entry: Entry, hours: Slot, rows: (Int, Int)) {
   live slot = entry.reservation.slot
 
-  <span
+  <a
+    href="/bookings/{entry.id}"
     class="bar toned {entry.reservation.noise.name}"
     style.grid-column="{column_at(hours, @slot.start)} / {column_at(hours, @slot.end)}"
     style.grid-row="{rows.0 + first_row} / span {rows.1}"
@@ -49,7 +50,7 @@ view Bar(entry: Entry, hours: Slot, rows: (Int, Int)) {
   >
     <NoiseIcon noise={entry.reservation.noise}/>
     <span>{entry.title}</span>
-  </span>
+  </a>
 }
 
 // The grid's first row has the hours, and its first column the sections' names.

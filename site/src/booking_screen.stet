@@ -1,0 +1,87 @@
+// One booking, with its room on the floor plan.
+import editing { Draft }
+import widgets/dialog
+import ../../share/clock { long_date_text }
+import ../../share/plan { Plan }
+import ../../share/rooms
+import ../../src/bookings { Details, Shown }
+import ../../src/floor
+import ./details_fields { DetailsFields }
+import ./diagram { RoomDiagram }
+import ./layout { Shell }
+import ./noise { NoiseBadge }
+
+view BookingScreen(id: Text) at "/bookings/{id}" in Shell {
+  live shown = await Server.bookings.show(id)
+  live plan = await Server.floor.current()
+  live slot = @shown.entry.reservation.slot
+  var is_editing = false
+
+  <title>{@shown.entry.title}</title>
+  <header>
+    <hgroup>
+      <h1>{@shown.entry.title}</h1>
+      <p>
+        <a href="/?date={@slot.date}&minute={@slot.start}">
+          "{long_date_text(@slot.date)}, {@slot.hours_text()}"
+        </a>
+      </p>
+    </hgroup>
+    if @shown.allowed.has(:describe) {
+      <button on.click={@is_editing = true}>"Edit title or note"</button>
+    }
+  </header>
+  <div class="with-sidebar">
+    <div class="card"><RoomDiagram plan={@plan} shown={@shown.entry.reservation}/></div>
+    <div class="card"><Facts plan={@plan} shown={@shown}/></div>
+  </div>
+  if @is_editing {
+    <EditDialog id={id} details={@shown.details} on.close={@is_editing = false}/>
+  }
+}
+
+view Facts(plan: Plan, shown: Shown) {
+  live booked = shown.entry.reservation
+  live walls = rooms.walls_to_open(plan, @booked.room).map(wall => plan.wall_name(wall))
+
+  <dl class="facts">
+    <dt>"Room"</dt>
+    <dd>{rooms.name(plan, @booked.room)}</dd>
+    <dt>"Walls to open"</dt>
+    <dd>
+      if @walls.is_empty() { "None" } else { {@walls.join(", ")} }
+    </dd>
+    <dt>"People"</dt>
+    <dd>"{@booked.people}, with room for {rooms.capacity(plan, @booked.room)}"</dd>
+    <dt>"Noise"</dt>
+    <dd><NoiseBadge noise={@booked.noise}/></dd>
+    <dt>"Leader"</dt>
+    <dd>{shown.entry.leader}</dd>
+    if not shown.details.note.is_blank() {
+      <dt>"Note"</dt>
+      <dd style.white-space="pre-line">{shown.details.note}</dd>
+    }
+  </dl>
+}
+
+view EditDialog(id: Text, details: Details, on.close) {
+  var draft = Draft.of(details)
+
+  <dialog.Dialog aria-label="Edit this booking" on.close={on.close()}>
+    <form
+      edits={edit @draft}
+      key={id}
+      on.submit={
+        await Server.bookings.describe(id, form)
+        on.close()
+      }
+    >
+      <h2>"Edit this booking"</h2>
+      <DetailsFields details={edit @draft}/>
+      <footer>
+        <button type="button" on.click={on.close()}>"Back"</button>
+        <button class="primary">"Save"</button>
+      </footer>
+    </form>
+  </dialog.Dialog>
+}
