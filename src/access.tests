@@ -47,7 +47,7 @@ test "another leader can't tell whether a booking has a note" with scenarios {
   two_worlds.run(play, worlds => {
     (_, ann, bo) = (keeper_of_sample(), joined("ann"), joined("bo"))
     (plain, noted) = (Details { title: "Band" }, Details { title: "Band", note: "Ring 555 0100" })
-    id = ann.send(Server.bookings.book(reserve("west"), plain))
+    id = ann.send(Server.bookings.book(reserve("west"), 1, plain))[0]
     _ = worlds.secretly(
       owner: ann,
       outsiders: [copy bo, anonymous()],
@@ -67,10 +67,11 @@ fn in_sample_hall(scene: fn()) {
 
 // Makes each of a leader's calls once, since these tests can't make up arguments that would work.
 fn use_the_hall(leader: TestClient, section: Str) {
-  _ = leader.send(Server.offers.find(Need { slot: hours(10, 12), people: 10, noise: :quiet }))
+  need = Need { slot: hours(10, 12), people: 10, noise: :quiet }
+  _ = leader.send(Server.offers.find(offers.Search { need }))
   (first, second) =
     (Details { title: "Club" }, Details { title: "Club", note: "Chairs in {section}" })
-  id = leader.send(Server.bookings.book(reserve(section), first))
+  id = leader.send(Server.bookings.book(reserve(section), 2, first))[0]
   _ = leader.send(Server.bookings.describe(id, Edit.of(first, second)))
 }
 

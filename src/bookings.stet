@@ -3,6 +3,7 @@ import calls { Edit }
 import server/backend { Now, Tx, User }
 import server/private_rows { Private }
 import ../share/reservation { Reservation }
+import ../share/slot { Weeks }
 import ./access { Action }
 import ./calendar { Entry }
 import ./refusals
@@ -10,20 +11,33 @@ import ./state { Booking, Note, NoteText, State, Title }
 
 pub data Details { title: Title, note: NoteText = "" }
 
-// Returns the booking's id. Changes are saved one at a time, so of two requests that clash, the
-// second finds the first in its way.
+// Books every week or none, and returns the bookings' ids. Changes are saved one at a time, so of
+// two requests that clash, the second finds the first in its way.
 export mutation book(
   user: User,
   edit db: State,
   edit tx: Tx,
-  wanted: Reservation,
+  first: Reservation,
+  weeks: Weeks,
   details: Details,
-) -> Text {
-  id = tx.new_id()
-  refusals.check_reservation(db, id, wanted, db.hall_time(tx.now))
-  db.bookings.insert(id, Booking { leader_id: user.id, title: details.title, reservation: wanted })
-  save_note(edit db, user, id, details.note)
-  id
+) -> List<Text> {
+  (series_id, now) = (tx.new_id(), db.hall_time(tx.now))
+  var ids = List<Text>()
+  for week in first.slot.weekly(weeks) {
+    (id, wanted) = (tx.new_id(), Reservation { ..first, slot: week })
+    refusals.check_reservation(db, id, wanted, now)
+    db.bookings.insert(id, Booking {
+      leader_id: user.id,
+      series_id,
+      title: details.title,
+      reservation: wanted,
+    })
+
+    save_note(edit db, user, id, details.note)
+    ids.push(id)
+  }
+
+  ids
 }
 
 // The note is empty for someone who may not read it.

@@ -14,8 +14,8 @@ import ./floor
 
 with scenarios
 
-pub fn booking(title: Title, wanted: Reservation) -> ExportCall<Text> {
-  Server.bookings.book(wanted, Details { title })
+pub fn booking(title: Title, wanted: Reservation, weeks: Weeks = 1) -> ExportCall<List<Text>> {
+  Server.bookings.book(wanted, weeks, Details { title })
 }
 
 // Sends a call that should be refused, and returns what the person is told.
@@ -99,6 +99,30 @@ test "a time that has passed, is over a year off or is out of hours is refused" 
   })
 }
 
+test "a weekly booking is made for every week or for none" {
+  play(() => {
+    (_, ann, bo) = (keeper_of_sample(), joined("ann"), joined("bo"))
+    _ = bo.send(booking("Vote", reserve("west", slot: hours(8, 22, day: 16))))
+    expect refusal(ann, booking("Yoga", reserve("west"), weeks: 3))
+      == "“Vote” already has West on Tue 16 Mar, 08:00–22:00."
+    expect ann.send(booking("Yoga", reserve("west"), weeks: 2)).size == 2
+    expect refusal(bo, booking("Vote", reserve("west", slot: hours(8, 22, day: 9))))
+      .starts_with("“Yoga”")
+  })
+}
+
+test "a weekly booking is saved once and whole, even if the server crashes or its disk fails" {
+  set_time_limit(2m)
+  play(() => {
+    _ = keeper_of_sample()
+    ann = joined("ann").with_header("idempotency-key", "first-booking")
+    _ = simulate(() => ann.post_call(booking("Yoga", reserve("west"), weeks: 2)))
+    _ = ann.send(booking("Yoga", reserve("west"), weeks: 2))
+    expect [2, 9, 16].map(day => ann.send(Server.calendar.week(march(day))).entries.size)
+      == [1, 1, 0]
+  })
+}
+
 test "a keeper can't change the hall under a booking until it has ended" {
   play(() => {
     (keeper, ann, today) = (keeper_of_sample(), joined("ann"), hours(9, 10, day: 1))
@@ -125,7 +149,7 @@ test "a keeper can't change the hall under a booking until it has ended" {
 test "a leader edits a booking, and only they and the keeper see its note" with test_tabs {
   play(() => {
     (keeper, ann, bo) = (keeper_of_sample(), joined("ann"), joined("bo"))
-    id = ann.send(booking("Band", reserve("west middle", :loud, people: 55)))
+    id = ann.send(booking("Band", reserve("west middle", :loud, people: 55)))[0]
     tab = ann.open_tab("/?date=2027-03-02")
     tab.click(css(".bar"))
     tab.click("Edit title or note")

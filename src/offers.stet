@@ -4,11 +4,18 @@ import ../share/clock { HallTime, quarters }
 import ../share/plan { max_sections }
 import ../share/reservation { Clash, Need, Noise }
 import ../share/rooms { Room }
-import ../share/slot { Slot }
-import ./availability
+import ../share/slot { Slot, Weeks }
+import ./availability { Obstacle }
 import ./refusals
 import ./room_search
 import ./state { State }
+
+// A group's need, for the same room in each of some weeks running.
+pub data Search { need: Need, weeks: Weeks = 1 }
+
+fn Search.slots(self) -> List<Slot> { @need.slot.weekly(@weeks) }
+
+fn Search.at(self, slot: Slot) -> Search { Search { ..self, need: Need { ..@need, slot } } }
 
 // A section that the group can't have, and the booking that rules it out.
 pub data Blocked { key section_id: Text, clash: Clash, title: Text, noise: Noise, slot: Slot }
@@ -20,29 +27,30 @@ pub data Offers {
   refusal: Text? = none,         // Why even an empty hall would have nothing to offer.
 }
 
-export query find(_user: User, db: State, now: Now, need: Need) -> Offers {
+export query find(_user: User, db: State, now: Now, search: Search) -> Offers {
   hall_time = db.hall_time(now)
-  refusal = refusals.time_problem(db, need.slot, hall_time) else size_problem(db, need)
+  time_problems = search.slots().filter_map(it => refusals.time_problem(db, it, hall_time))
+  refusal = time_problems.first() else size_problem(db, search)
   if refusal is not none { return Offers { refusal } }
 
-  var found = free_rooms(db, need)
+  var found = free_rooms(db, search)
   found.truncate(max_sections)  // That's enough for every single section to be offered.
   Offers {
     rooms: found,
-    blocked: db.plan.section_ids().filter_map(id => blocker(db, need, id)),
-    other_times: if found.is_empty() { nearest_times(db, need, hall_time) } else { [] },
+    blocked: db.plan.section_ids().filter_map(id => blocker(db, search, id)),
+    other_times: if found.is_empty() { nearest_times(db, search, hall_time) } else { [] },
   }
 }
 
-fn size_problem(db: State, need: Need) -> Text? {
+fn size_problem(db: State, search: Search) -> Text? {
   ids = db.plan.section_ids()
   most = ids.map(id => room_search.most_people(db.plan, ids, id)).max()
     else return "The keeper hasn't drawn the floor plan yet."
-  if need.people > most { "The hall's largest room holds {most}." } else { none }
+  if search.need.people > most { "The hall's largest room holds {most}." } else { none }
 }
 
-fn blocker(db: State, need: Need, section_id: Str) -> Blocked? {
-  obstacle = try availability.obstacle(db, need.in_room([section_id]), "")
+fn blocker(db: State, search: Search, section_id: Str) -> Blocked? {
+  obstacle = try first_obstacle(db, search, section_id)
   taken = obstacle.booking.reservation
   Blocked {
     section_id,
@@ -53,27 +61,35 @@ fn blocker(db: State, need: Need, section_id: Str) -> Blocked? {
   }
 }
 
+fn first_obstacle(db: State, search: Search, section_id: Str) -> Obstacle? {
+  for week in search.slots() {
+    found = availability.obstacle(db, search.at(week).need.in_room([section_id]), "")
+    if found is not none { return found }
+  }
+
+  none
+}
+
 // A room clashes with a booking just when one of its sections does, so each is looked at only once.
-fn free_rooms(db: State, need: Need) -> List<Room> {
-  room_search.smallest_rooms(db.plan, usable_sections(db, need), need.people)
+fn free_rooms(db: State, search: Search) -> List<Room> {
+  room_search.smallest_rooms(db.plan, usable_sections(db, search), search.need.people)
 }
 
-fn usable_sections(db: State, need: Need) -> List<Text> {
-  db.plan.section_ids().filter(id => blocker(db, need, id) is none)
+fn usable_sections(db: State, search: Search) -> List<Text> {
+  db.plan.section_ids().filter(id => first_obstacle(db, search, id) is none)
 }
 
-fn has_free_room(db: State, need: Need) -> Bool {
-  usable = usable_sections(db, need)
-  usable.any(id => room_search.most_people(db.plan, usable, id) >= need.people)
+fn has_free_room(db: State, search: Search) -> Bool {
+  usable = usable_sections(db, search)
+  usable.any(id => room_search.most_people(db.plan, usable, id) >= search.need.people)
 }
 
 // The latest earlier slot and the first later one that would work, on the same day.
-fn nearest_times(db: State, need: Need, now: HallTime) -> List<Slot> {
-  (asked, length) = (need.slot, need.slot.end - need.slot.start)
+fn nearest_times(db: State, search: Search, now: HallTime) -> List<Slot> {
+  (asked, length) = (search.need.slot, search.need.slot.end - search.need.slot.start)
   starts = quarters(db.settings.opens, db.settings.closes - length)
   slots = starts.map(start => Slot { date: asked.date, start, end: start + length })
-  free =
-    slots.filter(it => not it.began_before(now) and has_free_room(db, Need { ..need, slot: it }))
+  free = slots.filter(it => not it.began_before(now) and has_free_room(db, search.at(it)))
   nearest = [
     free.last_where(it => it.start < asked.start),
     free.first_where(it => it.start > asked.start),

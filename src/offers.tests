@@ -2,7 +2,7 @@ import test_tabs { BrowserTab, css }
 import server/scenarios { TestClient, wait }
 import ../share/plan { HeadCount }
 import ../share/reservation { reserve }
-import ../share/slot { hours }
+import ../share/slot { hours, march }
 import ./account { joined }
 import ./bookings { booking }
 import ./main { play }
@@ -17,7 +17,8 @@ fn ask(
   noise: Noise = :ordinary,
   slot: Slot? = none,
 ) -> Offers {
-  leader.send(Server.offers.find(Need { slot: slot else hours(10, 12), people, noise }))
+  need = Need { slot: slot else hours(10, 12), people, noise }
+  leader.send(Server.offers.find(Search { need }))
 }
 
 fn Offers.names(self) -> List<Text> { @rooms.map(room => room.join(" ")) }
@@ -136,5 +137,23 @@ test "the form begins at the next hour that the hall is open" with test_tabs {
       .is_visible("Rooms for 10 people on Mon 1 Mar, 10:00–11:00")
     wait(12h)
     expect keeper.open_tab("/find").is_visible("Rooms for 10 people on Tue 2 Mar, 08:00–09:00")
+  })
+}
+
+test "a weekly group is offered only a room that's free in every week" with test_tabs {
+  play(() => {
+    (_, ann) = (keeper_of_sample(), joined("ann"))
+    _ = ann.send(booking("Vote", reserve("west", slot: hours(8, 22, day: 16))))
+    tab = open_finder(ann, 40, "Ordinary")
+    tab.type("Repeat", "Weekly, for 2 weeks")
+    expect tab.texts(css(".offer strong")) == ["West", "East", "Garden + Studio"]
+    tab.type("Repeat", "Weekly, for 3 weeks")
+    expect tab.texts(css(".offer strong")) == ["East", "Garden + Studio"]
+    tab.click("Choose East")
+    expect tab.is_visible("It repeats weekly, and the last of the 3 is on Tue 16 Mar.")
+    tab.type("What's it for?", "Lunch")
+    tab.click("Book it")
+    expect [9, 16, 23].map(day => ann.send(Server.calendar.week(march(day))).entries.size)
+      == [1, 2, 0]
   })
 }

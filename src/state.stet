@@ -23,7 +23,8 @@ pub type UserName = Text
 pub type Title = Text
   where not it.is_blank() and it.char_count() <= 60, "Say what it's for, in up to 60 characters."
 
-pub data Booking { leader_id: Text, title: Title, reservation: Reservation }
+// The weeks that were booked together share a `series_id`.
+pub data Booking { leader_id: Text, series_id: Text, title: Title, reservation: Reservation }
 
 pub data BookingIndexes { date: store.Index<Date> }
 

@@ -24,7 +24,7 @@ test "only a keeper can set someone else's name" {
 }
 
 fn booked_by(leader_id: Str, reservation: Reservation) -> Booking {
-  Booking { leader_id, title: "Band", reservation }
+  Booking { leader_id, series_id: "weekly", title: "Band", reservation }
 }
 
 test "only a keeper changes the plan, and only to one that could be built" {

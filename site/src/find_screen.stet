@@ -4,14 +4,16 @@ import router
 import time { Date }
 import widgets/dialog
 import widgets/toasts
-import ../../share/clock { HallTime, Minute, days_after, quarter_hour }
+import ../../share/clock { HallTime, Minute, date_text, days_after, quarter_hour }
 import ../../share/hall_settings { Settings }
 import ../../share/plan { Plan }
 import ../../share/reservation { Reservation }
 import ../../share/rooms
+import ../../share/slot { Weeks, max_weeks }
 import ../../src/bookings { Details }
 import ../../src/floor
 import ../../src/hall
+import ../../src/offers { Search }
 import ./details_fields { DetailsFields }
 import ./layout { Shell }
 import ./need_fields { Asked, NeedFields }
@@ -24,16 +26,26 @@ view FindScreen(date: Date? = none, start: Minute? = none) at "/find" in Shell {
   live now = await Server.hall.time_now()
   var asked =
     first_guess(HallTime { date: date else @now.date, minute: start else 0 }, @now, @settings)
+  var weeks: Weeks = 1
   var chosen: Reservation? = none
 
   <title>"Find a room"</title>
   <h1>"Find a room"</h1>
   <div class="with-sidebar first">
-    <div class="card stack"><NeedFields asked={edit @asked} settings={@settings}/></div>
+    <div class="card stack">
+      <NeedFields asked={edit @asked} settings={@settings}/>
+      <label>
+        "Repeat"
+        <select value={edit @weeks}>
+          <option value="1">"Just once"</option>
+          for count in 2..=max_weeks { <option value={count}>"Weekly, for {count} weeks"</option> }
+        </select>
+      </label>
+    </div>
     if @asked.need() is some(need) {
       <OfferList
         plan={@plan}
-        need={need}
+        search={Search { need, weeks: @weeks }}
         on.choose={@chosen = value}
         on.retime={@asked.start_at(value.start, @settings.closes)}
       />
@@ -42,7 +54,7 @@ view FindScreen(date: Date? = none, start: Minute? = none) at "/find" in Shell {
     }
   </div>
   if @chosen is some(wanted) {
-    <BookDialog plan={@plan} wanted={wanted} on.close={@chosen = none}/>
+    <BookDialog plan={@plan} wanted={wanted} weeks={@weeks} on.close={@chosen = none}/>
   }
 }
 
@@ -56,7 +68,7 @@ fn first_guess(wish: HallTime, now: HallTime, settings: Settings) -> Asked {
   Asked { date, start, end: min(start + 60, settings.closes), people: 10, noise: :ordinary }
 }
 
-view BookDialog(plan: Plan, wanted: Reservation, on.close) {
+view BookDialog(plan: Plan, wanted: Reservation, weeks: Weeks, on.close) {
   live name = rooms.name(plan, wanted.room)
   var draft = Draft<Details>.blank()
 
@@ -65,7 +77,7 @@ view BookDialog(plan: Plan, wanted: Reservation, on.close) {
       edits={edit @draft}
       key={1}
       on.submit={
-        _ = await Server.bookings.book(wanted, form)
+        _ = await Server.bookings.book(wanted, weeks, form)
         toasts.show("{@name} is booked.", kind: :success)
         router.push("/?date={wanted.slot.date}&minute={wanted.slot.start}")
       }
@@ -75,6 +87,9 @@ view BookDialog(plan: Plan, wanted: Reservation, on.close) {
         "{wanted.slot.text()}, for {wanted.people.with_noun("person", "people")}"
         <NoiseBadge noise={wanted.noise}/>
       </p>
+      if weeks > 1 and wanted.slot.weekly(weeks).last() is some(last) {
+        <p>"It repeats weekly, and the last of the {weeks} is on {date_text(last.date)}."</p>
+      }
       <DetailsFields details={edit @draft}/>
       <footer>
         <button type="button" on.click={on.close()}>"Back"</button>

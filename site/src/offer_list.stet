@@ -1,16 +1,17 @@
 // The rooms that would suit a group, and why the other sections wouldn't.
 import calls
 import ../../share/plan { Plan }
-import ../../share/reservation { Need, Reservation }
+import ../../share/reservation { Reservation }
 import ../../share/rooms
 import ../../share/slot { Slot }
-import ../../src/offers { Blocked }
+import ../../src/offers { Blocked, Search }
 import ./diagram { RoomDiagram }
 
-pub view OfferList(plan: Plan, need: Need, on.choose: Reservation, on.retime: Slot) {
-  live latest = Server.offers.find(need)
+pub view OfferList(plan: Plan, search: Search, on.choose: Reservation, on.retime: Slot) {
+  live latest = Server.offers.find(search)
   live shown = calls.keep_previous(@latest)
 
+  need = search.need
   found = @shown.value else return
 
   <div class="stack offers" aria-busy={@shown.is_stale}>
@@ -21,6 +22,7 @@ pub view OfferList(plan: Plan, need: Need, on.choose: Reservation, on.retime: Sl
     } else {
       <h2 aria-live="polite">
         "Rooms for {need.people.with_noun("person", "people")} on {need.slot.text()}"
+        if search.weeks > 1 { ", for {search.weeks} weeks running" }
       </h2>
       <ul>
         for room in found.rooms key room.join(" ") {
