@@ -7,6 +7,8 @@ pub type Noise = quiet | ordinary | loud
 
 pub data Reservation { slot: Slot, people: HeadCount, noise: Noise, room: Room }
 
+pub fn Reservation.at(self, slot: Slot) -> Reservation { Reservation { ..self, slot } }
+
 // What a leader asks for, before they've chosen a room.
 pub data Need { slot: Slot, people: HeadCount, noise: Noise }
 

@@ -1,4 +1,4 @@
-import calls { Edit }
+import calls { Edit, Seen }
 import server/access_test { Customer }
 import server/scenarios { TestClient, anonymous }
 import server/two_worlds
@@ -73,6 +73,7 @@ fn use_the_hall(leader: TestClient, section: Str) {
     (Details { title: "Club" }, Details { title: "Club", note: "Chairs in {section}" })
   id = leader.send(Server.bookings.book(reserve(section), 2, first))[0]
   _ = leader.send(Server.bookings.describe(id, Edit.of(first, second)))
+  leader.send(Server.bookings.move(id, Seen.of(reserve(section)), reserve(section, people: 9)))
 }
 
 // List what a lower role may use after `except`, so that a route that's added later is refused too.

@@ -1,5 +1,5 @@
 // Making a booking, looking at it and changing it.
-import calls { Edit }
+import calls { Edit, Seen }
 import server/backend { Now, Tx, User }
 import server/private_rows { Private }
 import ../share/reservation { Reservation }
@@ -24,7 +24,7 @@ export mutation book(
   (series_id, now) = (tx.new_id(), db.hall_time(tx.now))
   var ids = List<Text>()
   for week in first.slot.weekly(weeks) {
-    (id, wanted) = (tx.new_id(), Reservation { ..first, slot: week })
+    (id, wanted) = (tx.new_id(), first.at(week))
     refusals.check_reservation(db, id, wanted, now)
     db.bookings.insert(id, Booking {
       leader_id: user.id,
@@ -65,6 +65,21 @@ export mutation describe(
   db.bookings.put(id, Booking { ..saved, title: details.title })
   save_note(edit db, user, id, details.note)
   details
+}
+
+export mutation move(
+  user: User,
+  edit db: State,
+  now: Now,
+  id: Text,
+  seen: Seen<Reservation>,
+  wanted: Reservation,
+) {
+  hall_time = db.hall_time(now)
+  saved = access.booking(db, user, id, :move, hall_time)
+  seen.check_unchanged(saved.reservation)
+  refusals.check_reservation(db, id, wanted, hall_time)
+  db.bookings.put(id, Booking { ..saved, reservation: wanted })
 }
 
 fn note_for(db: State, user: User, id: Str) -> NoteText {

@@ -173,3 +173,43 @@ test "a leader edits a booking, and only they and the keeper see its note" with 
     }
   })
 }
+
+test "a group that has grown moves to a room that includes its own" with test_tabs {
+  play(() => {
+    (_, ann) = (keeper_of_sample(), joined("ann"))
+    tab = ann.open_tab("/bookings/{ann.send(booking("Choir", reserve("west", :loud)))[0]}")
+    tab.click("Move or resize")
+    tab.type("People", "60")
+    tab.type("From", "11:00")
+    tab.click("Choose West + Middle")
+    tab.click("Move it")
+    expect tab.is_visible("Tuesday 2 March 2027, 11:00–13:00")
+    expect tab.texts(css("dd"))
+      == ["West + Middle", "West / Middle", "60, with room for 70", "Loud", "ann"]
+  })
+}
+
+test "a move that's refused leaves the booking where it was" {
+  play(() => {
+    (keeper, ann, bo) = (keeper_of_sample(), joined("ann"), joined("bo"))
+    booked = reserve("west", slot: hours(10, 12, day: 1))
+    id = ann.send(booking("Choir", booked))[0]
+    _ = bo.send(booking("Yoga", reserve("middle", :quiet, booked.slot)))
+    getting_louder = Server.bookings.move(id, Seen.of(booked), reserve("west", :loud, booked.slot))
+    expect refusal(ann, getting_louder).starts_with("“Yoga” is quiet")
+    from_an_old_screen = Server.bookings.move(id, Seen.of(reserve("stage")), reserve("east"))
+    expect ann.send(from_an_old_screen) fails e and e.code == "changed_elsewhere"
+
+    moving = Server.bookings.move(id, Seen.of(booked), reserve("east"))
+    for other in [bo, keeper] {
+      expect refusal(other, moving) == "Only its leader can change that booking."
+    }
+
+    wait(75m)
+    expect refusal(ann, moving) == "That booking has already begun."
+    wait(2h)
+    expect refusal(ann, moving) == "That booking has already ended."
+    shown = ann.send(Server.bookings.show(id))
+    expect shown.entry.reservation == booked and shown.allowed == [:see]
+  })
+}

@@ -10,8 +10,9 @@ import ./refusals
 import ./room_search
 import ./state { State }
 
-// A group's need, for the same room in each of some weeks running.
-pub data Search { need: Need, weeks: Weeks = 1 }
+// A group's need, for the same room in each of some weeks running. A booking that's being moved
+// doesn't rule anything out.
+pub data Search { need: Need, weeks: Weeks = 1, moving_id: Text = "" }
 
 fn Search.slots(self) -> List<Slot> { @need.slot.weekly(@weeks) }
 
@@ -63,7 +64,7 @@ fn blocker(db: State, search: Search, section_id: Str) -> Blocked? {
 
 fn first_obstacle(db: State, search: Search, section_id: Str) -> Obstacle? {
   for week in search.slots() {
-    found = availability.obstacle(db, search.at(week).need.in_room([section_id]), "")
+    found = availability.obstacle(db, search.at(week).need.in_room([section_id]), search.moving_id)
     if found is not none { return found }
   }
 

@@ -7,6 +7,7 @@ import ./account_screen
 import ./booking_screen
 import ./day_screen
 import ./find_screen
+import ./move_screen
 import ./plan_screen
 import ./people_screen
 import ./reset_screens

@@ -30,6 +30,9 @@ view BookingScreen(id: Text) at "/bookings/{id}" in Shell {
     if @shown.allowed.has(:describe) {
       <button on.click={@is_editing = true}>"Edit title or note"</button>
     }
+    if @shown.allowed.has(:move) {
+      <a class="button" href="/bookings/{id}/move">"Move or resize"</a>
+    }
   </header>
   <div class="with-sidebar">
     <div class="card"><RoomDiagram plan={@plan} shown={@shown.entry.reservation}/></div>

@@ -16,7 +16,7 @@ import ../../src/hall
 import ../../src/offers { Search }
 import ./details_fields { DetailsFields }
 import ./layout { Shell }
-import ./need_fields { Asked, NeedFields }
+import ./need_fields { Asked, NeedFields, NeedIsMissing }
 import ./noise { NoiseBadge }
 import ./offer_list { OfferList }
 
@@ -50,7 +50,7 @@ view FindScreen(date: Date? = none, start: Minute? = none) at "/find" in Shell {
         on.retime={@asked.start_at(value.start, @settings.closes)}
       />
     } else {
-      <p class="empty">"Enter a date, and a number of people from 1 to 5,000."</p>
+      <NeedIsMissing/>
     }
   </div>
   if @chosen is some(wanted) {

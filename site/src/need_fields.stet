@@ -3,7 +3,7 @@ import time { Date }
 import ../../share/clock { Minute, quarter_hour }
 import ../../share/hall_settings { Settings }
 import ../../share/plan { HeadCount }
-import ../../share/reservation { Need, Noise }
+import ../../share/reservation { Need, Noise, Reservation }
 import ../../share/slot { Slot }
 import ./layout { Field }
 import ./noise { NoiseIcon, noise_label }
@@ -11,6 +11,11 @@ import ./time_options { TimeOptions }
 
 // A Need as it's being entered, when it may not be whole.
 pub data Asked { date: Date?, start: Minute, end: Minute, people: HeadCount?, noise: Noise }
+
+pub fn Asked.like(booked: Reservation) -> Asked {
+  Slot { date, start, end } = booked.slot
+  Asked { date, start, end, people: booked.people, noise: booked.noise }
+}
 
 pub fn Asked.need(self) -> Need? {
   if @end <= @start { return none }
@@ -66,4 +71,8 @@ table examples(level: Noise) -> Str {
   :quiet    => "Needs hush, like yoga or an exam"
   :ordinary => "Talk, crafts or a meal"
   :loud     => "Music, sport or a party"
+}
+
+pub view NeedIsMissing() {
+  <p class="empty">"Enter a date, and a number of people from 1 to 5,000."</p>
 }
