@@ -19,7 +19,7 @@ pub fn opened<T>(user: User, stored: Private<T>) -> read T? {
   stored.read(private_rows.read_as(stored.owner))
 }
 
-pub type Action = see | describe | move
+pub type Action = see | describe | move | cancel
 type Relation = its_leader | keeper | bystander
 type Stage = upcoming | under_way | over
 
@@ -31,11 +31,13 @@ pub fn refusal(user: User, saved: Booking, action: Action, now: HallTime) -> Str
 
 // The first row that matches wins.
 table booking_rules(action: Action, who: Relation, progress: Stage) -> Str? {
-  :see  | _           | _          => none
-  _     | _           | :over      => "That booking has already ended."
-  :move | _           | :under_way => "That booking has already begun."
-  _     | :its_leader | _          => none
-  _     | _           | _          => "Only its leader can change that booking."
+  :see    | _           | _          => none
+  _       | _           | :over      => "That booking has already ended."
+  :move   | _           | :under_way => "That booking has already begun."
+  _       | :its_leader | _          => none
+  :cancel | :keeper     | _          => none
+  :cancel | _           | _          => "Only its leader or a keeper can cancel that booking."
+  _       | _           | _          => "Only its leader can change that booking."
 }
 
 fn relation(user: User, saved: Booking) -> Relation {

@@ -6,6 +6,7 @@ import ../share/reservation { Need, reserve }
 import ../share/slot { hours }
 import ./account { joined, signed_in }
 import ./bookings { Details }
+import ./canceling { cancellation }
 import ./main { play }
 import ./people { invited }
 import ./sample { keeper_of_sample }
@@ -23,6 +24,7 @@ test "each route keeps users apart" with scenarios {
     :shared("/_calls/calendar/week"),
     :shared("/_calls/bookings/show"),
     :shared("/_calls/offers/find"),
+    :shared_input("POST /_calls/bookings/book", "room"),  // Any leader may book any section.
   ])
 }
 
@@ -71,7 +73,8 @@ fn use_the_hall(leader: TestClient, section: Str) {
   _ = leader.send(Server.offers.find(offers.Search { need }))
   (first, second) =
     (Details { title: "Club" }, Details { title: "Club", note: "Chairs in {section}" })
-  id = leader.send(Server.bookings.book(reserve(section), 2, first))[0]
+  [id, next_week] = leader.send(Server.bookings.book(reserve(section), 2, first)) else never
+  leader.send(cancellation(leader, next_week))
   _ = leader.send(Server.bookings.describe(id, Edit.of(first, second)))
   leader.send(Server.bookings.move(id, Seen.of(reserve(section)), reserve(section, people: 9)))
 }

@@ -40,8 +40,8 @@ export mutation book(
   ids
 }
 
-// The note is empty for someone who may not read it.
-pub data Shown { entry: Entry, details: Details, allowed: List<Action> }
+// The note is empty for someone who may not read it. `weeks` is this one and those that follow it.
+pub data Shown { entry: Entry, details: Details, allowed: List<Action>, weeks: List<Entry> }
 
 export query show(user: User, db: State, now: Now, id: Text) -> Shown {
   hall_time = db.hall_time(now)
@@ -49,6 +49,7 @@ export query show(user: User, db: State, now: Now, id: Text) -> Shown {
   Shown {
     entry: calendar.entry(db, user, id, saved),
     details: Details { title: saved.title, note: note_for(db, user, id) },
+    weeks: calendar.weeks_from(db, user, id, saved),
     allowed: Action.all.filter(action => access.refusal(user, saved, action, hall_time) is none),
   }
 }

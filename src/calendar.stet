@@ -32,6 +32,14 @@ export query week(user: User, db: State, now: Now, date: Date?) -> Week {
   Week { now: hall_time, date: chosen, plan: db.plan, entries: earliest_first(entries) }
 }
 
+// A booking, and then those of its series that are on later days.
+pub fn weeks_from(db: State, user: User, id: Str, first: Booking) -> List<Entry> {
+  rows = db.bookings.all_with_key(it => it.series, first.series_id)
+  series = rows.map(row => entry(db, user, row.key(), row.value()))
+  later = series.filter(it => it.reservation.slot.date > first.reservation.slot.date)
+  [entry(db, user, id, first)] + earliest_first(later)
+}
+
 fn earliest_first(entries: [Entry]) -> List<Entry> {
   entries.sorted_by(it => (it.reservation.slot.date, it.reservation.slot.start))
 }

@@ -5,6 +5,7 @@ import ./account
 import ./account_mail
 import ./bookings
 import ./calendar
+import ./canceling
 import ./floor
 import ./hall
 import ./offers
@@ -25,6 +26,7 @@ pub fn add(edit router: backend.Router) {
   account.add_routes(edit router)
   bookings.add_routes(edit router)
   calendar.add_routes(edit router)
+  canceling.add_routes(edit router)
   floor.add_routes(edit router)
   hall.add_routes(edit router)
   offers.add_routes(edit router)

@@ -9,7 +9,7 @@ pub State is saved_state.Stored {
 
   fn rules(before: State, after: State, edit tx: saved_state.Tx) {
     // A new table won't compile until it's listed here.
-    State { names, settings, plan, bookings, notes } = after
+    State { names, settings, plan, bookings, notes, notices } = after
     is_keeper = tx.role >= Role.keeper.rank()
     now = after.hall_time(tx.now)
 
@@ -35,14 +35,22 @@ pub State is saved_state.Stored {
     kept_all_fit = tx.keeps_rule("a booking fits its room, and clashes with no other", all_fit)
     proved require kept_all_fit
 
-    only_own = bookings.all_old_rows(before.bookings, booking => booking.leader_id == tx.user_id)
-      and bookings.all_new_values(
-        before.bookings,
-        booking => booking.leader_id,
-        id => id == tx.user_id,
-      )
-    kept_only_own = tx.keeps_rule("only its leader makes or changes a booking", only_own)
-    proved require kept_only_own
+    first_stands = bookings.all_changes(before.bookings, (id, old_booking, new_booking) => {
+      leader_id = old_booking?.leader_id else return true
+      leader_id == tx.user_id
+        or (is_keeper and new_booking is none and notices.has((leader_id, id)))
+    })
+
+    kept_first_stands = tx.keeps_rule(
+      "only its leader changes a booking, but a keeper may cancel it with notice",
+      first_stands,
+    )
+    proved require kept_first_stands
+
+    in_own_name =
+      bookings.all_new_values(before.bookings, it => it.leader_id, id => id == tx.user_id)
+    kept_own_name = tx.keeps_rule("nobody books in another's name", in_own_name)
+    proved require kept_own_name
 
     past_is_fixed = bookings.all_old_rows(
       before.bookings,
@@ -63,6 +71,14 @@ pub State is saved_state.Stored {
 
     kept_own_notes = tx.keeps_rule("only its leader writes a booking's note", only_own_notes)
     proved require kept_own_notes
+
+    only_own_notices = notices.all_changes(before.notices, (key, _, notice) => {
+      if notice is some(left) { is_keeper and left.owner == key.0 } else { key.0 == tx.user_id }
+    })
+
+    kept_own_notices =
+      tx.keeps_rule("a keeper leaves a notice, and its reader dismisses it", only_own_notices)
+    proved require kept_own_notices
 
     // A change to the hall may set its clock back, so that has to end in peace however it began.
     if not tx.skips_proof {

@@ -26,16 +26,22 @@ pub type Title = Text
 // The weeks that were booked together share a `series_id`.
 pub data Booking { leader_id: Text, series_id: Text, title: Title, reservation: Reservation }
 
-pub data BookingIndexes { date: store.Index<Date> }
+pub data BookingIndexes { date: store.Index<Date>, series: store.Index<Text> }
 
 pub BookingIndexes is store.Indexes<Text, Booking> {
-  fn add_keys(edit self, _id: Text, booking: Booking) { @date.add(booking.reservation.slot.date) }
+  fn add_keys(edit self, _id: Text, booking: Booking) {
+    @date.add(booking.reservation.slot.date)
+    @series.add(booking.series_id)
+  }
 }
 
 pub type NoteText = Text where it.char_count() <= 500, "Keep the note to 500 characters."
 
 // What a leader tells the keepers about a booking.
 pub data Note { text: NoteText }
+
+// What a leader is told when a keeper has canceled their booking.
+pub data Notice { text: Text }
 
 pub type State {
   // By user id. Show these to others, and not email addresses.
@@ -44,6 +50,9 @@ pub type State {
   pub plan: Plan = Plan {},
   pub bookings: store.Table<Text, Booking, store.InMemory, BookingIndexes> = store.Table(),
   pub notes: store.Table<Text, Private<Note>> = store.Table(),  // by booking id
+
+  // By the leader's id, and the id that the booking had.
+  pub notices: store.Table<(Text, Text), Private<Notice>> = store.Table(),
 }
 
 pub State is store.Tables

@@ -10,6 +10,7 @@ fn is_allowed(user_id: Str, role: Int = 0, make_edit: fn(edit State)) -> Bool {
   var before = State { plan: row_of_four() }
   before.bookings.insert("over", booked_by("ann", reserve("a", slot: hours(8, 9, day: 1))))
   before.bookings.insert("band", booked_by("ann", reserve("a b", :loud)))
+  before.notices.insert(("ann", "gone"), Private("ann", Notice { text: "Sorry." }))
   now = march(1).start_of_day() + 9h
   var after = copy before, tx = saved_state.fake_tx(user_id, now, role)
   make_edit(edit after)
@@ -76,5 +77,24 @@ test "only its leader writes a booking's note" {
   expect not is_allowed(
     "bo",
     current => current.notes.put(each("band", "gone"), Private("bo", note)),
+  )
+}
+
+test "a keeper cancels a booking only with a notice to its leader" {
+  (role, told, owner) = (each(0, Role.keeper.rank()), each("ann", "bo"), each("ann", "bo"))
+  may_cancel = is_allowed("kim", role, current => {
+    current.bookings.remove("band")
+    current.notices.put((told, "band"), Private(owner, Notice { text: "Sorry." }))
+  })
+
+  expect may_cancel == (role > 0 and told == "ann" and owner == "ann")
+}
+
+test "only its reader dismisses a notice" {
+  expect is_allowed("ann", current => current.notices.remove(("ann", "gone")))
+  expect not is_allowed(
+    "kim",
+    Role.keeper.rank(),
+    current => current.notices.remove(("ann", "gone")),
   )
 }

@@ -1,11 +1,12 @@
 // One booking, with its room on the floor plan.
 import editing { Draft }
 import widgets/dialog
-import ../../share/clock { long_date_text }
+import ../../share/clock { date_text, long_date_text }
 import ../../share/plan { Plan }
 import ../../share/rooms
 import ../../src/bookings { Details, Shown }
 import ../../src/floor
+import ./cancel_views { CancelButton }
 import ./details_fields { DetailsFields }
 import ./diagram { RoomDiagram }
 import ./layout { Shell }
@@ -32,6 +33,9 @@ view BookingScreen(id: Text) at "/bookings/{id}" in Shell {
     }
     if @shown.allowed.has(:move) {
       <a class="button" href="/bookings/{id}/move">"Move or resize"</a>
+    }
+    if @shown.allowed.has(:cancel) {
+      <CancelButton entry={@shown.entry} weeks={@shown.weeks}/>
     }
   </header>
   <div class="with-sidebar">
@@ -60,6 +64,10 @@ view Facts(plan: Plan, shown: Shown) {
     <dd><NoiseBadge noise={@booked.noise}/></dd>
     <dt>"Leader"</dt>
     <dd>{shown.entry.leader}</dd>
+    if shown.weeks.size > 1 and shown.weeks.last() is some(last) {
+      <dt>"Repeats"</dt>
+      <dd>"{shown.weeks.size - 1} more, until {date_text(last.reservation.slot.date)}"</dd>
+    }
     if not shown.details.note.is_blank() {
       <dt>"Note"</dt>
       <dd style.white-space="pre-line">{shown.details.note}</dd>

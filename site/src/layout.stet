@@ -8,6 +8,7 @@ import widgets/toasts
 import widgets/tooltips
 import ../../src/account
 import ../../src/hall
+import ./cancel_views { CancellationNotices }
 import ./sign_in { SignInAgain }
 
 // Goes around every screen, including the sign-in form.
@@ -45,7 +46,7 @@ pub view Shell(children: view()) in Layout {
       </nav>
       <AccountMenu name={@name} is_keeper={@is_keeper}/>
     </header>
-    <main class="flow">children()</main>
+    <main class="flow"><CancellationNotices/> children()</main>
   </div>
   <dialog.ConfirmDialog/>
   <toasts.ToastList/>

@@ -1,0 +1,78 @@
+import calls { ExportCall }
+import test_tabs { css }
+import server/scenarios { TestClient, wait }
+import ../share/reservation { reserve }
+import ../share/slot { hours, march }
+import ./account { joined }
+import ./bookings { booking, refusal }
+import ./main { play }
+import ./sample { keeper_of_sample }
+
+with scenarios
+
+// The call that cancels a booking as this person now sees it.
+pub fn cancellation(person: TestClient, id: Str, reason: NoteText = "") -> ExportCall<()> {
+  weeks = person.send(Server.bookings.show(id)).weeks
+  Server.canceling.cancel(id, Seen.of(weeks), Request { reason })
+}
+
+test "a leader cancels one week, or that and the later ones" with test_tabs {
+  play(() => {
+    (_, ann) = (keeper_of_sample(), joined("ann"))
+    ids = ann.send(booking("Yoga", reserve("west"), weeks: 4))
+    tab = ann.open_tab("/bookings/{ids[1]}")
+    expect tab.is_visible("2 more, until Tue 23 Mar")
+    tab.click("Cancel booking")
+    and_later = each(false, true)
+    if and_later { tab.click("Also cancel its 2 later weeks") }
+    tab.click("Cancel it")
+    expect tab.address() == "/?date=2027-03-09"
+    left = [2, 9, 16, 23].map(day => ann.send(Server.calendar.week(march(day))).entries.size)
+    expect left == if and_later { [1, 0, 0, 0] } else { [1, 0, 1, 1] }
+    expect ann.send(Server.canceling.my_notices()).is_empty()
+    _ = joined("bo").send(booking("Band", reserve("west", slot: hours(10, 12, day: 9))))
+  })
+}
+
+test "a keeper cancels a booking, and only its leader is told why" with test_tabs {
+  play(() => {
+    (keeper, ann, bo) = (keeper_of_sample(), joined("ann"), joined("bo"))
+    ids = ann.send(booking("Yoga", reserve("west")))
+    office = keeper.open_tab("/bookings/{ids[0]}")
+    office.click("Cancel booking")
+    office.type("Tell ann why", "The roof leaks.")
+    office.click("Cancel it")
+    expect bo.send(Server.canceling.my_notices()).is_empty()
+    bo.send(Server.canceling.dismiss_notices(ids))
+
+    tab = ann.open_tab("/")
+    expect tab.texts(css(".cancellations p"))
+      == ["Admin canceled “Yoga” in West on Tue 2 Mar, 10:00–12:00: The roof leaks."]
+    tab.click("Got it")
+    expect tab.count(css(".cancellations")) == 0
+  })
+}
+
+test "a cancellation needs the right person, a fresh screen and a booking that hasn't ended"
+    with test_tabs {
+  play(() => {
+    (keeper, ann, bo) = (keeper_of_sample(), joined("ann"), joined("bo"))
+    id = ann.send(booking("Yoga", reserve("west")))[0]
+    expect not bo.open_tab("/bookings/{id}").is_visible("Cancel booking")
+    expect refusal(bo, cancellation(bo, id, "I want it."))
+      == "Only its leader or a keeper can cancel that booking."
+    expect refusal(keeper, cancellation(keeper, id, " ")) == "Tell its leader why."
+
+    from_an_old_screen = cancellation(keeper, id, "West is closed.")
+    ann.send(
+      Server.bookings.move(
+        id,
+        Seen.of(reserve("west")),
+        reserve("east", slot: hours(9, 10, day: 1)),
+      )
+    )
+    expect keeper.send(from_an_old_screen) fails e and e.code == "changed_elsewhere"
+    wait(1h)
+    expect refusal(ann, cancellation(ann, id)) == "That booking has already ended."
+  })
+}
