@@ -1,11 +1,12 @@
 // Canceling a booking, and telling its leader if a keeper did.
 import calls { Seen }
-import server/backend { Now, User }
+import server/backend { Tx, User }
 import server/private_rows { Private }
 import ../share/rooms
 import ./access
 import ./account
 import ./calendar { Entry }
+import ./notice_mail
 import ./state { Booking, NoteText, Notice, State }
 
 pub data Request { with_later_weeks: Bool = false, reason: NoteText = "" }
@@ -14,29 +15,38 @@ pub data Request { with_later_weeks: Bool = false, reason: NoteText = "" }
 export mutation cancel(
   user: User,
   edit db: State,
-  now: Now,
+  edit tx: Tx,
   id: Text,
   seen: Seen<List<Entry>>,
   request: Request,
 ) {
-  hall_time = db.hall_time(now)
+  hall_time = db.hall_time(tx.now)
   first = access.booking(db, user, id, :cancel, hall_time)
   var weeks = calendar.weeks_from(db, user, id, first)
   seen.check_unchanged(weeks)
   if not request.with_later_weeks { weeks.truncate(1) }
+  var letter = ""
   for week in weeks {
     saved = access.booking(db, user, week.id, :cancel, hall_time)
-    if saved.leader_id != user.id { leave_notice(edit db, user, week.id, saved, request.reason) }
+    if saved.leader_id != user.id {
+      notice = notice_of(db, user, saved, request.reason)
+      letter += "{notice.text}\n"
+      db.notices.put((saved.leader_id, week.id), Private(saved.leader_id, notice))
+    }
+
     db.bookings.remove(week.id)
     db.notes.remove(week.id)
   }
+
+  if not letter.is_empty() { notice_mail.queue(edit tx, first.leader_id, letter) }
 }
 
-fn leave_notice(edit db: State, keeper: User, id: Text, canceled: Booking, reason: NoteText) {
+fn notice_of(db: State, keeper: User, canceled: Booking, reason: NoteText) -> Notice {
   if reason.is_blank() { fail calls.invalid("Tell its leader why.", field: "reason") }
   place = "{rooms.name(db.plan, canceled.reservation.room)} on {canceled.reservation.slot.text()}"
-  text: Text = "{account.name_of(db, keeper.id)} canceled “{canceled.title}” in {place}: {reason}"
-  db.notices.put((canceled.leader_id, id), Private(canceled.leader_id, Notice { text }))
+  Notice {
+    text: "{account.name_of(db, keeper.id)} canceled “{canceled.title}” in {place}: {reason}",
+  }
 }
 
 pub data ShownNotice { key booking_id: Text, text: Text }

@@ -1,6 +1,6 @@
 import calls { ExportCall }
 import test_tabs { css }
-import server/scenarios { TestClient, wait }
+import server/scenarios { TestClient, checkpoint, last_as_reply, wait }
 import ../share/reservation { reserve }
 import ../share/slot { hours, march }
 import ./account { joined }
@@ -74,5 +74,18 @@ test "a cancellation needs the right person, a fresh screen and a booking that h
     expect keeper.send(from_an_old_screen) fails e and e.code == "changed_elsewhere"
     wait(1h)
     expect refusal(ann, cancellation(ann, id)) == "That booking has already ended."
+  })
+}
+
+test "a leader gets mail when a keeper cancels, and not when they do" {
+  play(() => {
+    (keeper, ann) = (keeper_of_sample(), joined("ann"))
+    ids = ann.send(booking("Yoga", reserve("west"), weeks: 2))
+    since = checkpoint()
+    ann.send(cancellation(ann, ids[0]))
+    keeper.send(cancellation(keeper, ids[1], "Flooded."))
+    wait(20s)
+    letters = since.outgoing_calls("MAIL ann@example.com")
+    expect letters.size == 1 and last_as_reply(letters).contains("Tue 9 Mar, 10:00–12:00: Flooded.")
   })
 }
