@@ -96,3 +96,14 @@ test "the day lists the walls to move, in order" {
     ]
   })
 }
+
+test "the week runs from Monday to Sunday, and each day is in order" {
+  play(() => {
+    tab = busy_week().0.open_tab("/week?date=2027-03-07")
+    expect tab.texts(css(".day:nth-child(2) strong")) == ["Band", "Chess", "Fair"]
+    expect tab.texts(css(".day:nth-child(7) .entry small")) == ["15:00–16:00", "Kitchen"]
+    expect tab.count(css(".entry")) == 4
+    tab.click("Next week")
+    expect tab.texts(css(".day:nth-child(1) strong")) == ["Tea"] and tab.count(css(".entry")) == 1
+  })
+}

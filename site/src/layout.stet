@@ -39,6 +39,7 @@ pub view Shell(children: view()) in Layout {
       <a class="brand" href="/"><Icon name={icons.map}/><span>{@settings.name}</span></a>
       <nav>
         <NavLink href="/" screens={[""]}><Icon name={icons.clock}/>"Day"</NavLink>
+        <NavLink href="/week" screens={["week"]}><Icon name={icons.calendar_days}/>"Week"</NavLink>
         <NavLink href="/find" screens={["find"]}><Icon name={icons.search}/>"Find a room"</NavLink>
         <NavLink href="/plan" screens={["plan"]}>
           <Icon name={icons.pencil_ruler}/>"Floor plan"
