@@ -54,6 +54,15 @@ export query show(user: User, db: State, now: Now, id: Text) -> Shown {
   }
 }
 
+pub data Upcoming { entry: Entry, note: Text }
+
+// A leader gets their own, and a keeper gets everyone's.
+export query upcoming(user: User, db: State, now: Now) -> List<Upcoming> {
+  var entries = calendar.still_to_end(db, user, db.hall_time(now))
+  entries.retain(entry => entry.is_mine or access.is_keeper(user))
+  entries.map(entry => Upcoming { entry, note: note_for(db, user, entry.id) })
+}
+
 export mutation describe(
   user: User,
   edit db: State,

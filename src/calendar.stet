@@ -40,6 +40,12 @@ pub fn weeks_from(db: State, user: User, id: Str, first: Booking) -> List<Entry>
   [entry(db, user, id, first)] + earliest_first(later)
 }
 
+pub fn still_to_end(db: State, user: User, now: HallTime) -> List<Entry> {
+  rows = db.bookings.all_by(it => it.date).from(now.date)
+  entries = rows.map(row => entry(db, user, row.key(), row.value()))
+  earliest_first(entries.filter(it => not it.reservation.slot.has_ended(now)))
+}
+
 fn earliest_first(entries: [Entry]) -> List<Entry> {
   entries.sorted_by(it => (it.reservation.slot.date, it.reservation.slot.start))
 }

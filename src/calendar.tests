@@ -2,7 +2,7 @@ import test_tabs { css }
 import server/scenarios { TestClient, wait }
 import ../share/reservation { reserve }
 import ../share/slot { hours }
-import ./account { joined }
+import ./account { joined, signed_in }
 import ./bookings { booking }
 import ./main { play }
 import ./sample { keeper_of_sample }
@@ -105,5 +105,19 @@ test "the week runs from Monday to Sunday, and each day is in order" {
     expect tab.count(css(".entry")) == 4
     tab.click("Next week")
     expect tab.texts(css(".day:nth-child(1) strong")) == ["Tea"] and tab.count(css(".entry")) == 1
+  })
+}
+
+test "a leader's list has their bookings until they end, and a keeper's has everyone's" {
+  play(() => {
+    (ann, _) = busy_week()
+    wait(26h)
+    office = signed_in("admin").open_tab("/bookings")
+    expect office.texts(css(".row-link")) == ["Band", "Chess", "Fair", "Tea", "Tea"]
+    expect office.texts(css("tbody td"))[..7]
+      == ["Band", "Tue 2 Mar", "10:00–12:00", "West + Middle", "10", "Loud", "ann"]
+    office.close()
+    wait(1h)
+    expect ann.open_tab("/bookings").texts(css(".row-link")) == ["Tea", "Tea"]
   })
 }

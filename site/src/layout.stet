@@ -41,6 +41,9 @@ pub view Shell(children: view()) in Layout {
         <NavLink href="/" screens={[""]}><Icon name={icons.clock}/>"Day"</NavLink>
         <NavLink href="/week" screens={["week"]}><Icon name={icons.calendar_days}/>"Week"</NavLink>
         <NavLink href="/find" screens={["find"]}><Icon name={icons.search}/>"Find a room"</NavLink>
+        <NavLink href="/bookings" screens={["bookings"]}>
+          <Icon name={icons.list}/>"Bookings"
+        </NavLink>
         <NavLink href="/plan" screens={["plan"]}>
           <Icon name={icons.pencil_ruler}/>"Floor plan"
         </NavLink>

@@ -15,9 +15,17 @@ view WeekScreen(date: Date? = none) at "/week" in Shell {
   <header>
     <h1>"Week of {long_date_text(@week.date.monday())}"</h1>
     <div class="row date-buttons">
-      <a class="button icon" href="/week?date={days_after(@week.date, -7)}" aria-label="Previous week"><Icon name={icons.chevron_left}/></a>
+      <a
+        class="button icon"
+        href="/week?date={days_after(@week.date, -7)}"
+        aria-label="Previous week"
+      >
+        <Icon name={icons.chevron_left}/>
+      </a>
       <a class="button" href="/week">"This week"</a>
-      <a class="button icon" href="/week?date={days_after(@week.date, 7)}" aria-label="Next week"><Icon name={icons.chevron_right}/></a>
+      <a class="button icon" href="/week?date={days_after(@week.date, 7)}" aria-label="Next week">
+        <Icon name={icons.chevron_right}/>
+      </a>
     </div>
   </header>
   <div class="days">
@@ -28,7 +36,13 @@ view WeekScreen(date: Date? = none) at "/week" in Shell {
         for entry in entries { <EntryCard plan={@week.plan} entry={entry}/> }
         if entries.is_empty() { <small class="muted">"Nothing booked"</small> }
         if day >= @week.now.date {
-          <a class="button ghost small add" href="/find?date={day}" aria-label="Book on {date_text(day)}"><Icon name={icons.plus}/>"Book"</a>
+          <a
+            class="button ghost small add"
+            href="/find?date={day}"
+            aria-label="Book on {date_text(day)}"
+          >
+            <Icon name={icons.plus}/>"Book"
+          </a>
         }
       </div>
     }

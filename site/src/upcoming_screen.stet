@@ -1,0 +1,78 @@
+// The bookings that haven't ended. A leader sees their own, and a keeper sees everyone's.
+import fields
+import time { Date }
+import extra/data_table { DataTable }
+import ../../share/clock { date_text }
+import ../../share/plan { Plan }
+import ../../share/reservation { Noise }
+import ../../share/rooms
+import ../../src/account
+import ../../src/bookings { Upcoming }
+import ../../src/floor
+import ./layout { Shell }
+import ./noise { NoiseBadge }
+
+data Row {
+  id: Text,
+  title: Text,
+  date: Date,
+  hours: Text,
+  room: Text,
+  people: Int,
+  noise: Noise,
+  leader: Text,
+  note: Text,
+}
+
+Row is fields.Fields
+
+fn Row.new(plan: Plan, upcoming: Upcoming) -> Row {
+  (entry, booked) = (upcoming.entry, upcoming.entry.reservation)
+  Row {
+    id: entry.id,
+    title: entry.title,
+    date: booked.slot.date,
+    hours: booked.slot.hours_text(),
+    room: rooms.name(plan, booked.room),
+    people: booked.people,
+    noise: booked.noise,
+    leader: entry.leader,
+    note: upcoming.note,
+  }
+}
+
+view UpcomingScreen() at "/bookings" in Shell {
+  live upcoming = await Server.bookings.upcoming()
+  live plan = await Server.floor.current()
+  live is_keeper = await Server.account.is_keeper()
+  live heading: Text = if @is_keeper { "Upcoming bookings" } else { "Your bookings" }
+  live columns = [
+    data_table.column("title", "What", cell_class: "wrap"),
+    data_table.column("date", "Date"),
+    data_table.column("hours", "Time"),
+    data_table.column("room", "Room", cell_class: "wrap"),
+    data_table.column("people", "People"),
+    data_table.column("noise", "Noise"),
+    data_table.column("leader", "Leader", filter: @is_keeper, hidden: not @is_keeper),
+    data_table.column("note", "Note", cell_class: "wrap"),
+  ]
+  live table = data_table.table(
+    @upcoming.map(it => Row(@plan, it)),
+    row => row.id,
+    @columns,
+    default_sort: "date",
+  )
+
+  <title>{@heading}</title>
+  <header><h1>{@heading}</h1><a class="button primary" href="/find">"Book a room"</a></header>
+  <DataTable table={@table} label={@heading} empty="Nothing is booked yet.">
+    view cell(row, field) {
+      match field {
+        "title" => <a class="row-link" href="/bookings/{row.id}">{row.title}</a>
+        "date" => "{date_text(row.date)}"
+        "noise" => <NoiseBadge noise={row.noise}/>
+        else => "{@table.cell_text(row, field)}"
+      }
+    }
+  </DataTable>
+}
