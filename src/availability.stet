@@ -1,6 +1,8 @@
 // Whether a reservation can stand in the hall as it is. `State.rules` asks this of every change,
 // and refusals.stet puts the answers into words.
 import ../share/clock { HallTime }
+import ../share/hall_settings { Settings }
+import ../share/plan { Plan }
 import ../share/reservation { Clash, Reservation }
 import ../share/rooms
 import ./guarantees
@@ -9,10 +11,16 @@ import ./state { Booking, State }
 pub type Misfit = no_such_room | too_small | outside_hours
 
 // Why the hall couldn't take this reservation even if it were empty.
-pub fn misfit(db: State, wanted: Reservation) -> Misfit? {
-  if not rooms.is_one_piece(db.plan, wanted.room) { return :no_such_room }
-  if rooms.capacity(db.plan, wanted.room) < wanted.people { return :too_small }
-  if not db.settings.is_open_for(wanted.slot) { return :outside_hours }
+pub fn misfit(plan: Plan, settings: Settings, wanted: Reservation) -> Misfit? {
+  // No group is crowded into too little space, or finds the hall shut.
+  claim if result is none {
+    plan.sections.filter(it => wanted.room.has(it.id)).sum(it => it.capacity) >= wanted.people
+      and settings.opens <= wanted.slot.start < wanted.slot.end <= settings.closes
+  }
+
+  if not rooms.is_one_piece(plan, wanted.room) { return :no_such_room }
+  if rooms.capacity(plan, wanted.room) < wanted.people { return :too_small }
+  if not settings.is_open_for(wanted.slot) { return :outside_hours }
   none
 }
 
@@ -38,7 +46,7 @@ pub fn obstacle(db: State, wanted: Reservation, own_id: Str) -> Obstacle? {
 }
 
 pub fn can_stand(db: State, id: Str, wanted: Reservation) -> Bool {
-  misfit(db, wanted) is none and obstacle(db, wanted, id) is none
+  misfit(db.plan, db.settings, wanted) is none and obstacle(db, wanted, id) is none
 }
 
 // Finds a booking that hasn't ended and can't stand, as a change to the hall might leave one.

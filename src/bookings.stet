@@ -7,6 +7,7 @@ import ../share/slot { Weeks }
 import ./access { Action }
 import ./calendar { Entry }
 import ./refusals
+import ./series_proofs
 import ./state { Booking, Note, NoteText, State, Title }
 
 pub data Details { title: Title, note: NoteText = "" }
@@ -24,8 +25,12 @@ export mutation book(
   (series_id, now) = (tx.new_id(), db.hall_time(tx.now))
   var ids = List<Text>()
   for week in first.slot.weekly(weeks) {
+    invariant series_proofs.only_adds_what_fits(old db, db)
+    invariant series_proofs.only_adds_good_neighbors(old db, db)
+
     (id, wanted) = (tx.new_id(), first.at(week))
     refusals.check_reservation(db, id, wanted, now)
+    proof series_proofs.no_obstacle_means_good_neighbor(db, id, wanted)
     db.bookings.insert(id, Booking {
       leader_id: user.id,
       series_id,
@@ -37,6 +42,7 @@ export mutation book(
     ids.push(id)
   }
 
+  proof series_proofs.additions_can_stand(old db, db)
   ids
 }
 

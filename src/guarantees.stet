@@ -1,5 +1,6 @@
 // What the hall's users are promised, in terms of who is where at each moment. Only proofs use
-// this. It calls none of the code that looks for clashes, so a slip there can't hide in both.
+// this. The promises call none of the code that looks for clashes, so a slip there can't hide in
+// both.
 import ../share/clock { HallTime }
 import ../share/plan { Plan }
 import ../share/reservation { Reservation }
@@ -25,7 +26,7 @@ spec fn is_still_to_end(reservation: Reservation, now: HallTime) -> Bool {
     or (now.date == reservation.slot.date and now.minute < reservation.slot.end)
 }
 
-spec fn get_along(one: Reservation, other: Reservation, plan: Plan) -> Bool {
+pub spec fn get_along(one: Reservation, other: Reservation, plan: Plan) -> Bool {
   if one.slot.date == other.slot.date
       and max(one.slot.start, other.slot.start) < min(one.slot.end, other.slot.end) {
     (every id in one.room { not other.room.has(id) })

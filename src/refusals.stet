@@ -35,7 +35,10 @@ pub fn check_nobody_is_displaced(db: State, now: Moment) {
 }
 
 fn reason(db: State, id: Str, wanted: Reservation) -> Text? {
-  if availability.misfit(db, wanted) is some(misfit) { return misfit_text(db, wanted, misfit) }
+  if availability.misfit(db.plan, db.settings, wanted) is some(misfit) {
+    return misfit_text(db, wanted, misfit)
+  }
+
   obstacle_text(db, try availability.obstacle(db, wanted, id))
 }
 

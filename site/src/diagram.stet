@@ -16,7 +16,7 @@ pub view Diagram(
 ) {
   <div class="diagram" style.--columns={frame.width} style.--rows={frame.depth} ...>
     for section in plan.sections {
-      occupant = in_use.first_where(it => it.room.has(section.id))
+      occupant: read Reservation? = in_use.first_where(it => it.room.has(section.id))
       <Placed area={section.area} frame={frame} class="section {occupant?.noise.name else "free"}">
         label(section)
       </Placed>

@@ -1,0 +1,50 @@
+// Steps for proving that several weeks can be booked in one change. Each week is checked only
+// against what's saved before it, and that's enough because a clash goes both ways.
+import ../share/reservation { Reservation }
+import ./availability
+import ./guarantees { get_along }
+import ./state { State }
+
+// Every booking is either as it was `before`, or suits the hall.
+pub spec fn only_adds_what_fits(before: State, after: State) -> Bool {
+  every id: Text {
+    if after.bookings.row(id) is some(added)
+        and before.bookings.row(id)?.reservation != added.reservation {
+      availability.misfit(after.plan, after.settings, added.reservation) is none
+    }
+  }
+}
+
+// Every booking is either as it was `before`, or gets along with all the others.
+pub spec fn only_adds_good_neighbors(before: State, after: State) -> Bool {
+  every one_id: Text {
+    every other_id: Text {
+      if one_id != other_id
+          and after.bookings.row(one_id) is some(one)
+          and after.bookings.row(other_id) is some(other)
+          and before.bookings.row(one_id)?.reservation != one.reservation {
+        get_along(one.reservation, other.reservation, after.plan)
+      }
+    }
+  }
+}
+
+pub proof fn no_obstacle_means_good_neighbor(db: State, id: Str, wanted: Reservation) {
+  require availability.obstacle(db, wanted, id) is none
+  claim every other_id: Text {
+    if other_id != id and db.bookings.row(other_id) is some(other) {
+      get_along(wanted, other.reservation, db.plan)
+        and get_along(other.reservation, wanted, db.plan)
+    }
+  }
+}
+
+pub proof fn additions_can_stand(before: State, after: State) {
+  require only_adds_what_fits(before, after) and only_adds_good_neighbors(before, after)
+  claim every id: Text {
+    if after.bookings.row(id) is some(added)
+        and before.bookings.row(id)?.reservation != added.reservation {
+      availability.can_stand(after, id, added.reservation)
+    }
+  }
+}
