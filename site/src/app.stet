@@ -2,7 +2,7 @@
 // import that file here.
 import calls { CallError }
 import site
-import ./layout { Porch }
+import ./layout { Layout }
 import ./account_screen
 import ./booking_screen
 import ./day_screen
@@ -12,21 +12,25 @@ import ./plan_screen
 import ./people_screen
 import ./reset_screens
 import ./settings_screen
-import ./sign_in { SignInForm }
 import ./upcoming_screen
 import ./week_screen
+import ./welcome { Welcome }
 
 // The page's settings, which an ordinary app leaves as they are.
 const config = site.Config {}
 
 // This takes a screen's place if there's no such address, or if a query that the screen awaits is
 // refused.
-view ErrorPage(error: CallError) at else in Porch {
-  // If a session has just ended, the layout is already offering a sign-in.
-  if error.kind is :signed_out and not Server.session_ended {
-    <SignInForm/>
-  } else {
-    <h1>{error.message}</h1>
-    <a href="/">"Go to the calendar"</a>
-  }
+view ErrorPage(error: CallError) at else in Layout {
+  <main class="flow">
+    // If a session has just ended, the layout is already offering a sign-in.
+    if error.kind is :signed_out and not Server.session_ended {
+      <Welcome/>
+    } else {
+      <div class="empty">
+        <h1>{error.message}</h1>
+        <a class="button" href="/">"Go to the calendar"</a>
+      </div>
+    }
+  </main>
 }
