@@ -14,7 +14,12 @@ pub view Welcome() {
       <p class="muted">
         "Say when you meet, how many you are and how loud. We'll find a room that fits, folding back a wall if need be, and keep the drums away from the yoga."
       </p>
-      <Diagram plan={pictured_plan} frame={pictured_plan.outline()} in_use={pictured_bookings} aria-hidden="true">
+      <Diagram
+        plan={pictured_plan}
+        frame={pictured_plan.outline()}
+        in_use={pictured_bookings}
+        aria-hidden="true"
+      >
         view label(section) { <strong class="tile">{section.name}</strong> }
       </Diagram>
     </div>
@@ -25,7 +30,11 @@ pub view Welcome() {
 // A visitor may not see the real calendar, so the picture is made up.
 const pictured_plan = row_of(["Drums", "Drums", "Crafts", "Yoga"])
 
-const pictured_bookings: List<Reservation> = [pictured(["0", "1"], :loud), pictured(["2"], :ordinary), pictured(["3"], :quiet)]
+const pictured_bookings: List<Reservation> = [
+  pictured(["0", "1"], :loud),
+  pictured(["2"], :ordinary),
+  pictured(["3"], :quiet),
+]
 
 fn row_of(names: [Str]) -> Plan {
   var row = Plan {}
