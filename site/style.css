@@ -9,6 +9,7 @@
   --timber: light-dark(#a5601f, #e3a564);
 }
 
+h1, h2, hgroup p, .alert p { overflow-wrap: anywhere }
 .brand span, .account-name { max-width: 14rem; overflow: hidden; text-overflow: ellipsis; white-space: nowrap }
 .short-form { max-width: 32rem }
 .pair { display: grid; grid-template-columns: repeat(2, minmax(0, 1fr)); gap: 0.75rem }
@@ -35,13 +36,14 @@
 .toned { background: var(--tone); color: var(--tone-text); print-color-adjust: exact }
 a.toned:hover { box-shadow: inset 0 0 0 1px var(--tone-edge) }
 
-.with-sidebar { display: grid; grid-template-columns: minmax(0, 1fr); gap: 2rem; align-items: start }
+.with-sidebar { display: grid; grid-template-columns: minmax(0, 1fr); gap: 1.25rem; align-items: start }
 @media (min-width: 56rem) {
-  .with-sidebar { grid-template-columns: minmax(0, 1fr) 21rem }
+  .with-sidebar { grid-template-columns: minmax(0, 1fr) 23rem }
   .with-sidebar.first { grid-template-columns: 21rem minmax(0, 1fr) }
 }
 
 .facts { display: grid; grid-template-columns: fit-content(35%) minmax(0, 1fr); gap: 0.5rem 1.25rem; margin: 0 }
+.facts dt { margin: 0; font-size: inherit; line-height: inherit; overflow-wrap: anywhere }
 .facts dd { margin: 0; overflow-wrap: anywhere }
 
 .wall-switches { display: grid; grid-template-columns: repeat(auto-fill, minmax(17rem, 1fr)); gap: 0.75rem }

@@ -34,7 +34,7 @@ test "the floor shows who is where at the chosen time, and which walls are open"
     expect tab.attribute(css(".wall.open"), "aria-label") == "West / Middle: open"
 
     tab.type("Slide the time", "705")
-    expect tab.texts(css(".section strong")) == ["Band", "Band", "Chess"]
+    expect tab.texts(css(".section strong")) == ["Band", "Chess"]
     tab.type("Slide the time", "720")
     expect tab.texts(css(".section strong")) == ["Chess"] and tab.count(css(".wall.open")) == 0
   })
@@ -78,7 +78,7 @@ test "the day lists the walls to move, in order" {
     tab = busy_week().0.open_tab("/")
     expect tab.is_visible("Every folding wall stays closed all day.")
     tab.click("Next day")
-    expect tab.texts(css(".wall-moves div > span")) == [
+    expect tab.texts(css(".wall-moves span")) == [
       "Open West / Middle",
       "Close West / Middle",
       "Open Middle / East",
@@ -119,5 +119,29 @@ test "a leader's list has their bookings until they end, and a keeper's has ever
     office.close()
     wait(1h)
     expect ann.open_tab("/bookings").texts(css(".row-link")) == ["Tea", "Tea"]
+  })
+}
+
+test "every screen fits a phone" {
+  set_time_limit(2m)
+  play(() => {
+    (ann, _) = busy_week()
+    id = ann.send(
+      booking("Wolverhamptonandsurroundingdistrictsamateurdramaticsociety", reserve("stage"))
+    )[0]
+    tab = signed_in("admin").open_tab("/")
+    tab.resize(360, 740)
+    paths: List<Text> = [
+      "/?date=2027-03-02",
+      "/week",
+      "/find?date=2027-03-02&start=600",
+      "/bookings",
+      "/bookings/{id}",
+      "/plan",
+    ]
+    for path in paths {
+      tab.visit(path)
+      expect not tab.overflows_horizontally(css("html"))
+    }
   })
 }

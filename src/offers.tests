@@ -90,7 +90,8 @@ test "a leader books a joined room once, even if the reply is lost" with test_ta
     tab.set_network(each(:ok, :lost_reply(1)))
     tab.click("Book it")
     wait(45s)
-    expect tab.texts(css(".section.loud strong")) == ["Ceilidh", "Ceilidh"]
+    expect tab.texts(css(".section.loud strong")) == ["Ceilidh"]
+      and tab.count(css(".section.loud")) == 2
     expect ann.send(Server.calendar.week(none)).entries.map(it => it.reservation)
       == [reserve("east studio", :loud, hours(18, 20), people: 70)]
   })

@@ -1,3 +1,7 @@
+/* The slider stays right under the floor, and the walls move up beside it if there's room. */
+.panels { grid-auto-flow: dense; align-items: stretch }
+.full-width { grid-column: 1 / -1 }
+
 .week-strip { display: grid; grid-template-columns: repeat(7, minmax(0, 1fr)); gap: 0.375rem }
 
 .week-strip a {

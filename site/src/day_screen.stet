@@ -42,17 +42,19 @@ view DayScreen(date: Date? = none, edit minute: Minute? = none) at "/" in Shell 
     </div>
   } else {
     <WeekStrip week={@week}/>
-    <div class="with-sidebar">
+    <div class="with-sidebar panels">
       <FloorAt plan={@week.plan} entries={@entries} moment={@moment}/>
+      <div class="full-width">
+        <Timeline
+          plan={@week.plan}
+          entries={@entries}
+          hours={@hours}
+          minute={@moment.minute}
+          on.slide={@minute = value}
+        />
+      </div>
       <WallList plan={@week.plan} entries={@entries}/>
     </div>
-    <Timeline
-      plan={@week.plan}
-      entries={@entries}
-      hours={@hours}
-      minute={@moment.minute}
-      on.slide={@minute = value}
-    />
   }
 }
 

@@ -66,3 +66,4 @@
 
 .thumbnail { --solid: 2px; --strip: 6px; --tallest: 8rem; --open-label: "" }
 .thumbnail .section:not(.free), .thumbnail .wall.open { background: color-mix(in srgb, var(--tone-edge) 45%, var(--tone)) }
+.hatched { height: 100%; background: repeating-linear-gradient(45deg, var(--masonry) 0 1px, transparent 0 6px); opacity: 0.35 }

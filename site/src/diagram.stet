@@ -66,11 +66,18 @@ pub view SectionLabel(section: Section) {
   <span class="tile"><strong>{section.name}</strong><small>"Holds {section.capacity}"</small></span>
 }
 
-// The building with one room picked out. A small one has no words on it.
-pub view RoomDiagram(plan: Plan, shown: Reservation, is_small: Bool = false) {
-  <Diagram plan={plan} frame={plan.outline()} in_use={[shown]} class.thumbnail={is_small}>
+// The building with one room picked out.
+pub view RoomDiagram(plan: Plan, shown: Reservation) {
+  <Diagram plan={plan} frame={plan.outline()} in_use={[shown]}>
+    view label(section) { <SectionLabel section={section}/> }
+  </Diagram>
+}
+
+// The same with no words, and with the sections that are `ruled_out` hatched.
+pub view Thumbnail(plan: Plan, shown: Reservation, ruled_out: [Text]) {
+  <Diagram plan={plan} frame={plan.outline()} in_use={[shown]} class="thumbnail">
     view label(section) {
-      if not is_small { <SectionLabel section={section}/> }
+      if ruled_out.has(section.id) { <div class="hatched"></div> }
     }
   </Diagram>
 }

@@ -2,6 +2,7 @@
 import ../../share/clock { HallTime, time_text }
 import ../../share/plan { Plan, Section }
 import ../../share/reservation { Noise }
+import ../../share/rooms
 import ../../src/calendar { Entry }
 import ./diagram { Diagram }
 import ./noise { NoiseBadge, NoiseIcon }
@@ -24,7 +25,7 @@ pub view FloorAt(plan: Plan, entries: [Entry], moment: HallTime) {
     >
       view label(section) {
         if @present.first_where(entry => entry.reservation.room.has(section.id)) is some(entry) {
-          <Occupant section={section} entry={entry}/>
+          <Occupant plan={plan} section={section} entry={entry}/>
         } else {
           <span class="tile"><small>{section.name}</small><small>"Free"</small></span>
         }
@@ -33,12 +34,20 @@ pub view FloorAt(plan: Plan, entries: [Entry], moment: HallTime) {
   </div>
 }
 
-view Occupant(section: Section, entry: Entry) {
-  <a class="tile" href="/bookings/{entry.id}">
+// A joined room's title is written once, in its widest section.
+view Occupant(plan: Plan, section: Section, entry: Entry) {
+  live booked = entry.reservation
+  live has_title = rooms.sections(plan, @booked.room).max_by(it => it.area.width)?.id == section.id
+
+  <a
+    class="tile"
+    href="/bookings/{entry.id}"
+    data-tip="{entry.title}, {@booked.slot.hours_text()}, {entry.leader}"
+  >
     <small>{section.name}</small>
-    <strong>{entry.title}</strong>
-    <small class="detail">
-      <NoiseIcon noise={entry.reservation.noise}/>{entry.reservation.slot.hours_text()}
-    </small>
+    if @has_title {
+      <strong>{entry.title}</strong>
+      <small class="detail"><NoiseIcon noise={@booked.noise}/>{@booked.slot.hours_text()}</small>
+    }
   </a>
 }

@@ -32,7 +32,9 @@ view MoveScreen(id: Text) at "/bookings/{id}/move" in Shell {
   </header>
   <div class="with-sidebar first">
     <div class="card stack"><NeedFields asked={edit @asked} settings={@settings}/></div>
-    if @asked.need() is some(need) {
+    if not @shown.allowed.has(:move) {
+      <p class="alert warning">"Only its leader can move a booking, and only until it begins."</p>
+    } else if @asked.need() is some(need) {
       <OfferList
         plan={@plan}
         search={Search { need, moving_id: id }}

@@ -1,8 +1,7 @@
 fieldset { display: grid; gap: 0.4rem }
 
 .level {
-  display: grid;
-  grid-template-columns: auto 1fr auto;
+  display: flex;
   align-items: center;
   gap: 0.6rem;
   width: 100%;
@@ -13,4 +12,5 @@ fieldset { display: grid; gap: 0.4rem }
 }
 
 .level:has(:checked) { border-color: var(--tone-edge); background: var(--tone); color: var(--tone-text) }
+.level > span { flex: 1 }
 .level small { display: block; color: inherit; opacity: 0.85 }

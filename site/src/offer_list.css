@@ -17,9 +17,13 @@ li { display: grid; margin: 0 }
   gap: 0;
   padding: 0.9rem;
   border: 1px solid var(--border);
+  border-radius: calc(var(--radius) * 1.5);
   background: var(--card);
   text-align: start;
 }
 
 .offer:hover { border-color: var(--primary); box-shadow: 0 0 0 1px var(--primary) }
 .room { margin-top: 0.7rem; overflow-wrap: anywhere }
+.offer small { flex: 1 }
+.choose { margin-top: 0.6rem }
+.offer:hover .choose { background: var(--primary); color: var(--primary-foreground) }

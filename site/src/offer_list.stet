@@ -5,7 +5,7 @@ import ../../share/reservation { Reservation }
 import ../../share/rooms
 import ../../share/slot { Slot }
 import ../../src/offers { Blocked, Search }
-import ./diagram { RoomDiagram }
+import ./diagram { Thumbnail }
 
 pub view OfferList(plan: Plan, search: Search, on.choose: Reservation, on.retime: Slot) {
   live latest = Server.offers.find(search)
@@ -29,6 +29,7 @@ pub view OfferList(plan: Plan, search: Search, on.choose: Reservation, on.retime
           <OfferCard
             plan={plan}
             offered={need.in_room(room)}
+            blocked={found.blocked}
             disabled={@shown.is_stale}
             on.choose={on.choose(need.in_room(room))}
           />
@@ -39,7 +40,7 @@ pub view OfferList(plan: Plan, search: Search, on.choose: Reservation, on.retime
   </div>
 }
 
-view OfferCard(plan: Plan, offered: Reservation, disabled: Bool, on.choose) {
+view OfferCard(plan: Plan, offered: Reservation, blocked: [Blocked], disabled: Bool, on.choose) {
   live name = rooms.name(plan, offered.room)
   live walls = rooms.walls_to_open(plan, offered.room).size
 
@@ -50,12 +51,13 @@ view OfferCard(plan: Plan, offered: Reservation, disabled: Bool, on.choose) {
       disabled={disabled}
       on.click={on.choose()}
     >
-      <RoomDiagram plan={plan} shown={offered} is_small/>
+      <Thumbnail plan={plan} shown={offered} ruled_out={blocked.map(it => it.section_id)}/>
       <strong class="room">{@name}</strong>
       <small class="muted">
         "Holds {rooms.capacity(plan, offered.room)}"
         if @walls > 0 { ", with {@walls.with_noun("wall", "walls")} open" }
       </small>
+      <span class="button small choose">"Choose"</span>
     </button>
   </li>
 }

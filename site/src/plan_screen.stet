@@ -22,6 +22,9 @@ view PlanScreen() at "/plan" in Shell {
     if @is_keeper and @plan.sections.is_empty() {
       <button on.click={await Server.sample.load()}>"Load a sample hall"</button>
     }
+    if @is_keeper {
+      <a class="button" href="/settings">"Name, hours and time zone"</a>
+    }
   </header>
   if @is_keeper {
     <PlanEditor plan={@plan}/>

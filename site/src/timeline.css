@@ -1,6 +1,7 @@
 .timeline { --names: 7.5rem }
-.slider { grid-template-columns: var(--names) 1fr; align-items: center; gap: 0; color: var(--muted-foreground) }
-.slider input { width: 100%; margin: 0 }
+.slider { display: flex; align-items: center; gap: 0; color: var(--muted-foreground) }
+.slider span { flex: none; min-width: var(--names); padding-right: 0.5rem }
+.slider input { flex: 1; margin: 0 }
 
 .chart {
   display: grid;
@@ -31,6 +32,7 @@
 }
 
 .bar {
+  container-type: inline-size;
   z-index: 1;
   display: flex;
   align-items: center;
@@ -44,7 +46,20 @@
   text-decoration: none;
 }
 
-.bar span { overflow: hidden; text-overflow: ellipsis; white-space: nowrap }
+.bar span {
+  display: -webkit-box;
+  -webkit-box-orient: vertical;
+  -webkit-line-clamp: 2;
+  overflow: hidden;
+  line-height: 1.1;
+  text-overflow: ellipsis;
+}
+
+@container (max-width: 4.5rem) {
+  .bar :global(svg) { display: none }
+  .bar span { font-size: 0.7rem }
+}
+
 .cursor { grid-row: 2 / -1; justify-self: center; width: 2px; background: var(--primary) }
 
 @media (max-width: 40rem) { .timeline { --names: 5rem } }

@@ -8,7 +8,7 @@ import ./noise { NoiseIcon }
 pub view Timeline(plan: Plan, entries: [Entry], hours: Slot, minute: Minute, on.slide: Minute) {
   <div class="card timeline" style.--quarters={(hours.end - hours.start) / quarter_hour}>
     <label class="slider">
-      "Slide the time"
+      <span>"Slide the time"</span>
       <input
         type="range"
         min={hours.start}

@@ -1,5 +1,4 @@
 // The walls to open and close in a day.
-import icons { Icon }
 import ../../share/clock { time_text }
 import ../../share/plan { Plan }
 import ../../share/wall_moves { Move, moves_for }
@@ -13,23 +12,16 @@ pub view WallList(plan: Plan, entries: [Entry]) {
     if @moves.is_empty() {
       <p class="muted">"Every folding wall stays closed all day."</p>
     } else {
-      <ol class="list wall-moves" tabindex="0" aria-label="Walls to move">
+      <ol class="wall-moves">
         for i, move in @moves key i {
           <li>
-            if move.opens {
-              <Icon name={icons.unfold_horizontal}/>
-            } else {
-              <Icon name={icons.fold_horizontal}/>
-            }
-            <div>
-              <span>
-                <b>
-                  if move.opens { "Open" } else { "Close" }
-                </b>
-                " {plan.wall_name(move.wall)}"
-              </span>
-              <small>{when_to_make(move)}</small>
-            </div>
+            <span>
+              <b>
+                if move.opens { "Open" } else { "Close" }
+              </b>
+              " {plan.wall_name(move.wall)}"
+            </span>
+            <small>{when_to_make(move)}</small>
           </li>
         }
       </ol>
