@@ -11,6 +11,7 @@ import ./main { play }
 import ./people { invited }
 import ./sample { keeper_of_sample }
 import ./offers
+import ./floor
 
 // This fails if a leader can see or change what's another's, or use what's only for keepers. It
 // finds each export by itself. What's listed is the calendar, which everyone shares.
@@ -40,7 +41,7 @@ test "only keepers can tell what a member's email address is" with scenarios {
       () => admin.post_call(Server.people.invite("Ann", "ann@example.com", :leader)),
       () => admin.post_call(Server.people.invite("Ann", "amy@example.com", :leader)),
     )
-    use_the_hall(bo, "east")
+    pry(bo)
   })
 }
 
@@ -56,8 +57,14 @@ test "another leader can't tell whether a booking has a note" with scenarios {
       () => ann.post_call(Server.bookings.describe(id, Edit.of(plain, noted))),
     )
     _ = bo.post_call(Server.bookings.describe(id, Edit.of(noted, plain)))
-    use_the_hall(bo, "east")
+    pry(bo)
   })
+}
+
+// Makes calls that two_worlds can't make up for an outsider.
+fn pry(outsider: TestClient) {
+  use_the_hall(outsider, "east")
+  _ = outsider.post_call(Server.floor.add_section(floor.square("Den", 5, 1)))
 }
 
 fn in_sample_hall(scene: fn()) {
@@ -94,6 +101,9 @@ fn set_up_users(name: Str) -> Customer {
     (invited("clerk-{name}", :keeper), invited("left-{name}", :keeper))
   is_first = name == access_test.names[0]
   use_the_hall(user, if is_first { "west" } else { "east" })
+  party = reserve("garden studio", :loud, if is_first { hours(14, 15) } else { hours(16, 17) })
+  id = user.send(Server.bookings.book(party, 1, Details { title: "Party" }))[0]
+  admin.send(cancellation(admin, id, "Sorry, {name}"))
   Customer {
     people: [user],
     staff: [copy admin, copy clerk],  // They may see every user's data.

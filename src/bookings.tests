@@ -213,3 +213,14 @@ test "a move that's refused leaves the booking where it was" {
     expect shown.entry.reservation == booked and shown.allowed == [:see]
   })
 }
+
+test "a wall's switch goes back if a booking needs that wall, and the keeper is told"
+    with test_tabs {
+  play(() => {
+    keeper = keeper_of_sample()
+    _ = joined("ann").send(booking("Band", reserve("west middle")))
+    tab = keeper.open_tab("/plan")
+    tab.click("West / Middle")
+    expect tab.is_checked("West / Middle") and tab.has_text(css("body"), "“Band” couldn't go ahead")
+  })
+}

@@ -145,3 +145,12 @@ test "every screen fits a phone" {
     }
   })
 }
+
+test "pressing things at random never breaks a screen" {
+  set_time_limit(3m)
+  play(() => {
+    _ = busy_week()
+    path: Text = each("/?date=2027-03-02", "/find", "/plan", "/bookings", "/settings")
+    signed_in("admin").open_tab(path).run_random_steps(60)
+  })
+}
