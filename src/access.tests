@@ -61,6 +61,21 @@ test "another leader can't tell whether a booking has a note" with scenarios {
   })
 }
 
+test "another leader can't tell why a keeper canceled a booking" with scenarios {
+  set_time_limit(5m)
+  two_worlds.run(play, worlds => {
+    (keeper, ann, bo) = (keeper_of_sample(), joined("ann"), joined("bo"))
+    id = ann.send(Server.bookings.book(reserve("west"), 1, Details { title: "Band" }))[0]
+    _ = worlds.secretly_either(
+      owner: ann,
+      outsiders: [copy bo, anonymous()],
+      () => keeper.post_call(cancellation(keeper, id, "Unpaid")),
+      () => keeper.post_call(cancellation(keeper, id, "Flooded")),
+    )
+    pry(bo)
+  })
+}
+
 // Makes calls that two_worlds can't make up for an outsider.
 fn pry(outsider: TestClient) {
   use_the_hall(outsider, "east")
@@ -100,10 +115,9 @@ fn set_up_users(name: Str) -> Customer {
   ((clerk, _), (leaver, leaver_id)) =
     (invited("clerk-{name}", :keeper), invited("left-{name}", :keeper))
   is_first = name == access_test.names[0]
-  use_the_hall(user, if is_first { "west" } else { "east" })
   party = reserve("garden studio", :loud, if is_first { hours(14, 15) } else { hours(16, 17) })
-  id = user.send(Server.bookings.book(party, 1, Details { title: "Party" }))[0]
-  admin.send(cancellation(admin, id, "Sorry, {name}"))
+  _ = user.send(Server.bookings.book(party, 1, Details { title: "Party" }))
+  use_the_hall(user, if is_first { "west" } else { "east" })
   Customer {
     people: [user],
     staff: [copy admin, copy clerk],  // They may see every user's data.
