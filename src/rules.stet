@@ -8,83 +8,104 @@ pub State is saved_state.Stored {
   staff_role = Role.keeper.rank()  // The lowest rank for an export that takes `Staff`.
 
   fn rules(before: State, after: State, edit tx: saved_state.Tx) {
-    // A new table won't compile until it's listed here.
-    State { names, settings, plan, bookings, notes, notices } = after
-    is_keeper = tx.role >= Role.keeper.rank()
-    now = after.hall_time(tx.now)
+    // A new table won't compile until it's listed here. Give it a rule first.
+    State { names, settings: _, plan: _, bookings: _, notes: _, notices: _ } = after
 
     only_own_name = names.all_changes(before.names, (member_id, _, _) => member_id == tx.user_id)
-    tx.guard_rule("only a keeper can set someone else's name", only_own_name or is_keeper)
+    tx.guard_rule("only a keeper can set someone else's name", only_own_name or is_by_keeper(tx))
 
-    is_same_plan = plan == before.plan
-    is_same_hall = is_same_plan and settings == before.settings
-    kept_keepers_only = tx.keeps_rule("only a keeper changes the hall", is_same_hall or is_keeper)
-    proved require kept_keepers_only
-    kept_buildable = tx.keeps_rule("the plan could be built", is_same_plan or plan.flaw() is none)
-    proved require kept_buildable
-
-    displaces_nobody = is_same_hall or availability.first_displaced(after, now) is none
-    kept_displaces_nobody = tx.keeps_rule("a change to the hall displaces nobody", displaces_nobody)
-    proved require kept_displaces_nobody
-
-    all_fit = bookings.all_changes(before.bookings, (id, old_booking, new_booking) => {
-      wanted = new_booking?.reservation else return true
-      old_booking?.reservation == wanted or availability.can_stand(after, id, wanted)
-    })
-
-    kept_all_fit = tx.keeps_rule("a booking fits its room, and clashes with no other", all_fit)
-    proved require kept_all_fit
-
-    first_stands = bookings.all_changes(before.bookings, (id, old_booking, new_booking) => {
-      leader_id = old_booking?.leader_id else return true
-      leader_id == tx.user_id
-        or (is_keeper and new_booking is none and notices.has((leader_id, id)))
-    })
-
-    kept_first_stands = tx.keeps_rule(
-      "only its leader changes a booking, but a keeper may cancel it with notice",
-      first_stands,
-    )
-    proved require kept_first_stands
-
-    in_own_name =
-      bookings.all_new_values(before.bookings, it => it.leader_id, id => id == tx.user_id)
-    kept_own_name = tx.keeps_rule("nobody books in another's name", in_own_name)
-    proved require kept_own_name
-
-    past_is_fixed = bookings.all_old_rows(
-      before.bookings,
-      it => not it.reservation.slot.has_ended(now),
-    )
-      and bookings.all_new_values(
-        before.bookings,
-        it => it.reservation,
-        it => not it.slot.began_before(now),
-      )
-    kept_past_is_fixed = tx.keeps_rule("the past doesn't change", past_is_fixed)
-    proved require kept_past_is_fixed
-
-    only_own_notes = notes.all_changes(before.notes, (id, _, note) => {
-      booking = bookings.get(id) else return note is none
-      booking.leader_id == tx.user_id and (note is none or note?.owner == tx.user_id)
-    })
-
-    kept_own_notes = tx.keeps_rule("only its leader writes a booking's note", only_own_notes)
-    proved require kept_own_notes
-
-    only_own_notices = notices.all_changes(before.notices, (key, _, notice) => {
-      if notice is some(left) { is_keeper and left.owner == key.0 } else { key.0 == tx.user_id }
-    })
-
-    kept_own_notices =
-      tx.keeps_rule("a keeper leaves a notice, and its reader dismisses it", only_own_notices)
-    proved require kept_own_notices
+    now = after.hall_time(tx.now)
+    hall_rules(before, after, now, edit tx)
+    booking_rules(before, after, now, edit tx)
+    ownership_rules(before, after, edit tx)
+    private_row_rules(before, after, edit tx)
 
     // A change to the hall may set its clock back, so that has to end in peace however it began.
     if not tx.skips_proof {
-      proved require if not is_same_hall or guarantees.is_peaceful(before, now) {
+      proved require if not is_same_hall(before, after) or guarantees.is_peaceful(before, now) {
         guarantees.is_peaceful(after, now)
       }
     }
   }
+}
+
+fn is_by_keeper(tx: saved_state.Tx) -> Bool { tx.role >= Role.keeper.rank() }
+
+fn is_same_hall(before: State, after: State) -> Bool {
+  after.plan == before.plan and after.settings == before.settings
+}
+
+fn hall_rules(before: State, after: State, now: HallTime, edit tx: saved_state.Tx) {
+  is_same = is_same_hall(before, after)
+  kept_keepers_only = tx.keeps_rule("only a keeper changes the hall", is_same or is_by_keeper(tx))
+  proved require kept_keepers_only
+
+  is_buildable = after.plan == before.plan or after.plan.flaw() is none
+  kept_buildable = tx.keeps_rule("the plan could be built", is_buildable)
+  proved require kept_buildable
+
+  displaces_nobody = is_same or availability.first_displaced(after, now) is none
+  kept_displaces_nobody = tx.keeps_rule("a change to the hall displaces nobody", displaces_nobody)
+  proved require kept_displaces_nobody
+}
+
+fn booking_rules(before: State, after: State, now: HallTime, edit tx: saved_state.Tx) {
+  all_fit = after.bookings.all_changes(before.bookings, (id, old_booking, new_booking) => {
+    wanted = new_booking?.reservation else return true
+    old_booking?.reservation == wanted or availability.can_stand(after, id, wanted)
+  })
+
+  kept_all_fit = tx.keeps_rule("a booking fits its room, and clashes with no other", all_fit)
+  proved require kept_all_fit
+
+  none_had_ended =
+    after.bookings.all_old_rows(before.bookings, it => not it.reservation.slot.has_ended(now))
+  none_is_late = after.bookings.all_new_values(
+    before.bookings,
+    it => it.reservation,
+    it => not it.slot.began_before(now),
+  )
+  kept_past_is_fixed = tx.keeps_rule("the past doesn't change", none_had_ended and none_is_late)
+  proved require kept_past_is_fixed
+}
+
+fn ownership_rules(before: State, after: State, edit tx: saved_state.Tx) {
+  first_stands = after.bookings.all_changes(before.bookings, (id, old_booking, new_booking) => {
+    leader_id = old_booking?.leader_id else return true
+    leader_id == tx.user_id
+      or (is_by_keeper(tx) and new_booking is none and after.notices.has((leader_id, id)))
+  })
+
+  kept_first_stands = tx.keeps_rule(
+    "only its leader changes a booking, but a keeper may cancel it with notice",
+    first_stands,
+  )
+  proved require kept_first_stands
+
+  in_own_name =
+    after.bookings.all_new_values(before.bookings, it => it.leader_id, id => id == tx.user_id)
+  kept_own_name = tx.keeps_rule("nobody books in another's name", in_own_name)
+  proved require kept_own_name
+}
+
+fn private_row_rules(before: State, after: State, edit tx: saved_state.Tx) {
+  only_own_notes = after.notes.all_changes(before.notes, (id, _, note) => {
+    booking = after.bookings.get(id) else return note is none
+    booking.leader_id == tx.user_id and (note is none or note?.owner == tx.user_id)
+  })
+
+  kept_own_notes = tx.keeps_rule("only its leader writes a booking's note", only_own_notes)
+  proved require kept_own_notes
+
+  only_own_notices = after.notices.all_changes(before.notices, (key, _, notice) => {
+    if notice is some(left) {
+      is_by_keeper(tx) and left.owner == key.0
+    } else {
+      key.0 == tx.user_id
+    }
+  })
+
+  kept_own_notices =
+    tx.keeps_rule("a keeper leaves a notice, and its reader dismisses it", only_own_notices)
+  proved require kept_own_notices
 }
