@@ -19,3 +19,16 @@
 - A **leader** sees the whole calendar, with each booking's title, leader, head count and noise level. They book rooms, and change or cancel their own bookings.
 - A **keeper** also draws the floor plan, sets the hall's name, hours and time zone, cancels anyone's booking, and invites or disables leaders.
 - An **admin** is a keeper who also gives out roles.
+
+## Other rules that a user would notice
+- Times are on the hall's clock, wherever the reader is. A new hall is open from 08:00 to 22:00 in UTC, and every day has the same hours.
+- A booking begins and ends on a quarter hour, within one day, and up to 366 days ahead. The quarter hour that's under way can still be booked.
+- A joined room holds as many people as its sections do together, and may turn a corner.
+- A room is offered only if it has no section to spare. Those with the fewest sections come first, and then the snuggest, up to 16 in all. If none is free, the nearest earlier and later times that day are suggested.
+- A weekly booking takes the same room for up to 26 weeks, and is made for all of them or none. Each week is then edited or moved by itself, and can be canceled alone or with those after it.
+- A booking that has begun can be renamed or canceled, but not moved. A canceled one leaves the calendar.
+- A keeper has to give a reason to cancel someone else's booking. Its leader gets an email, and sees the reason on every screen until they dismiss it.
+- A disabled leader's bookings stand until a keeper cancels them.
+- A hall has up to 16 sections, each a rectangle with its own name. Only sections that touch can have a folding wall, so make that wall solid before moving them apart.
+- The list of walls to move takes every wall to be closed at the start and end of the day, and moves one only when a booking needs it. The diagram draws a wall open only while it has to be.
+- Past days are drawn on today's floor plan.
