@@ -158,3 +158,16 @@ test "a weekly group is offered only a room that's free in every week" with test
       == [1, 2, 0]
   })
 }
+
+test "a note that's left while booking is in the keeper's list, for each week" with test_tabs {
+  play(() => {
+    keeper = keeper_of_sample()
+    tab = open_finder(joined("ann"), 40, "Ordinary")
+    tab.type("Repeat", "Weekly, for 2 weeks")
+    tab.click("Choose West")
+    tab.type("What's it for?", "Lunch")
+    tab.type("Note for the keeper", "Five tables")
+    tab.click("Book it")
+    expect keeper.open_tab("/bookings").count(css("td", text: "Five tables")) == 2
+  })
+}
