@@ -71,7 +71,7 @@ view AccountMenu(name: Str, is_keeper: Bool) {
     <menus.Menu aria-label="Menu" class="ghost">
       view label() {
         <Avatar name={name}/>
-        <span class="wide-only account-name">{name}</span>
+        <span class="account-name">{name}</span>
         <Icon name={icons.chevron_down}/>
       }
       if is_keeper {
