@@ -10,6 +10,9 @@ pub type Minute = Int
 
 pub data HallTime { date: Date, minute: Minute }
 
+// Puts every time on one line, so that a claim can compare two as plain numbers.
+pub spec fn in_minutes(date: Date, minute: Int) -> Int { date.day_number() * 24 * 60 + minute }
+
 // Lists the quarter hours from `first` to `last`, including both.
 pub fn quarters(first: Int, last: Int) -> List<Minute> {
   var found = List<Minute>()

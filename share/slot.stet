@@ -1,7 +1,7 @@
 // A stretch of time within one day. It includes its start and not its end, so one slot can begin as
 // another ends.
 import time { Date }
-import ./clock { HallTime, Minute, date_text, days_after, time_text }
+import ./clock { HallTime, Minute, date_text, days_after, in_minutes, time_text }
 
 pub data Slot { date: Date, start: Minute, end: Minute }
   where start < end, "It has to end after it starts."
@@ -15,9 +15,20 @@ pub fn Slot.overlaps(self, other: Slot) -> Bool {
 }
 
 // Since `now` is rounded down, the quarter hour that's under way can still be booked.
-pub fn Slot.began_before(self, now: HallTime) -> Bool { (@date, @start) < (now.date, now.minute) }
+pub fn Slot.began_before(self, now: HallTime) -> Bool {
+  claim result == (in_minutes(@date, @start) < in_minutes(now.date, now.minute))
 
-pub fn Slot.has_ended(self, now: HallTime) -> Bool { (@date, @end) <= (now.date, now.minute) }
+  (@date, @start) < (now.date, now.minute)
+}
+
+pub fn Slot.has_ended(self, now: HallTime) -> Bool {
+  claim result == (in_minutes(@date, @end) <= in_minutes(now.date, now.minute))
+
+  // No group is taken to have left while it's still there, or before it has come.
+  claim if result { @began_before(now) and not @covers(now) }
+
+  (@date, @end) <= (now.date, now.minute)
+}
 
 pub const max_weeks = 26
 
@@ -25,6 +36,13 @@ pub type Weeks = Int where 1 <= it <= max_weeks, "A booking can repeat for up to
 
 // This slot, and the same hours in the weeks that follow, for `weeks` in all.
 pub fn Slot.weekly(self, weeks: Weeks) -> List<Slot> {
+  claim result.size == weeks
+  claim every week, slot in result {
+    slot.start == @start
+      and slot.end == @end
+      and if @date.plus_days(7 * week) is some(date) { slot.date == date }
+  }
+
   List.filled_by(weeks, week => Slot { ..self, date: days_after(@date, 7 * week) })
 }
 

@@ -14,3 +14,9 @@ test "a slot begins and ends on the quarter hour" {
   expect not slot.began_before(HallTime { date: march(1), minute: 1425 })
   expect slot.has_ended(HallTime { date: march(3), minute: 0 })
 }
+
+test "a slot that runs to midnight ends as the next year begins" {
+  party = Slot { date: Date { year: 2027, month: 12, day: 31 }, start: 1380, end: 1440 }
+  expect not party.has_ended(HallTime { date: party.date, minute: 1425 })
+  expect party.has_ended(HallTime { date: Date { year: 2028, month: 1, day: 1 }, minute: 0 })
+}
