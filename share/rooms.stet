@@ -1,5 +1,6 @@
 // A room is one section, or several with the folding walls between them open.
 import ./plan { Plan, Section, Wall }
+import ./room_shape { cuts, has_way_out, holds_together, is_room }
 
 // The ids of its sections.
 pub type Room = List<Text>
@@ -24,15 +25,35 @@ pub fn walls_to_open(plan: Plan, room: [Text]) -> List<Wall> {
 // Whether these are different sections of the plan, which make one space once the folding walls
 // between them are open.
 pub fn is_one_piece(plan: Plan, room: [Text]) -> Bool {
+  claim result == is_room(plan, room)
+
   first = room.first() else return false
-  sections(plan, room).size == room.size and reachable(plan, room, first).size == room.size
+  if not room.all(id => plan.sections.any(section => section.id == id)) { return false }
+  reached = reachable(plan, room, first)
+  proof pigeonhole(reached, id => id, room)
+  prove if is_room(plan, room) { room.size <= reached.size } by {
+    prove not has_way_out(plan, room, reached)
+    prove not cuts(reached, room)
+    pigeonhole(room, id => id, reached)
+  }
+
+  reached.size == room.size
 }
 
 // The sections that can be joined to `start`, going only through those that are `allowed`.
 pub fn reachable(plan: Plan, allowed: [Text], start: Str) -> Room {
+  claim result.has(start) and result.all_distinct(id => id)
+  claim every id in result { id == start or allowed.has(id) }
+  claim holds_together(plan, result)
+  claim not has_way_out(plan, allowed, result)
+
   var reached = single(start)
   while allowed.first_where(id => not reached.has(id) and adjoins(plan, reached, id))
       is some(next) {
+    invariant reached.has(start) and reached.all_distinct(id => id)
+    invariant every id in reached { id == start or allowed.has(id) }
+    invariant holds_together(plan, reached)
+
     reached.push(next)
   }
 
