@@ -6,7 +6,9 @@ import ./plan { Plan }
 pub spec fn is_room(plan: Plan, room: [Text]) -> Bool {
   room.size > 0
     and room.all_distinct(id => id)
-    and (every id in room { any section in plan.sections { section.id == id } })
+    and (every id in room {
+      any section in plan.sections { section.id == id }
+    })
     and holds_together(plan, room)
 }
 

@@ -12,11 +12,8 @@ pub type Misfit = no_such_room | too_small | outside_hours
 
 // Why the hall couldn't take this reservation even if it were empty.
 pub fn misfit(plan: Plan, settings: Settings, wanted: Reservation) -> Misfit? {
-  // No group is crowded into too little space, or finds the hall shut.
-  claim if result is none {
-    plan.sections.filter(it => wanted.room.has(it.id)).sum(it => it.capacity) >= wanted.people
-      and settings.opens <= wanted.slot.start < wanted.slot.end <= settings.closes
-  }
+  // No group is split up, crowded into too little space or shut out, and no other is turned away.
+  claim (result is none) == guarantees.is_housed(wanted, plan, settings)
 
   if not rooms.is_one_piece(plan, wanted.room) { return :no_such_room }
   if rooms.capacity(plan, wanted.room) < wanted.people { return :too_small }

@@ -1,9 +1,11 @@
 // What the hall's users are promised, in terms of who is where at each moment. Only proofs use
-// this. The promises call none of the code that looks for clashes, so a slip there can't hide in
+// this. The promises call none of the code that checks a booking, so a slip there can't hide in
 // both.
 import ../share/clock { HallTime }
+import ../share/hall_settings { Settings }
 import ../share/plan { Plan }
 import ../share/reservation { Reservation }
+import ../share/room_shape { is_room }
 import ./state { State }
 
 // No two bookings that have yet to end get in each other's way.
@@ -19,6 +21,21 @@ pub spec fn is_peaceful(db: State, now: HallTime) -> Bool {
       }
     }
   }
+}
+
+// Every booking that has yet to end has a real room, which is large enough and open.
+pub spec fn houses_everyone(db: State, now: HallTime) -> Bool {
+  every id: Text {
+    if db.bookings.row(id) is some(saved) and is_still_to_end(saved.reservation, now) {
+      is_housed(saved.reservation, db.plan, db.settings)
+    }
+  }
+}
+
+pub spec fn is_housed(group: Reservation, plan: Plan, settings: Settings) -> Bool {
+  is_room(plan, group.room)
+    and plan.sections.filter(it => group.room.has(it.id)).sum(it => it.capacity) >= group.people
+    and settings.opens <= group.slot.start < group.slot.end <= settings.closes
 }
 
 spec fn is_still_to_end(reservation: Reservation, now: HallTime) -> Bool {
@@ -49,4 +66,6 @@ pub proof fn clashes_are_exact(one: Reservation, other: Reservation, plan: Plan)
   claim (one.clash_with(other, plan) is none) == get_along(one, other, plan)
 }
 
-pub proof fn a_new_hall_is_peaceful(now: HallTime) { claim is_peaceful(State {}, now) }
+pub proof fn a_new_hall_keeps_them(now: HallTime) {
+  claim is_peaceful(State {}, now) and houses_everyone(State {}, now)
+}

@@ -25,6 +25,10 @@ pub State is saved_state.Stored {
       proved require if not is_same_hall(before, after) or guarantees.is_peaceful(before, now) {
         guarantees.is_peaceful(after, now)
       }
+
+      proved require if not is_same_hall(before, after) or guarantees.houses_everyone(before, now) {
+        guarantees.houses_everyone(after, now)
+      }
     }
   }
 }
