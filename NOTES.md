@@ -22,6 +22,7 @@
 
 ## Other rules that a user would notice
 - Times are on the hall's clock, wherever the reader is. A new hall is open from 08:00 to 22:00 in UTC, and every day has the same hours.
+- A weekly booking keeps its hours when the clocks change. When they go back, the hall's clock waits at the last quarter hour that it showed until they've caught up, so the repeated hour can't be booked a second time. An hour that they skip can be booked, and passes at once.
 - A booking begins and ends on a quarter hour, within one day, and up to 366 days ahead. The quarter hour that's under way can still be booked.
 - A joined room holds as many people as its sections do together, and may turn a corner.
 - A room is offered only if it has no section to spare. Those with the fewest sections come first, and then the snuggest, up to 16 in all. If none is free, the nearest earlier and later times that day are suggested.

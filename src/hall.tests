@@ -1,7 +1,14 @@
 import test_tabs { css }
-import server/scenarios
+import time { Date }
+import server/scenarios { TestClient, move_clock, wait }
+import ../share/clock { date_text, time_text }
+import ../share/reservation { reserve }
+import ../share/slot { Slot, hours }
 import ./account { joined, signed_in }
+import ./bookings { booking, refusal }
+import ./canceling { cancellation }
 import ./main { play }
+import ./sample { keeper_of_sample }
 
 with scenarios
 
@@ -37,4 +44,54 @@ test "settings that make no sense are refused, and so is a leader" {
 // The call that changes a new hall's settings.
 pub fn changing_to(changed: Settings) -> calls.ExportCall<Settings> {
   Server.hall.change_settings(Edit.of(Settings {}, changed))
+}
+
+// ## The clock, with bookings
+
+fn clock_of(person: TestClient) -> Text {
+  now = person.send(Server.hall.time_now())
+  "{date_text(now.date)} {time_text(now.minute)}"
+}
+
+test "a weekly booking keeps its hours when the clocks go forward" {
+  play(() => {
+    move_clock(24h * 20)
+    (keeper, ann) = (keeper_of_sample(), joined("ann"))
+    _ = keeper.send(changing_to(Settings { time_zone: "Europe/London" }))
+    expect clock_of(ann) == "Sun 21 Mar 09:00"
+    id = ann.send(booking("Yoga", reserve("west", slot: hours(9, 10, day: 21)), weeks: 2))[1]
+
+    wait(24h * 7 - 1h)
+    expect clock_of(ann) == "Sun 28 Mar 09:00"
+    second_week = ann.send(Server.bookings.show(id))
+    expect second_week.entry.reservation.slot == hours(9, 10, day: 28)
+    expect second_week.allowed.has(:move)
+    wait(1h)
+    expect refusal(ann, cancellation(ann, id)) == "That booking has already ended."
+  })
+}
+
+// Chile's clocks go back from 24:00 to 23:00, when a hall may well be open.
+test "the past stays past when the clocks go back" {
+  play(() => {
+    move_clock(24h * 33 + 17h)
+    (keeper, ann) = (keeper_of_sample(), joined("ann"))
+    _ = keeper.send(changing_to(Settings { closes: 1440, time_zone: "America/Santiago" }))
+    expect clock_of(ann) == "Sat 3 Apr 23:00"
+    half_hour = Slot { date: Date { year: 2027, month: 4, day: 3 }, start: 1380, end: 1410 }
+    toast = ann.send(booking("Toast", reserve("west", slot: half_hour)))[0]
+    dance = ann.send(booking("Dance", reserve("east", slot: Slot { ..half_hour, end: 1440 })))[0]
+
+    for _ in 0..3 {
+      wait(30m)
+      expect refusal(ann, cancellation(ann, toast)) == "That booking has already ended."
+      expect refusal(ann, booking("Tea", reserve("kitchen", slot: half_hour)))
+        == "That time has already passed."
+      expect ann.send(Server.bookings.show(dance)).allowed == [:see, :describe, :cancel]
+    }
+
+    wait(30m)
+    expect clock_of(ann) == "Sun 4 Apr 00:00"
+    expect ann.send(Server.bookings.show(dance)).allowed == [:see]
+  })
 }

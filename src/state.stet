@@ -3,17 +3,17 @@
 part rules
 
 import time { Date }
-import tzdata
 import server/members
 import server/private_rows { Private }
 import server/saved_state
 import server/store
-import ../share/clock { HallTime, quarter_hour }
+import ../share/clock { HallTime }
 import ../share/hall_settings { Settings }
 import ../share/plan { Plan }
 import ../share/reservation { Reservation }
 import ./availability
 import ./guarantees
+import ./hall_clock
 import ./roles { Role }
 
 // A form shows the message that follows each `where`.
@@ -59,10 +59,7 @@ pub State is store.Tables
 
 // What the hall's clock shows at `now`, rounded down to a quarter hour.
 pub fn State.hall_time(self, now: Moment) -> HallTime {
-  zone = tzdata.load(@settings.time_zone) else panic("only a known time zone is saved")
-  local = zone.to_local(now)
-  minute = local.time.hour * 60 + local.time.minute / quarter_hour * quarter_hour
-  HallTime { date: local.date, minute }
+  hall_clock.time_in(@settings.time_zone, now)
 }
 
 pub const database = saved_state.Database<State>.new()
