@@ -4,6 +4,7 @@
 - **May anyone become a group leader?** The spec doesn't say. For now anyone who confirms their email address can join and book, with no approval and no quota, and a keeper can disable them. Setting `anyone_may_join` to false in share/joining.stet makes it by invitation only.
 - **Does noise carry through an empty section?** We take "across a folding wall" to mean one wall. A loud group and a quiet one may meet at once if a solid wall or a whole section lies between them.
 - **Does folding a wall take time?** We allow none, so one booking may begin at the minute that another ends.
+- **What should a change of time zone do to bookings?** They keep their hours. So that rule 6 holds, we refuse the change while it would end a booking or bring an ended one back. A busy hall whose zone is many hours out may have to wait for the night or an empty day, or get there by way of a zone in between.
 
 ## Rules that always hold
 1. No section is booked twice at once. A joined room is free only when every section in it is free.
@@ -11,7 +12,7 @@
 3. The first booking saved stands. Only its leader can change it. A keeper can cancel it, and its leader is then told why.
 4. A booked room is one section, or several that folding walls join into one piece, and it holds the whole group.
 5. Only a keeper changes the floor plan or the hall's settings, and never so that a booking which hasn't ended would break rule 2 or 4, or fall outside the opening hours.
-6. Nobody books a time that has passed, and a booking that has ended never changes.
+6. Nobody books a time that has passed, and a booking that has ended never changes. A change of time zone neither ends a booking nor brings one back.
 7. Only its leader and the keepers can read a booking's note.
 
 ## Who may do what

@@ -64,3 +64,20 @@ pub fn first_displaced(db: State, now: HallTime) -> (Text, Booking)? {
 
   none
 }
+
+// Finds a booking that has ended by one clock and not by the other, as after a change of time zone.
+pub fn first_retimed(db: State, old_clock: HallTime, new_clock: HallTime) -> Booking? {
+  claim (result is none) == every id: Text {
+    if db.bookings.row(id) is some(saved) {
+      saved.reservation.slot.has_ended(old_clock) == saved.reservation.slot.has_ended(new_clock)
+    }
+  }
+
+  for row in db.bookings.all() {
+    booking = row.value()
+    slot = booking.reservation.slot
+    if slot.has_ended(old_clock) != slot.has_ended(new_clock) { return booking }
+  }
+
+  none
+}

@@ -26,6 +26,7 @@ export mutation change_settings(
     fail calls.invalid("Choose a time zone from the list.")
   }
 
+  refusals.check_nobody_is_retimed(db, changed.time_zone, now)
   db.settings = changed
   refusals.check_nobody_is_displaced(db, now)
   changed

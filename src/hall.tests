@@ -95,3 +95,42 @@ test "the past stays past when the clocks go back" {
     expect ann.send(Server.bookings.show(dance)).allowed == [:see]
   })
 }
+
+fn changing_zone(from: Str, to: Str) -> calls.ExportCall<Settings> {
+  Server.hall.change_settings(Edit.of(Settings { time_zone: from }, Settings { time_zone: to }))
+}
+
+test "a new time zone can't bring back a booking that has ended" {
+  play(() => {
+    (keeper, ann) = (keeper_of_sample(), joined("ann"))
+    id = ann.send(booking("Yoga", reserve("west", slot: hours(9, 10, day: 1))))[0]
+    for pause in [1h, 4h + 45m] {
+      wait(pause)
+      expect refusal(keeper, changing_zone("UTC", "America/New_York"))
+        == "In that time zone, “Yoga” on Mon 1 Mar, 09:00–10:00 wouldn't be over yet. Try again once it's over in both."
+    }
+
+    wait(15m)
+    _ = keeper.send(changing_zone("UTC", "America/New_York"))
+    expect clock_of(ann) == "Mon 1 Mar 10:00"
+    expect refusal(ann, cancellation(ann, id)) == "That booking has already ended."
+  })
+}
+
+test "a new time zone can't end a booking, and one that's allowed can be undone" {
+  play(() => {
+    (keeper, ann, evening) = (keeper_of_sample(), joined("ann"), hours(17, 18, day: 1))
+    id = ann.send(booking("Yoga", reserve("west", slot: evening)))[0]
+    expect refusal(keeper, changing_zone("UTC", "Asia/Tokyo"))
+      == "In that time zone, “Yoga” on Mon 1 Mar, 17:00–18:00 would already be over. Try again once it's over in both."
+
+    _ = keeper.send(changing_zone("UTC", "Asia/Manila"))
+    expect clock_of(ann) == "Mon 1 Mar 17:00"
+    expect ann.send(Server.bookings.show(id)).entry.reservation.slot == evening
+    noon = booking("Lunch", reserve("east", slot: hours(12, 13, day: 1)))
+    expect refusal(ann, noon) == "That time has already passed."
+
+    _ = keeper.send(changing_zone("Asia/Manila", "UTC"))
+    _ = ann.send(noon)
+  })
+}

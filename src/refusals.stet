@@ -6,6 +6,7 @@ import ../share/reservation { Reservation }
 import ../share/rooms
 import ../share/slot { Slot }
 import ./availability { Misfit, Obstacle }
+import ./hall_clock
 import ./state { State }
 
 const max_days_ahead = 366
@@ -31,6 +32,17 @@ pub fn check_nobody_is_displaced(db: State, now: Moment) {
   why = reason(db, id, booking.reservation) else ""
   fail calls.invalid(
     "With that change, “{booking.title}” couldn't go ahead on {booking.reservation.slot.text()}. {why}"
+  )
+}
+
+// Call this before changing the time zone.
+pub fn check_nobody_is_retimed(db: State, new_zone: Str, now: Moment) {
+  new_clock = hall_clock.time_in(new_zone, now)
+  booking = availability.first_retimed(db, db.hall_time(now), new_clock) else return
+  slot = booking.reservation.slot
+  outcome = if slot.has_ended(new_clock) { "would already be over" } else { "wouldn't be over yet" }
+  fail calls.invalid(
+    "In that time zone, “{booking.title}” on {slot.text()} {outcome}. Try again once it's over in both."
   )
 }
 

@@ -20,7 +20,7 @@ pub State is saved_state.Stored {
     ownership_rules(before, after, edit tx)
     private_row_rules(before, after, edit tx)
 
-    // A change to the hall may set its clock back, so that has to end in peace however it began.
+    // A change to the hall looks at every booking again, so it ends well however it began.
     if not tx.skips_proof {
       proved require if not is_same_hall(before, after) or guarantees.is_peaceful(before, now) {
         guarantees.is_peaceful(after, now)
@@ -51,6 +51,12 @@ fn hall_rules(before: State, after: State, now: HallTime, edit tx: saved_state.T
   displaces_nobody = is_same or availability.first_displaced(after, now) is none
   kept_displaces_nobody = tx.keeps_rule("a change to the hall displaces nobody", displaces_nobody)
   proved require kept_displaces_nobody
+
+  retimes_nobody = after.settings.time_zone == before.settings.time_zone
+    or availability.first_retimed(before, before.hall_time(tx.now), now) is none
+  kept_retimes_nobody =
+    tx.keeps_rule("a new time zone ends no booking, and brings none back", retimes_nobody)
+  proved require kept_retimes_nobody
 }
 
 fn booking_rules(before: State, after: State, now: HallTime, edit tx: saved_state.Tx) {

@@ -4,14 +4,19 @@ import ../share/reservation { reserve }
 import ../share/rooms { row_of_four }
 import ../share/slot { hours, march }
 
-// Returns whether the rules let `user_id` make this edit at 09:00 on Monday. Ann has one booking
-// that's over, and a loud one on Tuesday.
-fn is_allowed(user_id: Str, role: Int = 0, make_edit: fn(edit State)) -> Bool {
+// Returns whether the rules let `user_id` make this edit at 09:00 on Monday, or `later`. Ann has
+// one booking that's over, and a loud one on Tuesday.
+fn is_allowed(
+  user_id: Str,
+  role: Int = 0,
+  later: Duration = 0s,
+  make_edit: fn(edit State),
+) -> Bool {
   var before = State { plan: row_of_four() }
   before.bookings.insert("over", booked_by("ann", reserve("a", slot: hours(8, 9, day: 1))))
   before.bookings.insert("band", booked_by("ann", reserve("a b", :loud)))
   before.notices.insert(("ann", "gone"), Private("ann", Notice { text: "Sorry." }))
-  now = march(1).start_of_day() + 9h
+  now = march(1).start_of_day() + 9h + later
   var after = copy before, tx = saved_state.fake_tx(user_id, now, role)
   make_edit(edit after)
   saved_state.run_rules(before, after, edit tx)
@@ -43,6 +48,19 @@ test "only a keeper changes the settings" {
 test "a change to the hall displaces nobody" {
   expect not is_allowed("kim", Role.keeper.rank(), current => current.plan.folding_walls.clear())
   expect not is_allowed("kim", Role.keeper.rank(), current => { current.settings.closes = 660 })
+}
+
+test "a new time zone ends no booking, and brings none back" {
+  keeper = Role.keeper.rank()
+  expect is_allowed("kim", keeper, current => { current.settings.time_zone = "Europe/Paris" })
+  expect not is_allowed("kim", keeper, current => {
+    current.settings.time_zone = "Atlantic/Azores"
+  })
+
+  // The band has an hour left to play.
+  expect not is_allowed("kim", keeper, later: 26h, current => {
+    current.settings.time_zone = "Europe/Paris"
+  })
 }
 
 fn may_put(user_id: Str, id: Str, booking: Booking, role: Int = 0) -> Bool {
