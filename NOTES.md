@@ -12,7 +12,7 @@
 3. The first booking saved stands. Only its leader can change it. A keeper can cancel it, and its leader is then told why.
 4. A booked room is one section, or several that folding walls join into one piece, and it holds the whole group.
 5. Only a keeper changes the floor plan or the hall's settings, and never so that a booking which hasn't ended would break rule 2 or 4, or fall outside the opening hours.
-6. Nobody books a time that has passed, and a booking that has ended never changes. A change of time zone neither ends a booking nor brings one back.
+6. Nobody books a time that has passed, and a booking that has ended never changes, nor does its note. A change of time zone neither ends a booking nor brings one back.
 7. Only its leader and the keepers can read a booking's note.
 
 ## Who may do what

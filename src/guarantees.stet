@@ -38,6 +38,32 @@ pub spec fn is_housed(group: Reservation, plan: Plan, settings: Settings) -> Boo
     and settings.opens <= group.slot.start < group.slot.end <= settings.closes
 }
 
+// A change leaves alone each booking that had ended, and its note. Nor does it end a booking or
+// bring one back, though it may set the clock from `was` to `now`.
+pub spec fn keeps_the_past(before: State, was: HallTime, after: State, now: HallTime) -> Bool {
+  every id: Text {
+    if before.bookings.row(id) is some(saved) {
+      is_still_to_end(saved.reservation, was) == is_still_to_end(saved.reservation, now)
+        and (is_still_to_end(saved.reservation, was) or is_untouched(before, after, id))
+    }
+  }
+}
+
+spec fn is_untouched(before: State, after: State, id: Str) -> Bool {
+  after.bookings.row(id) == before.bookings.row(id)
+    and identical(after.notes.row(id), before.notes.row(id))
+}
+
+// Whatever a change books or moves begins now or later.
+pub spec fn books_only_ahead(before: State, after: State, now: HallTime) -> Bool {
+  every id: Text {
+    if after.bookings.row(id)?.reservation is some(made)
+        and before.bookings.row(id)?.reservation != made {
+      now.date < made.slot.date or (now.date == made.slot.date and now.minute <= made.slot.start)
+    }
+  }
+}
+
 spec fn is_still_to_end(reservation: Reservation, now: HallTime) -> Bool {
   now.date < reservation.slot.date
     or (now.date == reservation.slot.date and now.minute < reservation.slot.end)

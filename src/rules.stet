@@ -15,7 +15,8 @@ pub State is saved_state.Stored {
     tx.guard_rule("only a keeper can set someone else's name", only_own_name or is_by_keeper(tx))
 
     now = after.hall_time(tx.now)
-    hall_rules(before, after, now, edit tx)
+    was = if after.settings == before.settings { now } else { before.hall_time(tx.now) }
+    hall_rules(before, was, after, now, edit tx)
     booking_rules(before, after, now, edit tx)
     ownership_rules(before, after, edit tx)
     private_row_rules(before, after, edit tx)
@@ -29,6 +30,9 @@ pub State is saved_state.Stored {
       proved require if not is_same_hall(before, after) or guarantees.houses_everyone(before, now) {
         guarantees.houses_everyone(after, now)
       }
+
+      proved require guarantees.keeps_the_past(before, was, after, now)
+      proved require guarantees.books_only_ahead(before, after, now)
     }
   }
 }
@@ -39,7 +43,7 @@ fn is_same_hall(before: State, after: State) -> Bool {
   after.plan == before.plan and after.settings == before.settings
 }
 
-fn hall_rules(before: State, after: State, now: HallTime, edit tx: saved_state.Tx) {
+fn hall_rules(before: State, was: HallTime, after: State, now: HallTime, edit tx: saved_state.Tx) {
   is_same = is_same_hall(before, after)
   kept_keepers_only = tx.keeps_rule("only a keeper changes the hall", is_same or is_by_keeper(tx))
   proved require kept_keepers_only
@@ -52,8 +56,7 @@ fn hall_rules(before: State, after: State, now: HallTime, edit tx: saved_state.T
   kept_displaces_nobody = tx.keeps_rule("a change to the hall displaces nobody", displaces_nobody)
   proved require kept_displaces_nobody
 
-  retimes_nobody = after.settings.time_zone == before.settings.time_zone
-    or availability.first_retimed(before, before.hall_time(tx.now), now) is none
+  retimes_nobody = was == now or availability.first_retimed(before, was, now) is none
   kept_retimes_nobody =
     tx.keeps_rule("a new time zone ends no booking, and brings none back", retimes_nobody)
   proved require kept_retimes_nobody
@@ -77,6 +80,14 @@ fn booking_rules(before: State, after: State, now: HallTime, edit tx: saved_stat
   )
   kept_past_is_fixed = tx.keeps_rule("the past doesn't change", none_had_ended and none_is_late)
   proved require kept_past_is_fixed
+
+  no_late_notes = after.notes.all_changes(before.notes, (id, _, _) => {
+    saved = before.bookings.get(id) else return true
+    not saved.reservation.slot.has_ended(now)
+  })
+
+  kept_old_notes = tx.keeps_rule("a note doesn't change once its booking has ended", no_late_notes)
+  proved require kept_old_notes
 }
 
 fn ownership_rules(before: State, after: State, edit tx: saved_state.Tx) {

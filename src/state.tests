@@ -88,6 +88,12 @@ test "the past doesn't change" {
   expect not may_put("ann", "new", booked_by("ann", reserve("d", slot: hours(8, 10, day: 1))))
 }
 
+test "a note doesn't change once its booking has ended" {
+  note = Private("ann", Note { text: "Chairs" })
+  expect is_allowed("ann", later: 26h + 59m, current => current.notes.put("band", note))
+  expect not is_allowed("ann", later: 27h, current => current.notes.put("band", note))
+}
+
 test "only its leader writes a booking's note" {
   note = Note { text: "Chairs" }
   expect is_allowed("ann", current => current.notes.put("band", Private("ann", note)))
