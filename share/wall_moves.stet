@@ -2,6 +2,10 @@
 import ./clock { Minute }
 import ./plan { Plan, Wall }
 import ./reservation { Reservation }
+import ./wall_guarantees {
+  can_be_followed, earliest, is_open_at, is_right_all_day, is_right_for, latest, sides_in,
+  takes_turns,
+}
 
 // A wall can't move until the booking before has ended, at `after`, and has to be in place when the
 // next begins, at `due`. Each is none if there's no such booking.
@@ -9,17 +13,80 @@ pub data Move { wall: Wall, opens: Bool, after: Minute?, due: Minute? }
 
 // `day` has one day's reservations. The moves come in the order that they're needed.
 pub fn moves_for(plan: Plan, day: [Reservation]) -> List<Move> {
+  claim if takes_turns(day) { can_be_followed(result) }
+  claim if takes_turns(day) {
+    every wall in plan.folding_walls { is_right_all_day(result, wall, day) }
+  }
+
+  claim every move in result { plan.folding_walls.has(move.wall) }
+
   in_order = day.sorted_by(it => it.slot.start)
   moves = plan.folding_walls.flat_map(wall => moves_of(wall, in_order))
-  moves.sorted_by(move => (move.due else move.after else 0, move.opens))
+  prove every move in moves {
+    any wall in plan.folding_walls { moves_of(wall, in_order).has(move) }
+  }
+
+  prove every move in moves {
+    plan.folding_walls.has(move.wall) and moves_of(move.wall, in_order).has(move)
+  }
+
+  listed = moves.sorted_by(move => (move.due else move.after else 0, move.opens))
+  prove every move in listed {
+    plan.folding_walls.has(move.wall) and moves_of(move.wall, in_order).has(move)
+  }
+
+  prove every wall in plan.folding_walls {
+    every move in moves_of(wall, in_order) { listed.has(move) }
+  }
+
+  prove if takes_turns(day) { takes_turns(in_order) }
+  prove every wall in plan.folding_walls {
+    if takes_turns(day) { is_right_all_day(listed, wall, in_order) }
+  } by {
+    other_walls_make_no_difference(moves_of(wall, in_order), listed, wall, in_order)
+  }
+
+  prove if takes_turns(day) { are_apart(listed) }
+  listed
 }
 
 // A wall has to be open for a room that's on both sides of it, and closed for a room that's on one.
 // While both sides are empty, it's left as it is.
 fn moves_of(wall: Wall, in_order: [Reservation]) -> List<Move> {
+  proved require every j, later in in_order {
+    every i in 0..j { in_order[i].slot.start <= later.slot.start }
+  }
+
+  claim every move in result { move.wall == wall }
+  claim if takes_turns(in_order) { are_apart(result) }
+  claim if takes_turns(in_order) { is_right_all_day(result, wall, in_order) }
+
   var moves = List<Move>(), is_open = false
   var busy_until: Minute? = none
-  for next in in_order {
+  for at, next in in_order {
+    invariant every move in moves { move.wall == wall and latest(move) < (busy_until else 0) }
+    invariant every move in moves {
+      every later in in_order[at..] { latest(move) <= later.slot.start }
+    }
+
+    invariant every done in in_order[..at] {
+      sides_in(wall, done) == 0 or done.slot.end <= (busy_until else 0)
+    }
+
+    invariant if takes_turns(in_order) {
+      every later in in_order[at..] {
+        if sides_in(wall, later) == (if is_open { 1 } else { 2 }) {
+          (busy_until else 0) <= later.slot.start
+        }
+      }
+    }
+
+    invariant if takes_turns(in_order) { are_apart(moves) }
+    invariant if takes_turns(in_order) { is_open == is_open_at(moves, wall, clock.midnight) }
+    invariant if takes_turns(in_order) {
+      every done in in_order[..at] { is_right_for(moves, wall, done) }
+    }
+
     if not next.room.has(wall.one) and not next.room.has(wall.other) { continue }
     if wall.is_inside(next.room) != is_open {
       is_open = not is_open
@@ -34,4 +101,23 @@ fn moves_of(wall: Wall, in_order: [Reservation]) -> List<Move> {
   }
 
   moves
+}
+
+// Each of a wall's moves has a stretch of time to itself.
+spec fn are_apart(moves: [Move]) -> Bool {
+  every one in moves {
+    earliest(one) <= latest(one) and every other in moves {
+      one.wall != other.wall
+        or one == other
+        or latest(one) < earliest(other)
+        or latest(other) < earliest(one)
+    }
+  }
+}
+
+proof fn other_walls_make_no_difference(own: [Move], all: [Move], wall: Wall, day: [Reservation]) {
+  require every move in own { all.has(move) }
+  require every move in all { move.wall != wall or own.has(move) }
+  require is_right_all_day(own, wall, day)
+  claim is_right_all_day(all, wall, day)
 }
