@@ -1,25 +1,28 @@
-// What a keeper who follows the list of walls to move is promised. Only proofs use this, and it calls
-// none of the code that makes the list.
+// What a keeper who follows the list of walls to move is promised. Only proofs use this, and it
+// calls none of the code that makes the list.
 import ./clock { midnight }
 import ./plan { Wall }
 import ./reservation { Reservation }
 import ./wall_moves { Move }
 
-// No section is booked twice at once.
-pub spec fn takes_turns(day: [Reservation]) -> Bool {
+// The server sees to this.
+pub spec fn has_no_double_booking(day: [Reservation]) -> Bool {
   every one in day {
-    every other in day {
-      one == other
-        or one.slot.end <= other.slot.start
-        or other.slot.end <= one.slot.start
-        or every id in one.room { not other.room.has(id) }
-    }
+    every other in day { one == other or take_turns(one, other) }
   }
+}
+
+// On one day, these two are never in the same section at once.
+pub spec fn take_turns(one: Reservation, other: Reservation) -> Bool {
+  one.slot.end <= other.slot.start
+    or other.slot.end <= one.slot.start
+    or every id in one.room { not other.room.has(id) }
 }
 
 // The wall is right for each of the day's bookings, and is closed when the day ends.
 pub spec fn is_right_all_day(moves: [Move], wall: Wall, day: [Reservation]) -> Bool {
-  not is_open_at(moves, wall, midnight) and every booked in day { is_right_for(moves, wall, booked) }
+  not is_open_at(moves, wall, midnight)
+    and every booked in day { is_right_for(moves, wall, booked) }
 }
 
 // When a booking begins, a wall inside its room is open, and one at its edge is closed. Neither may
@@ -40,7 +43,10 @@ pub spec fn sides_in(wall: Wall, booked: Reservation) -> Int {
 pub spec fn is_open_at(moves: [Move], wall: Wall, minute: Int) -> Bool {
   any opening in moves {
     opening.wall == wall and opening.opens and latest(opening) <= minute and every other in moves {
-      other.wall != wall or other.opens or latest(other) < earliest(opening) or minute < latest(other)
+      other.wall != wall
+        or other.opens
+        or latest(other) < earliest(opening)
+        or minute < latest(other)
     }
   }
 }

@@ -4,7 +4,7 @@ import ./plan { Plan, Wall }
 import ./reservation { Reservation }
 import ./wall_guarantees {
   can_be_followed, earliest, is_open_at, is_right_all_day, is_right_for, latest, sides_in,
-  takes_turns,
+  has_no_double_booking,
 }
 
 // A wall can't move until the booking before has ended, at `after`, and has to be in place when the
@@ -13,8 +13,8 @@ pub data Move { wall: Wall, opens: Bool, after: Minute?, due: Minute? }
 
 // `day` has one day's reservations. The moves come in the order that they're needed.
 pub fn moves_for(plan: Plan, day: [Reservation]) -> List<Move> {
-  claim if takes_turns(day) { can_be_followed(result) }
-  claim if takes_turns(day) {
+  claim if has_no_double_booking(day) { can_be_followed(result) }
+  claim if has_no_double_booking(day) {
     every wall in plan.folding_walls { is_right_all_day(result, wall, day) }
   }
 
@@ -39,14 +39,14 @@ pub fn moves_for(plan: Plan, day: [Reservation]) -> List<Move> {
     every move in moves_of(wall, in_order) { listed.has(move) }
   }
 
-  prove if takes_turns(day) { takes_turns(in_order) }
+  prove if has_no_double_booking(day) { has_no_double_booking(in_order) }
   prove every wall in plan.folding_walls {
-    if takes_turns(day) { is_right_all_day(listed, wall, in_order) }
+    if has_no_double_booking(day) { is_right_all_day(listed, wall, in_order) }
   } by {
     other_walls_make_no_difference(moves_of(wall, in_order), listed, wall, in_order)
   }
 
-  prove if takes_turns(day) { are_apart(listed) }
+  prove if has_no_double_booking(day) { are_apart(listed) }
   listed
 }
 
@@ -58,8 +58,8 @@ fn moves_of(wall: Wall, in_order: [Reservation]) -> List<Move> {
   }
 
   claim every move in result { move.wall == wall }
-  claim if takes_turns(in_order) { are_apart(result) }
-  claim if takes_turns(in_order) { is_right_all_day(result, wall, in_order) }
+  claim if has_no_double_booking(in_order) { are_apart(result) }
+  claim if has_no_double_booking(in_order) { is_right_all_day(result, wall, in_order) }
 
   var moves = List<Move>(), is_open = false
   var busy_until: Minute? = none
@@ -73,7 +73,7 @@ fn moves_of(wall: Wall, in_order: [Reservation]) -> List<Move> {
       sides_in(wall, done) == 0 or done.slot.end <= (busy_until else 0)
     }
 
-    invariant if takes_turns(in_order) {
+    invariant if has_no_double_booking(in_order) {
       every later in in_order[at..] {
         if sides_in(wall, later) == (if is_open { 1 } else { 2 }) {
           (busy_until else 0) <= later.slot.start
@@ -81,9 +81,12 @@ fn moves_of(wall: Wall, in_order: [Reservation]) -> List<Move> {
       }
     }
 
-    invariant if takes_turns(in_order) { are_apart(moves) }
-    invariant if takes_turns(in_order) { is_open == is_open_at(moves, wall, clock.midnight) }
-    invariant if takes_turns(in_order) {
+    invariant if has_no_double_booking(in_order) { are_apart(moves) }
+    invariant if has_no_double_booking(in_order) {
+      is_open == is_open_at(moves, wall, clock.midnight)
+    }
+
+    invariant if has_no_double_booking(in_order) {
       every done in in_order[..at] { is_right_for(moves, wall, done) }
     }
 

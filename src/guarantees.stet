@@ -6,6 +6,7 @@ import ../share/hall_settings { Settings }
 import ../share/plan { Plan }
 import ../share/reservation { Reservation }
 import ../share/room_shape { is_room }
+import ../share/wall_guarantees { take_turns }
 import ./state { State }
 
 // No two bookings that have yet to end get in each other's way.
@@ -18,6 +19,21 @@ pub spec fn is_peaceful(db: State, now: HallTime) -> Bool {
           and is_still_to_end(one.reservation, now)
           and is_still_to_end(other.reservation, now) {
         get_along(one.reservation, other.reservation, db.plan)
+      }
+    }
+  }
+}
+
+// No section has two bookings at once, even among those that have ended. The list of walls to move
+// relies on this, since it's made from a whole day's bookings.
+pub spec fn is_never_double_booked(db: State) -> Bool {
+  every one_id: Text {
+    every other_id: Text {
+      if one_id != other_id
+          and db.bookings.row(one_id)?.reservation is some(one)
+          and db.bookings.row(other_id)?.reservation is some(other)
+          and one.slot.date == other.slot.date {
+        take_turns(one, other)
       }
     }
   }
@@ -94,4 +110,5 @@ pub proof fn clashes_are_exact(one: Reservation, other: Reservation, plan: Plan)
 
 pub proof fn a_new_hall_keeps_them(now: HallTime) {
   claim is_peaceful(State {}, now) and houses_everyone(State {}, now)
+  claim is_never_double_booked(State {})
 }

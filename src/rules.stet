@@ -31,6 +31,10 @@ pub State is saved_state.Stored {
         guarantees.houses_everyone(after, now)
       }
 
+      proved require if guarantees.is_never_double_booked(before) {
+        guarantees.is_never_double_booked(after)
+      }
+
       proved require guarantees.keeps_the_past(before, was, after, now)
       proved require guarantees.books_only_ahead(before, after, now)
     }
