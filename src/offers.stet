@@ -29,8 +29,11 @@ pub data Offers {
 }
 
 export query find(_user: User, db: State, now: Now, search: Search) -> Offers {
-  hall_time = db.hall_time(now)
-  time_problems = search.slots().filter_map(it => refusals.time_problem(db, it, hall_time))
+  offers_for(db, search, db.hall_time(now))
+}
+
+pub fn offers_for(db: State, search: Search, now: HallTime) -> Offers {
+  time_problems = search.slots().filter_map(it => refusals.time_problem(db, it, now))
   refusal = time_problems.first() else size_problem(db, search)
   if refusal is not none { return Offers { refusal } }
 
@@ -39,7 +42,7 @@ export query find(_user: User, db: State, now: Now, search: Search) -> Offers {
   Offers {
     rooms: found,
     blocked: db.plan.section_ids().filter_map(id => blocker(db, search, id)),
-    other_times: if found.is_empty() { nearest_times(db, search, hall_time) } else { [] },
+    other_times: if found.is_empty() { nearest_times(db, search, now) } else { [] },
   }
 }
 

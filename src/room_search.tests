@@ -2,7 +2,7 @@ import ../share/grid { Area }
 import ../share/plan { Section }
 
 // Sections of one square each, in rows of `across`, with every wall folding.
-fn chessboard(across: Int, capacities: [Int]) -> Plan {
+pub fn chessboard(across: Int, capacities: [Int]) -> Plan {
   var board = Plan {}
   for i, capacity in capacities {
     area = Area { column: i % across + 1, row: i / across + 1, width: 1, depth: 1 }
@@ -13,14 +13,14 @@ fn chessboard(across: Int, capacities: [Int]) -> Plan {
   board
 }
 
-fn subsets(ids: [Text]) -> List<Room> {
+pub fn subsets(ids: [Text]) -> List<Room> {
   var all: List<Room> = [[]]
   for id in ids { all += all.map(subset => subset + [id]) }
   all.filter(subset => not subset.is_empty())
 }
 
 // A room is one space if however it's cut in two, the cut crosses a folding wall.
-fn would_do(board: Plan, room: [Text], people: Int) -> Bool {
+pub fn would_do(board: Plan, room: [Text], people: Int) -> Bool {
   inner_walls = board.folding_walls.filter(wall => room.has(wall.one) and room.has(wall.other))
   board.sections.sum(it => if room.has(it.id) { it.capacity } else { 0 }) >= people
     and subsets(room).all(

@@ -1,0 +1,163 @@
+// Compares what's offered, and what can be booked, with a plain model of the rules. The model calls
+// none of the code that it checks.
+import ../share/clock { HallTime }
+import ../share/hall_settings { Settings }
+import ../share/plan { Plan }
+import ../share/reservation { Need, Noise, Reservation }
+import ../share/rooms { Room }
+import ../share/slot { Slot, march }
+import ./offers { Search }
+import ./refusals
+import ./room_search { chessboard, subsets, would_do }
+import ./state { Booking, State }
+
+// ## The model
+
+// `search` begins in March, and ends there.
+fn weeks_of(search: Search) -> List<Slot> {
+  first = search.need.slot
+  List.filled_by(search.weeks, week => Slot { ..first, date: march(first.date.day + 7 * week) })
+}
+
+fn is_in_the_way(taken: Reservation, wanted: Reservation, floor: Plan) -> Bool {
+  if taken.slot.date != wanted.slot.date { return false }
+  if taken.slot.end <= wanted.slot.start or wanted.slot.end <= taken.slot.start { return false }
+  levels = [taken.noise, wanted.noise]
+  share_a_wall = floor.folding_walls.any(wall => {
+    [taken, wanted].all(it => it.room.has(wall.one) or it.room.has(wall.other))
+  })
+
+  taken.room.any(id => wanted.room.has(id))
+    or (share_a_wall and levels.has(:loud) and levels.has(:quiet))
+}
+
+fn bookable_rooms(floor: Plan, taken: [Reservation], search: Search) -> List<Room> {
+  subsets(floor.sections.map(it => it.id)).filter(room => {
+    is_free = weeks_of(search).all(slot => {
+      wanted = Reservation { slot, room, people: search.need.people, noise: search.need.noise }
+      not taken.any(it => is_in_the_way(it, wanted, floor))
+    })
+
+    is_free and would_do(floor, room, search.need.people)
+  })
+}
+
+fn with_none_to_spare(bookable: [Room]) -> List<Room> {
+  bookable.filter(room => bookable.count(part => part.all(id => room.has(id))) == 1)
+}
+
+// ## Generated halls
+
+// Its numbers are folded into a few mornings, so that bookings often meet.
+data Wish { day: u8, start: u8, length: u8, noise: Noise, place: u8 }
+
+type Wishes = List<Wish> where it.size <= 12
+
+fn Wish.need(self, days: [Int], people: Int = 1) -> Need {
+  start = 540 + Int(@start) % 5 * 15
+  date = march(days[Int(@day) % days.size])
+  Need {
+    slot: Slot { date, start, end: start + 15 + Int(@length) % 4 * 15 },
+    people,
+    noise: @noise,
+  }
+}
+
+// Grants each wish for a section or a joined pair, unless an earlier one is in its way.
+fn granted(floor: Plan, wishes: Wishes) -> List<Reservation> {
+  var places = List<Room>(), taken = List<Reservation>()
+  for section in floor.sections { places.push([section.id]) }
+  for wall in floor.folding_walls { places.push([wall.other, wall.one]) }
+  for wish in wishes {
+    wanted = wish.need([9, 2, 16, 23, 3]).in_room(places[Int(wish.place) % places.size])
+    if not taken.any(it => is_in_the_way(it, wanted, floor)) { taken.push(wanted) }
+  }
+
+  taken
+}
+
+// Six sections in two rows, which are open from 09:00 to 10:45. Each booking's id is its position.
+fn hall_of(sizes: [u8; 6], solid: [u8; 2], wishes: Wishes) -> State {
+  var floor = chessboard(3, sizes.map(size => Int(size) % 9 + 1))
+  for wall in solid {
+    if Int(wall) % 12 < floor.folding_walls.size { _ = floor.folding_walls.remove(Int(wall) % 12) }
+  }
+
+  var db = State { plan: floor, settings: Settings { opens: 540, closes: 645 } }
+  for i, reservation in granted(floor, wishes) {
+    db.bookings.insert("{i}", Booking {
+      leader_id: "bo",
+      series_id: "{i}",
+      title: "Club",
+      reservation,
+    })
+  }
+
+  db
+}
+
+test "offers and refusals agree with trying every room, in every week" (
+  sizes: [u8; 6],
+  solid: [u8; 2],
+  wishes: Wishes,
+  asked: Wish,
+  crowd: u8,
+  weeks: u8,
+  moving: u8,
+) {
+  set_time_limit(2m)
+  (db, now) = (hall_of(sizes, solid, wishes), HallTime { date: march(2), minute: 555 })
+  need = asked.need([9, 2], Int(crowd) % 16 + 1)
+  search = Search { need, weeks: Int(weeks) % 3 + 1, moving_id: "{moving % 12}" }
+  others =
+    db.bookings.all().to_list().filter(it => it.0 != search.moving_id).map(it => it.1.reservation)
+
+  (found, bookable) =
+    (offers.offers_for(db, search, now), bookable_at(need.slot, db.plan, others, search))
+  expect subsets(db.plan.section_ids()).filter(room => is_accepted(db, search, room, now))
+    == bookable
+  expect found.rooms.sorted() == with_none_to_spare(bookable).sorted()
+
+  ranks = found.rooms.map(room => (room.size, room.sum(id => db.plan.section(id)?.capacity else 0)))
+  expect ranks == ranks.sorted()
+
+  is_hopeless = bookable_at(need.slot, db.plan, [], search).is_empty()
+  expect (found.refusal is not none) == is_hopeless
+
+  var nearest = List<Slot>()
+  if bookable.is_empty() and not is_hopeless {
+    for step in [-15, 15] {
+      shifted = List.filled_by(6, i => shift(need.slot, step * (i + 1)))
+      free = shifted.first_where(it => not bookable_at(it, db.plan, others, search).is_empty())
+      nearest.push(free else continue)
+    }
+  }
+
+  expect found.other_times == nearest
+}
+
+// What could be booked in `hall_of`'s hours, at 09:15 on 2 March.
+fn bookable_at(slot: Slot, floor: Plan, taken: [Reservation], search: Search) -> List<Room> {
+  first_start = if slot.date == march(2) { 555 } else { 540 }
+  if slot.start < first_start or slot.end > 645 { return [] }
+  bookable_rooms(floor, taken, Search { ..search, need: Need { ..search.need, slot } })
+}
+
+fn shift(slot: Slot, minutes: Int) -> Slot {
+  Slot { ..slot, start: slot.start + minutes, end: slot.end + minutes }
+}
+
+fn is_accepted(db: State, search: Search, room: [Text], now: HallTime) -> Bool {
+  for week in weeks_of(search) {
+    refusals.check_reservation(
+      db,
+      search.moving_id,
+      search.need.in_room(room).at(week),
+      now,
+    ) catch _ {
+      return false
+    }
+  }
+
+  true
+}
