@@ -1,14 +1,21 @@
 // Compares what's offered, and what can be booked, with a plain model of the rules. The model calls
 // none of the code that it checks.
+import calls { Seen }
+import server/scenarios
 import ../share/clock { HallTime }
 import ../share/hall_settings { Settings }
 import ../share/plan { Plan }
 import ../share/reservation { Need, Noise, Reservation }
 import ../share/rooms { Room }
 import ../share/slot { Slot, march }
+import ./account { joined }
+import ./bookings { booking }
+import ./calendar
+import ./main { play }
 import ./offers { Search }
 import ./refusals
 import ./room_search { chessboard, subsets, would_do }
+import ./sample { keeper_of_sample }
 import ./state { Booking, State }
 
 // ## The model
@@ -160,4 +167,50 @@ fn is_accepted(db: State, search: Search, room: [Text], now: HallTime) -> Bool {
   }
 
   true
+}
+
+// ## On the server
+
+type Purpose = book_once | book_three_weeks | move_the_latest
+data Visit { wish: Wish, crowd: u8, purpose: Purpose }
+
+test "a leader can take any room that's offered, and none if none is" (visits: [Visit; 8])
+    with scenarios {
+  set_time_limit(2m)
+  play(() => {
+    (_, ann, floor) = (keeper_of_sample(), joined("ann"), sample.floor_plan())
+    var taken = List<Reservation>(), ids = List<Text>()
+    for Visit { wish, crowd, purpose } in visits {
+      is_move = purpose == :move_the_latest and not ids.is_empty()
+      staying = taken.size - Int(is_move)
+      search = Search {
+        need: wish.need([9, 2], Int(crowd) % 100 + 1),
+        weeks: if purpose == :book_three_weeks { 3 } else { 1 },
+        moving_id: ids.get(staying) else "",
+      }
+
+      offered = ann.send(Server.offers.find(search)).rooms
+      expect offered.sorted()
+        == with_none_to_spare(bookable_rooms(floor, taken[..staying], search)).sorted()
+
+      choices = if offered.is_empty() { bookable_rooms(floor, [], search) } else { offered }
+      wanted = search.need.in_room(choices[Int(wish.place) % choices.size])
+      if offered.is_empty() {
+        expect ann.send(booking("Club", wanted, search.weeks)) fails e
+          and e.message.contains("already has")
+      } else if is_move {
+        ann.send(Server.bookings.move(search.moving_id, Seen.of(taken[staying]), wanted))
+        taken[staying] = wanted
+      } else {
+        ids += ann.send(booking("Club", wanted, search.weeks))
+        taken += weeks_of(search).map(slot => Reservation { ..wanted, slot })
+      }
+    }
+
+    entries = [2, 9, 16, 23, 30].flat_map(day => ann.send(Server.calendar.week(march(day))).entries)
+    expect entries.size == taken.size
+    for i, id in ids {
+      expect entries.any(it => it.id == id and it.reservation == taken[i])
+    }
+  })
 }

@@ -4,7 +4,7 @@ import ../share/plan { HeadCount }
 import ../share/reservation { reserve }
 import ../share/slot { hours, march }
 import ./account { joined }
-import ./bookings { booking }
+import ./bookings { booking, refusal }
 import ./main { play }
 import ./sample { keeper_of_sample }
 import ./calendar
@@ -64,6 +64,19 @@ test "a request that could never be met says why" {
     _ = keeper_of_sample()
     expect ask(ann, 181).refusal == "The hall's largest room holds 180."
     expect ask(ann, 5, slot: hours(8, 10, day: 1)).refusal == "That time has already passed."
+  })
+}
+
+test "weeks that run past the year ahead are neither offered nor booked" {
+  play(() => {
+    (_, ann) = (keeper_of_sample(), joined("ann"))
+    late = reserve("west", slot: Slot { ..hours(10, 12), date: march(1).plus_days(359) else never })
+    need = Need { slot: late.slot, people: 40, noise: :ordinary }
+    too_far = ann.send(Server.offers.find(Search { need, weeks: 3 }))
+    expect too_far == Offers { refusal: "The hall can be booked up to a year ahead." }
+    expect too_far.refusal == refusal(ann, booking("Yoga", late, weeks: 3))
+    expect ann.send(Server.offers.find(Search { need, weeks: 2 })).rooms.has(late.room)
+    expect ann.send(booking("Yoga", late, weeks: 2)).size == 2
   })
 }
 
