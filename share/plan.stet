@@ -38,7 +38,17 @@ pub data Plan { sections: List<Section> = [], folding_walls: List<Wall> = [] }
 // The page is sent the whole plan, since none of it is private.
 pub Plan is Json
 
-pub fn Plan.section_ids(self) -> List<Text> { @sections.map(section => section.id) }
+// Each id once, in the plan's order.
+pub fn Plan.section_ids(self) -> List<Text> {
+  claim result.all_distinct(id => id)
+  claim every id in result {
+    any section in @sections { section.id == id }
+  }
+
+  claim every section in @sections { result.has(section.id) }
+
+  Set.of(@sections.map(section => section.id)).keys()
+}
 
 pub fn Plan.section(self, id: Str) -> Section? {
   @sections.first_where(section => section.id == id)

@@ -1,6 +1,6 @@
 // A room is one section, or several with the folding walls between them open.
 import ./plan { Plan, Section, Wall }
-import ./room_shape { cuts, has_way_out, holds_together, is_room }
+import ./room_shape { cuts, has_way_out, holds_together, is_room, seats }
 
 // The ids of its sections.
 pub type Room = List<Text>
@@ -13,6 +13,8 @@ pub fn sections(plan: Plan, room: [Text]) -> List<Section> {
 }
 
 pub fn capacity(plan: Plan, room: [Text]) -> Int {
+  claim result == seats(plan, room)
+
   sections(plan, room).sum(section => section.capacity)
 }
 

@@ -5,7 +5,7 @@ import ../share/clock { HallTime }
 import ../share/hall_settings { Settings }
 import ../share/plan { Plan }
 import ../share/reservation { Reservation }
-import ../share/room_shape { is_room }
+import ../share/room_shape { is_room, seats }
 import ../share/wall_guarantees { take_turns }
 import ./state { State }
 
@@ -50,7 +50,7 @@ pub spec fn houses_everyone(db: State, now: HallTime) -> Bool {
 
 pub spec fn is_housed(group: Reservation, plan: Plan, settings: Settings) -> Bool {
   is_room(plan, group.room)
-    and plan.sections.filter(it => group.room.has(it.id)).sum(it => it.capacity) >= group.people
+    and seats(plan, group.room) >= group.people
     and settings.opens <= group.slot.start < group.slot.end <= settings.closes
 }
 
