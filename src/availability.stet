@@ -31,6 +31,8 @@ pub fn obstacle(db: State, wanted: Reservation, own_id: Str) -> Obstacle? {
     }
   }
 
+  claim (result is none) == guarantees.bothers_nobody(db, own_id, wanted)
+
   for row in db.bookings.all_with_key(it => it.date, wanted.slot.date) {
     if row.key() == own_id { continue }
     booking = row.value()

@@ -6,6 +6,7 @@ import ../share/hall_settings { Settings }
 import ../share/plan { Plan }
 import ../share/reservation { Reservation }
 import ../share/room_shape { is_room, seats }
+import ../share/slot { Slot }
 import ../share/wall_guarantees { take_turns }
 import ./state { State }
 
@@ -52,6 +53,26 @@ pub spec fn is_housed(group: Reservation, plan: Plan, settings: Settings) -> Boo
   is_room(plan, group.room)
     and seats(plan, group.room) >= group.people
     and settings.opens <= group.slot.start < group.slot.end <= settings.closes
+}
+
+// Nothing stands in the way of saving this reservation under this id.
+pub spec fn may_be_booked(db: State, id: Str, wanted: Reservation, now: HallTime) -> Bool {
+  is_in_the_year_ahead(wanted.slot, now)
+    and is_housed(wanted, db.plan, db.settings)
+    and bothers_nobody(db, id, wanted)
+}
+
+pub spec fn is_in_the_year_ahead(slot: Slot, now: HallTime) -> Bool {
+  (now.date < slot.date or (now.date == slot.date and now.minute <= slot.start))
+    and slot.date.day_number() - now.date.day_number() <= 366
+}
+
+pub spec fn bothers_nobody(db: State, id: Str, wanted: Reservation) -> Bool {
+  every other_id: Text {
+    if other_id != id and db.bookings.row(other_id) is some(other) {
+      get_along(wanted, other.reservation, db.plan)
+    }
+  }
 }
 
 // A change leaves alone each booking that had ended, and its note. Nor does it end a booking or

@@ -6,12 +6,18 @@ import ../share/reservation { Reservation }
 import ../share/rooms
 import ../share/slot { Slot }
 import ./availability { Misfit, Obstacle }
+import ./guarantees
 import ./hall_clock
 import ./state { State }
 
 const max_days_ahead = 366
 
 pub fn time_problem(db: State, wanted: Slot, now: HallTime) -> Text? {
+  claim (result is none)
+    == (guarantees.is_in_the_year_ahead(wanted, now)
+      and db.settings.opens <= wanted.start
+      and wanted.end <= db.settings.closes)
+
   if wanted.began_before(now) { return "That time has already passed." }
   if time.days_between(now.date, wanted.date) > max_days_ahead {
     return "The hall can be booked up to a year ahead."
@@ -22,6 +28,8 @@ pub fn time_problem(db: State, wanted: Slot, now: HallTime) -> Text? {
 
 // `id` is the one that the booking has, or is about to get.
 pub fn check_reservation(db: State, id: Str, wanted: Reservation, now: HallTime) {
+  claim succeeds == guarantees.may_be_booked(db, id, wanted, now)
+
   if time_problem(db, wanted.slot, now) is some(text) { fail calls.invalid(text) }
   if reason(db, id, wanted) is some(text) { fail calls.invalid(text) }
 }

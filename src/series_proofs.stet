@@ -30,7 +30,7 @@ pub spec fn only_adds_good_neighbors(before: State, after: State) -> Bool {
 }
 
 pub proof fn no_obstacle_means_good_neighbor(db: State, id: Str, wanted: Reservation) {
-  require availability.obstacle(db, wanted, id) is none
+  require guarantees.bothers_nobody(db, id, wanted)
   claim every other_id: Text {
     if other_id != id and db.bookings.row(other_id) is some(other) {
       get_along(wanted, other.reservation, db.plan)
