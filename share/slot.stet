@@ -43,6 +43,8 @@ pub fn Slot.weekly(self, weeks: Weeks) -> List<Slot> {
       and if @date.plus_days(7 * week) is some(date) { slot.date == date }
   }
 
+  claim if @date.year < 9999 { result.all_distinct(slot => slot.date) }
+
   List.filled_by(weeks, week => Slot { ..self, date: days_after(@date, 7 * week) })
 }
 

@@ -6,6 +6,7 @@ import ../share/reservation { Reservation }
 import ../share/slot { Weeks }
 import ./access { Action }
 import ./calendar { Entry }
+import ./guarantees { may_be_booked, would_break_a_rule }
 import ./refusals
 import ./series_proofs
 import ./state { Booking, Note, NoteText, State, Title }
@@ -22,13 +23,36 @@ export mutation book(
   weeks: Weeks,
   details: Details,
 ) -> List<Text> {
+  // What's saved is what was asked for, in every week.
+  claim if succeeds {
+    result.size == weeks and series_proofs.has_booked(db, result, first, first.slot.weekly(weeks))
+  }
+
+  // It's refused only if one of the weeks would break a rule, or the calendar is about to run out.
+  claim if fails and first.slot.date.year < 9999 {
+    any week in first.slot.weekly(weeks) {
+      would_break_a_rule(old db, Reservation { ..first, slot: week }, (old db).hall_time(tx.now))
+    }
+  }
+
   (series_id, now) = (tx.new_id(), db.hall_time(tx.now))
+  slots = first.slot.weekly(weeks)
   var ids = List<Text>()
-  for week in first.slot.weekly(weeks) {
+  for at, week in slots {
+    invariant ids.size == at and series_proofs.has_booked(db, ids, first, slots)
+    invariant series_proofs.only_adds_on(slots[..at], old db, db)
     invariant series_proofs.only_adds_what_fits(old db, db)
     invariant series_proofs.only_adds_good_neighbors(old db, db)
 
     (id, wanted) = (tx.new_id(), first.at(week))
+
+    // The earlier weeks aren't in this one's way, since they're on other days.
+    prove if first.slot.date.year < 9999 and not may_be_booked(db, id, wanted, now) {
+      not may_be_booked(old db, id, wanted, now)
+    }
+
+    prove wanted == Reservation { ..first, slot: week }
+    prove now == (old db).hall_time(tx.now)
     refusals.check_reservation(db, id, wanted, now)
     proof series_proofs.no_obstacle_means_good_neighbor(db, id, wanted)
     db.bookings.insert(id, Booking {
@@ -91,6 +115,8 @@ export mutation move(
   seen: Seen<Reservation>,
   wanted: Reservation,
 ) {
+  claim if succeeds { db.bookings.row(id)?.reservation == wanted }
+
   hall_time = db.hall_time(now)
   saved = access.booking(db, user, id, :move, hall_time)
   seen.check_unchanged(saved.reservation)

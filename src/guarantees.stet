@@ -62,6 +62,11 @@ pub spec fn may_be_booked(db: State, id: Str, wanted: Reservation, now: HallTime
     and bothers_nobody(db, id, wanted)
 }
 
+// As a new booking, it couldn't pass over any that's saved, whatever its id.
+pub spec fn would_break_a_rule(db: State, wanted: Reservation, now: HallTime) -> Bool {
+  any id: Text { not may_be_booked(db, id, wanted, now) }
+}
+
 pub spec fn is_in_the_year_ahead(slot: Slot, now: HallTime) -> Bool {
   (now.date < slot.date or (now.date == slot.date and now.minute <= slot.start))
     and slot.date.day_number() - now.date.day_number() <= 366
