@@ -32,10 +32,10 @@ pub fn is_one_piece(plan: Plan, room: [Text]) -> Bool {
   first = room.first() else return false
   if not room.all(id => plan.sections.any(section => section.id == id)) { return false }
   reached = reachable(plan, room, first)
+
+  // If any section wasn't reached, those that were are one side of a cut that no wall crosses.
   proof pigeonhole(reached, id => id, room)
   prove if is_room(plan, room) { room.size <= reached.size } by {
-    prove not has_way_out(plan, room, reached)
-    prove not cuts(reached, room)
     pigeonhole(room, id => id, reached)
   }
 
@@ -52,8 +52,6 @@ pub fn reachable(plan: Plan, allowed: [Text], start: Str) -> Room {
   var reached = single(start)
   while allowed.first_where(id => not reached.has(id) and adjoins(plan, reached, id))
       is some(next) {
-    invariant reached.has(start) and reached.all_distinct(id => id)
-    invariant every id in reached { id == start or allowed.has(id) }
     invariant holds_together(plan, reached)
 
     reached.push(next)

@@ -3,8 +3,8 @@ import ./clock { Minute }
 import ./plan { Plan, Wall }
 import ./reservation { Reservation }
 import ./wall_guarantees {
-  can_be_followed, earliest, is_open_at, is_right_all_day, is_right_for, latest, sides_in,
-  has_no_double_booking,
+  can_be_followed, earliest, has_no_double_booking, is_open_at, is_right_all_day, is_right_for,
+  latest, sides_in,
 }
 
 // A wall can't move until the booking before has ended, at `after`, and has to be in place when the
@@ -22,15 +22,9 @@ pub fn moves_for(plan: Plan, day: [Reservation]) -> List<Move> {
 
   in_order = day.sorted_by(it => it.slot.start)
   moves = plan.folding_walls.flat_map(wall => moves_of(wall, in_order))
-  prove every move in moves {
-    any wall in plan.folding_walls { moves_of(wall, in_order).has(move) }
-  }
-
-  prove every move in moves {
-    plan.folding_walls.has(move.wall) and moves_of(move.wall, in_order).has(move)
-  }
-
   listed = moves.sorted_by(move => (move.due else move.after else 0, move.opens))
+
+  // The list has each wall's own moves, and no others.
   prove every move in listed {
     plan.folding_walls.has(move.wall) and moves_of(move.wall, in_order).has(move)
   }
@@ -73,6 +67,7 @@ fn moves_of(wall: Wall, in_order: [Reservation]) -> List<Move> {
       sides_in(wall, done) == 0 or done.slot.end <= (busy_until else 0)
     }
 
+    // A booking that needs the wall moved shares a section with those before it, so it comes later.
     invariant if has_no_double_booking(in_order) {
       every later in in_order[at..] {
         if sides_in(wall, later) == (if is_open { 1 } else { 2 }) {

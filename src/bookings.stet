@@ -121,7 +121,6 @@ export mutation move(
   saved = access.booking(db, user, id, :move, hall_time)
   seen.check_unchanged(saved.reservation)
   refusals.check_reservation(db, id, wanted, hall_time)
-  proof series_proofs.no_obstacle_means_good_neighbor(db, id, wanted)
   db.bookings.put(id, Booking { ..saved, reservation: wanted })
   prove db.hall_time(now) == hall_time  // The rules read the clock again.
 }

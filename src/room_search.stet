@@ -36,6 +36,8 @@ pub fn smallest_rooms(plan: Plan, usable: [Text], people: Int) -> List<Room> {
   while not candidates.is_empty() {
     invariant every room in found { suits(plan, usable, people, room) }
     invariant every room in candidates { is_room(plan, room) and is_within(room, usable) }
+
+    // Each room with no section to spare has been found, or a candidate can still grow into it.
     invariant every snug: Room {
       if is_snug(plan, usable, people, snug) {
         has_part_of(found, snug) or has_part_of(candidates, snug)
@@ -95,10 +97,6 @@ pub fn most_people(plan: Plan, usable: [Text], section_id: Str) -> Int {
     if is_room(plan, room) and is_within(room, usable) and room.has(section_id) {
       seats(plan, room) <= seats(plan, whole)
     }
-  } by {
-    prove not has_way_out(plan, room, whole)
-    prove not cuts(whole, room)
-    search_proofs.more_sections_seat_more(plan, room, whole)
   }
 
   rooms.capacity(plan, whole)
@@ -125,7 +123,6 @@ fn extensions(plan: Plan, usable: [Text], room: [Text]) -> List<Room> {
   }
 
   prove every larger in extended { larger.has(room[0]) and is_within(larger, usable) }
-  prove every larger in extended { larger.all_distinct(id => id) }
   prove every larger in extended { are_sections(plan, larger) }
   prove every goal: Room {
     if is_room(plan, goal)

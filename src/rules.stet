@@ -14,6 +14,7 @@ pub State is saved_state.Stored {
     only_own_name = names.all_changes(before.names, (member_id, _, _) => member_id == tx.user_id)
     tx.guard_rule("only a keeper can set someone else's name", only_own_name or is_by_keeper(tx))
 
+    // These differ only if the time zone has changed.
     now = after.hall_time(tx.now)
     was = if after.settings == before.settings { now } else { before.hall_time(tx.now) }
     hall_rules(before, was, after, now, edit tx)
@@ -21,8 +22,8 @@ pub State is saved_state.Stored {
     ownership_rules(before, after, edit tx)
     private_row_rules(before, after, edit tx)
 
-    // A change to the hall looks at every booking again, so it ends well however it began.
     if not tx.skips_proof {
+      // A change to the hall looks at every booking again, so it ends well however it began.
       proved require if not is_same_hall(before, after) or guarantees.is_peaceful(before, now) {
         guarantees.is_peaceful(after, now)
       }

@@ -60,6 +60,5 @@ pub proof fn snug_rooms_are_enough(
     snug_rooms_are_enough(plan, usable, people, found, part)
   }
 
-  prove is_within(room, room)
   prove any part: Room { is_within(part, room) and has_part_of(found, part) }
 }
