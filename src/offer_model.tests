@@ -184,7 +184,7 @@ test "a leader can take any room that's offered, and none if none is" (visits: [
       is_move = purpose == :move_the_latest and not ids.is_empty()
       staying = taken.size - Int(is_move)
       search = Search {
-        need: wish.need([9, 2], Int(crowd) % 100 + 1),
+        need: wish.need([16, 2, 9], Int(crowd) % 100 + 1),
         weeks: if purpose == :book_three_weeks { 3 } else { 1 },
         moving_id: ids.get(staying) else "",
       }
