@@ -15,3 +15,9 @@ with running():
     assert [slot["start"] for slot in offers["other_times"]] == [12 * 60]
     timed("floor/set_wall", one=ids[0], other=ids[1], folds=False)
     assert len(timed("bookings/upcoming")) == 4 * 16 * 26
+
+    # Every quarter hour that's left goes to a group of its own.
+    for start in range(12 * 60, 22 * 60, 15):
+        for section in ids:
+            book(need(start, minutes=15), section)
+    timed("floor/set_wall", one=ids[0], other=ids[1], folds=True)
