@@ -1,10 +1,12 @@
 // Whether a reservation can stand in the hall as it is. `State.rules` asks this of every change,
 // and refusals.stet puts the answers into words.
+import time { Date }
 import ../share/clock { HallTime }
 import ../share/hall_settings { Settings }
 import ../share/plan { Plan }
 import ../share/reservation { Clash, Reservation }
 import ../share/rooms
+import ./day_check
 import ./guarantees
 import ./state { Booking, State }
 
@@ -50,21 +52,35 @@ pub fn can_stand(db: State, id: Str, wanted: Reservation) -> Bool {
 
 // Finds a booking that hasn't ended and can't stand, as a change to the hall might leave one.
 pub fn first_displaced(db: State, now: HallTime) -> (Text, Booking)? {
-  claim (result is none) == every id: Text {
-    if db.bookings.row(id) is some(saved) and not saved.reservation.slot.has_ended(now) {
-      can_stand(db, id, saved.reservation)
+  claim (result is none) == every id: Text { may_stay(db, id, now) }
+  claim if result is none {
+    guarantees.is_peaceful(db, now) and guarantees.houses_everyone(db, now)
+  }
+
+  var checked_days = Set<Date>()
+  for row in db.bookings.all() {
+    invariant every date in checked_days { day_check.is_peaceful_on(db, date, now) }
+    invariant every id: Text { _rest.rows_left().has(id) or may_stay(db, id, now) }
+
+    (id, booking) = (row.key(), row.value())
+    slot = booking.reservation.slot
+    if slot.has_ended(now) { continue }
+    if misfit(db.plan, db.settings, booking.reservation) is not none { return (id, booking) }
+    if not checked_days.has(slot.date) {
+      if day_check.first_clashing_on(db, slot.date, now) is some(found) { return found }
+      checked_days.add(slot.date)
     }
   }
 
-  claim if result is none { guarantees.is_peaceful(db, now) }
-
-  for row in db.bookings.all() {
-    (id, booking) = (row.key(), row.value())
-    if booking.reservation.slot.has_ended(now) { continue }
-    if not can_stand(db, id, booking.reservation) { return (id, booking) }
-  }
-
   none
+}
+
+spec fn may_stay(db: State, id: Str, now: HallTime) -> Bool {
+  if db.bookings.row(id)?.reservation is some(saved) and not saved.slot.has_ended(now) {
+    guarantees.is_housed(saved, db.plan, db.settings) and guarantees.bothers_nobody(db, id, saved)
+  } else {
+    true
+  }
 }
 
 // Finds a booking that has ended by one clock and not by the other, as after a change of time zone.
