@@ -52,3 +52,10 @@ test "the largest hall can be searched, with every wall folding" {
   board = chessboard(4, [10; 16])
   expect smallest_rooms(board, board.section_ids(), 160) == [board.section_ids()]
 }
+
+test "a room that names one section a great many times is turned down at once" {
+  floor = chessboard(4, [10; 16])
+  ids = floor.section_ids()
+  room = ids[..1] + List.filled(50_000, ids[15]) + ids[1..]
+  for _ in 0..200 { expect not rooms.is_one_piece(floor, room) }
+}
