@@ -3,12 +3,14 @@
 
 Each time is compared with another from the same run, so the machine's speed doesn't matter.
 """
+import json
 import time
 import urllib.error
 
 from hall_server import book, call, draw_four_by_four, need, running
 
 SLACK = 0.05  # seconds
+PADDING = 1_900_000  # bytes
 
 
 def best_time(export, arguments, may_be_refused=False):
@@ -64,6 +66,53 @@ def too_slow_on_crowded_days(ids):
     ]
 
 
+def leaders_calls(ids):
+    """Valid arguments for each call in which a leader sends an id or a list. Bay 0 is taken all day."""
+    book(need(8 * 60, minutes=14 * 60, day=1), ids[0], weeks=1)
+    [own_id] = book(need(10 * 60, day=2), ids[0], weeks=1)
+    shown = call("bookings/show", id=own_id)
+    (booked, details) = (shown["entry"]["reservation"], shown["details"])
+    wanted = need(10 * 60, 160, minutes=15, day=1)
+    whole_hall = {**wanted, "room": ids}
+    return {
+        "offers/find": {"search": {"need": wanted, "weeks": 26, "moving_id": own_id}},
+        "bookings/book": {"first": whole_hall, "weeks": 26, "details": details},
+        "bookings/show": {"id": own_id},
+        "bookings/describe": {"id": own_id, "change": {"was": details, "now": details}},
+        "bookings/move": {"id": own_id, "seen": booked, "wanted": whole_hall},
+        "canceling/cancel": {"id": own_id, "seen": shown["weeks"], "request": {"reason": ""}},
+        "canceling/dismiss_notices": {"booking_ids": [own_id]},
+    }
+
+
+def padded(value, path=""):
+    """Yields each way of swelling one text or list in a value, to nearly as much as a request can hold."""
+    if isinstance(value, str):
+        yield path, "x" * PADDING
+    elif isinstance(value, list):
+        copies = PADDING // (len(json.dumps(value[-1])) + 2)
+        yield path, value[:1] + value[-1:] * copies + value[1:]
+    elif isinstance(value, dict):
+        for name, field in value.items():
+            for where, swollen in padded(field, f"{path}.{name}"):
+                yield where, {**value, name: swollen}
+
+
+def too_slow_on_long_requests(ids):
+    """A long request may take eight times as long as one that's refused as soon as it has been read."""
+    calls = leaders_calls(ids)
+    unknown = dict(padded({**calls["bookings/move"], "id": "unknown"}))[".wanted.room"]
+    reading = best_time("bookings/move", lambda: unknown, may_be_refused=True)
+    problems = []
+    for export, arguments in calls.items():
+        for where, swollen in padded(arguments):
+            taken = best_time(export, lambda: swollen, may_be_refused=True)
+            if taken > 8 * reading + SLACK:
+                problems.append(f"{export} took {taken:.2f} s with a long {where[1:]}, and {reading:.2f} s would read it")
+    return problems
+
+
 with running():
-    problems = too_slow_on_crowded_days(draw_four_by_four())
+    ids = draw_four_by_four()
+    problems = too_slow_on_crowded_days(ids) + too_slow_on_long_requests(ids)
     assert not problems, "\n".join(problems)
