@@ -29,6 +29,17 @@ pub fn walls_to_open(plan: Plan, room: [Text]) -> List<Wall> {
 pub fn is_one_piece(plan: Plan, room: [Text]) -> Bool {
   claim result == is_room(plan, room)
 
+  // The room comes from a caller, and a very long one would be slow to search.
+  if room.size > plan.sections.size {
+    prove not is_room(plan, room) by {
+      if is_room(plan, room) {
+        pigeonhole(room, id => id, plan.sections.map(section => section.id))
+      }
+    }
+
+    return false
+  }
+
   first = room.first() else return false
   if not room.all(id => plan.sections.any(section => section.id == id)) { return false }
   reached = reachable(plan, room, first)
