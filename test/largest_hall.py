@@ -21,3 +21,10 @@ with running():
         for section in ids:
             book(need(start, minutes=15), section)
     timed("floor/set_wall", one=ids[0], other=ids[1], folds=True)
+
+    # More days fill up, and each booking has the longest note that it can.
+    for day in [*range(1, 7), *range(182, 189)]:
+        for hour in range(8, 22):
+            for section in ids:
+                book(need(hour * 60, day=day), section, note="\x01" * 500)
+    timed("bookings/upcoming")
