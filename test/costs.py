@@ -1,5 +1,5 @@
 #!/usr/bin/env python3
-"""Looks for a call whose time grows faster than what it's given, since everyone else waits for it.
+"""Looks for a call whose time or reply grows out of proportion, since any leader could set that off.
 
 Each time is compared with another from the same run, so the machine's speed doesn't matter.
 """
@@ -112,7 +112,29 @@ def too_slow_on_long_requests(ids):
     return problems
 
 
+def replies_that_keep_growing(ids):
+    """Once thousands of bookings are saved, twice as many months of them make no reply much longer."""
+    queries = {
+        "calendar/week": {"date": need(0, day=31)["slot"]["date"]},
+        "offers/find": {"search": {"need": need(8 * 60, day=31), "weeks": 26}},
+        "bookings/upcoming": {},
+    }
+
+    def sizes_after_booking(day):
+        for hour in range(8, 22):
+            for section in ids:
+                book(need(hour * 60, day=day), section, weeks=22)
+        return {export: len(json.dumps(call(export, **arguments))) for export, arguments in queries.items()}
+
+    few, many = sizes_after_booking(31), sizes_after_booking(200)
+    return [
+        f"{export} grew from {few[export]} to {many[export]} bytes"
+        for export in queries
+        if many[export] > 1.1 * few[export]
+    ]
+
+
 with running():
     ids = draw_four_by_four()
-    problems = too_slow_on_crowded_days(ids) + too_slow_on_long_requests(ids)
+    problems = too_slow_on_crowded_days(ids) + too_slow_on_long_requests(ids) + replies_that_keep_growing(ids)
     assert not problems, "\n".join(problems)
