@@ -30,6 +30,7 @@
 - A weekly booking takes the same room for up to 26 weeks, and is made for all of them or none. Each week is then edited or moved by itself, and can be canceled alone or with those after it.
 - A booking that has begun can be renamed or canceled, but not moved. A canceled one leaves the calendar.
 - A keeper has to give a reason to cancel someone else's booking. Its leader gets an email, and sees the reason on every screen until they dismiss it.
+- The list of bookings stops with the day on which it reaches 3,000, and links to the later ones. Its search and sorting cover only the part that's shown.
 - A disabled leader's bookings stand until a keeper cancels them.
 - A hall has up to 16 sections, each a rectangle with its own name. Only sections that touch can have a folding wall, so make that wall solid before moving them apart.
 - The list of walls to move takes every wall to be closed at the start and end of the day, and moves one only when a booking needs it. The diagram draws a wall open only while it has to be.

@@ -19,6 +19,9 @@ pub fn opened<T>(user: User, stored: Private<T>) -> read T? {
   stored.read(private_rows.read_as(stored.owner))
 }
 
+// Whether a booking belongs in this user's list.
+pub fn is_listed_for(user: User, saved: Booking) -> Bool { relation(user, saved) != :bystander }
+
 pub type Action = see | describe | move | cancel
 type Relation = its_leader | keeper | bystander
 type Stage = upcoming | under_way | over

@@ -1,5 +1,6 @@
 // Making a booking, looking at it and changing it.
 import calls { Edit, Seen }
+import time { Date }
 import server/backend { Now, Tx, User }
 import server/private_rows { Private }
 import ../share/reservation { Reservation }
@@ -86,11 +87,15 @@ export query show(user: User, db: State, now: Now, id: Text) -> Shown {
 
 pub data Upcoming { entry: Entry, note: Text }
 
+// A long list comes in parts, and `more_from` is the day on which the next begins.
+pub data Listing { rows: List<Upcoming>, more_from: Date? }
+
 // A leader gets their own, and a keeper gets everyone's.
-export query upcoming(user: User, db: State, now: Now) -> List<Upcoming> {
-  var entries = calendar.still_to_end(db, user, db.hall_time(now))
-  entries.retain(entry => entry.is_mine or access.is_keeper(user))
-  entries.map(entry => Upcoming { entry, note: note_for(db, user, entry.id) })
+export query upcoming(user: User, db: State, now: Now, first_day: Date?) -> Listing {
+  hall_time = db.hall_time(now)
+  (entries, more_from) = calendar.still_to_end(db, user, hall_time, first_day else hall_time.date)
+  rows = entries.map(entry => Upcoming { entry, note: note_for(db, user, entry.id) })
+  Listing { rows, more_from }
 }
 
 export mutation describe(

@@ -4,6 +4,7 @@ import server/backend { Now, User }
 import ../share/clock { HallTime, days_after }
 import ../share/plan { Plan }
 import ../share/reservation { Reservation }
+import ./access
 import ./account
 import ./state { Booking, State }
 
@@ -40,10 +41,25 @@ pub fn weeks_from(db: State, user: User, id: Str, first: Booking) -> List<Entry>
   [entry(db, user, id, first)] + earliest_first(later)
 }
 
-pub fn still_to_end(db: State, user: User, now: HallTime) -> List<Entry> {
-  rows = db.bookings.all_by(it => it.date).from(now.date)
-  entries = rows.map(row => entry(db, user, row.key(), row.value()))
-  earliest_first(entries.filter(it => not it.reservation.slot.has_ended(now)))
+// A list ends with the day on which it reaches this many bookings.
+const list_size = 3_000
+
+// Lists a leader's own bookings, or everyone's for a keeper, from `first_day` on. If there are too
+// many, it also returns the day of the first that's left out.
+pub fn still_to_end(db: State, user: User, now: HallTime, first_day: Date) -> (List<Entry>, Date?) {
+  var entries = List<Entry>()
+  for row in db.bookings.all_by(it => it.date).from(first_day) {
+    booking = row.value()
+    slot = booking.reservation.slot
+    if slot.has_ended(now) or not access.is_listed_for(user, booking) { continue }
+    if entries.size >= list_size and entries.last()?.reservation.slot.date != slot.date {
+      return (earliest_first(entries), slot.date)
+    }
+
+    entries.push(entry(db, user, row.key(), booking))
+  }
+
+  (earliest_first(entries), none)
 }
 
 fn earliest_first(entries: [Entry]) -> List<Entry> {

@@ -122,6 +122,34 @@ test "a leader's list has their bookings until they end, and a keeper's has ever
   })
 }
 
+test "a list of thousands stops at the end of a day, and leads to the rest" {
+  set_time_limit(3m)
+  play(() => {
+    (keeper, ann) = (keeper_of_sample(), joined("ann"))
+
+    // There are 64 on each Tuesday and Wednesday, so the 3,000th is on the 24th Tuesday.
+    for day in 2..=3 {
+      for hour in 8..16 {
+        for id in sample.floor_plan().section_ids() {
+          _ = ann.send(
+            booking("Club", reserve(id, slot: hours(hour, hour + 1, day: day)), weeks: 26)
+          )
+        }
+      }
+    }
+
+    expect keeper.send(Server.bookings.upcoming(none)).rows.size == 47 * 64
+    expect joined("bo").send(Server.bookings.upcoming(none)).more_from is none
+    office = keeper.open_tab("/bookings")
+    office.click("Next page")
+    office.click("Later bookings")
+    expect office.texts(css("tbody td"))[..3] == ["Club", "Wed 11 Aug", "08:00–09:00"]
+    expect not office.is_visible("Later bookings")
+    office.click("Begin with today")
+    expect office.texts(css("tbody td"))[1] == "Tue 2 Mar"
+  })
+}
+
 test "every screen fits a phone" {
   set_time_limit(2m)
   play(() => {

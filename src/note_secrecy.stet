@@ -1,5 +1,6 @@
 // Proves that the queries which can show a note tell another leader nothing of it. Nothing calls
 // these functions.
+import time { Date }
 import server/backend { Now, User }
 import server/private_rows { Private }
 import ./bookings
@@ -28,14 +29,15 @@ pub fn upcoming_hides_notes(
   edit db: State,
   user: User,
   now: Now,
+  first_day: Date?,
   id: Text,
   note: Private<Note>?,
 ) -> ProofOnly<Bool> fails nothing {
   claim result
 
-  before = answer_to(() => bookings.upcoming(user, db, now))
+  before = answer_to(() => bookings.upcoming(user, db, now, first_day))
   swap_hidden_note(edit db, user, id, note)
-  after = answer_to(() => bookings.upcoming(user, db, now))
+  after = answer_to(() => bookings.upcoming(user, db, now, first_day))
   proof_only(identical(before, after))
 }
 

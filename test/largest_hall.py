@@ -1,6 +1,6 @@
 #!/usr/bin/env python3
 """Fills the largest hall that's allowed, on the built server, and makes its hardest searches."""
-from hall_server import book, draw_four_by_four, need, running, timed
+from hall_server import book, call, draw_four_by_four, need, running, timed
 
 with running():
     ids = draw_four_by_four()
@@ -14,7 +14,7 @@ with running():
     offers = timed("offers/find", search={"need": need(9 * 60, 160), "weeks": 26})
     assert [slot["start"] for slot in offers["other_times"]] == [12 * 60]
     timed("floor/set_wall", one=ids[0], other=ids[1], folds=False)
-    assert len(timed("bookings/upcoming")) == 4 * 16 * 26
+    assert len(timed("bookings/upcoming")["rows"]) == 4 * 16 * 26
 
     # Every quarter hour that's left goes to a group of its own.
     for start in range(12 * 60, 22 * 60, 15):
@@ -27,4 +27,9 @@ with running():
         for hour in range(8, 22):
             for section in ids:
                 book(need(hour * 60, day=day), section, note="\x01" * 500)
-    timed("bookings/upcoming")
+    part = timed("bookings/upcoming")
+    listed = [row["entry"]["id"] for row in part["rows"]]
+    while part.get("more_from"):
+        part = call("bookings/upcoming", first_day=part["more_from"])
+        listed += [row["entry"]["id"] for row in part["rows"]]
+    assert len(listed) == len(set(listed)) == (4 + 40 + 13 * 14) * 16 * 26

@@ -2,7 +2,7 @@
 import fields
 import time { Date }
 import extra/data_table { DataTable }
-import ../../share/clock { date_text }
+import ../../share/clock { date_text, long_date_text }
 import ../../share/plan { Plan }
 import ../../share/reservation { Noise }
 import ../../share/rooms
@@ -41,11 +41,28 @@ fn Row.new(plan: Plan, upcoming: Upcoming) -> Row {
   }
 }
 
-view UpcomingScreen() at "/bookings" in Shell {
-  live upcoming = await Server.bookings.upcoming()
+view UpcomingScreen(date: Date? = none) at "/bookings" in Shell {
+  live upcoming = await Server.bookings.upcoming(date)
   live plan = await Server.floor.current()
   live is_keeper = await Server.account.is_keeper()
   live heading: Text = if @is_keeper { "Upcoming bookings" } else { "Your bookings" }
+
+  <title>{@heading}</title>
+  <header><h1>{@heading}</h1><a class="button primary" href="/find">"Book a room"</a></header>
+  if date is some(first) {
+    <p>"This list begins on {long_date_text(first)}. " <a href="/bookings">"Begin with today"</a></p>
+  }
+  if @upcoming.more_from is some(next) {
+    <p>
+      "This list and its search stop before {long_date_text(next)}. "
+      <a href="/bookings?date={next}">"Later bookings"</a>
+    </p>
+  }
+  // The key has each part of a long list begin at its first page.
+  <BookingTable key={date} rows={@upcoming.rows.map(it => Row(@plan, it))} label={@heading} shows_leaders={@is_keeper}/>
+}
+
+view BookingTable(rows: List<Row>, label: Str, shows_leaders: Bool) {
   live columns = [
     data_table.column("title", "What", cell_class: "wrap"),
     data_table.column("date", "Date"),
@@ -53,19 +70,12 @@ view UpcomingScreen() at "/bookings" in Shell {
     data_table.column("room", "Room", cell_class: "wrap"),
     data_table.column("people", "People"),
     data_table.column("noise", "Noise"),
-    data_table.column("leader", "Leader", filter: @is_keeper, hidden: not @is_keeper),
+    data_table.column("leader", "Leader", filter: shows_leaders, hidden: not shows_leaders),
     data_table.column("note", "Note", cell_class: "wrap"),
   ]
-  live table = data_table.table(
-    @upcoming.map(it => Row(@plan, it)),
-    row => row.id,
-    @columns,
-    default_sort: "date",
-  )
+  live table = data_table.table(rows, row => row.id, @columns, default_sort: "date")
 
-  <title>{@heading}</title>
-  <header><h1>{@heading}</h1><a class="button primary" href="/find">"Book a room"</a></header>
-  <DataTable table={@table} label={@heading} empty="Nothing is booked yet.">
+  <DataTable table={@table} label={label} empty="Nothing is booked yet.">
     view cell(row, field) {
       match field {
         "title" => <a class="row-link" href="/bookings/{row.id}">{row.title}</a>
