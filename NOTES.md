@@ -34,4 +34,5 @@
 - A disabled leader's bookings stand until a keeper cancels them.
 - A hall has up to 16 sections, each a rectangle with its own name. Only sections that touch can have a folding wall, so make that wall solid before moving them apart.
 - The list of walls to move takes every wall to be closed at the start and end of the day, and moves one only when a booking needs it. The diagram draws a wall open only while it has to be.
+- That list follows the bookings as they now are, and nothing records which walls were really moved. So today's also says where each wall should be by now, unless it's time to move it.
 - Past days are drawn on today's floor plan.

@@ -77,7 +77,9 @@ test "the day lists the walls to move, in order" {
   play(() => {
     tab = busy_week().0.open_tab("/")
     expect tab.is_visible("Every folding wall stays closed all day.")
+    expect tab.count(css(".wall-check small", text: "Closed")) == 5
     tab.click("Next day")
+    expect tab.count(css(".wall-check")) == 0
     expect tab.texts(css(".wall-moves span")) == [
       "Open West / Middle",
       "Close West / Middle",

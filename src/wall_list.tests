@@ -21,6 +21,9 @@ fn Porter.put(edit self, wall: Str, is_open: Bool) {
 
 fn Porter.read_the_card(edit self, tab: BrowserTab, hour: Int) {
   tab.reload()
+  positions = tab.texts(css(".wall-check li > :last-child"))
+  for i, wall in tab.texts(css(".wall-check span")) { @put(wall, positions[i] == "Open") }
+
   now = "{hour.zero_pad(2)}:00"
   times = tab.texts(css(".wall-moves small"))
   for i, move in tab.texts(css(".wall-moves span")) {

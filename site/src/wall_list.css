@@ -1,4 +1,4 @@
-ol { margin: 0; padding: 0; list-style: none }
+ol, ul { margin: 0; padding: 0; list-style: none }
 
 li {
   display: flex;

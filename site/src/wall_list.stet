@@ -1,10 +1,11 @@
 // The walls to open and close in a day.
-import ../../share/clock { time_text }
+import ../../share/clock { Minute, time_text }
 import ../../share/plan { Plan }
-import ../../share/wall_moves { Move, moves_for }
+import ../../share/wall_moves { Move, moves_for, should_be_open }
 import ../../src/calendar { Entry }
 
-pub view WallList(plan: Plan, entries: [Entry]) {
+// `now` is none unless the day is today.
+pub view WallList(plan: Plan, entries: [Entry], now: Minute?) {
   live moves = moves_for(plan, entries.map(entry => entry.reservation))
 
   <div class="card stack">
@@ -26,7 +27,23 @@ pub view WallList(plan: Plan, entries: [Entry]) {
         }
       </ol>
     }
+    if now is some(minute) and not plan.folding_walls.is_empty() { <WallCheck plan={plan} moves={@moves} now={minute}/> }
   </div>
+}
+
+// The list changes with the day's bookings, so the moves that were really made may not be those on it.
+view WallCheck(plan: Plan, moves: [Move], now: Minute) {
+  <h3>"Check at {time_text(now)}"</h3>
+  <small>"Bookings can change during the day, so see that these walls are as the list expects."</small>
+  <ul class="wall-check">
+    for wall in plan.folding_walls key (wall.one, wall.other) {
+      is_open = should_be_open(moves, wall, now) else continue
+      <li>
+        <span>{plan.wall_name(wall)}</span>
+        if is_open { <b>"Open"</b> } else { <small>"Closed"</small> }
+      </li>
+    }
+  </ul>
 }
 
 fn when_to_make(move: Move) -> Text {
