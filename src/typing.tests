@@ -31,3 +31,46 @@ test "a leader who is beaten to a room books another without typing again" {
     expect tab.value("Note for the keeper") == ""
   })
 }
+
+// Each way of putting a form aside that doesn't mean "Cancel".
+type Detour = another_room | escape | another_time | from_a_new_section | from_a_changed_section
+
+test "typing outlasts a detour" {
+  play(() => {
+    (keeper, detour) = (keeper_of_sample(), Detour.all[each(0..5)])
+    tab = open_finder(keeper, 20, "Quiet")
+    field = open_form(tab, detour)
+
+    // What's too long to save still has to be there to shorten.
+    typed = "Mats ".repeat(each(1, 120))
+    tab.type(field, typed)
+    take_detour(tab, detour)
+    expect tab.value(field) == typed
+  })
+}
+
+// Returns the label of a field to type in.
+fn open_form(tab: BrowserTab, detour: Detour) -> Text {
+  if detour is :another_room | :escape | :another_time {
+    tab.click("Choose Studio")
+    return "Note for the keeper"
+  }
+
+  tab.visit("/plan")
+  if detour is :from_a_changed_section { tab.click("Change East") }
+  "Name"
+}
+
+fn take_detour(tab: BrowserTab, detour: Detour) {
+  match detour {
+    :another_room | :escape | :another_time => {
+      if detour is :escape { tab.press("escape") } else { tab.click("Back") }
+      if detour is :another_time { tab.type("From", "18:00") }
+      tab.click("Choose West")
+    }
+    :from_a_new_section | :from_a_changed_section => {
+      tab.click("Change West")
+      tab.press("escape")  // This turns down any question.
+    }
+  }
+}
