@@ -32,6 +32,21 @@ test "a leader who is beaten to a room books another without typing again" {
   })
 }
 
+test "a keeper who agrees to discard their typing gets the section that they chose" {
+  play(() => {
+    tab = keeper_of_sample().open_tab("/plan")
+    for name in ["West", "East"] {
+      tab.type("Name", "Annex")
+      tab.click("Change {name}")
+      tab.click("Discard it")
+      expect tab.value("Name") == name
+    }
+
+    tab.click("Change Stage")
+    expect tab.value("Name") == "Stage"
+  })
+}
+
 // Each way of putting a form aside that doesn't mean "Cancel".
 type Detour = another_room | escape | another_time | from_a_new_section | from_a_changed_section
 

@@ -28,6 +28,7 @@ view FindScreen(date: Date? = none, start: Minute? = none) at "/find" in Shell {
     first_guess(HallTime { date: date else @now.date, minute: start else 0 }, @now, @settings)
   var weeks: Weeks = 1
   var chosen: Reservation? = none
+  var typed = Draft<Details>.blank()  // It's kept here in case they go back for another room.
 
   <title>"Find a room"</title>
   <h1>"Find a room"</h1>
@@ -54,7 +55,7 @@ view FindScreen(date: Date? = none, start: Minute? = none) at "/find" in Shell {
     }
   </div>
   if @chosen is some(wanted) {
-    <BookDialog plan={@plan} wanted={wanted} weeks={@weeks} on.close={@chosen = none}/>
+    <BookDialog plan={@plan} wanted={wanted} weeks={@weeks} typed={@typed} on.close={(@chosen, @typed) = (none, value)}/>
   }
 }
 
@@ -68,11 +69,11 @@ fn first_guess(wish: HallTime, now: HallTime, settings: Settings) -> Asked {
   Asked { date, start, end: min(start + 60, settings.closes), people: 10, noise: :ordinary }
 }
 
-view BookDialog(plan: Plan, wanted: Reservation, weeks: Weeks, on.close) {
+view BookDialog(plan: Plan, wanted: Reservation, weeks: Weeks, typed: Draft<Details>, on.close: Draft<Details>) {
   live name = rooms.name(plan, wanted.room)
-  var draft = Draft<Details>.blank()
+  var draft = Draft<Details>.blank().preset((edit new) => { new = typed })
 
-  <dialog.Dialog aria-label="Book {@name}" on.close={on.close()}>
+  <dialog.Dialog aria-label="Book {@name}" on.close={on.close(@draft)}>
     <form
       edits={edit @draft}
       key={1}
@@ -92,7 +93,7 @@ view BookDialog(plan: Plan, wanted: Reservation, weeks: Weeks, on.close) {
       }
       <DetailsFields details={edit @draft}/>
       <footer>
-        <button type="button" on.click={on.close()}>"Back"</button>
+        <button type="button" on.click={on.close(@draft)}>"Back"</button>
         <button class="primary">"Book it"</button>
       </footer>
     </form>

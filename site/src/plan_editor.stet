@@ -19,9 +19,10 @@ pub view PlanEditor(plan: Plan) {
 
 view AddSection(plan: Plan, on.choose: Text) {
   var draft = Draft<SectionDetails>.blank()
+  live has_typed = not (@draft.name.text().is_empty() and @draft.capacity.text().is_empty())
 
   <div class="with-sidebar">
-    <DrawingBoard plan={plan} area={edit @draft.area} on.choose={on.choose(value)}/>
+    <DrawingBoard plan={plan} area={edit @draft.area} on.choose={if not @has_typed or await agrees_to_discard() { await on.choose(value) }}/>
     <form
       class="card"
       edits={edit @draft}
@@ -44,12 +45,13 @@ view AddSection(plan: Plan, on.choose: Text) {
 view ChangeSection(plan: Plan, section: Section, on.choose: Text?) {
   live decision = calls.deciding_on(section.details())
   var draft = Draft.of(section.details())
+  live has_typed = @draft.value() != section.details()
 
   <div class="with-sidebar">
     <DrawingBoard
       plan={plan.without(section.id)}
       area={edit @draft.area}
-      on.choose={on.choose(value)}
+      on.choose={if not @has_typed or await agrees_to_discard() { await on.choose(value) }}
     />
     <form
       class="card"
@@ -84,6 +86,11 @@ view ChangeSection(plan: Plan, section: Section, on.choose: Text?) {
       </footer>
     </form>
   </div>
+}
+
+// Choosing a section closes the form, and it's easily done while marking out the squares beside it.
+fn agrees_to_discard() -> Bool {
+  await dialog.confirm("Discard what you haven't saved?", accept: "Discard it", is_destructive: true)
 }
 
 view SectionFields(edit section: Draft<SectionDetails>) {
