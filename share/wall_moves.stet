@@ -101,11 +101,16 @@ fn moves_of(wall: Wall, in_order: [Reservation]) -> List<Move> {
   moves
 }
 
-// Whether a wall is open at this time, if its moves have been made. It's none while there's one that
-// may be made now or later.
+// Whether a wall is open at this time, if its moves have been made. It's none while there's one
+// that may be made now or later.
 pub fn should_be_open(moves: [Move], wall: Wall, minute: Minute) -> Bool? {
-  claim (result is none) == any move in moves { move.wall == wall and earliest(move) <= minute < latest(move) }
-  claim if can_be_followed(moves) and result is some(is_open) { is_open == is_open_at(moves, wall, minute) }
+  claim (result is none) == any move in moves {
+    move.wall == wall and earliest(move) <= minute < latest(move)
+  }
+
+  claim if can_be_followed(moves) and result is some(is_open) {
+    is_open == is_open_at(moves, wall, minute)
+  }
 
   begun = moves.filter(move => move.wall == wall and (move.after else 0) <= minute)
   if begun.any(move => minute < (move.due else clock.midnight)) { return none }

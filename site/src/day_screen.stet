@@ -53,7 +53,11 @@ view DayScreen(date: Date? = none, edit minute: Minute? = none) at "/" in Shell 
           on.slide={@minute = value}
         />
       </div>
-      <WallList plan={@week.plan} entries={@entries} now={if @week.date == @week.now.date { @week.now.minute } else { none }}/>
+      <WallList
+        plan={@week.plan}
+        entries={@entries}
+        now={if @week.date == @week.now.date { @week.now.minute } else { none }}
+      />
     </div>
   }
 }

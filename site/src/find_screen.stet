@@ -55,7 +55,13 @@ view FindScreen(date: Date? = none, start: Minute? = none) at "/find" in Shell {
     }
   </div>
   if @chosen is some(wanted) {
-    <BookDialog plan={@plan} wanted={wanted} weeks={@weeks} typed={@typed} on.close={(@chosen, @typed) = (none, value)}/>
+    <BookDialog
+      plan={@plan}
+      wanted={wanted}
+      weeks={@weeks}
+      typed={@typed}
+      on.close={(@chosen, @typed) = (none, value)}
+    />
   }
 }
 
@@ -69,7 +75,13 @@ fn first_guess(wish: HallTime, now: HallTime, settings: Settings) -> Asked {
   Asked { date, start, end: min(start + 60, settings.closes), people: 10, noise: :ordinary }
 }
 
-view BookDialog(plan: Plan, wanted: Reservation, weeks: Weeks, typed: Draft<Details>, on.close: Draft<Details>) {
+view BookDialog(
+  plan: Plan,
+  wanted: Reservation,
+  weeks: Weeks,
+  typed: Draft<Details>,
+  on.close: Draft<Details>,
+) {
   live name = rooms.name(plan, wanted.room)
   var draft = Draft<Details>.blank().preset((edit new) => { new = typed })
 

@@ -22,7 +22,11 @@ view AddSection(plan: Plan, on.choose: Text) {
   live has_typed = not (@draft.name.text().is_empty() and @draft.capacity.text().is_empty())
 
   <div class="with-sidebar">
-    <DrawingBoard plan={plan} area={edit @draft.area} on.choose={if not @has_typed or await agrees_to_discard() { await on.choose(value) }}/>
+    <DrawingBoard
+      plan={plan}
+      area={edit @draft.area}
+      on.choose={if not @has_typed or await agrees_to_discard() { await on.choose(value) }}
+    />
     <form
       class="card"
       edits={edit @draft}
@@ -90,7 +94,11 @@ view ChangeSection(plan: Plan, section: Section, on.choose: Text?) {
 
 // Choosing a section closes the form, and it's easily done while marking out the squares beside it.
 fn agrees_to_discard() -> Bool {
-  await dialog.confirm("Discard what you haven't saved?", accept: "Discard it", is_destructive: true)
+  await dialog.confirm(
+    "Discard what you haven't saved?",
+    accept: "Discard it",
+    is_destructive: true,
+  )
 }
 
 view SectionFields(edit section: Draft<SectionDetails>) {

@@ -50,7 +50,9 @@ view UpcomingScreen(date: Date? = none) at "/bookings" in Shell {
   <title>{@heading}</title>
   <header><h1>{@heading}</h1><a class="button primary" href="/find">"Book a room"</a></header>
   if date is some(first) {
-    <p>"This list begins on {long_date_text(first)}. " <a href="/bookings">"Begin with today"</a></p>
+    <p>
+      "This list begins on {long_date_text(first)}. " <a href="/bookings">"Begin with today"</a>
+    </p>
   }
   if @upcoming.more_from is some(next) {
     <p>
@@ -58,8 +60,14 @@ view UpcomingScreen(date: Date? = none) at "/bookings" in Shell {
       <a href="/bookings?date={next}">"Later bookings"</a>
     </p>
   }
+
   // The key has each part of a long list begin at its first page.
-  <BookingTable key={date} rows={@upcoming.rows.map(it => Row(@plan, it))} label={@heading} shows_leaders={@is_keeper}/>
+  <BookingTable
+    key={date}
+    rows={@upcoming.rows.map(it => Row(@plan, it))}
+    label={@heading}
+    shows_leaders={@is_keeper}
+  />
 }
 
 view BookingTable(rows: List<Row>, label: Str, shows_leaders: Bool) {

@@ -27,14 +27,18 @@ pub view WallList(plan: Plan, entries: [Entry], now: Minute?) {
         }
       </ol>
     }
-    if now is some(minute) and not plan.folding_walls.is_empty() { <WallCheck plan={plan} moves={@moves} now={minute}/> }
+    if now is some(minute) and not plan.folding_walls.is_empty() {
+      <WallCheck plan={plan} moves={@moves} now={minute}/>
+    }
   </div>
 }
 
-// The list changes with the day's bookings, so the moves that were really made may not be those on it.
+// The list changes with the day's bookings, so its earlier moves may not be those that were made.
 view WallCheck(plan: Plan, moves: [Move], now: Minute) {
   <h3>"Check at {time_text(now)}"</h3>
-  <small>"Bookings can change during the day, so see that these walls are as the list expects."</small>
+  <small>
+    "Bookings can change during the day, so see that these walls are as the list expects."
+  </small>
   <ul class="wall-check">
     for wall in plan.folding_walls key (wall.one, wall.other) {
       is_open = should_be_open(moves, wall, now) else continue
