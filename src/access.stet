@@ -13,7 +13,7 @@ pub fn is_keeper(user: User) -> Bool { user.role >= Role.keeper.rank() }
 pub fn opened<T>(user: User, stored: Private<T>) -> read T? {
   from stored
 
-  claim if result is not none { stored.owner == user.id or user.role >= Role.keeper.rank() }
+  claim (result is not none) == (stored.owner == user.id or user.role >= Role.keeper.rank())
 
   if stored.owner != user.id and not is_keeper(user) { return none }
   stored.read(private_rows.read_as(stored.owner))

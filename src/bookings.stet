@@ -29,6 +29,9 @@ export mutation book(
     result.size == weeks and series_proofs.has_booked(db, result, first, first.slot.weekly(weeks))
   }
 
+  // It makes no room for itself, even at the cost of the same leader's bookings.
+  claim if succeeds { series_proofs.keeps_all(old db, db) }
+
   // It's refused only if one of the weeks would break a rule, or the calendar is about to run out.
   claim if fails and first.slot.date.year < 9999 {
     any week in first.slot.weekly(weeks) {
@@ -41,6 +44,7 @@ export mutation book(
   var ids = List<Text>()
   for at, week in slots {
     invariant ids.size == at and series_proofs.has_booked(db, ids, first, slots)
+    invariant series_proofs.keeps_all(old db, db)
     invariant series_proofs.only_adds_on(slots[..at], old db, db)
     invariant series_proofs.only_adds_what_fits(old db, db)
     invariant series_proofs.only_adds_good_neighbors(old db, db)
@@ -121,6 +125,15 @@ export mutation move(
   wanted: Reservation,
 ) {
   claim if succeeds { db.bookings.row(id)?.reservation == wanted }
+  claim db.bookings.differs_only_at(old db.bookings, id)
+
+  // Its leader can move it until it begins, to anywhere that breaks no rule.
+  claim succeeds
+    == ((old db).bookings.row(id) is some(was)
+      and was.leader_id == user.id
+      and not was.reservation.slot.began_before((old db).hall_time(now))
+      and was.reservation == seen.value
+      and may_be_booked(old db, id, wanted, (old db).hall_time(now)))
 
   hall_time = db.hall_time(now)
   saved = access.booking(db, user, id, :move, hall_time)

@@ -35,10 +35,22 @@ export query week(user: User, db: State, now: Now, date: Date?) -> Week {
 
 // A booking, and then those of its series that are on later days.
 pub fn weeks_from(db: State, user: User, id: Str, first: Booking) -> List<Entry> {
-  rows = db.bookings.all_with_key(it => it.series, first.series_id)
-  series = rows.map(row => entry(db, user, row.key(), row.value()))
-  later = series.filter(it => it.reservation.slot.date > first.reservation.slot.date)
+  claim result.size > 0 and result[0].id == id
+  claim if db.bookings.row(id) == first {
+    every week in result { week.id == id or is_later_week(db, week.id, id) }
+  }
+
+  series = db.bookings.all_with_key(it => it.series, first.series_id).to_list()
+  rows = series.filter(row => row.1.reservation.slot.date > first.reservation.slot.date)
+  later = rows.map(row => entry(db, user, row.0, row.1))
   [entry(db, user, id, first)] + earliest_first(later)
+}
+
+pub spec fn is_later_week(db: State, id: Str, first_id: Str) -> Bool {
+  db.bookings.row(id) is some(later)
+    and db.bookings.row(first_id) is some(first)
+    and later.series_id == first.series_id
+    and later.reservation.slot.date > first.reservation.slot.date
 }
 
 // A list ends with the day on which it reaches this many bookings.

@@ -20,6 +20,17 @@ export mutation cancel(
   seen: Seen<List<Entry>>,
   request: Request,
 ) {
+  claim if succeeds { db.bookings.row(id) is none }
+
+  // No other booking goes with it, except for its own later weeks if those were asked for.
+  claim if succeeds {
+    every other_id: Text {
+      other_id == id
+        or db.bookings.row(other_id) == (old db).bookings.row(other_id)
+        or (request.with_later_weeks and calendar.is_later_week(old db, other_id, id))
+    }
+  }
+
   hall_time = db.hall_time(tx.now)
   first = access.booking(db, user, id, :cancel, hall_time)
   var weeks = calendar.weeks_from(db, user, id, first)

@@ -11,6 +11,9 @@ pub table Role.rank(self) -> Int {
   :admin  => 5
 }
 
+// The rules and the code both go by these ranks, so a slip here would make every leader a keeper.
+claim Role.leader.rank() == 0 and 0 < Role.keeper.rank() < Role.admin.rank()
+
 pub fn with_rank(rank: Int) -> Role {
   Role.all.filter(role => role.rank() <= rank).max_by(role => role.rank()) else :leader
 }

@@ -12,7 +12,9 @@ pub State is saved_state.Stored {
     State { names, settings: _, plan: _, bookings: _, notes: _, notices: _ } = after
 
     only_own_name = names.all_changes(before.names, (member_id, _, _) => member_id == tx.user_id)
-    tx.guard_rule("only a keeper can set someone else's name", only_own_name or is_by_keeper(tx))
+    kept_names =
+      tx.keeps_rule("only a keeper can set someone else's name", only_own_name or is_by_keeper(tx))
+    proved require kept_names
 
     // These differ only if the time zone has changed.
     now = after.hall_time(tx.now)

@@ -13,6 +13,13 @@ pub spec fn has_booked(db: State, ids: [Text], first: Reservation, weeks: [Slot]
   }
 }
 
+// Every booking that there was `before` is still there, unchanged.
+pub spec fn keeps_all(before: State, after: State) -> Bool {
+  every id: Text {
+    if before.bookings.row(id) is some(saved) { after.bookings.row(id) == saved }
+  }
+}
+
 // Every booking is either as it was `before`, or has one of these slots.
 pub spec fn only_adds_on(slots: [Slot], before: State, after: State) -> Bool {
   every id: Text {
