@@ -1,10 +1,11 @@
 import calls { Edit, Seen }
+import test_tabs
 import server/access_test { Customer }
-import server/scenarios { TestClient, anonymous }
+import server/scenarios { TestClient, anonymous, checkpoint, wait }
 import server/two_worlds
 import ../share/reservation { Need, reserve }
 import ../share/slot { hours }
-import ./account { joined, signed_in }
+import ./account { joined, mailed_code, signed_in }
 import ./bookings { Details }
 import ./canceling { cancellation }
 import ./main { play }
@@ -12,9 +13,11 @@ import ./people { invited }
 import ./sample { keeper_of_sample }
 import ./offers
 import ./floor
+import ./reset
 
 // This fails if a leader can see or change what's another's, or use what's only for keepers. It
 // finds each export by itself. What's listed is the calendar, which everyone shares.
+// It notes that it hasn't tried reading notices, or someone who has left. The tests below do.
 test "each route keeps users apart" with scenarios {
   set_time_limit(5m)
   access_test.run(in_sample_hall, set_up_users, [
@@ -25,7 +28,9 @@ test "each route keeps users apart" with scenarios {
     :shared("/_calls/calendar/week"),
     :shared("/_calls/bookings/show"),
     :shared("/_calls/offers/find"),
-    :shared_input("POST /_calls/bookings/book", "room"),  // Any leader may book any section.
+    :shared_input("POST /_calls/bookings/book", "room"),       // Any leader may book any section.
+    :shared_input("POST /_calls/bookings/describe", "title"),  // These are free text, and not ids.
+    :shared_input("POST /_calls/bookings/describe", "note"),
   ])
 }
 
@@ -76,10 +81,42 @@ test "another leader can't tell why a keeper canceled a booking" with scenarios 
   })
 }
 
+test "a keeper who is demoted or disabled is sent no more notes, even on an open screen"
+    with scenarios, test_tabs {
+  play(() => {
+    (admin, (kim, kim_id), ann) = (keeper_of_sample(), invited("kim", :keeper), joined("ann"))
+    _ = ann.send(Server.bookings.book(reserve("west"), 1, Details {
+      title: "Band",
+      note: "Early note",
+    }))
+
+    office = kim.open_tab("/bookings")
+    expect office.is_visible("Early note")
+
+    if each(true, false) {
+      admin.send(Server.people.set_role(kim_id, :leader))
+    } else {
+      admin.send(Server.people.set_disabled(kim_id, true))
+    }
+
+    id = ann.send(Server.bookings.book(reserve("east"), 1, Details {
+      title: "Tea",
+      note: "Late note",
+    }))[0]
+
+    wait(5s)
+    expect not office.screen().contains("Late note")
+    expect not kim.post_call(Server.bookings.show(id)).contains("Late note")
+  })
+}
+
 // Makes calls that two_worlds can't make up for an outsider.
 fn pry(outsider: TestClient) {
   use_the_hall(outsider, "east")
   _ = outsider.post_call(Server.floor.add_section(floor.square("Den", 5, 1)))
+  (_, since) = (joined("cy"), checkpoint())
+  outsider.send(Server.reset.send_link("cy@example.com"))
+  outsider.send(Server.reset.set_password(mailed_code("cy", since), "another-password"))
 }
 
 fn in_sample_hall(scene: fn()) {
