@@ -6,6 +6,7 @@ import ../share/rooms
 import ./access
 import ./account
 import ./calendar { Entry }
+import ./guarantees
 import ./notice_mail
 import ./state { Booking, NoteText, Notice, State }
 
@@ -38,6 +39,8 @@ export mutation cancel(
   if not request.with_later_weeks { weeks.truncate(1) }
   var letter = ""
   for week in weeks {
+    invariant guarantees.keeps_the_past(old db, hall_time, db, hall_time)
+
     saved = access.booking(db, user, week.id, :cancel, hall_time)
     if saved.leader_id != user.id {
       notice = notice_of(db, user, saved, request.reason)
