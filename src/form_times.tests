@@ -1,8 +1,13 @@
 // The times in the form with which a leader finds a room or moves a booking.
 import test_tabs { BrowserTab, css }
-import server/scenarios { move_clock }
+import server/scenarios { TestClient, move_clock }
 import ../share/clock { time_text }
+import ../share/hall_settings { Settings }
+import ../share/reservation { Need }
+import ../share/slot { Slot, march }
+import ./hall { changing_to }
 import ./main { play }
+import ./offers { Search }
 import ./sample { keeper_of_sample }
 
 with scenarios, test_tabs
@@ -37,4 +42,38 @@ test "“Book a room” begins where today's slider is, unless that has passed" 
     book_from_the_slider(tab, 21 * 60 + 15)
     expect shown_times(tab) == "2027-03-01 21:15–22:00"
   })
+}
+
+type Quarters = Int where 0 <= it < 96
+
+// A slip is likeliest near the present time, or at either end of the hall's day.
+test "whatever the hours and the clock, the form begins at a chosen time that can be booked" (
+  drawn: [Quarters; 3],
+  which: u8,
+  is_tomorrow: Bool,
+) {
+  set_time_limit(3m)
+  play(() => {
+    keeper = keeper_of_sample()
+    [opens, now, last] = drawn.sorted().map(it => it * 15) else never
+    settings = keeper.send(changing_to(Settings { opens, closes: last + 15 }))
+    move_clock(15h + 1m * now)  // It's then Tuesday.
+    edges = [now, now + 15, now - 15, opens, opens - 15, last, last + 15]
+    on_the_slider = edges.filter(it => opens / 60 * 60 <= it < settings.closes.ceil_div(60) * 60)
+    start = on_the_slider[Int(which) % on_the_slider.size]
+    date = march(if is_tomorrow { 3 } else { 2 })
+
+    tab = keeper.open_tab("/?date={date}")
+    book_from_the_slider(tab, start)
+    expect tab.count(css(".offer")) > 0  // It never opens at a time that can't be booked.
+    if can_be_booked(keeper, Slot { date, start, end: start + 15 }) {
+      end = min(start + 60, settings.closes)
+      expect shown_times(tab) == "{date} {time_text(start)}–{time_text(end)}"
+    }
+  })
+}
+
+fn can_be_booked(leader: TestClient, slot: Slot) -> Bool {
+  need = Need { slot, people: 10, noise: :ordinary }
+  leader.send(Server.offers.find(Search { need })).refusal is none
 }
