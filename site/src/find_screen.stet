@@ -24,8 +24,7 @@ view FindScreen(date: Date? = none, start: Minute? = none) at "/find" in Shell {
   live plan = await Server.floor.current()
   live settings = await Server.hall.settings()
   live now = await Server.hall.time_now()
-  var asked =
-    first_guess(HallTime { date: date else @now.date, minute: start else 0 }, @now, @settings)
+  var asked = first_guess(date else @now.date, start, @now, @settings)
   var weeks: Weeks = 1
   var chosen: Reservation? = none
   var typed = Draft<Details>.blank()  // It's kept here in case they go back for another room.
@@ -65,14 +64,23 @@ view FindScreen(date: Date? = none, start: Minute? = none) at "/find" in Shell {
   }
 }
 
-// The form begins with the first hour from `wish` on that's still to come, and when the hall is
-// open.
-fn first_guess(wish: HallTime, now: HallTime, settings: Settings) -> Asked {
+// The form begins at the quarter hour that was chosen, if that can still be booked.
+fn first_guess(date: Date, minute: Minute?, now: HallTime, settings: Settings) -> Asked {
+  wish = HallTime { date, minute: minute else 0 }
+  is_bookable = (date, wish.minute) >= (now.date, now.minute)
+    and settings.opens <= wish.minute < settings.closes
+  start = if minute is not none and is_bookable { wish } else { next_opening(wish, now, settings) }
+  end = min(start.minute + 60, settings.closes)
+  Asked { date: start.date, start: start.minute, end, people: 10, noise: :ordinary }
+}
+
+// The first time from `wish` on when the hall is open, leaving out the hour that's under way.
+fn next_opening(wish: HallTime, now: HallTime, settings: Settings) -> HallTime {
   next_hour = (now.minute / 60 + 1) * 60
   var date = if wish.date > now.date { wish.date } else { now.date }
   var start = max(max(wish.minute, settings.opens), if date == now.date { next_hour } else { 0 })
   if start >= settings.closes { (date, start) = (days_after(date, 1), settings.opens) }
-  Asked { date, start, end: min(start + 60, settings.closes), people: 10, noise: :ordinary }
+  HallTime { date, minute: start }
 }
 
 view BookDialog(
