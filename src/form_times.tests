@@ -1,10 +1,13 @@
 // The times in the form with which a leader finds a room or moves a booking.
+import calls { Edit }
 import test_tabs { BrowserTab, css }
-import server/scenarios { TestClient, move_clock }
-import ../share/clock { time_text }
+import server/scenarios { TestClient, move_clock, wait }
+import ../share/clock { Minute, time_text }
 import ../share/hall_settings { Settings }
-import ../share/reservation { Need }
+import ../share/reservation { Need, reserve }
 import ../share/slot { Slot, march }
+import ./account { joined }
+import ./bookings { booking }
 import ./hall { changing_to }
 import ./main { play }
 import ./offers { Search }
@@ -76,4 +79,42 @@ test "whatever the hours and the clock, the form begins at a chosen time that ca
 fn can_be_booked(leader: TestClient, slot: Slot) -> Bool {
   need = Need { slot, people: 10, noise: :ordinary }
   leader.send(Server.offers.find(Search { need })).refusal is none
+}
+
+// ## When the hours change
+
+fn change_hours(keeper: TestClient, opens: Minute, closes: Minute) {
+  was = keeper.send(Server.hall.settings())
+  _ = keeper.send(Server.hall.change_settings(Edit.of(was, Settings { ..was, opens, closes })))
+  wait(3s)
+}
+
+test "From goes on showing a time that's now before opening" {
+  play(() => {
+    (keeper, tab) = (keeper_of_sample(), joined("ann").open_tab("/find?date=2027-03-02"))
+    change_hours(keeper, 10 * 60, 22 * 60)
+    expect shown_times(tab) == "2027-03-02 08:00–09:00"
+    expect tab.texts(css(".offers")) == ["The hall is open from 10:00 to 22:00."]
+
+    tab.type("From", "10:00")
+    expect shown_times(tab) == "2027-03-02 10:00–11:00"
+    expect tab.is_visible("Rooms for 10 people on Tue 2 Mar, 10:00–11:00")
+    expect tab.count(css("option", text: "08:00")) == 0
+  })
+}
+
+test "Until goes on showing a time that's now after closing" {
+  play(() => {
+    (keeper, ann) = (keeper_of_sample(), joined("ann"))
+    tab = ann.open_tab("/bookings/{ann.send(booking("Yoga", reserve("west")))[0]}/move")
+    tab.type("From", "20:00")
+    change_hours(keeper, 8 * 60, 21 * 60)
+    expect shown_times(tab) == "2027-03-02 20:00–22:00"
+    expect tab.texts(css(".offers")) == ["The hall is open from 08:00 to 21:00."]
+
+    tab.type("Until", "21:00")
+    expect shown_times(tab) == "2027-03-02 20:00–21:00"
+    expect tab.is_visible("Rooms for 10 people on Tue 2 Mar, 20:00–21:00")
+    expect tab.count(css("option", text: "22:00")) == 0
+  })
 }
