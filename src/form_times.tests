@@ -5,7 +5,7 @@ import server/scenarios { TestClient, move_clock, wait }
 import ../share/clock { Minute, time_text }
 import ../share/hall_settings { Settings }
 import ../share/reservation { Need, reserve }
-import ../share/slot { Slot, march }
+import ../share/slot { Slot, hours, march }
 import ./account { joined }
 import ./bookings { booking }
 import ./hall { changing_to }
@@ -117,4 +117,54 @@ test "Until goes on showing a time that's now after closing" {
     expect tab.is_visible("Rooms for 10 people on Tue 2 Mar, 20:00–21:00")
     expect tab.count(css("option", text: "22:00")) == 0
   })
+}
+
+// A pick counts from the top of the field's list.
+type Step = pick_from(u8) | pick_until(u8) | set_hours(Quarters, Quarters)
+
+test "whatever is picked and however the hours change, the form shows what's searched for" (
+  steps: [Step; 4],
+  is_moving: Bool,
+) {
+  set_time_limit(3m)
+  play(() => {
+    keeper = keeper_of_sample()
+    var chosen = hours(10, 11), opens = 8 * 60, closes = 22 * 60
+    id = keeper.send(booking("Yoga", reserve("west", slot: chosen)))[0]
+    path: Text = if is_moving { "/bookings/{id}/move" } else { "/find?date=2027-03-02&start=600" }
+    tab = keeper.open_tab(path)
+    for step in steps {
+      match step {
+        :pick_from(place) => if pick(tab, "From", place) is some(start) {
+          chosen = Slot { ..chosen, start, end: min(start + chosen.end - chosen.start, closes) }
+        }
+        :pick_until(place) => if pick(tab, "Until", place) is some(end) { chosen.end = end }
+        :set_hours(one, other) => {
+          // The hall has to stay open for Yoga.
+          opens = min(min(one, other) * 15, 10 * 60)
+          closes = max(max(one, other) * 15 + 15, 11 * 60)
+          change_hours(keeper, opens, closes)
+        }
+      }
+
+      expect shown_times(tab) == "2027-03-02 {chosen.hours_text()}"
+      if opens <= chosen.start and chosen.end <= closes {
+        expect tab.texts(css(".offers h2")) == ["Rooms for 10 people on {chosen.text()}"]
+      } else {
+        expect tab.texts(css(".offers"))
+          == ["The hall is open from {time_text(opens)} to {time_text(closes)}."]
+      }
+    }
+  })
+}
+
+// Picks another of a field's times, if it has any.
+fn pick(tab: BrowserTab, label: Str, place: u8) -> Int? {
+  listed = tab.texts(css(".pair > :nth-child({if label == "From" { 3 } else { 4 }}) option"))
+  expect listed == Set.of(listed).keys().sorted()
+  shown = shown_time(tab, label)
+  others = listed.filter(it => it != shown)
+  if others.is_empty() { return none }
+  tab.type(label, others[Int(place) % others.size])
+  tab.value(label).to_int()
 }
