@@ -29,6 +29,7 @@ None.
 - Folding a wall takes no time, so one booking may begin at the minute that another ends.
 - A booking begins and ends on a quarter hour, within one day, and up to 366 days ahead. The quarter hour that's under way can still be booked.
 - "Book a room" begins at the slider's quarter hour if that can still be booked, and runs for an hour or until closing. Otherwise the form begins when the hall is open, and no sooner than the next full hour.
+- If the hours change under a form, From and Until go on showing what the leader chose, beside the hall's hours, until the leader changes them.
 - A joined room holds as many people as its sections do together, and may turn a corner.
 - A room is offered only if it has no section to spare. Those with the fewest sections come first, and then the snuggest, up to 16 in all. If none is free, the nearest earlier and later times that day are suggested.
 - A weekly booking takes the same room for up to 26 weeks, and is made for all of them or none. Each week is then edited or moved by itself, and can be canceled alone or with its later weeks. Those are all the bookings of its series that are now on a later day, however they've been changed.

@@ -39,13 +39,13 @@ pub view NeedFields(edit asked: Asked, settings: Settings) {
     <label>
       "From"
       <select value={@asked.start} on.change={@asked.start_at(value, settings.closes)}>
-        <TimeOptions first={settings.opens} last={settings.closes - quarter_hour}/>
+        <TimeOptions first={settings.opens} last={settings.closes - quarter_hour} chosen={@asked.start}/>
       </select>
     </label>
     <label>
       "Until"
       <select value={edit @asked.end}>
-        <TimeOptions first={@asked.start + quarter_hour} last={settings.closes}/>
+        <TimeOptions first={@asked.start + quarter_hour} last={settings.closes} chosen={@asked.end}/>
       </select>
     </label>
   </div>
