@@ -119,6 +119,18 @@ test "Until goes on showing a time that's now after closing" {
   })
 }
 
+// A list that's open as the hours change still has its old choices.
+test "picking a From that's now after closing doesn't put Until before it" {
+  play(() => {
+    keeper = keeper_of_sample()
+    tab = keeper.open_tab("/find?date=2027-03-02&start=1260")
+    change_hours(keeper, 8 * 60, each(20, 21) * 60)
+    tab.fire_event("From", "change")
+    expect shown_times(tab) == "2027-03-02 21:00–22:00"
+    expect tab.has_text(css(".offers"), "The hall is open from 08:00 to")
+  })
+}
+
 // A pick counts from the top of the field's list.
 type Step = pick_from(u8) | pick_until(u8) | set_hours(Quarters, Quarters)
 

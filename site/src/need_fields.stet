@@ -1,6 +1,6 @@
 // The fields in which a leader says when they'd meet, how many they are and how noisy.
 import time { Date }
-import ../../share/clock { Minute, quarter_hour }
+import ../../share/clock { Minute, midnight, quarter_hour }
 import ../../share/hall_settings { Settings }
 import ../../share/plan { HeadCount }
 import ../../share/reservation { Need, Noise, Reservation }
@@ -26,9 +26,10 @@ pub fn Asked.need(self) -> Need? {
   }
 }
 
-// The end follows the start, as far as it can.
+// The end follows the start, as far as it can. A start can be after closing if that has just moved.
 pub fn Asked.start_at(edit self, start: Minute, closes: Minute) {
-  @end = Minute.of(min(start + @end - @start, closes)) else closes
+  latest: Minute = if start < closes { closes } else { midnight }
+  @end = Minute.of(min(start + @end - @start, latest)) else latest
   @start = start
 }
 
