@@ -40,9 +40,33 @@ pub fn weeks_from(db: State, user: User, id: Str, first: Booking) -> List<Entry>
     every week in result { week.id == id or is_later_week(db, week.id, id) }
   }
 
+  claim if db.bookings.row(id) == first {
+    every later_id: Text {
+      if is_later_week(db, later_id, id) { any week in result { week.id == later_id } }
+    }
+  }
+
   series = db.bookings.all_with_key(it => it.series, first.series_id).to_list()
   rows = series.filter(row => row.1.reservation.slot.date > first.reservation.slot.date)
   later = rows.map(row => entry(db, user, row.0, row.1))
+  prove if db.bookings.row(id) == first {
+    every later_id: Text {
+      if is_later_week(db, later_id, id) { any row in series { row.0 == later_id } }
+    }
+  }
+
+  prove if db.bookings.row(id) == first {
+    every later_id: Text {
+      if is_later_week(db, later_id, id) { any row in rows { row.0 == later_id } }
+    }
+  }
+
+  prove if db.bookings.row(id) == first {
+    every later_id: Text {
+      if is_later_week(db, later_id, id) { any week in later { week.id == later_id } }
+    }
+  }
+
   [entry(db, user, id, first)] + earliest_first(later)
 }
 

@@ -23,6 +23,13 @@ export mutation cancel(
 ) {
   claim if succeeds { db.bookings.row(id) is none }
 
+  // If its later weeks were asked for, none is missed.
+  claim if succeeds and request.with_later_weeks {
+    every later_id: Text {
+      if calendar.is_later_week(old db, later_id, id) { db.bookings.row(later_id) is none }
+    }
+  }
+
   // No other booking goes with it, except for its own later weeks if those were asked for.
   claim if succeeds {
     every other_id: Text {

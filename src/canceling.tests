@@ -1,12 +1,13 @@
-import calls { ExportCall }
+import calls { Edit, ExportCall }
 import test_tabs { css }
 import server/scenarios { TestClient, checkpoint, last_as_reply, wait }
-import ../share/reservation { reserve }
+import ../share/reservation { Reservation, reserve }
 import ../share/slot { hours, march }
 import ./account { joined }
-import ./bookings { booking, refusal }
+import ./bookings { Details, booking, refusal }
 import ./main { play }
 import ./sample { keeper_of_sample }
+import ./state { Title }
 
 with scenarios
 
@@ -31,6 +32,55 @@ test "a leader cancels one week, or that and the later ones" with test_tabs {
     expect left == if and_later { [1, 0, 0, 0] } else { [1, 0, 1, 1] }
     expect ann.send(Server.canceling.my_notices()).is_empty()
     _ = joined("bo").send(booking("Band", reserve("west", slot: hours(10, 12, day: 9))))
+  })
+}
+
+test "a later week goes with the rest, however it was changed" with test_tabs {
+  play(() => {
+    (_, ann) = (keeper_of_sample(), joined("ann"))
+    ids = ann.send(booking("Yoga", reserve("west"), weeks: 4))
+    changes: [(Title, Reservation)] = [
+      ("Pilates", reserve("east", slot: hours(14, 15, day: 17))),
+      ("Yoga", reserve("east", slot: hours(10, 12, day: 16))),
+      ("Yoga", reserve("west", slot: hours(8, 9, day: 16))),
+      ("Yoga", reserve("west", slot: hours(10, 12, day: 10))),
+      ("Yoga", reserve("west", slot: hours(10, 12, day: 16), people: 11)),
+      ("Yoga", reserve("west", :quiet, hours(10, 12, day: 16))),
+      ("Pilates", reserve("west", slot: hours(10, 12, day: 16))),
+    ]
+    (title, third) = changes[each(0..7)]
+    ann.send(
+      Server.bookings.move(ids[2], Seen.of(reserve("west", slot: hours(10, 12, day: 16))), third)
+    )
+    _ = ann.send(
+      Server.bookings.describe(ids[2], Edit.of(Details { title: "Yoga" }, Details { title }))
+    )
+
+    tab = ann.open_tab("/bookings/{ids[1]}")
+    tab.click("Cancel booking")
+    tab.click("Also cancel its 2 later weeks")
+    tab.click("Cancel it")
+    expect listed_ids(ann) == [ids[0]]
+  })
+}
+
+pub fn listed_ids(person: TestClient) -> List<Text> {
+  person.send(Server.bookings.upcoming(none)).rows.map(it => it.entry.id)
+}
+
+test "a week that was moved to the same day or an earlier one stays, as does another series" {
+  play(() => {
+    (_, ann) = (keeper_of_sample(), joined("ann"))
+    ids = ann.send(booking("Yoga", reserve("west"), weeks: 4))
+    lookalike = ann.send(booking("Yoga", reserve("west", slot: hours(10, 12, day: 30))))[0]
+    sooner = reserve("west", slot: hours(14, 15, day: if each(true, false) { 9 } else { 8 }))
+    ann.send(
+      Server.bookings.move(ids[2], Seen.of(reserve("west", slot: hours(10, 12, day: 16))), sooner)
+    )
+
+    weeks = ann.send(Server.bookings.show(ids[1])).weeks
+    ann.send(Server.canceling.cancel(ids[1], Seen.of(weeks), Request { with_later_weeks: true }))
+    expect listed_ids(ann) == [ids[0], ids[2], lookalike]
   })
 }
 
