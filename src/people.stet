@@ -4,12 +4,13 @@
 //
 // Nothing here sets a password or an address, since whoever can do that can sign in as anyone, and
 // read what's private to them. People choose their own passwords, by a link that's mailed to them.
-import server/backend { After, Staff, Tx }
+import server/backend { After, Now, Staff, Tx }
 import server/members
 import server/password_reset
 import ./account
 import ./account { UserName }
 import ./account_mail
+import ./clearing
 import ./roles
 import ./roles { Role }
 import ./state { database, State }
@@ -34,18 +35,26 @@ pub data Person {
   is_invited: Bool,
   is_disabled: Bool,
   may_change: Bool,
+  bookings_left: Int?,  // For someone who is disabled, their bookings that haven't ended.
 }
 
-export query list(staff: Staff) -> List<Person> {
+export query list(staff: Staff, now: Now) -> List<Person> {
+  db = database.state()
+  hall_time = db.hall_time(now)
   database.members().list().items.map(member => Person {
     id: member.id,
-    name: account.name_of(database.state(), member.id),
+    name: account.name_of(db, member.id),
     email: member.name,
     role: roles.with_rank(member.role),
     is_invited: member.invited,
     is_disabled: member.disabled,
     may_change: member.role < staff.role
       or (member.role == staff.role and staff.role >= Role.admin.rank() and member.id != staff.id),
+    bookings_left: if member.disabled {
+      clearing.count_left(db, member.id, hall_time)
+    } else {
+      none
+    },
   })
 }
 

@@ -26,12 +26,18 @@ pub type Title = Text
 // The weeks that were booked together share a `series_id`.
 pub data Booking { leader_id: Text, series_id: Text, title: Title, reservation: Reservation }
 
-pub data BookingIndexes { date: store.Index<Date>, series: store.Index<Text> }
+pub data BookingIndexes {
+  date: store.Index<Date>,
+  series: store.Index<Text>,
+  leader_and_end: store.Index<(Text, Date, Int)>,
+}
 
 pub BookingIndexes is store.Indexes<Text, Booking> {
   fn add_keys(edit self, _id: Text, booking: Booking) {
-    @date.add(booking.reservation.slot.date)
+    slot = booking.reservation.slot
+    @date.add(slot.date)
     @series.add(booking.series_id)
+    @leader_and_end.add((booking.leader_id, slot.date, slot.end))
   }
 }
 

@@ -45,6 +45,9 @@ view PersonRow(person: Person, is_admin: Bool) {
       <small>
         {person.role.name}
         if person.is_invited { ", invited" }
+        if person.bookings_left is some(count) {
+          ", disabled, with {count.with_noun("booking that hasn't", "bookings that haven't")} ended"
+        }
       </small>
     </div>
     if person.may_change {
