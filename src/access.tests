@@ -8,8 +8,9 @@ import ../share/slot { hours }
 import ./account { joined, mailed_code, signed_in }
 import ./bookings { Details }
 import ./canceling { cancellation }
+import ./clearing
 import ./main { play }
-import ./people { invited }
+import ./people { id_of, invited }
 import ./sample { keeper_of_sample }
 import ./offers
 import ./floor
@@ -117,6 +118,9 @@ fn pry(outsider: TestClient) {
   (_, since) = (joined("cy"), checkpoint())
   outsider.send(Server.reset.send_link("cy@example.com"))
   outsider.send(Server.reset.set_password(mailed_code("cy", since), "another-password"))
+  cy_id = id_of(signed_in("admin"), "cy")
+  _ = outsider.post_call(Server.clearing.begin(cy_id, Seen.of(0), "Gone"))
+  _ = outsider.post_call(Server.clearing.carry_on(cy_id))
 }
 
 fn in_sample_hall(scene: fn()) {
@@ -160,6 +164,7 @@ fn set_up_users(name: Str) -> Customer {
     staff: [copy admin, copy clerk],  // They may see every user's data.
     staff_only: [
       "/_calls/people/*",
+      "/_calls/clearing/*",
       "/_calls/hall/change_settings",
       "/_calls/hall/time_zones",
       "/_calls/sample/*",

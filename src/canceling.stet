@@ -70,6 +70,7 @@ fn notice_of(db: State, keeper: User, canceled: Booking, reason: NoteText) -> No
   }
 }
 
+// A clearing's notice has its own id in place of a booking's.
 pub data ShownNotice { key booking_id: Text, text: Text }
 
 export query my_notices(user: User, db: State) -> List<ShownNotice> {

@@ -1,9 +1,14 @@
+import calls { ExportCall }
 import test_tabs { BrowserTab, css }
-import server/scenarios { TestClient, move_clock, wait }
+import server/scenarios {
+  Checkpoint, TestClient, checkpoint, move_clock, power_loss, start, stored_rows, wait,
+}
 import ../share/reservation { reserve }
 import ../share/slot { hours }
-import ./account { joined }
-import ./bookings { Details, booking }
+import ./account { joined, signed_in }
+import ./bookings { Details, booking, refusal }
+import ./calendar
+import ./canceling { listed_ids }
 import ./main { play }
 import ./people { id_of }
 import ./sample { keeper_of_sample }
@@ -43,5 +48,50 @@ test "People counts a disabled person's bookings until each one ends" with test_
       expect disabled_people(office)
         == ["leader, disabled, with {count} bookings that haven't ended"]
     }
+  })
+}
+
+fn Cast.clearing(self, count: Int, reason: NoteText = "The club has closed") -> ExportCall<Int> {
+  Server.clearing.begin(@ann_id, Seen.of(count), reason)
+}
+
+// This enables Ann, so that she can read her notices.
+fn Cast.expect_ann_told(self, since: Checkpoint, times: Int) {
+  wait(20s)
+  letters = since.outgoing_calls("MAIL ann@example.com")
+  expect letters.size == times
+  expect letters.all(it => it.contains("Admin canceled your bookings: The club has closed"))
+  @set_ann_disabled(false)
+  expect signed_in("ann").send(Server.canceling.my_notices()).size == times
+}
+
+test "a clearing takes a person's bookings that haven't ended, with their notes, and tells them once" {
+  play(() => {
+    (cast, since) = (mid_morning(), checkpoint())
+    cast.set_ann_disabled(true)
+    expect cast.keeper.send(cast.clearing(27)) == 0
+    left = cast.bo.send(Server.calendar.week(none)).entries
+    expect left.map(it => "{it.leader} {it.reservation.room[0]}") == ["ann kitchen", "bo east"]
+    expect stored_rows("bookings").size == 2 and stored_rows("notes").size == 1
+    _ = cast.bo.send(booking("Band", reserve("studio", slot: hours(10, 11))))
+
+    expect refusal(cast.keeper, cast.clearing(0)) == "They have no bookings to cancel."
+    cast.expect_ann_told(since, 1)
+  })
+}
+
+test "a clearing needs a disabled person, a reason, a keeper and the right number" {
+  play(() => {
+    (cast, since) = (mid_morning(), checkpoint())
+    carrying_on = Server.clearing.carry_on(cast.ann_id)
+    expect refusal(cast.keeper, cast.clearing(27))
+      == "Only a disabled person's bookings can all be canceled."
+    cast.set_ann_disabled(true)
+    expect refusal(cast.keeper, cast.clearing(27, " ")) == "Tell them why."
+    expect cast.bo.send(cast.clearing(27)) fails e and e.kind is :forbidden
+    expect cast.keeper.send(cast.clearing(26)) fails e and e.code == "changed_elsewhere"
+    expect cast.keeper.send(carrying_on) fails e and e.kind is :invalid
+    expect listed_ids(cast.keeper).size == 28
+    cast.expect_ann_told(since, 0)
   })
 }

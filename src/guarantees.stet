@@ -106,6 +106,27 @@ pub spec fn books_only_ahead(before: State, after: State, now: HallTime) -> Bool
   }
 }
 
+// Each booking and its note are as they were, or else both are gone, and it was one of this
+// leader's that had yet to end.
+pub spec fn clears_only(before: State, after: State, leader_id: Str, now: HallTime) -> Bool {
+  every id: Text {
+    is_untouched(before, after, id)
+      or (is_to_clear(before, id, leader_id, now)
+        and after.bookings.row(id) is none
+        and after.notes.row(id) is none)
+  }
+}
+
+pub spec fn is_cleared(db: State, leader_id: Str, now: HallTime) -> Bool {
+  every id: Text { not is_to_clear(db, id, leader_id, now) }
+}
+
+pub spec fn is_to_clear(db: State, id: Str, leader_id: Str, now: HallTime) -> Bool {
+  db.bookings.row(id) is some(saved)
+    and saved.leader_id == leader_id
+    and is_still_to_end(saved.reservation, now)
+}
+
 spec fn is_still_to_end(reservation: Reservation, now: HallTime) -> Bool {
   now.date < reservation.slot.date
     or (now.date == reservation.slot.date and now.minute < reservation.slot.end)

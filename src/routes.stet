@@ -6,6 +6,7 @@ import ./account_mail
 import ./bookings
 import ./calendar
 import ./canceling
+import ./clearing
 import ./floor
 import ./hall
 import ./notice_mail
@@ -28,6 +29,7 @@ pub fn add(edit router: backend.Router) {
   bookings.add_routes(edit router)
   calendar.add_routes(edit router)
   canceling.add_routes(edit router)
+  clearing.add_routes(edit router)
   floor.add_routes(edit router)
   hall.add_routes(edit router)
   offers.add_routes(edit router)

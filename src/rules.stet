@@ -9,7 +9,7 @@ pub State is saved_state.Stored {
 
   fn rules(before: State, after: State, edit tx: saved_state.Tx) {
     // A new table won't compile until it's listed here. Give it a rule first.
-    State { names, settings: _, plan: _, bookings: _, notes: _, notices: _ } = after
+    State { names, settings: _, plan: _, bookings: _, notes: _, notices: _, clearings: _ } = after
 
     only_own_name = names.all_changes(before.names, (member_id, _, _) => member_id == tx.user_id)
     kept_names =
@@ -100,8 +100,9 @@ fn booking_rules(before: State, after: State, now: HallTime, edit tx: saved_stat
 fn ownership_rules(before: State, after: State, edit tx: saved_state.Tx) {
   first_stands = after.bookings.all_changes(before.bookings, (id, old_booking, new_booking) => {
     leader_id = old_booking?.leader_id else return true
-    leader_id == tx.user_id
-      or (is_by_keeper(tx) and new_booking is none and after.notices.has((leader_id, id)))
+    if leader_id == tx.user_id { return true }
+    is_told = after.notices.has((leader_id, id)) or after.is_told_of_clearing(leader_id)
+    is_by_keeper(tx) and new_booking is none and is_told
   })
 
   kept_first_stands = tx.keeps_rule(
@@ -109,6 +110,14 @@ fn ownership_rules(before: State, after: State, edit tx: saved_state.Tx) {
     first_stands,
   )
   proved require kept_first_stands
+
+  begun_with_notice = after.clearings.all_changes(before.clearings, (leader_id, _, begun) => {
+    notice_id = begun else return true
+    after.notices.has((leader_id, notice_id)) and not before.notices.has((leader_id, notice_id))
+  })
+
+  kept_clearings = tx.keeps_rule("a clearing begins with a new notice", begun_with_notice)
+  proved require kept_clearings
 
   in_own_name =
     after.bookings.all_new_values(before.bookings, it => it.leader_id, id => id == tx.user_id)

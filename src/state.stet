@@ -57,8 +57,12 @@ pub type State {
   pub bookings: store.Table<Text, Booking, store.InMemory, BookingIndexes> = store.Table(),
   pub notes: store.Table<Text, Private<Note>> = store.Table(),  // by booking id
 
-  // By the leader's id, and the id that the booking had.
+  // By the leader's id, and the id that the booking had. A clearing's notice has an id of its own.
   pub notices: store.Table<(Text, Text), Private<Notice>> = store.Table(),
+
+  // By a disabled leader's id, the id of the notice which says that all their bookings are
+  // canceled. The row stays until they're enabled.
+  pub clearings: store.Table<Text, Text> = store.Table(),
 }
 
 pub State is store.Tables
@@ -66,6 +70,10 @@ pub State is store.Tables
 // What the hall's clock shows at `now`, rounded down to a quarter hour.
 pub fn State.hall_time(self, now: Moment) -> HallTime {
   hall_clock.time_in(@settings.time_zone, now)
+}
+
+pub fn State.is_told_of_clearing(self, leader_id: Text) -> Bool {
+  @clearings.get(leader_id) is some(notice_id) and @notices.has((leader_id, notice_id))
 }
 
 pub const database = saved_state.Database<State>.new()

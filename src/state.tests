@@ -114,6 +114,18 @@ test "a keeper cancels a booking only with a notice to its leader" {
   expect may_cancel == (role > 0 and told == "ann" and owner == "ann")
 }
 
+test "a keeper clears bookings only with a new notice to their leader" {
+  (role, told, notice_id) =
+    (each(0, Role.keeper.rank()), each("ann", "bo"), each("all", "gone", "lost"))
+  may_clear = is_allowed("kim", role, current => {
+    current.bookings.remove("band")
+    current.notices.put((told, "all"), Private(told, Notice { text: "Sorry." }))
+    current.clearings.put(told, notice_id)
+  })
+
+  expect may_clear == (role > 0 and told == "ann" and notice_id == "all")
+}
+
 test "only its reader dismisses a notice" {
   expect is_allowed("ann", current => current.notices.remove(("ann", "gone")))
   expect not is_allowed(
