@@ -95,3 +95,66 @@ test "a clearing needs a disabled person, a reason, a keeper and the right numbe
     cast.expect_ann_told(since, 0)
   })
 }
+
+// ## Through the page
+
+fn fill_in_clearing(office: BrowserTab, count: Str) {
+  office.click("Cancel all bookings of ann@example.com")
+  expect office.texts(css("dialog h2")) == ["Cancel ann's {count} bookings?"]
+  office.type("Tell ann why", "The club has closed")
+}
+
+test "a keeper clears a person's bookings under People, even if the reply is lost" with test_tabs {
+  play(() => {
+    (cast, since) = (mid_morning(), checkpoint())
+    office = cast.keeper.open_tab("/people")
+    expect not office.is_visible("Cancel all bookings of ann@example.com")
+    office.click("Disable ann@example.com")
+    wait(1s)
+    fill_in_clearing(office, "27")
+    office.set_network(each(:ok, :lost_reply(1)))
+    office.click("Cancel them all")
+    wait(10s)
+    expect disabled_people(office) == ["leader, disabled, with 0 bookings that haven't ended"]
+    expect not office.is_visible("Cancel all bookings of ann@example.com")
+
+    cast.expect_ann_told(since, 1)
+    tab = signed_in("ann").open_tab("/")
+    expect tab.texts(css(".cancellations p")) == [
+      "Admin canceled your bookings, except any that are still on the calendar: The club has closed",
+    ]
+    tab.click("Got it")
+    expect tab.count(css(".cancellations")) == 0
+  })
+}
+
+// Ann is disabled, and has more bookings than go in one part.
+fn crowded_hall(series: Int = 40) -> Cast {
+  (keeper, ann, bo) = (keeper_of_sample(), joined("ann"), joined("bo"))
+  for i in 0..series {
+    slot = hours(8 + i / 7, 9 + i / 7, day: 2 + i % 7)
+    _ = ann.send(booking("Club", reserve("west", slot: slot), weeks: 26))
+  }
+
+  _ = bo.send(booking("Band", reserve("east")))
+  cast = Cast { keeper, ann, bo, ann_id: id_of(keeper, "ann") }
+  cast.set_ann_disabled(true)
+  cast
+}
+
+test "one confirmation clears every part, though the keeper moves to another screen"
+    with test_tabs {
+  set_time_limit(2m)
+  play(() => {
+    (cast, since) = (crowded_hall(series: 80), checkpoint())
+    office = cast.keeper.open_tab("/people")
+    fill_in_clearing(office, "2,080")
+    office.set_network(:late_request(1s), only: "/_calls/clearing/carry_on")
+    office.click("Cancel them all")
+    expect office.is_visible("Canceling… Keep this tab open.")
+    office.click("Floor plan")
+    wait(3s)
+    expect office.is_visible("ann's bookings are canceled.") and listed_ids(cast.keeper).size == 1
+    cast.expect_ann_told(since, 1)
+  })
+}

@@ -2,6 +2,7 @@
 import ../../src/account
 import ../../src/people { Person }
 import ../../src/roles { Role }
+import ./clear_button { ClearButton }
 import ./layout { Field, Shell }
 
 view PeopleScreen() at "/people" in Shell {
@@ -50,6 +51,9 @@ view PersonRow(person: Person, is_admin: Bool) {
         }
       </small>
     </div>
+    if person.bookings_left is some(count) and count > 0 {
+      <ClearButton person={person} count={count}/>
+    }
     if person.may_change {
       for role in Role.all.filter(it => is_admin and it != person.role) key role {
         <button
