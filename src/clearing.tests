@@ -1,7 +1,9 @@
 import calls { ExportCall }
+import tasks
 import test_tabs { BrowserTab, css }
 import server/scenarios {
-  Checkpoint, TestClient, checkpoint, move_clock, power_loss, start, stored_rows, wait,
+  Checkpoint, TestClient, becomes_true, checkpoint, move_clock, power_loss, set_peer, start,
+  stored_rows, wait,
 }
 import ../share/reservation { reserve }
 import ../share/slot { hours }
@@ -156,5 +158,81 @@ test "one confirmation clears every part, though the keeper moves to another scr
     wait(3s)
     expect office.is_visible("ann's bookings are canceled.") and listed_ids(cast.keeper).size == 1
     cast.expect_ann_told(since, 1)
+  })
+}
+
+// ## When it's cut short
+
+test "after a crash between parts, People shows what's left, to be canceled the same way"
+    with test_tabs {
+  set_time_limit(2m)
+  play(() => {
+    (cast, since) = (crowded_hall(), checkpoint())
+    set_peer("smtp", :down)  // The mail has to outlast the crash.
+    expect cast.keeper.send(cast.clearing(1_040)) == 40
+    wait(5s)
+    power_loss()
+    set_peer("smtp", :ok)
+    start([])
+
+    office = cast.keeper.open_tab("/people")
+    expect disabled_people(office) == ["leader, disabled, with 40 bookings that haven't ended"]
+    fill_in_clearing(office, "40")
+    office.click("Cancel them all")
+    expect listed_ids(cast.keeper).size == 1
+    cast.expect_ann_told(since, 2)
+  })
+}
+
+test "enabling a person stops a clearing for good, and they're still told" {
+  set_time_limit(2m)
+  play(() => {
+    (cast, since) = (crowded_hall(), checkpoint())
+    expect cast.keeper.send(cast.clearing(1_040)) == 40
+    for is_disabled in [false, true] {
+      cast.set_ann_disabled(is_disabled)
+      expect refusal(cast.keeper, Server.clearing.carry_on(cast.ann_id))
+        == "They were enabled meanwhile, so the bookings that are left stand."
+    }
+
+    cast.expect_ann_told(since, 1)
+    expect listed_ids(signed_in("ann")).size == 40
+  })
+}
+
+test "whatever fails, nobody loses their bookings without being told" {
+  set_time_limit(2m)
+  play(() => {
+    (cast, since) = (crowded_hall(series: 1), checkpoint())
+    simulate(() => {
+      _ = cast.keeper.post_call(cast.clearing(26))
+      wait(2s)  // The mail is sent in this time.
+    })
+
+    cast.set_ann_disabled(false)
+    ann = signed_in("ann")
+    (left, notices) = (listed_ids(ann).size, ann.send(Server.canceling.my_notices()).size)
+    expect (left, notices) is (26, 0) | (0, 1)
+    expect becomes_true(15m, () => {
+      since.outgoing_calls("MAIL ann@example.com").is_empty() == (left == 26)
+    })
+  })
+}
+
+test "when two keepers clear a person while a third enables them, they're told at most once" {
+  set_time_limit(2m)
+  play(() => {
+    (cast, since) = (crowded_hall(series: 1), checkpoint())
+    (replies, _) = simulate(
+      only: [],
+      () => tasks.all(
+        () => tasks.map_index(2, _ => cast.keeper.post_call(cast.clearing(26))),
+        () => cast.set_ann_disabled(false),
+      ),
+    )
+
+    accepted = replies.count(it => it.status() == 200)
+    expect (accepted, listed_ids(signed_in("ann")).size) is (0, 26) | (1, 0)
+    cast.expect_ann_told(since, accepted)
   })
 }
