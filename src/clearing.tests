@@ -53,7 +53,7 @@ test "People counts a disabled person's bookings until each one ends" with test_
   })
 }
 
-fn Cast.clearing(self, count: Int, reason: NoteText = "The club has closed") -> ExportCall<Int> {
+fn Cast.clearing(self, count: Int, reason: NoteText = "The club has closed") -> ExportCall<Bool> {
   Server.clearing.begin(@ann_id, Seen.of(count), reason)
 }
 
@@ -71,7 +71,7 @@ test "a clearing takes a person's bookings that haven't ended, with their notes,
   play(() => {
     (cast, since) = (mid_morning(), checkpoint())
     cast.set_ann_disabled(true)
-    expect cast.keeper.send(cast.clearing(27)) == 0
+    expect cast.keeper.send(cast.clearing(27))
     left = cast.bo.send(Server.calendar.week(none)).entries
     expect left.map(it => "{it.leader} {it.reservation.room[0]}") == ["ann kitchen", "bo east"]
     expect stored_rows("bookings").size == 2 and stored_rows("notes").size == 1
@@ -169,7 +169,7 @@ test "after a crash between parts, People shows what's left, to be canceled the 
   play(() => {
     (cast, since) = (crowded_hall(), checkpoint())
     set_peer("smtp", :down)  // The mail has to outlast the crash.
-    expect cast.keeper.send(cast.clearing(1_040)) == 40
+    expect not cast.keeper.send(cast.clearing(1_040))
     wait(5s)
     power_loss()
     set_peer("smtp", :ok)
@@ -188,7 +188,7 @@ test "enabling a person stops a clearing for good, and they're still told" {
   set_time_limit(2m)
   play(() => {
     (cast, since) = (crowded_hall(), checkpoint())
-    expect cast.keeper.send(cast.clearing(1_040)) == 40
+    expect not cast.keeper.send(cast.clearing(1_040))
     for is_disabled in [false, true] {
       cast.set_ann_disabled(is_disabled)
       expect refusal(cast.keeper, Server.clearing.carry_on(cast.ann_id))

@@ -7,7 +7,7 @@ import server/members
 import server/private_rows { Private }
 import server/saved_state
 import server/store
-import ../share/clock { HallTime }
+import ../share/clock { HallTime, Minute }
 import ../share/hall_settings { Settings }
 import ../share/plan { Plan }
 import ../share/reservation { Reservation }
@@ -29,7 +29,7 @@ pub data Booking { leader_id: Text, series_id: Text, title: Title, reservation: 
 pub data BookingIndexes {
   date: store.Index<Date>,
   series: store.Index<Text>,
-  leader_and_end: store.Index<(Text, Date, Int)>,
+  leader_and_end: store.Index<(Text, Int)>,
 }
 
 pub BookingIndexes is store.Indexes<Text, Booking> {
@@ -37,9 +37,12 @@ pub BookingIndexes is store.Indexes<Text, Booking> {
     slot = booking.reservation.slot
     @date.add(slot.date)
     @series.add(booking.series_id)
-    @leader_and_end.add((booking.leader_id, slot.date, slot.end))
+    @leader_and_end.add((booking.leader_id, time_key(slot.date, slot.end)))
   }
 }
+
+// A time as one number, since a proof can't follow the order of keys that have a date in the middle.
+pub fn time_key(date: Date, minute: Minute) -> Int { date.day_number() * 10_000 + minute }
 
 pub type NoteText = Text where it.char_count() <= 500, "Keep the note to 500 characters."
 

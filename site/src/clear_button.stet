@@ -26,9 +26,9 @@ pub view ClearButton(person: Person, count: Int) {
     <dialog.Dialog aria-label={@question} on.close={@is_asking = false}>
       <form
         on.submit={
-          left = await Server.clearing.begin(person.id, @decision.seen, form)
+          is_finished = await Server.clearing.begin(person.id, @decision.seen, form)
           @is_asking = false
-          finish(person.id, person.name, left)
+          finish(person.id, person.name, is_finished)
         }
       >
         <h2>{@question}</h2>
@@ -44,10 +44,10 @@ pub view ClearButton(person: Person, count: Int) {
 }
 
 // This goes on if the keeper moves to another screen.
-action finish(leader_id: Text, name: Text, count: Int) {
+action finish(leader_id: Text, name: Text, was_finished: Bool) {
   skip if running for leader_id
 
-  var left = count
-  while left > 0 { left = await Server.clearing.carry_on(leader_id) }
+  var is_finished = was_finished
+  while not is_finished { is_finished = await Server.clearing.carry_on(leader_id) }
   toasts.show("{name}'s bookings are canceled.")
 }
