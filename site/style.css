@@ -12,6 +12,7 @@
 h1, h2, hgroup p, .alert p { overflow-wrap: anywhere }
 .brand span, .account-name { max-width: 14rem; overflow: hidden; text-overflow: ellipsis; white-space: nowrap }
 @media (max-width: 64rem) { .account-name { display: none } }
+.standing { white-space: normal }
 .short-form { max-width: 32rem }
 .pair { display: grid; grid-template-columns: repeat(2, minmax(0, 1fr)); gap: 0.75rem }
 

@@ -130,7 +130,17 @@ test "a keeper clears a person's bookings under People, even if the reply is los
   })
 }
 
-// Ann is disabled, and has more bookings than go in one part.
+test "the count isn't cut off on a phone" with test_tabs {
+  set_time_limit(2m)
+  play(() => {
+    office = crowded_hall(series: 1).keeper.open_tab("/people")
+    office.resize(360, 740)
+    expect not office.overflows_horizontally(css("html"))
+    expect not office.overflows_horizontally(css(".list li:nth-child(2) small"))
+  })
+}
+
+// Ann is disabled. By default, she has more bookings than go in one part.
 fn crowded_hall(series: Int = 40) -> Cast {
   (keeper, ann, bo) = (keeper_of_sample(), joined("ann"), joined("bo"))
   for i in 0..series {

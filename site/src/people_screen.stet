@@ -43,7 +43,7 @@ view PersonRow(person: Person, is_admin: Bool) {
   <li tabindex="-1">
     <div>
       "{person.name} ({person.email})"
-      <small>
+      <small class="standing">
         {person.role.name}
         if person.is_invited { ", invited" }
         if person.bookings_left is some(count) {
