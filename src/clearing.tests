@@ -210,6 +210,21 @@ test "enabling a person stops a clearing for good, and they're still told" {
   })
 }
 
+test "a keeper whose clearing is stopped is told so" with test_tabs {
+  set_time_limit(2m)
+  play(() => {
+    cast = crowded_hall()
+    office = cast.keeper.open_tab("/people")
+    fill_in_clearing(office, "1,040")
+    office.set_network(:late_request(1s), only: "/_calls/clearing/carry_on")
+    office.click("Cancel them all")
+    cast.set_ann_disabled(false)
+    wait(2s)
+    expect office.screen().contains("They were enabled meanwhile")
+    expect not office.is_visible("ann's bookings are canceled.")
+  })
+}
+
 test "whatever fails, nobody loses their bookings without being told" {
   set_time_limit(2m)
   play(() => {
