@@ -42,7 +42,9 @@ pub fn weeks_from(db: State, user: User, id: Str, first: Booking) -> List<Entry>
 
   claim if db.bookings.row(id) == first {
     every later_id: Text {
-      if is_later_week(db, later_id, id) { any week in result { week.id == later_id } }
+      if is_later_week(db, later_id, id) {
+        any week in result { week.id == later_id }
+      }
     }
   }
 
@@ -51,19 +53,9 @@ pub fn weeks_from(db: State, user: User, id: Str, first: Booking) -> List<Entry>
   later = rows.map(row => entry(db, user, row.0, row.1))
   prove if db.bookings.row(id) == first {
     every later_id: Text {
-      if is_later_week(db, later_id, id) { any row in series { row.0 == later_id } }
-    }
-  }
-
-  prove if db.bookings.row(id) == first {
-    every later_id: Text {
-      if is_later_week(db, later_id, id) { any row in rows { row.0 == later_id } }
-    }
-  }
-
-  prove if db.bookings.row(id) == first {
-    every later_id: Text {
-      if is_later_week(db, later_id, id) { any week in later { week.id == later_id } }
+      if is_later_week(db, later_id, id) {
+        any row in rows { row.0 == later_id }
+      }
     }
   }
 

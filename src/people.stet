@@ -100,6 +100,8 @@ export mutation set_disabled(
     members.disable(edit tx, id, members.as_staff(staff), database)
   } else {
     members.enable(edit tx, id, members.as_staff(staff), database)
-    db.clearings.remove(id)  // What a clearing hasn't reached stands, even if they're disabled again.
+
+    // What a clearing hasn't reached stands, even if they're disabled again.
+    db.clearings.remove(id)
   }
 }

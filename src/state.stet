@@ -41,7 +41,8 @@ pub BookingIndexes is store.Indexes<Text, Booking> {
   }
 }
 
-// A time as one number, since a proof can't follow the order of keys that have a date in the middle.
+// A time as one number, since a proof can't follow the order of keys that have a date in the
+// middle.
 pub fn time_key(date: Date, minute: Minute) -> Int { date.day_number() * 10_000 + minute }
 
 pub type NoteText = Text where it.char_count() <= 500, "Keep the note to 500 characters."
