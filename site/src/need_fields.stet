@@ -40,13 +40,21 @@ pub view NeedFields(edit asked: Asked, settings: Settings) {
     <label>
       "From"
       <select value={@asked.start} on.change={@asked.start_at(value, settings.closes)}>
-        <TimeOptions first={settings.opens} last={settings.closes - quarter_hour} chosen={@asked.start}/>
+        <TimeOptions
+          first={settings.opens}
+          last={settings.closes - quarter_hour}
+          chosen={@asked.start}
+        />
       </select>
     </label>
     <label>
       "Until"
       <select value={edit @asked.end}>
-        <TimeOptions first={@asked.start + quarter_hour} last={settings.closes} chosen={@asked.end}/>
+        <TimeOptions
+          first={@asked.start + quarter_hour}
+          last={settings.closes}
+          chosen={@asked.end}
+        />
       </select>
     </label>
   </div>
