@@ -12,15 +12,21 @@ import uuid
 URL = os.environ["URL"]
 EMAIL, PASSWORD = "keeper@example.com", "a-long-password"
 FIRST_DAY = datetime.date.today() + datetime.timedelta(days=2)
-browser = urllib.request.build_opener(
-    urllib.request.ProxyHandler({}), urllib.request.HTTPCookieProcessor(http.cookiejar.CookieJar())
-)
 
 
-def call(export, **arguments):
+def new_browser():
+    return urllib.request.build_opener(
+        urllib.request.ProxyHandler({}), urllib.request.HTTPCookieProcessor(http.cookiejar.CookieJar())
+    )
+
+
+keeper = new_browser()
+
+
+def call(export, by=keeper, **arguments):
     headers = {"content-type": "application/json", "origin": URL, "idempotency-key": str(uuid.uuid4())}
     request = urllib.request.Request(f"{URL}/_calls/{export}", json.dumps(arguments).encode(), headers)
-    with browser.open(request, timeout=30) as reply:
+    with by.open(request, timeout=30) as reply:
         return json.loads(reply.read() or "null")
 
 
@@ -34,16 +40,16 @@ def timed(export, **arguments):
 def wait_for_server():
     for _ in range(300):
         try:
-            return browser.open(f"{URL}/healthz").close()
+            return keeper.open(f"{URL}/healthz").close()
         except OSError:
             time.sleep(0.1)
     raise SystemExit("the server didn't start")
 
 
 @contextlib.contextmanager
-def running():
-    settings = {**os.environ, "ADMIN_EMAIL": EMAIL, "ADMIN_PASSWORD": PASSWORD}
-    with subprocess.Popen([os.environ["PROGRAM"]], env=settings) as server:
+def running(log=None):
+    settings = {**os.environ, "ADMIN_EMAIL": EMAIL, "ADMIN_PASSWORD": PASSWORD, "SMTP": "log"}
+    with subprocess.Popen([os.environ["PROGRAM"]], env=settings, stderr=log) as server:
         try:
             wait_for_server()
             call("account/sign_in", email=EMAIL, password=PASSWORD)
@@ -70,6 +76,6 @@ def need(start, people=10, minutes=60, day=0):
     return {"slot": {"date": date, "start": start, "end": start + minutes}, "people": people, "noise": "loud"}
 
 
-def book(wanted, section, weeks=26, note=""):
+def book(wanted, section, weeks=26, note="", by=keeper):
     first = {**wanted, "room": [section]}
-    return call("bookings/book", first=first, weeks=weeks, details={"title": "Club", "note": note})
+    return call("bookings/book", by, first=first, weeks=weeks, details={"title": "Club", "note": note})
