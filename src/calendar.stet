@@ -59,6 +59,14 @@ pub fn weeks_from(db: State, user: User, id: Str, first: Booking) -> List<Entry>
     }
   }
 
+  prove if db.bookings.row(id) == first {
+    every row in rows { is_later_week(db, row.0, id) }
+  }
+
+  prove if db.bookings.row(id) == first {
+    every week in later { is_later_week(db, week.id, id) }
+  }
+
   [entry(db, user, id, first)] + earliest_first(later)
 }
 

@@ -60,6 +60,8 @@ export mutation cancel(
   }
 
   if not letter.is_empty() { notice_mail.queue(edit tx, first.leader_id, letter) }
+  prove db.settings == (old db).settings and db.hall_time(tx.now) == hall_time  // for the rules
+  prove guarantees.keeps_the_past(old db, hall_time, db, hall_time)
 }
 
 fn notice_of(db: State, keeper: User, canceled: Booking, reason: NoteText) -> Notice {
