@@ -13,6 +13,9 @@ None.
 7. Only its leader and the keepers can read a booking's note.
 8. A cancellation that finishes removes all the bookings that were asked for, and no others.
 9. The times that a form shows are the times that are searched for.
+10. What's saved is exactly the dates and rooms that the leader confirmed, all of them or none, even through a race or a crash.
+11. A room is never shown as free on a date when a booking that stays rules it out.
+12. Changing later weeks touches no earlier week and no other series.
 
 ## Who may do what
 - A **visitor** sees only the sign-in screen. Anyone who confirms their email address can join as a leader, with no approval and no quota. Setting `anyone_may_join` to false in share/joining.stet makes it by invitation only.
@@ -31,10 +34,19 @@ None.
 - "Book a room" begins at the slider's quarter hour if that can still be booked, and runs for an hour or until closing. Otherwise the form begins when the hall is open, and no sooner than the next full hour.
 - If the hours change under a form, From and Until go on showing what the leader chose, beside the hall's hours, until the leader changes them.
 - A joined room holds as many people as its sections do together, and may turn a corner.
-- A room is offered only if it has no section to spare. Those with the fewest sections come first, and then the snuggest, up to 16 in all. If none is free, the nearest earlier and later times that day are suggested.
-- A weekly booking takes the same room for up to 26 weeks, and is made for all of them or none. Each week is then edited or moved by itself, and can be canceled alone or with its later weeks. Those are all the bookings of its series that are now on a later day, however they've been changed.
+- A weekly search lists up to 26 dates, all ticked. Those that are unticked play no part, and at least one has to stay. A ticked one that has passed or is too far ahead refuses the search, which names it.
+- A room is offered if it has no section to spare and is free on a ticked date. Those free on the most dates come first, then those with the fewest sections, then the snuggest, up to 16 in all. An offer says how many dates it has, and which it misses.
+- If no room is free on every ticked date, the nearest earlier and later times at which one is are suggested.
+- The little plans hatch each section that's ruled out on any ticked date.
+- The confirmation shows every date with its room, or as left out. A date that the chosen room misses shows the booking in the way, and is left out unless it's given a room that a search for that day alone would offer. What's booked is one series.
+- Only the leader changes the rooms in a confirmation. A date that's taken meanwhile is marked, and nothing is saved until it's left out or given another room. One that comes free stays left out, and one press gives the chosen room to all of those.
+- A booking is edited, moved or canceled alone, unless its later weeks are asked for. Those are all the bookings of its series that are now on a later day, however they've been changed.
+- Later weeks that move shift by the same number of days as the booking, take its new hours, head count, noise level and room, and keep their titles, notes and series. They're searched for and confirmed as a weekly booking is, but one that's unticked or left out stays exactly as it is.
+- A move is judged by the calendar that it would leave. So an offer counts the weeks that it misses as staying, and also misses any date on which one of those is in the way. Of two weeks that would land on one date, it has at most one.
+- Editing a title or a note with the later weeks copies only a field that was changed, even if it's a note that was emptied.
+- If a booking or one of its later weeks has changed or gone since it was shown, even just its note, moving or editing them together has to be confirmed again.
 - Once its first quarter hour is over, a booking can be renamed or canceled, but not moved. A canceled one leaves the calendar.
-- A keeper has to give a reason to cancel someone else's booking. Its leader gets an email, and sees the reason on every screen until they dismiss it.
+- A keeper has to give a reason to cancel someone else's booking. For each cancellation its leader gets one email, and one notice with its dates and the reason, which is on every screen until they dismiss it.
 - The list of bookings stops with the day on which it reaches 3,000, and links to the later ones. Its search and sorting cover only the part that's shown.
 - Disabling someone cancels nothing. People shows how many bookings each disabled person has that haven't ended, and a keeper can clear them all with one confirmation, which shows that number and needs a reason. If the number has changed meanwhile, they have to confirm again.
 - A clearing takes a booking that's under way too, and each booking's note. The person gets one email and one notice for all of it, which say who canceled and why.
