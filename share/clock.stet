@@ -39,6 +39,13 @@ pub fn date_text(date: Date) -> Text {
   "{weekday_name(date).first_bytes(3)} {date.day} {time.month_names[date.month - 1].first_bytes(3)}"
 }
 
+// As in Tue 2 Mar, Tue 9 Mar and Tue 16 Mar.
+pub fn dates_text(dates: [Date]) -> Text {
+  var texts = dates.map(it => date_text(it))
+  last = texts.pop() else return ""
+  if texts.is_empty() { last } else { "{texts.join(", ")} and {last}" }
+}
+
 // As in Tuesday 2 March 2027.
 pub fn long_date_text(date: Date) -> Text {
   "{weekday_name(date)} {date.day} {time.month_names[date.month - 1]} {date.year}"

@@ -2,6 +2,7 @@
 import calls { Seen }
 import server/backend { Tx, User }
 import server/private_rows { Private }
+import ../share/clock { dates_text }
 import ../share/rooms
 import ./access
 import ./account
@@ -44,15 +45,18 @@ export mutation cancel(
   var weeks = calendar.weeks_from(db, user, id, first)
   seen.check_unchanged(weeks)
   if not request.with_later_weeks { weeks.truncate(1) }
+  notice = Notice { text: news_of(db, user, first, weeks[1..], request.reason) }
   var letter = ""
   for week in weeks {
     invariant guarantees.keeps_the_past(old db, hall_time, db, hall_time)
 
     saved = access.booking(db, user, week.id, :cancel, hall_time)
     if saved.leader_id != user.id {
-      notice = notice_of(db, user, saved, request.reason)
-      letter += "{notice.text}\n"
-      db.notices.put((saved.leader_id, week.id), Private(saved.leader_id, notice))
+      if request.reason.is_blank() { fail calls.invalid("Tell its leader why.", field: "reason") }
+
+      // The letter has a line for each week, but they all share one notice.
+      letter += "{news_of(db, user, saved, [], request.reason)}\n"
+      db.notices.put((saved.leader_id, id), Private(saved.leader_id, notice))
     }
 
     db.bookings.remove(week.id)
@@ -64,12 +68,15 @@ export mutation cancel(
   prove guarantees.keeps_the_past(old db, hall_time, db, hall_time)
 }
 
-fn notice_of(db: State, keeper: User, canceled: Booking, reason: NoteText) -> Notice {
-  if reason.is_blank() { fail calls.invalid("Tell its leader why.", field: "reason") }
-  place = "{rooms.name(db.plan, canceled.reservation.room)} on {canceled.reservation.slot.text()}"
-  Notice {
-    text: "{account.name_of(db, keeper.id)} canceled “{canceled.title}” in {place}: {reason}",
+fn news_of(db: State, keeper: User, canceled: Booking, later: [Entry], reason: Str) -> Text {
+  var place =
+    "{rooms.name(db.plan, canceled.reservation.room)} on {canceled.reservation.slot.text()}"
+  if not later.is_empty() {
+    dates = dates_text(later.map(it => it.reservation.slot.date))
+    place += ", and its later {if later.size == 1 { "week" } else { "weeks" }} on {dates}"
   }
+
+  "{account.name_of(db, keeper.id)} canceled “{canceled.title}” in {place}: {reason}"
 }
 
 // A clearing's notice has its own id in place of a booking's.

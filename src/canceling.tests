@@ -12,9 +12,14 @@ import ./state { Title }
 with scenarios
 
 // The call that cancels a booking as this person now sees it.
-pub fn cancellation(person: TestClient, id: Str, reason: NoteText = "") -> ExportCall<()> {
+pub fn cancellation(
+  person: TestClient,
+  id: Str,
+  reason: NoteText = "",
+  with_later_weeks: Bool = false,
+) -> ExportCall<()> {
   weeks = person.send(Server.bookings.show(id)).weeks
-  Server.canceling.cancel(id, Seen.of(weeks), Request { reason })
+  Server.canceling.cancel(id, Seen.of(weeks), Request { reason, with_later_weeks })
 }
 
 test "a leader cancels one week, or that and the later ones" with test_tabs {
@@ -137,5 +142,25 @@ test "a leader gets mail when a keeper cancels, and not when they do" {
     wait(20s)
     letters = since.outgoing_calls("MAIL ann@example.com")
     expect letters.size == 1 and last_as_reply(letters).contains("Tue 9 Mar, 10:00–12:00: Flooded.")
+  })
+}
+
+test "each cancellation leaves one notice, with its dates and the reason once" with test_tabs {
+  play(() => {
+    (keeper, ann) = (keeper_of_sample(), joined("ann"))
+    ids = ann.send(booking("Yoga", reserve("west"), weeks: 6))
+    since = checkpoint()
+    keeper.send(cancellation(keeper, ids[4], "Flooded.", with_later_weeks: true))
+    keeper.send(cancellation(keeper, ids[0], "Roof repairs", with_later_weeks: true))
+    tab = ann.open_tab("/")
+    expect tab.texts(css(".cancellations p")) == [
+      "Admin canceled “Yoga” in West on Tue 2 Mar, 10:00–12:00, and its later weeks on Tue 9 Mar, Tue 16 Mar and Tue 23 Mar: Roof repairs",
+      "Admin canceled “Yoga” in West on Tue 30 Mar, 10:00–12:00, and its later week on Tue 6 Apr: Flooded.",
+    ]
+    tab.click("Got it")
+    expect tab.count(css(".cancellations")) == 0
+
+    wait(20s)
+    expect since.outgoing_calls("MAIL ann@example.com").size == 2
   })
 }

@@ -98,10 +98,10 @@ fn booking_rules(before: State, after: State, now: HallTime, edit tx: saved_stat
 }
 
 fn ownership_rules(before: State, after: State, edit tx: saved_state.Tx) {
-  first_stands = after.bookings.all_changes(before.bookings, (id, old_booking, new_booking) => {
-    leader_id = old_booking?.leader_id else return true
-    if leader_id == tx.user_id { return true }
-    is_told = after.notices.has((leader_id, id)) or after.is_told_of_clearing(leader_id)
+  first_stands = after.bookings.all_changes(before.bookings, (_, old_booking, new_booking) => {
+    was = old_booking else return true
+    if was.leader_id == tx.user_id { return true }
+    is_told = after.is_told_of_clearing(was.leader_id) or has_notice(before, after, was)
     is_by_keeper(tx) and new_booking is none and is_told
   })
 
@@ -123,6 +123,16 @@ fn ownership_rules(before: State, after: State, edit tx: saved_state.Tx) {
     after.bookings.all_new_values(before.bookings, it => it.leader_id, id => id == tx.user_id)
   kept_own_name = tx.keeps_rule("nobody books in another's name", in_own_name)
   proved require kept_own_name
+}
+
+// Whether its leader has a notice for this booking, or for an earlier week that went with it.
+fn has_notice(before: State, after: State, canceled: Booking) -> Bool {
+  series = before.bookings.all_with_key(it => it.series, canceled.series_id).to_list()
+  series.any(((id, week)) => {
+    after.notices.has((canceled.leader_id, id))
+      and not after.bookings.has(id)
+      and week.reservation.slot.date <= canceled.reservation.slot.date
+  })
 }
 
 fn private_row_rules(before: State, after: State, edit tx: saved_state.Tx) {

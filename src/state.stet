@@ -61,7 +61,8 @@ pub type State {
   pub bookings: store.Table<Text, Booking, store.InMemory, BookingIndexes> = store.Table(),
   pub notes: store.Table<Text, Private<Note>> = store.Table(),  // by booking id
 
-  // By the leader's id, and the id that the booking had. A clearing's notice has an id of its own.
+  // By the leader's id, and the id that the booking had. It also covers any later weeks that were
+  // canceled with it. A clearing's notice has an id of its own.
   pub notices: store.Table<(Text, Text), Private<Notice>> = store.Table(),
 
   // By a disabled leader's id, the id of the notice which says that all their bookings are

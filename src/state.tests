@@ -5,16 +5,18 @@ import ../share/rooms { row_of_four }
 import ../share/slot { hours, march }
 
 // Returns whether the rules let `user_id` make this edit at 09:00 on Monday, or `later`. Ann has
-// one booking that's over, and a loud one on Tuesday.
+// one booking that's over, a loud one on Tuesday, and perhaps a `second`.
 fn is_allowed(
   user_id: Str,
   role: Int = 0,
   later: Duration = 0s,
+  second: Booking? = none,
   make_edit: fn(edit State),
 ) -> Bool {
   var before = State { plan: row_of_four() }
   before.bookings.insert("over", booked_by("ann", reserve("a", slot: hours(8, 9, day: 1))))
   before.bookings.insert("band", booked_by("ann", reserve("a b", :loud)))
+  if second is some(booking) { before.bookings.insert("second", booking) }
   before.notices.insert(("ann", "gone"), Private("ann", Notice { text: "Sorry." }))
   now = march(1).start_of_day() + 9h + later
   var after = copy before, tx = saved_state.fake_tx(user_id, now, role)
@@ -112,6 +114,18 @@ test "a keeper cancels a booking only with a notice to its leader" {
   })
 
   expect may_cancel == (role > 0 and told == "ann" and owner == "ann")
+}
+
+test "one notice covers a booking's later weeks, but no earlier week and no other series" {
+  (series_id, day, does_band_go) = (each("weekly", "other"), each(1, 9), each(true, false))
+  second = Booking { ..booked_by("ann", reserve("a", slot: hours(10, 12, day: day))), series_id }
+  may_cancel = is_allowed("kim", Role.keeper.rank(), second: second, current => {
+    if does_band_go { current.bookings.remove("band") }
+    current.bookings.remove("second")
+    current.notices.put(("ann", "band"), Private("ann", Notice { text: "Sorry." }))
+  })
+
+  expect may_cancel == (series_id == "weekly" and day == 9 and does_band_go)
 }
 
 test "a keeper clears bookings only with a new notice to their leader" {
