@@ -59,10 +59,10 @@ a.toned:hover { box-shadow: inset 0 0 0 1px var(--tone-edge) }
   gap: 0;
   width: 100%;
   height: 100%;
-  padding: 0.3em 0.7em;
+  padding: 0.3em min(0.7em, 10cqi);
   overflow: hidden;
   color: inherit;
-  font-size: clamp(0.625rem, 12cqw, 0.95rem);
+  font-size: clamp(0.625rem, 20cqw, 0.95rem);
   line-height: 1.25;
   text-align: center;
   text-decoration: none;
@@ -71,6 +71,11 @@ a.toned:hover { box-shadow: inset 0 0 0 1px var(--tone-edge) }
 .tile small { color: inherit; font-size: 0.85em; opacity: 0.85 }
 .tile .detail { display: flex; align-items: center; gap: 0.3em }
 @container (max-width: 6rem) { .tile .detail { display: none } }
+
+/* A section that's too narrow for words has them along its length. */
+@container (max-width: 3.5rem) and (max-aspect-ratio: 3 / 4) {
+  .tile { writing-mode: vertical-rl; rotate: 180deg; padding: 0.3em 0; font-size: 0.75rem; line-height: 1.05 }
+}
 
 .sign-in { width: 100%; max-width: 24rem; margin-inline: auto }
 .signed-out { visibility: hidden }

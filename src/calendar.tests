@@ -176,6 +176,21 @@ test "every screen fits a phone" {
   })
 }
 
+test "on a desktop, a narrow section's label is as large as a wide one's" {
+  set_time_limit(2m)
+  play(() => {
+    keeper = keeper_of_sample()
+    id = keeper.send(booking("Band", reserve("east")))[0]
+    tab = keeper.open_tab("/")
+    paths: List<Text> = ["/", "/plan", "/bookings/{id}"]
+    for path in paths {
+      tab.visit(path)
+      [stage, west, ..] = tab.bounding_boxes(css(".tile > :first-child")) else never
+      expect stage.height >= 0.9 * west.height and stage.width > stage.height
+    }
+  })
+}
+
 test "pressing things at random never breaks a screen" {
   set_time_limit(3m)
   play(() => {

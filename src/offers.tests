@@ -184,3 +184,18 @@ test "a note that's left while booking is in the keeper's list, for each week" w
     expect keeper.open_tab("/bookings").count(css("td", text: "Five tables")) == 2
   })
 }
+
+test "the little plans name their sections, and have a key when any is hatched" with test_tabs {
+  play(() => {
+    (_, ann) = (keeper_of_sample(), joined("ann"))
+    tab = open_finder(ann, 50, "Quiet")
+    expect tab.texts(css(".offers li:first-child .tile"))
+      == ["Stage", "West", "Middle", "East", "Kitchen", "Library", "Garden", "Studio"]
+    expect tab.count(css(".hatched")) == 0
+
+    _ = ann.send(booking("Band", reserve("stage", :loud)))
+    wait(5s)
+    expect tab.texts(css(".offers li:first-child .hatched")) == ["Stage", "West"]
+    expect tab.texts(css(".key")) == ["Ruled out by another booking"]
+  })
+}

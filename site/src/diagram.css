@@ -64,6 +64,13 @@
 
 .down .wall.open::after { rotate: -90deg }
 
-.thumbnail { --solid: 2px; --strip: 6px; --tallest: 8rem; --open-label: "" }
+.thumbnail { --solid: 2px; --strip: 6px; --tallest: 10rem; --open-label: "" }
 .thumbnail .section:not(.free), .thumbnail .wall.open { background: color-mix(in srgb, var(--tone-edge) 45%, var(--tone)) }
-.hatched { height: 100%; background: repeating-linear-gradient(45deg, var(--masonry) 0 1px, transparent 0 6px); opacity: 0.35 }
+.thumbnail .tile { padding: 0.15em; font-size: 0.75rem; font-weight: normal; line-height: 1.1 }
+
+.hatched {
+  background: repeating-linear-gradient(45deg, color-mix(in srgb, var(--masonry) 30%, transparent) 0 1px, transparent 0 6px);
+}
+
+.key { display: flex; align-items: center; gap: 0.5rem; margin: 0 }
+.key .hatched { flex: none; width: 1.75rem; height: 1.25rem; border: 2px solid var(--masonry); background-color: var(--floor) }

@@ -73,11 +73,15 @@ pub view RoomDiagram(plan: Plan, shown: Reservation) {
   </Diagram>
 }
 
-// The same with no words, and with the sections that are `ruled_out` hatched.
+// A small one, with just the sections' names. Those that are `ruled_out` are hatched.
 pub view Thumbnail(plan: Plan, shown: Reservation, ruled_out: [Text]) {
   <Diagram plan={plan} frame={plan.outline()} in_use={[shown]} class="thumbnail">
     view label(section) {
-      if ruled_out.has(section.id) { <div class="hatched"></div> }
+      <span class="tile" class.hatched={ruled_out.has(section.id)}>{section.name}</span>
     }
   </Diagram>
+}
+
+pub view HatchingKey(meaning: Str) {
+  <p class="key muted"><span class="hatched" role="img" aria-label="Hatching"></span>{meaning}</p>
 }

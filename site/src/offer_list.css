@@ -1,6 +1,6 @@
 ul {
   display: grid;
-  grid-template-columns: repeat(auto-fill, minmax(min(13rem, 45%), 1fr));
+  grid-template-columns: repeat(auto-fill, minmax(min(17rem, 100%), 1fr));
   gap: 0.75rem;
   margin: 0;
   padding: 0;

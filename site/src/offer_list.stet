@@ -5,7 +5,7 @@ import ../../share/reservation { Reservation }
 import ../../share/rooms
 import ../../share/slot { Slot }
 import ../../src/offers { Blocked, Search }
-import ./diagram { Thumbnail }
+import ./diagram { HatchingKey, Thumbnail }
 
 pub view OfferList(plan: Plan, search: Search, on.choose: Reservation, on.retime: Slot) {
   live latest = Server.offers.find(search)
@@ -24,6 +24,7 @@ pub view OfferList(plan: Plan, search: Search, on.choose: Reservation, on.retime
         "Rooms for {need.people.with_noun("person", "people")} on {need.slot.text()}"
         if search.weeks > 1 { ", for {search.weeks} weeks running" }
       </h2>
+      if not found.blocked.is_empty() { <HatchingKey meaning="Ruled out by another booking"/> }
       <ul>
         for room in found.rooms key room.join(" ") {
           <OfferCard
