@@ -1,4 +1,5 @@
 // What a booking takes up, and when two of them can't both stand.
+import time { Date }
 import ./plan { HeadCount, Plan }
 import ./rooms { Room }
 import ./slot { Slot }
@@ -11,6 +12,11 @@ pub fn Reservation.at(self, slot: Slot) -> Reservation { Reservation { ..self, s
 
 // What a leader asks for, before they've chosen a room.
 pub data Need { slot: Slot, people: HeadCount, noise: Noise }
+
+pub fn Reservation.need(self) -> Need { Need { slot: @slot, people: @people, noise: @noise } }
+
+// The same hours on another day.
+pub fn Need.on(self, date: Date) -> Need { Need { ..self, slot: Slot { ..@slot, date } } }
 
 pub fn Need.in_room(self, room: [Text]) -> Reservation {
   Reservation { slot: @slot, people: @people, noise: @noise, room }

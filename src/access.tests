@@ -29,7 +29,7 @@ test "each route keeps users apart" with scenarios {
     :shared("/_calls/calendar/week"),
     :shared("/_calls/bookings/show"),
     :shared("/_calls/offers/find"),
-    :shared_input("POST /_calls/bookings/book", "room"),       // Any leader may book any section.
+    :shared_input("POST /_calls/bookings/book", "rooms"),      // Any leader may book any section.
     :shared_input("POST /_calls/bookings/describe", "title"),  // These are free text, and not ids.
     :shared_input("POST /_calls/bookings/describe", "note"),
   ])
@@ -56,7 +56,7 @@ test "another leader can't tell whether a booking has a note" with scenarios {
   two_worlds.run(play, worlds => {
     (_, ann, bo) = (keeper_of_sample(), joined("ann"), joined("bo"))
     (plain, noted) = (Details { title: "Band" }, Details { title: "Band", note: "Ring 555 0100" })
-    id = ann.send(Server.bookings.book(reserve("west"), 1, plain))[0]
+    id = ann.send(bookings.booking("Band", reserve("west")))[0]
     _ = worlds.secretly(
       owner: ann,
       outsiders: [copy bo, anonymous()],
@@ -71,7 +71,7 @@ test "another leader can't tell why a keeper canceled a booking" with scenarios 
   set_time_limit(5m)
   two_worlds.run(play, worlds => {
     (keeper, ann, bo) = (keeper_of_sample(), joined("ann"), joined("bo"))
-    id = ann.send(Server.bookings.book(reserve("west"), 1, Details { title: "Band" }))[0]
+    id = ann.send(bookings.booking("Band", reserve("west")))[0]
     _ = worlds.secretly_either(
       owner: ann,
       outsiders: [copy bo, anonymous()],
@@ -86,11 +86,7 @@ test "a keeper who is demoted or disabled is sent no more notes, even on an open
     with scenarios, test_tabs {
   play(() => {
     (admin, (kim, kim_id), ann) = (keeper_of_sample(), invited("kim", :keeper), joined("ann"))
-    _ = ann.send(Server.bookings.book(reserve("west"), 1, Details {
-      title: "Band",
-      note: "Early note",
-    }))
-
+    _ = ann.send(bookings.booking("Band", reserve("west"), note: "Early note"))
     office = kim.open_tab("/bookings")
     expect office.is_visible("Early note")
 
@@ -100,11 +96,7 @@ test "a keeper who is demoted or disabled is sent no more notes, even on an open
       admin.send(Server.people.set_disabled(kim_id, true))
     }
 
-    id = ann.send(Server.bookings.book(reserve("east"), 1, Details {
-      title: "Tea",
-      note: "Late note",
-    }))[0]
-
+    id = ann.send(bookings.booking("Tea", reserve("east"), note: "Late note"))[0]
     wait(5s)
     expect not office.screen().contains("Late note")
     expect not kim.post_call(Server.bookings.show(id)).contains("Late note")
@@ -136,7 +128,7 @@ fn use_the_hall(leader: TestClient, section: Str) {
   _ = leader.send(Server.offers.find(offers.Search { need }))
   (first, second) =
     (Details { title: "Club" }, Details { title: "Club", note: "Chairs in {section}" })
-  [id, next_week] = leader.send(Server.bookings.book(reserve(section), 2, first)) else never
+  [id, next_week] = leader.send(bookings.booking("Club", reserve(section), weeks: 2)) else never
   leader.send(cancellation(leader, next_week))
   _ = leader.send(Server.bookings.describe(id, Edit.of(first, second)))
   leader.send(Server.bookings.move(id, Seen.of(reserve(section)), reserve(section, people: 9)))
@@ -157,7 +149,7 @@ fn set_up_users(name: Str) -> Customer {
     (invited("clerk-{name}", :keeper), invited("left-{name}", :keeper))
   is_first = name == access_test.names[0]
   party = reserve("garden studio", :loud, if is_first { hours(14, 15) } else { hours(16, 17) })
-  _ = user.send(Server.bookings.book(party, 1, Details { title: "Party" }))
+  _ = user.send(bookings.booking("Party", party))
   use_the_hall(user, if is_first { "west" } else { "east" })
   Customer {
     people: [user],

@@ -3,8 +3,8 @@ import calls { Edit, Seen }
 import time { Date }
 import server/backend { Now, Tx, User }
 import server/private_rows { Private }
-import ../share/reservation { Reservation }
-import ../share/slot { Weeks }
+import ../share/reservation { Need, Reservation }
+import ../share/term { WeeklyRooms }
 import ./access { Action }
 import ./calendar { Entry }
 import ./guarantees { may_be_booked, would_break_a_rule }
@@ -14,51 +14,55 @@ import ./state { Booking, Note, NoteText, State, Title }
 
 pub data Details { title: Title, note: NoteText = "" }
 
-// Books every week or none, and returns the bookings' ids. Changes are saved one at a time, so of
-// two requests that clash, the second finds the first in its way.
+// Books every week that has a room, or none of them, and returns the bookings' ids. Changes are
+// saved one at a time, so of two requests that clash, the second finds the first in its way.
 export mutation book(
   user: User,
   edit db: State,
   edit tx: Tx,
-  first: Reservation,
-  weeks: Weeks,
+  need: Need,
+  rooms: WeeklyRooms,
   details: Details,
 ) -> List<Text> {
-  // What's saved is what was asked for, in every week.
+  spec asked = term.placings(need, term.weekly(need.slot.date, rooms.size), rooms)
+
+  // What's saved is what was asked for, in every week that has a room, and nothing more.
   claim if succeeds {
-    result.size == weeks and series_proofs.has_booked(db, result, first, first.slot.weekly(weeks))
+    result.size == asked.size and series_proofs.has_booked(db, result, asked)
   }
+
+  claim if succeeds { series_proofs.only_adds(result, old db, db) }
 
   // It makes no room for itself, even at the cost of the same leader's bookings.
   claim if succeeds { series_proofs.keeps_all(old db, db) }
 
-  // It's refused only if one of the weeks would break a rule, or the calendar is about to run out.
-  claim if fails and first.slot.date.year < 9999 {
-    any week in first.slot.weekly(weeks) {
-      would_break_a_rule(old db, Reservation { ..first, slot: week }, (old db).hall_time(tx.now))
+  // It's refused only if there are no weeks, one of them would break a rule, or the calendar is
+  // about to run out.
+  claim if fails and asked.size > 0 and need.slot.date.year < 9999 {
+    any week in asked {
+      would_break_a_rule(old db, week.reservation, (old db).hall_time(tx.now))
     }
   }
 
   (series_id, now) = (tx.new_id(), db.hall_time(tx.now))
-  slots = first.slot.weekly(weeks)
+  weeks = term.placings(need, term.weekly(need.slot.date, rooms.size), rooms)
+  if weeks.is_empty() { fail calls.invalid("Give at least one date a room.") }
   var ids = List<Text>()
-  for at, week in slots {
-    invariant ids.size == at and series_proofs.has_booked(db, ids, first, slots)
-    invariant series_proofs.keeps_all(old db, db)
-    invariant series_proofs.only_adds_on(slots[..at], old db, db)
+  for at, week in weeks {
+    invariant ids.size == at and series_proofs.has_booked(db, ids, weeks)
+    invariant series_proofs.keeps_all(old db, db) and series_proofs.only_adds(ids, old db, db)
     invariant series_proofs.only_adds_what_fits(old db, db)
     invariant series_proofs.only_adds_good_neighbors(old db, db)
 
-    (id, wanted) = (tx.new_id(), first.at(week))
+    (id, wanted) = (tx.new_id(), week.reservation)
 
     // The earlier weeks aren't in this one's way, since they're on other days.
-    prove if first.slot.date.year < 9999 and not may_be_booked(db, id, wanted, now) {
+    prove if need.slot.date.year < 9999 and not may_be_booked(db, id, wanted, now) {
       not may_be_booked(old db, id, wanted, now)
     }
 
-    prove wanted == Reservation { ..first, slot: week }
     prove now == (old db).hall_time(tx.now)
-    refusals.check_reservation(db, id, wanted, now)
+    refusals.check_reservation(db, id, wanted, now, is_weekly: rooms.size > 1)
     proof series_proofs.no_obstacle_means_good_neighbor(db, id, wanted)
     db.bookings.insert(id, Booking {
       leader_id: user.id,

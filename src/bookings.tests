@@ -5,7 +5,7 @@ import server/scenarios { TestClient, anonymous, kill, start, wait }
 import ../share/hall_settings { Settings }
 import ../share/plan { SectionDetails }
 import ../share/reservation { reserve }
-import ../share/slot { Slot, hours, march }
+import ../share/slot { Slot, Weeks, hours, march }
 import ./account { joined }
 import ./hall { changing_to }
 import ./main { play }
@@ -14,8 +14,16 @@ import ./floor
 
 with scenarios
 
-pub fn booking(title: Title, wanted: Reservation, weeks: Weeks = 1) -> ExportCall<List<Text>> {
-  Server.bookings.book(wanted, weeks, Details { title })
+pub fn booking(
+  title: Title,
+  wanted: Reservation,
+  weeks: Weeks = 1,
+  note: NoteText = "",
+) -> ExportCall<List<Text>> {
+  Server.bookings.book(wanted.need(), List.filled(weeks, some(wanted.room)), Details {
+    title,
+    note,
+  })
 }
 
 // Sends a call that should be refused, and returns what the person is told.
@@ -108,6 +116,26 @@ test "a weekly booking is made for every week or for none" {
     expect ann.send(booking("Yoga", reserve("west"), weeks: 2)).size == 2
     expect refusal(bo, booking("Vote", reserve("west", slot: hours(8, 22, day: 9))))
       .starts_with("“Yoga”")
+  })
+}
+
+test "each week has its own room or is left out, and they're all one series" {
+  play(() => {
+    (_, ann) = (keeper_of_sample(), joined("ann"))
+    (need, details) = (reserve("").need(), Details { title: "Yoga" })
+    ids = ann.send(
+      Server.bookings.book(need, [none, ["west"], none, ["garden", "studio"]], details)
+    )
+    expect ann.send(Server.bookings.show(ids[0])).weeks.map(it => it.reservation) == [
+      reserve("west", slot: hours(10, 12, day: 9)),
+      reserve("garden studio", slot: hours(10, 12, day: 23)),
+    ]
+
+    expect refusal(ann, Server.bookings.book(need, [none, none], details))
+      == "Give at least one date a room."
+    expect refusal(ann, Server.bookings.book(need, [["east"], ["west", "east"]], details))
+      == "Tue 9 Mar can't be booked. The floor plan doesn't have that room."
+    expect ann.send(Server.bookings.upcoming(none)).rows.size == 2
   })
 }
 

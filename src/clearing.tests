@@ -8,7 +8,7 @@ import server/scenarios {
 import ../share/reservation { reserve }
 import ../share/slot { hours }
 import ./account { joined, signed_in }
-import ./bookings { Details, booking, refusal }
+import ./bookings { booking, refusal }
 import ./calendar
 import ./canceling { listed_ids }
 import ./main { play }
@@ -26,10 +26,9 @@ fn Cast.set_ann_disabled(self, is_disabled: Bool) {
 // It's 10:30. Of Ann's bookings, one has ended, one is under way and 26 are to come.
 fn mid_morning() -> Cast {
   (keeper, ann, bo) = (keeper_of_sample(), joined("ann"), joined("bo"))
-  noted = Details { title: "Club", note: "Chairs" }
-  _ = ann.send(Server.bookings.book(reserve("kitchen", slot: hours(9, 10, day: 1)), 1, noted))
-  _ = ann.send(Server.bookings.book(reserve("west", slot: hours(10, 12, day: 1)), 1, noted))
-  _ = ann.send(Server.bookings.book(reserve("studio", slot: hours(10, 11)), 26, noted))
+  _ = ann.send(booking("Club", reserve("kitchen", slot: hours(9, 10, day: 1)), note: "Chairs"))
+  _ = ann.send(booking("Club", reserve("west", slot: hours(10, 12, day: 1)), note: "Chairs"))
+  _ = ann.send(booking("Club", reserve("studio", slot: hours(10, 11)), weeks: 26, note: "Chairs"))
   _ = bo.send(booking("Band", reserve("east")))
   move_clock(90m)
   Cast { keeper, ann, bo, ann_id: id_of(keeper, "ann") }

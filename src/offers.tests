@@ -74,7 +74,8 @@ test "weeks that run past the year ahead are neither offered nor booked" {
     need = Need { slot: late.slot, people: 40, noise: :ordinary }
     too_far = ann.send(Server.offers.find(Search { need, weeks: 3 }))
     expect too_far == Offers { refusal: "The hall can be booked up to a year ahead." }
-    expect too_far.refusal == refusal(ann, booking("Yoga", late, weeks: 3))
+    expect refusal(ann, booking("Yoga", late, weeks: 3))
+      == "Wed 8 Mar can't be booked. The hall can be booked up to a year ahead."
     expect ann.send(Server.offers.find(Search { need, weeks: 2 })).rooms.has(late.room)
     expect ann.send(booking("Yoga", late, weeks: 2)).size == 2
   })

@@ -1,7 +1,7 @@
 // Refuses what the rules wouldn't allow, in words that say what's in the way.
 import calls
-import time
-import ../share/clock { HallTime, time_text }
+import time { Date }
+import ../share/clock { HallTime, date_text, time_text }
 import ../share/reservation { Reservation }
 import ../share/rooms
 import ../share/slot { Slot }
@@ -26,13 +26,37 @@ pub fn time_problem(db: State, wanted: Slot, now: HallTime) -> Text? {
   if db.settings.is_open_for(wanted) { none } else { opening_hours(db) }
 }
 
-// `id` is the one that the booking has, or is about to get.
-pub fn check_reservation(db: State, id: Str, wanted: Reservation, now: HallTime) {
+// `id` is the one that the booking has, or is about to get. If it `is_weekly`, the refusal always
+// says which date it's about.
+pub fn check_reservation(
+  db: State,
+  id: Str,
+  wanted: Reservation,
+  now: HallTime,
+  is_weekly: Bool = false,
+) {
   claim succeeds == guarantees.may_be_booked(db, id, wanted, now)
 
-  if time_problem(db, wanted.slot, now) is some(text) { fail calls.invalid(text) }
-  if reason(db, id, wanted) is some(text) { fail calls.invalid(text) }
+  if own_problem(db, wanted, now) is some(text) {
+    fail calls.invalid(if is_weekly { dated(wanted.slot.date, text) } else { text })
+  }
+
+  if availability.obstacle(db, wanted, id) is some(found) {
+    fail calls.invalid(obstacle_text(db, found))
+  }
 }
+
+// Why this couldn't be booked even in an empty hall.
+pub fn own_problem(db: State, wanted: Reservation, now: HallTime) -> Text? {
+  claim (result is none)
+    == (guarantees.is_in_the_year_ahead(wanted.slot, now)
+      and guarantees.is_housed(wanted, db.plan, db.settings))
+
+  if time_problem(db, wanted.slot, now) is some(text) { return text }
+  misfit_text(db, wanted, try availability.misfit(db.plan, db.settings, wanted))
+}
+
+pub fn dated(date: Date, problem: Str) -> Text { "{date_text(date)} can't be booked. {problem}" }
 
 // Call this after changing the plan or the settings. If it fails, that change isn't saved.
 pub fn check_nobody_is_displaced(db: State, now: Moment) {

@@ -1,15 +1,15 @@
 // Steps for proving that several weeks can be booked in one change. Each week is checked only
 // against what's saved before it, and that's enough because a clash goes both ways.
 import ../share/reservation { Reservation }
-import ../share/slot { Slot }
+import ../share/term { Placing }
 import ./availability
 import ./guarantees { get_along }
 import ./state { State }
 
 // Each id has the booking for its own week.
-pub spec fn has_booked(db: State, ids: [Text], first: Reservation, weeks: [Slot]) -> Bool {
+pub spec fn has_booked(db: State, ids: [Text], weeks: [Placing]) -> Bool {
   ids.size <= weeks.size and every i, id in ids {
-    db.bookings.row(id)?.reservation == Reservation { ..first, slot: weeks[i] }
+    db.bookings.row(id)?.reservation == weeks[i].reservation
   }
 }
 
@@ -20,13 +20,10 @@ pub spec fn keeps_all(before: State, after: State) -> Bool {
   }
 }
 
-// Every booking is either as it was `before`, or has one of these slots.
-pub spec fn only_adds_on(slots: [Slot], before: State, after: State) -> Bool {
+// Every booking either was there `before`, or has one of these ids.
+pub spec fn only_adds(ids: [Text], before: State, after: State) -> Bool {
   every id: Text {
-    if after.bookings.row(id) is some(added)
-        and before.bookings.row(id)?.reservation != added.reservation {
-      slots.has(added.reservation.slot)
-    }
+    after.bookings.row(id) is none or before.bookings.row(id) is not none or ids.has(id)
   }
 }
 

@@ -76,7 +76,7 @@ def leaders_calls(ids):
     whole_hall = {**wanted, "room": ids}
     return {
         "offers/find": {"search": {"need": wanted, "weeks": 26, "moving_id": own_id}},
-        "bookings/book": {"first": whole_hall, "weeks": 26, "details": details},
+        "bookings/book": {"need": wanted, "rooms": [ids] * 26, "details": details},
         "bookings/show": {"id": own_id},
         "bookings/describe": {"id": own_id, "change": {"was": details, "now": details}},
         "bookings/move": {"id": own_id, "seen": booked, "wanted": whole_hall},
@@ -92,6 +92,8 @@ def padded(value, path=""):
     elif isinstance(value, list):
         copies = PADDING // (len(json.dumps(value[-1])) + 2)
         yield path, value[:1] + value[-1:] * copies + value[1:]
+        for where, swollen in padded(value[-1], f"{path}[-1]"):
+            yield where, value[:-1] + [swollen]
     elif isinstance(value, dict):
         for name, field in value.items():
             for where, swollen in padded(field, f"{path}.{name}"):

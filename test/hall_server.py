@@ -77,5 +77,4 @@ def need(start, people=10, minutes=60, day=0):
 
 
 def book(wanted, section, weeks=26, note="", by=keeper):
-    first = {**wanted, "room": [section]}
-    return call("bookings/book", by, first=first, weeks=weeks, details={"title": "Club", "note": note})
+    return call("bookings/book", by, need=wanted, rooms=[[section]] * weeks, details={"title": "Club", "note": note})

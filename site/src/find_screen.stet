@@ -98,7 +98,7 @@ view BookDialog(
       edits={edit @draft}
       key={1}
       on.submit={
-        _ = await Server.bookings.book(wanted, weeks, form)
+        _ = await Server.bookings.book(wanted.need(), List.filled(weeks, some(wanted.room)), form)
         toasts.show("{@name} is booked.", kind: :success)
         router.push("/?date={wanted.slot.date}&minute={wanted.slot.start}")
       }
