@@ -1,7 +1,7 @@
 // A stretch of time within one day. It includes its start and not its end, so one slot can begin as
 // another ends.
 import time { Date }
-import ./clock { HallTime, Minute, date_text, days_after, in_minutes, time_text }
+import ./clock { HallTime, Minute, date_text, in_minutes, time_text }
 
 pub data Slot { date: Date, start: Minute, end: Minute }
   where start < end, "It has to end after it starts."
@@ -33,20 +33,6 @@ pub fn Slot.has_ended(self, now: HallTime) -> Bool {
 pub const max_weeks = 26
 
 pub type Weeks = Int where 1 <= it <= max_weeks, "A booking can repeat for up to 26 weeks."
-
-// This slot, and the same hours in the weeks that follow, for `weeks` in all.
-pub fn Slot.weekly(self, weeks: Weeks) -> List<Slot> {
-  claim result.size == weeks
-  claim every week, slot in result {
-    slot.start == @start
-      and slot.end == @end
-      and if @date.plus_days(7 * week) is some(date) { slot.date == date }
-  }
-
-  claim if @date.year < 9999 { result.all_distinct(slot => slot.date) }
-
-  List.filled_by(weeks, week => Slot { ..self, date: days_after(@date, 7 * week) })
-}
 
 // As in 10:00–11:30.
 pub fn Slot.hours_text(self) -> Text { "{time_text(@start)}–{time_text(@end)}" }

@@ -5,6 +5,7 @@ import server/scenarios { TestClient, anonymous, checkpoint, wait }
 import server/two_worlds
 import ../share/reservation { Need, reserve }
 import ../share/slot { hours }
+import ../share/term { Search }
 import ./account { joined, mailed_code, signed_in }
 import ./bookings { Details }
 import ./canceling { cancellation }
@@ -125,7 +126,7 @@ fn in_sample_hall(scene: fn()) {
 // Makes each of a leader's calls once, since these tests can't make up arguments that would work.
 fn use_the_hall(leader: TestClient, section: Str) {
   need = Need { slot: hours(10, 12), people: 10, noise: :quiet }
-  _ = leader.send(Server.offers.find(offers.Search { need }))
+  _ = leader.send(Server.offers.find(Search.once(need)))
   (first, second) =
     (Details { title: "Club" }, Details { title: "Club", note: "Chairs in {section}" })
   [id, next_week] = leader.send(bookings.booking("Club", reserve(section), weeks: 2)) else never

@@ -6,11 +6,12 @@ import ../share/clock { Minute, time_text }
 import ../share/hall_settings { Settings }
 import ../share/reservation { Need, reserve }
 import ../share/slot { Slot, hours, march }
+import ../share/term { Search }
 import ./account { joined }
 import ./bookings { booking }
 import ./hall { changing_to }
 import ./main { play }
-import ./offers { Search }
+import ./offers
 import ./sample { keeper_of_sample }
 
 with scenarios, test_tabs
@@ -78,7 +79,7 @@ test "whatever the hours and the clock, the form begins at a chosen time that ca
 
 fn can_be_booked(leader: TestClient, slot: Slot) -> Bool {
   need = Need { slot, people: 10, noise: :ordinary }
-  leader.send(Server.offers.find(Search { need })).refusal is none
+  leader.send(Server.offers.find(Search.once(need))).refusal is none
 }
 
 // ## When the hours change

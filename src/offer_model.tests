@@ -8,11 +8,12 @@ import ../share/plan { Plan }
 import ../share/reservation { Need, Noise, Reservation }
 import ../share/rooms { Room }
 import ../share/slot { Slot, march }
+import ../share/term { Search, Week }
 import ./account { joined }
-import ./bookings { booking }
+import ./bookings { Details, booking }
 import ./calendar
 import ./main { play }
-import ./offers { Search }
+import ./offers { Offer }
 import ./refusals
 import ./room_search { chessboard, subsets, would_do }
 import ./sample { keeper_of_sample }
@@ -20,10 +21,13 @@ import ./state { Booking, State }
 
 // ## The model
 
-// `search` begins in March, and ends there.
-fn weeks_of(search: Search) -> List<Slot> {
-  first = search.need.slot
-  List.filled_by(search.weeks, week => Slot { ..first, date: march(first.date.day + 7 * week) })
+fn taking(room: [Text], need: Need, week: Week) -> Reservation {
+  Reservation {
+    slot: Slot { ..need.slot, date: week.date },
+    room,
+    people: need.people,
+    noise: need.noise,
+  }
 }
 
 fn is_in_the_way(taken: Reservation, wanted: Reservation, floor: Plan) -> Bool {
@@ -38,20 +42,26 @@ fn is_in_the_way(taken: Reservation, wanted: Reservation, floor: Plan) -> Bool {
     or (share_a_wall and levels.has(:loud) and levels.has(:quiet))
 }
 
-fn bookable_rooms(floor: Plan, taken: [Reservation], search: Search) -> List<Room> {
-  subsets(floor.sections.map(it => it.id)).filter(room => {
-    is_free = weeks_of(search).all(slot => {
-      wanted = Reservation { slot, room, people: search.need.people, noise: search.need.noise }
-      not taken.any(it => is_in_the_way(it, wanted, floor))
+// Every room that would hold the group, with the weeks in which it could be had, if there are any.
+fn bookable_rooms(floor: Plan, taken: [Reservation], search: Search) -> List<Offer> {
+  adequate =
+    subsets(floor.sections.map(it => it.id)).filter(it => would_do(floor, it, search.need.people))
+  all = adequate.map(room => {
+    missed = search.weeks.filter(week => {
+      taken.any(it => is_in_the_way(it, taking(room, search.need, week), floor))
     })
 
-    is_free and would_do(floor, room, search.need.people)
+    Offer { room, free: search.weeks.filter(it => not missed.has(it)), missed }
   })
+
+  all.filter(it => not it.free.is_empty())
 }
 
-fn with_none_to_spare(bookable: [Room]) -> List<Room> {
-  bookable.filter(room => bookable.count(part => part.all(id => room.has(id))) == 1)
+fn with_none_to_spare(bookable: [Offer]) -> List<Offer> {
+  bookable.filter(whole => bookable.count(part => part.room.all(id => whole.room.has(id))) == 1)
 }
+
+fn by_room(listed: [Offer]) -> List<Offer> { listed.sorted_by(it => it.room) }
 
 // ## Generated halls
 
@@ -109,33 +119,48 @@ test "offers and refusals agree with trying every room, in every week" (
   wishes: Wishes,
   asked: Wish,
   crowd: u8,
-  weeks: u8,
+  ticks: [Bool; 3],
   moving: u8,
 ) {
   set_time_limit(2m)
   (db, now) = (hall_of(sizes, solid, wishes), HallTime { date: march(2), minute: 555 })
   need = asked.need([9, 2], Int(crowd) % 16 + 1)
-  search = Search { need, weeks: Int(weeks) % 3 + 1, moving_id: "{moving % 12}" }
-  others =
-    db.bookings.all().to_list().filter(it => it.0 != search.moving_id).map(it => it.1.reservation)
+  moving_id = "{moving % 12}"
+  var weeks = List<Week>()
+  for i, is_ticked in ticks {
+    if is_ticked {
+      weeks.push(Week { id: "new {i}", date: march(need.slot.date.day + 7 * i) })
+    }
+  }
+
+  if weeks.is_empty() { weeks.push(Week { id: moving_id, date: need.slot.date }) }
+  search = Search { need, weeks }
+  others = db.bookings.all().to_list().filter(it => it.0 != weeks[0].id).map(it => it.1.reservation)
 
   (found, bookable) =
     (offers.offers_for(db, search, now), bookable_at(need.slot, db.plan, others, search))
-  expect subsets(db.plan.section_ids()).filter(room => is_accepted(db, search, room, now))
-    == bookable
-  expect found.rooms.sorted() == with_none_to_spare(bookable).sorted()
+  for week in weeks {
+    accepted = subsets(db.plan.section_ids()).filter(room => is_accepted(db, need, week, room, now))
+    expect accepted
+      == bookable_at(need.slot, db.plan, others, Search { need, weeks: [week] }).map(it => it.room)
+  }
 
-  ranks = found.rooms.map(room => (room.size, room.sum(id => db.plan.section(id)?.capacity else 0)))
+  expect by_room(found.rooms) == by_room(with_none_to_spare(bookable))
+
+  ranks = found.rooms.map(it => {
+    (it.missed.size, it.room.size, it.room.sum(id => db.plan.section(id)?.capacity else 0))
+  })
+
   expect ranks == ranks.sorted()
 
   is_hopeless = bookable_at(need.slot, db.plan, [], search).is_empty()
   expect (found.refusal is not none) == is_hopeless
 
   var nearest = List<Slot>()
-  if bookable.is_empty() and not is_hopeless {
+  if not has_every_date(bookable) and not is_hopeless {
     for step in [-15, 15] {
       shifted = List.filled_by(6, i => shift(need.slot, step * (i + 1)))
-      free = shifted.first_where(it => not bookable_at(it, db.plan, others, search).is_empty())
+      free = shifted.first_where(it => has_every_date(bookable_at(it, db.plan, others, search)))
       nearest.push(free else continue)
     }
   }
@@ -143,9 +168,11 @@ test "offers and refusals agree with trying every room, in every week" (
   expect found.other_times == nearest
 }
 
+fn has_every_date(bookable: [Offer]) -> Bool { bookable.any(it => it.missed.is_empty()) }
+
 // What could be booked in `hall_of`'s hours, at 09:15 on 2 March.
-fn bookable_at(slot: Slot, floor: Plan, taken: [Reservation], search: Search) -> List<Room> {
-  first_start = if slot.date == march(2) { 555 } else { 540 }
+fn bookable_at(slot: Slot, floor: Plan, taken: [Reservation], search: Search) -> List<Offer> {
+  first_start = if search.weeks.any(it => it.date == march(2)) { 555 } else { 540 }
   if slot.start < first_start or slot.end > 645 { return [] }
   bookable_rooms(floor, taken, Search { ..search, need: Need { ..search.need, slot } })
 }
@@ -154,18 +181,8 @@ fn shift(slot: Slot, minutes: Int) -> Slot {
   Slot { ..slot, start: slot.start + minutes, end: slot.end + minutes }
 }
 
-fn is_accepted(db: State, search: Search, room: [Text], now: HallTime) -> Bool {
-  for week in weeks_of(search) {
-    refusals.check_reservation(
-      db,
-      search.moving_id,
-      search.need.in_room(room).at(week),
-      now,
-    ) catch _ {
-      return false
-    }
-  }
-
+fn is_accepted(db: State, need: Need, week: Week, room: [Text], now: HallTime) -> Bool {
+  refusals.check_reservation(db, week.id, taking(room, need, week), now) catch _ { return false }
   true
 }
 
@@ -183,27 +200,33 @@ test "a leader can take any room that's offered, and none if none is" (visits: [
     for Visit { wish, crowd, purpose } in visits {
       is_move = purpose == :move_the_latest and not ids.is_empty()
       staying = taken.size - Int(is_move)
-      search = Search {
-        need: wish.need([16, 2, 9], Int(crowd) % 100 + 1),
-        weeks: if purpose == :book_three_weeks { 3 } else { 1 },
-        moving_id: ids.get(staying) else "",
-      }
+      need = wish.need([16, 2, 9], Int(crowd) % 100 + 1)
+      weeks = List.filled_by(if purpose == :book_three_weeks { 3 } else { 1 }, i => Week {
+        id: ids.get(staying) else "new {i}",
+        date: march(need.slot.date.day + 7 * i),
+      })
 
+      search = Search { need, weeks }
       offered = ann.send(Server.offers.find(search)).rooms
-      expect offered.sorted()
-        == with_none_to_spare(bookable_rooms(floor, taken[..staying], search)).sorted()
+      expect by_room(offered)
+        == by_room(with_none_to_spare(bookable_rooms(floor, taken[..staying], search)))
 
       choices = if offered.is_empty() { bookable_rooms(floor, [], search) } else { offered }
-      wanted = search.need.in_room(choices[Int(wish.place) % choices.size])
-      if offered.is_empty() {
-        expect ann.send(booking("Club", wanted, search.weeks)) fails e
+      Offer { room, free, missed } = choices[Int(wish.place) % choices.size]
+      wanted = need.in_room(room)
+      if offered.is_empty() or not missed.is_empty() {
+        expect ann.send(booking("Club", wanted, weeks.size)) fails e
           and e.message.contains("already has")
-      } else if is_move {
-        ann.send(Server.bookings.move(search.moving_id, Seen.of(taken[staying]), wanted))
+      }
+
+      if offered.is_empty() { continue }
+      if is_move {
+        ann.send(Server.bookings.move(ids[staying], Seen.of(taken[staying]), wanted))
         taken[staying] = wanted
       } else {
-        ids += ann.send(booking("Club", wanted, search.weeks))
-        taken += weeks_of(search).map(slot => Reservation { ..wanted, slot })
+        chosen = weeks.map(week => if free.has(week) { some(room) } else { none })
+        ids += ann.send(Server.bookings.book(need, chosen, Details { title: "Club" }))
+        taken += free.map(week => taking(room, need, week))
       }
     }
 

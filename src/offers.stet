@@ -1,44 +1,30 @@
 // Answers a leader who asks where their group could meet.
 import server/backend { Now, User }
 import ../share/clock { HallTime, quarters }
-import ../share/plan { max_sections }
-import ../share/reservation { Clash, Need, Noise, Reservation }
-import ../share/room_shape { are_sections, is_room, seats }
+import ../share/plan { Plan, max_sections }
+import ../share/reservation { Clash, Need, Noise }
+import ../share/room_shape { is_room, seats }
 import ../share/rooms { Room }
-import ../share/slot { Slot, Weeks }
-import ./availability { Obstacle }
-import ./guarantees
-import ./offer_proofs { is_free }
+import ../share/slot { Slot }
+import ../share/term { Search, Week }
+import ./guarantees { is_in_the_year_ahead, may_be_booked }
+import ./openings { Opening }
 import ./refusals
 import ./room_search
 import ./state { State }
 
-// A group's need, for the same room in each of some weeks running. A booking that's being moved
-// doesn't rule anything out.
-pub data Search { need: Need, weeks: Weeks = 1, moving_id: Text = "" }
+// That's enough for every single section to be offered.
+pub const max_offers = max_sections
 
-pub fn Search.slots(self) -> List<Slot> { @need.slot.weekly(@weeks) }
+pub data Offer { room: Room, free: List<Week>, missed: List<Week> }
 
-fn Search.at(self, slot: Slot) -> Search { Search { ..self, need: Need { ..@need, slot } } }
-
-pub spec fn Search.taking(self, room: Room, week: Slot) -> Reservation {
-  Reservation { slot: week, people: @need.people, noise: @need.noise, room }
-}
-
-// `refusals.check_reservation` would accept this room in each of the weeks.
-spec fn could_book(db: State, search: Search, room: Room, now: HallTime) -> Bool {
-  every week in search.slots() {
-    guarantees.may_be_booked(db, search.moving_id, search.taking(room, week), now)
-  }
-}
-
-// A section that the group can't have, and the booking that rules it out.
+// A section that the group can't have on some date, and the first booking that rules it out.
 pub data Blocked { key section_id: Text, clash: Clash, title: Text, noise: Noise, slot: Slot }
 
 pub data Offers {
-  rooms: List<Room> = [],
+  rooms: List<Offer> = [],
   blocked: List<Blocked> = [],
-  other_times: List<Slot> = [],  // If no room is free, these are the nearest times when one is.
+  other_times: List<Slot> = [],  // If no room has every date, these are the nearest when one does.
   refusal: Text? = none,         // Why even an empty hall would have nothing to offer.
 }
 
@@ -47,22 +33,47 @@ export query find(_user: User, db: State, now: Now, search: Search) -> Offers {
 }
 
 pub fn offers_for(db: State, search: Search, now: HallTime) -> Offers {
-  claim every room in result.rooms { could_book(db, search, room, now) }
-  claim every room: Room {
-    if could_book(db, search, room, now) { not result.rooms.is_empty() }
+  claim every offer in result.rooms {
+    offer.free.size > 0 and every week in offer.free {
+      may_be_booked(db, week.id, week.placed_in(offer.room, search.need).reservation, now)
+    }
   }
 
-  time_problems = search.slots().filter_map(it => refusals.time_problem(db, it, now))
-  refusal = time_problems.first() else size_problem(db, search)
+  // Unless a date is refused, something is offered if any room could be had in any week.
+  claim if every week in search.weeks {
+    is_in_the_year_ahead(search.need.on(week.date).slot, now)
+  } {
+    every room: Room {
+      every week in search.weeks {
+        if may_be_booked(db, week.id, week.placed_in(room, search.need).reservation, now) {
+          not result.rooms.is_empty()
+        }
+      }
+    }
+  }
+
+  refusal = date_problem(db, search, now) else size_problem(db, search)
   if refusal is not none { return Offers { refusal } }
 
-  var found = free_rooms(db, search)
-  found.truncate(max_sections)  // That's enough for every single section to be offered.
+  days = openings.for_search(db, search)
+  found = best_offers(db.plan, search, days)
+  is_whole = found.any(it => it.missed.is_empty())
   Offers {
     rooms: found,
-    blocked: db.plan.section_ids().filter_map(id => blocker(db, search, id)),
-    other_times: if found.is_empty() { nearest_times(db, search, now) } else { [] },
+    blocked: db.plan.section_ids().filter_map(id => blocker(db.plan, search.need, days, id)),
+    other_times: if is_whole { [] } else { nearest_times(db, search.need, days, now) },
   }
+}
+
+fn date_problem(db: State, search: Search, now: HallTime) -> Text? {
+  if search.weeks.is_empty() { return "Tick at least one date." }
+  for week in search.weeks {
+    problem = refusals.time_problem(db, search.need.on(week.date).slot, now) else continue
+    would_unticking_help = search.weeks.size > 1 and db.settings.is_open_for(search.need.slot)
+    return if would_unticking_help { refusals.dated(week.date, problem) } else { problem }
+  }
+
+  none
 }
 
 fn size_problem(db: State, search: Search) -> Text? {
@@ -76,8 +87,24 @@ fn size_problem(db: State, search: Search) -> Text? {
   if search.need.people > most { "The hall's largest room holds {most}." } else { none }
 }
 
-fn blocker(db: State, search: Search, section_id: Str) -> Blocked? {
-  obstacle = try first_obstacle(db, search, section_id)
+fn best_offers(plan: Plan, search: Search, days: [Opening]) -> List<Offer> {
+  usable = plan.section_ids().filter(id => days.any(day => day.usable.has(id)))
+  counted = room_search.smallest_rooms(plan, usable, search.need.people)
+    .map(room => (openings.free_weeks(days, room).size, room))
+
+  // The sort is stable, so rooms that have as many dates stay smallest first.
+  var best = counted.filter(it => it.0 > 0).sorted_by(it => -it.0)
+  best.truncate(max_offers)
+  best.map(((_, room)) => {
+    free = openings.free_weeks(days, room)
+    Offer { room, missed: search.weeks.filter(week => not free.has(week)), free }
+  })
+}
+
+fn blocker(plan: Plan, need: Need, days: [Opening], section_id: Str) -> Blocked? {
+  day = try days.first_where(it => not it.usable.has(section_id))
+  wanted = need.on(day.week.date).in_room([section_id])
+  obstacle = try openings.first_obstacle(plan, day.others, wanted)
   taken = obstacle.booking.reservation
   Blocked {
     section_id,
@@ -88,68 +115,25 @@ fn blocker(db: State, search: Search, section_id: Str) -> Blocked? {
   }
 }
 
-fn first_obstacle(db: State, search: Search, section_id: Str) -> Obstacle? {
-  claim (result is none) == is_free(db, search, [section_id])
-
-  for week in search.slots() {
-    found = availability.obstacle(db, search.at(week).need.in_room([section_id]), search.moving_id)
-    if found is not none { return found }
-  }
-
-  none
-}
-
-// A room clashes with a booking just when one of its sections does, so each is looked at only once.
-fn free_rooms(db: State, search: Search) -> List<Room> {
-  claim every room in result {
-    is_room(db.plan, room)
-      and seats(db.plan, room) >= search.need.people
-      and is_free(db, search, room)
-  }
-
-  claim every room: Room {
-    if is_room(db.plan, room)
-        and seats(db.plan, room) >= search.need.people
-        and is_free(db, search, room) {
-      not result.is_empty()
-    }
-  }
-
-  usable = usable_sections(db, search)
-  prove every room: Room {
-    if is_room(db.plan, room) {
-      is_free(db, search, room) == room_shape.is_within(room, usable)
-    }
-  } by {
-    offer_proofs.a_room_is_as_free_as_its_sections(db, search, room)
-  }
-
-  room_search.smallest_rooms(db.plan, usable, search.need.people)
-}
-
-fn usable_sections(db: State, search: Search) -> List<Text> {
-  claim are_sections(db.plan, result)
-  claim every section in db.plan.sections {
-    result.has(section.id) == is_free(db, search, [section.id])
-  }
-
-  db.plan.section_ids().filter(id => first_obstacle(db, search, id) is none)
-}
-
-fn has_free_room(db: State, search: Search) -> Bool {
-  usable = usable_sections(db, search)
-  usable.any(id => room_search.most_people(db.plan, usable, id) >= search.need.people)
-}
-
-// The latest earlier slot and the first later one that would work, on the same day.
-fn nearest_times(db: State, search: Search, now: HallTime) -> List<Slot> {
-  (asked, length) = (search.need.slot, search.need.slot.end - search.need.slot.start)
+// The latest earlier hours and the first later ones at which a room is free on every date.
+fn nearest_times(db: State, need: Need, days: [Opening], now: HallTime) -> List<Slot> {
+  (asked, length) = (need.slot, need.slot.end - need.slot.start)
   starts = quarters(db.settings.opens, db.settings.closes - length)
   slots = starts.map(start => Slot { date: asked.date, start, end: start + length })
-  free = slots.filter(it => not it.began_before(now) and has_free_room(db, search.at(it)))
-  nearest = [
-    free.last_where(it => it.start < asked.start),
-    free.first_where(it => it.start > asked.start),
+  sides = [
+    slots.filter(it => it.start < asked.start).reversed(),
+    slots.filter(it => it.start > asked.start),
   ]
-  nearest.filter_map(it => it)
+  sides.filter_map(side => {
+    side.first_where(slot => has_free_room(db.plan, Need { ..need, slot }, days, now))
+  })
+}
+
+fn has_free_room(plan: Plan, need: Need, days: [Opening], now: HallTime) -> Bool {
+  if days.any(day => need.on(day.week.date).slot.began_before(now)) { return false }
+  usable = plan.section_ids().filter(id => {
+    days.all(day => openings.is_clear(plan, day.others, need.on(day.week.date).in_room([id])))
+  })
+
+  usable.any(id => room_search.most_people(plan, usable, id) >= need.people)
 }

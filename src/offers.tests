@@ -18,10 +18,10 @@ fn ask(
   slot: Slot? = none,
 ) -> Offers {
   need = Need { slot: slot else hours(10, 12), people, noise }
-  leader.send(Server.offers.find(Search { need }))
+  leader.send(Server.offers.find(Search.once(need)))
 }
 
-fn Offers.names(self) -> List<Text> { @rooms.map(room => room.join(" ")) }
+fn Offers.names(self) -> List<Text> { @rooms.map(it => it.room.join(" ")) }
 
 test "single sections come first, and then joined ones, the snuggest first" {
   play(() => {
@@ -72,11 +72,13 @@ test "weeks that run past the year ahead are neither offered nor booked" {
     (_, ann) = (keeper_of_sample(), joined("ann"))
     late = reserve("west", slot: Slot { ..hours(10, 12), date: march(1).plus_days(359) else never })
     need = Need { slot: late.slot, people: 40, noise: :ordinary }
-    too_far = ann.send(Server.offers.find(Search { need, weeks: 3 }))
-    expect too_far == Offers { refusal: "The hall can be booked up to a year ahead." }
-    expect refusal(ann, booking("Yoga", late, weeks: 3))
-      == "Wed 8 Mar can't be booked. The hall can be booked up to a year ahead."
-    expect ann.send(Server.offers.find(Search { need, weeks: 2 })).rooms.has(late.room)
+    weeks = term.weekly(late.slot.date, 3)
+    too_far = ann.send(Server.offers.find(Search { need, weeks }))
+    expect too_far
+      == Offers { refusal: "Wed 8 Mar can't be booked. The hall can be booked up to a year ahead." }
+    expect too_far.refusal == refusal(ann, booking("Yoga", late, weeks: 3))
+    expect ann.send(Server.offers.find(Search { need, weeks: weeks[..2] })).rooms
+      .has(Offer { room: late.room, free: weeks[..2], missed: [] })
     expect ann.send(booking("Yoga", late, weeks: 2)).size == 2
   })
 }
@@ -155,7 +157,7 @@ test "the form begins at the next hour that the hall is open" with test_tabs {
   })
 }
 
-test "a weekly group is offered only a room that's free in every week" with test_tabs {
+test "a weekly group is offered the rooms that are free in every week first" with test_tabs {
   play(() => {
     (_, ann) = (keeper_of_sample(), joined("ann"))
     _ = ann.send(booking("Vote", reserve("west", slot: hours(8, 22, day: 16))))
@@ -163,13 +165,30 @@ test "a weekly group is offered only a room that's free in every week" with test
     tab.type("Repeat", "Weekly, for 2 weeks")
     expect tab.texts(css(".offer strong")) == ["West", "East", "Garden + Studio"]
     tab.type("Repeat", "Weekly, for 3 weeks")
-    expect tab.texts(css(".offer strong")) == ["East", "Garden + Studio"]
+    expect tab.texts(css(".offer strong")) == ["East", "Garden + Studio", "West"]
+    expect tab.texts(css(".dates"))
+      == ["All 3 dates", "All 3 dates", "2 of 3 dates, missing Tue 16 Mar"]
+    expect tab.texts(css(".partial strong")) == ["West"]
     tab.click("Choose East")
-    expect tab.is_visible("It repeats weekly, and the last of the 3 is on Tue 16 Mar.")
+    expect tab.is_visible("It's booked for Tue 2 Mar, Tue 9 Mar and Tue 16 Mar.")
     tab.type("What's it for?", "Lunch")
     tab.click("Book it")
     expect [9, 16, 23].map(day => ann.send(Server.calendar.week(march(day))).entries.size)
       == [1, 2, 0]
+  })
+}
+
+test "other times are suggested beside rooms that miss a date" with test_tabs {
+  play(() => {
+    (_, ann) = (keeper_of_sample(), joined("ann"))
+    _ = ann.send(booking("Band", reserve("middle", slot: hours(10, 12, day: 9))))
+    tab = open_finder(ann, 180, "Ordinary")
+    tab.type("Repeat", "Weekly, for 3 weeks")
+    expect tab.texts(css(".dates")) == ["2 of 3 dates, missing Tue 9 Mar"]
+    expect tab.texts(css(".other-times button")) == ["Try 09:00–10:00", "Try 12:00–13:00"]
+    tab.click("Try 12:00–13:00")
+    expect tab.is_visible("Rooms for 180 people on 3 dates, 12:00–13:00")
+    expect tab.texts(css(".dates")) == ["All 3 dates"] and tab.count(css(".other-times")) == 0
   })
 }
 

@@ -7,7 +7,7 @@ import json
 import time
 import urllib.error
 
-from hall_server import book, call, draw_four_by_four, need, running
+from hall_server import book, call, draw_four_by_four, need, running, weekly
 
 SLACK = 0.05  # seconds
 PADDING = 1_900_000  # bytes
@@ -43,7 +43,7 @@ def calls_that_read_many_bookings(ids):
         "floor/set_wall": switching_a_wall,
         "floor/change_section": enlarging_a_section,
         "hall/change_settings": changing_the_zone,
-        "offers/find": lambda: {"search": {"need": need(8 * 60, minutes=15), "weeks": 2}},
+        "offers/find": lambda: {"search": weekly(need(8 * 60, minutes=15), 2)},
         "calendar/week": lambda: {"date": need(0)["slot"]["date"]},
         "bookings/upcoming": lambda: {},
     }
@@ -75,7 +75,7 @@ def leaders_calls(ids):
     wanted = need(10 * 60, 160, minutes=15, day=1)
     whole_hall = {**wanted, "room": ids}
     return {
-        "offers/find": {"search": {"need": wanted, "weeks": 26, "moving_id": own_id}},
+        "offers/find": {"search": weekly(wanted)},
         "bookings/book": {"need": wanted, "rooms": [ids] * 26, "details": details},
         "bookings/show": {"id": own_id},
         "bookings/describe": {"id": own_id, "change": {"was": details, "now": details}},
@@ -118,7 +118,7 @@ def replies_that_keep_growing(ids):
     """Once thousands of bookings are saved, twice as many months of them make no reply much longer."""
     queries = {
         "calendar/week": {"date": need(0, day=31)["slot"]["date"]},
-        "offers/find": {"search": {"need": need(8 * 60, day=31), "weeks": 26}},
+        "offers/find": {"search": weekly(need(8 * 60, day=31))},
         "bookings/upcoming": {},
     }
 

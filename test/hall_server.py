@@ -76,5 +76,12 @@ def need(start, people=10, minutes=60, day=0):
     return {"slot": {"date": date, "start": start, "end": start + minutes}, "people": people, "noise": "loud"}
 
 
+def weekly(wanted, weeks=26):
+    """The search for a new series."""
+    first = datetime.date.fromisoformat(wanted["slot"]["date"])
+    dates = [first + datetime.timedelta(weeks=week) for week in range(weeks)]
+    return {"need": wanted, "weeks": [{"id": str(date), "date": str(date)} for date in dates]}
+
+
 def book(wanted, section, weeks=26, note="", by=keeper):
     return call("bookings/book", by, need=wanted, rooms=[[section]] * weeks, details={"title": "Club", "note": note})

@@ -1,6 +1,6 @@
 #!/usr/bin/env python3
 """Fills the largest hall that's allowed, on the built server, and makes its hardest searches."""
-from hall_server import book, call, draw_four_by_four, need, running, timed
+from hall_server import book, call, draw_four_by_four, need, running, timed, weekly
 
 with running():
     ids = draw_four_by_four()
@@ -9,9 +9,9 @@ with running():
             book(need(hour * 60), section)
 
     for people in (90, 160):
-        offers = timed("offers/find", search={"need": need(14 * 60, people), "weeks": 26})
-        assert {len(room) for room in offers["rooms"]} == {people // 10}
-    offers = timed("offers/find", search={"need": need(9 * 60, 160), "weeks": 26})
+        offers = timed("offers/find", search=weekly(need(14 * 60, people)))
+        assert {len(offer["room"]) for offer in offers["rooms"]} == {people // 10}
+    offers = timed("offers/find", search=weekly(need(9 * 60, 160)))
     assert [slot["start"] for slot in offers["other_times"]] == [12 * 60]
     timed("floor/set_wall", one=ids[0], other=ids[1], folds=False)
     assert len(timed("bookings/upcoming")["rows"]) == 4 * 16 * 26

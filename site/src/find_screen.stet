@@ -4,16 +4,16 @@ import router
 import time { Date }
 import widgets/dialog
 import widgets/toasts
-import ../../share/clock { HallTime, Minute, date_text, days_after, quarter_hour }
+import ../../share/clock { HallTime, Minute, dates_text, days_after, quarter_hour }
 import ../../share/hall_settings { Settings }
 import ../../share/plan { Plan }
 import ../../share/reservation { Reservation }
 import ../../share/rooms
 import ../../share/slot { Weeks, max_weeks }
+import ../../share/term { Search, WeeklyRooms }
 import ../../src/bookings { Details }
 import ../../src/floor
 import ../../src/hall
-import ../../src/offers { Search }
 import ./details_fields { DetailsFields }
 import ./layout { Shell }
 import ./need_fields { Asked, NeedFields, NeedIsMissing }
@@ -26,7 +26,7 @@ view FindScreen(date: Date? = none, start: Minute? = none) at "/find" in Shell {
   live now = await Server.hall.time_now()
   var asked = first_guess(date else @now.date, start, @now, @settings)
   var weeks: Weeks = 1
-  var chosen: Reservation? = none
+  var chosen: (Reservation, WeeklyRooms)? = none
   var typed = Draft<Details>.blank()  // It's kept here in case they go back for another room.
 
   <title>"Find a room"</title>
@@ -43,21 +43,25 @@ view FindScreen(date: Date? = none, start: Minute? = none) at "/find" in Shell {
       </label>
     </div>
     if @asked.need() is some(need) {
+      term_weeks = term.weekly(need.slot.date, @weeks)
       <OfferList
         plan={@plan}
-        search={Search { need, weeks: @weeks }}
-        on.choose={@chosen = value}
+        search={Search { need, weeks: term_weeks }}
+        on.choose={
+          chosen_rooms = term_weeks.map(week => if value.free.has(week) { some(value.room) } else { none })
+          @chosen = (need.in_room(value.room), chosen_rooms)
+        }
         on.retime={@asked.start_at(value.start, @settings.closes)}
       />
     } else {
       <NeedIsMissing/>
     }
   </div>
-  if @chosen is some(wanted) {
+  if @chosen is some((wanted, chosen_rooms)) {
     <BookDialog
       plan={@plan}
       wanted={wanted}
-      weeks={@weeks}
+      chosen={chosen_rooms}
       typed={@typed}
       on.close={(@chosen, @typed) = (none, value)}
     />
@@ -86,7 +90,7 @@ fn next_opening(wish: HallTime, now: HallTime, settings: Settings) -> HallTime {
 view BookDialog(
   plan: Plan,
   wanted: Reservation,
-  weeks: Weeks,
+  chosen: WeeklyRooms,
   typed: Draft<Details>,
   on.close: Draft<Details>,
 ) {
@@ -98,7 +102,7 @@ view BookDialog(
       edits={edit @draft}
       key={1}
       on.submit={
-        _ = await Server.bookings.book(wanted.need(), List.filled(weeks, some(wanted.room)), form)
+        _ = await Server.bookings.book(wanted.need(), chosen, form)
         toasts.show("{@name} is booked.", kind: :success)
         router.push("/?date={wanted.slot.date}&minute={wanted.slot.start}")
       }
@@ -108,8 +112,9 @@ view BookDialog(
         "{wanted.slot.text()}, for {wanted.people.with_noun("person", "people")}"
         <NoiseBadge noise={wanted.noise}/>
       </p>
-      if weeks > 1 and wanted.slot.weekly(weeks).last() is some(last) {
-        <p>"It repeats weekly, and the last of the {weeks} is on {date_text(last.date)}."</p>
+      if chosen.size > 1 {
+        weeks = term.placings(wanted.need(), term.weekly(wanted.slot.date, chosen.size), chosen)
+        <p>"It's booked for {dates_text(weeks.map(it => it.reservation.slot.date))}."</p>
       }
       <DetailsFields details={edit @draft}/>
       <footer>

@@ -4,10 +4,10 @@ import calls
 import router
 import widgets/dialog
 import ../../share/rooms
+import ../../share/term { Search }
 import ../../src/bookings
 import ../../src/floor
 import ../../src/hall
-import ../../src/offers { Search }
 import ./layout { Shell }
 import ./need_fields { Asked, NeedFields, NeedIsMissing }
 import ./offer_list { OfferList }
@@ -37,12 +37,12 @@ view MoveScreen(id: Text) at "/bookings/{id}/move" in Shell {
     } else if @asked.need() is some(need) {
       <OfferList
         plan={@plan}
-        search={Search { need, moving_id: id }}
+        search={Search.once(need, @shown.entry.id)}
         on.retime={@asked.start_at(value.start, @settings.closes)}
         on.choose={
           question = "Move it to {rooms.name(@plan, value.room)}?"
-          if await dialog.confirm(question, detail: value.slot.text(), accept: "Move it") {
-            await Server.bookings.move(id, @decision.seen, value)
+          if await dialog.confirm(question, detail: need.slot.text(), accept: "Move it") {
+            await Server.bookings.move(id, @decision.seen, need.in_room(value.room))
             router.push("/bookings/{id}")
           }
         }
