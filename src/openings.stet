@@ -20,8 +20,12 @@ pub fn for_search(db: State, search: Search) -> List<Opening> {
 }
 
 pub fn bookings_on(db: State, date: Date, except_ids: [Text]) -> List<Booking> {
-  rows = db.bookings.all_with_key(it => it.date, date).to_list()
-  rows.filter(row => not except_ids.has(row.0)).map(row => row.1)
+  var found = List<Booking>()
+  for row in db.bookings.all_with_key(it => it.date, date) {
+    if not except_ids.has(row.key()) { found.push(row.value()) }
+  }
+
+  found
 }
 
 // A room clashes with a booking just when one of its sections does, so each is looked at only once.
@@ -49,5 +53,10 @@ pub fn first_obstacle(plan: Plan, others: [Booking], wanted: Reservation) -> Obs
 
 // The weeks that could have this room.
 pub fn free_weeks(openings: [Opening], room: [Text]) -> List<Week> {
-  openings.filter(it => room.all(id => it.usable.has(id))).map(it => it.week)
+  var free = List<Week>()
+  for opening in openings {
+    if room.all(id => opening.usable.has(id)) { free.push(opening.week) }
+  }
+
+  free
 }
