@@ -19,13 +19,16 @@ import ./layout { Shell }
 import ./need_fields { Asked, NeedFields, NeedIsMissing }
 import ./noise { NoiseBadge }
 import ./offer_list { OfferList }
+import ./week_ticks { WeekTicks, ticked }
 
 view FindScreen(date: Date? = none, start: Minute? = none) at "/find" in Shell {
   live plan = await Server.floor.current()
   live settings = await Server.hall.settings()
   live now = await Server.hall.time_now()
   var asked = first_guess(date else @now.date, start, @now, @settings)
-  var weeks: Weeks = 1
+  var count: Weeks = 1
+  live weeks = if @asked.date is some(first) { term.weekly(first, @count) } else { [] }
+  var unticked_ids = List<Text>()
   var chosen: (Reservation, WeeklyRooms)? = none
   var typed = Draft<Details>.blank()  // It's kept here in case they go back for another room.
 
@@ -36,19 +39,19 @@ view FindScreen(date: Date? = none, start: Minute? = none) at "/find" in Shell {
       <NeedFields asked={edit @asked} settings={@settings}/>
       <label>
         "Repeat"
-        <select value={edit @weeks}>
+        <select value={edit @count}>
           <option value="1">"Just once"</option>
-          for count in 2..=max_weeks { <option value={count}>"Weekly, for {count} weeks"</option> }
+          for n in 2..=max_weeks { <option value={n}>"Weekly, for {n} weeks"</option> }
         </select>
       </label>
+      if @weeks.size > 1 { <WeekTicks weeks={@weeks} unticked_ids={edit @unticked_ids}/> }
     </div>
     if @asked.need() is some(need) {
-      term_weeks = term.weekly(need.slot.date, @weeks)
       <OfferList
         plan={@plan}
-        search={Search { need, weeks: term_weeks }}
+        search={Search { need, weeks: ticked(@weeks, @unticked_ids) }}
         on.choose={
-          chosen_rooms = term_weeks.map(week => if value.free.has(week) { some(value.room) } else { none })
+          chosen_rooms = @weeks.map(week => if value.free.has(week) { some(value.room) } else { none })
           @chosen = (need.in_room(value.room), chosen_rooms)
         }
         on.retime={@asked.start_at(value.start, @settings.closes)}

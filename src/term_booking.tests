@@ -1,0 +1,97 @@
+// Booking a term around dates that are taken.
+import test_tabs { BrowserTab, css }
+import server/scenarios { TestClient, move_clock }
+import ../share/clock { date_text }
+import ../share/reservation { reserve }
+import ../share/rooms
+import ../share/slot { hours }
+import ./account { joined }
+import ./bookings { booking }
+import ./main { play }
+import ./offers { open_finder }
+import ./sample { keeper_of_sample }
+
+with scenarios, test_tabs
+
+// Returns Ann and Bo, who has three bookings on Tuesdays in March.
+fn busy_march() -> (TestClient, TestClient) {
+  (_, ann, bo) = (keeper_of_sample(), joined("ann"), joined("bo"))
+  _ = bo.send(booking("Band", reserve("east", :loud, hours(10, 12, day: 9))))
+  most_of_it = "stage west middle east garden studio"
+  _ = bo.send(booking("Polling", reserve(most_of_it, slot: hours(8, 22, day: 16))))
+  _ = bo.send(booking("Crafts", reserve("garden", slot: hours(10, 11, day: 23))))
+  (ann, bo)
+}
+
+fn search_for_yoga(ann: TestClient) -> BrowserTab {
+  tab = open_finder(ann, 18, "Quiet")
+  tab.type("Repeat", "Weekly, for 5 weeks")
+  tab
+}
+
+// Each as in "West: 4 of 5 dates, missing Tue 16 Mar".
+pub fn shown_offers(tab: BrowserTab) -> List<Text> {
+  (names, dates) = (tab.texts(css(".offer strong")), tab.texts(css(".offer .dates")))
+  List.filled_by(names.size, i => "{names[i]}: {dates[i]}")
+}
+
+// A leader's bookings, each as in "Tue 2 Mar, 10:00–11:00 in Studio".
+pub fn diary(leader: TestClient) -> List<Text> {
+  leader.send(Server.bookings.upcoming(none)).rows.map(row => {
+    booked = row.entry.reservation
+    "{booked.slot.text()} in {rooms.name(sample.floor_plan(), booked.room)}"
+  })
+}
+
+test "the rooms that have the most dates come first, and say which they miss" {
+  play(() => {
+    tab = search_for_yoga(busy_march().0)
+    dates: List<Text> = [2, 9, 16, 23, 30].map(day => "Tue {day} Mar")
+    expect tab.texts(css(".ticks label")) == dates and dates.all(it => tab.is_checked(it))
+    expect shown_offers(tab) == [
+      "West: 4 of 5 dates, missing Tue 16 Mar",
+      "Garden: 3 of 5 dates, missing Tue 16 Mar and Tue 23 Mar",
+      "Studio: 3 of 5 dates, missing Tue 9 Mar and Tue 16 Mar",
+      "Middle: 3 of 5 dates, missing Tue 9 Mar and Tue 16 Mar",
+      "East: 3 of 5 dates, missing Tue 9 Mar and Tue 16 Mar",
+    ]
+    expect tab.count(css(".other-times")) == 0
+  })
+}
+
+test "a date that's unticked plays no part, and one has to stay" {
+  play(() => {
+    (ann, _) = busy_march()
+    tab = search_for_yoga(ann)
+    for day in [2, 9, 16, 23, 30] { tab.click("Tue {day} Mar") }
+    expect tab.texts(css(".offers")) == ["Tick at least one date."]
+
+    for day in [9, 23, 30] { tab.click("Tue {day} Mar") }
+    expect shown_offers(tab) == [
+      "West: All 3 dates",
+      "Garden: 2 of 3 dates, missing Tue 23 Mar",
+      "Studio: 2 of 3 dates, missing Tue 9 Mar",
+      "Middle: 2 of 3 dates, missing Tue 9 Mar",
+      "East: 2 of 3 dates, missing Tue 9 Mar",
+    ]
+    tab.click("Choose West")
+    tab.type("What's it for?", "Yoga")
+    tab.click("Book it")
+    expect diary(ann) == [9, 23, 30].map(day => "Tue {day} Mar, 10:00–11:00 in West")
+  })
+}
+
+test "a date that has passed refuses the search only while it's ticked" {
+  play(() => {
+    (ann, _) = busy_march()
+    tab = search_for_yoga(ann)
+    move_clock(26h)
+    tab.type("People", "17")
+    expect tab.texts(css(".offers")) == ["Tue 2 Mar can't be booked. That time has already passed."]
+    tab.click("Tue 2 Mar")
+    expect shown_offers(tab)[0] == "West: 3 of 4 dates, missing Tue 16 Mar"
+
+    tab.type("Repeat", "Just once")
+    expect tab.texts(css(".offers")) == ["That time has already passed."]
+  })
+}
