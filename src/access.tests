@@ -13,6 +13,7 @@ import ./clearing
 import ./main { play }
 import ./people { id_of, invited }
 import ./sample { keeper_of_sample }
+import ./confirming
 import ./offers
 import ./floor
 import ./reset
@@ -30,6 +31,7 @@ test "each route keeps users apart" with scenarios {
     :shared("/_calls/calendar/week"),
     :shared("/_calls/bookings/show"),
     :shared("/_calls/offers/find"),
+    :shared("/_calls/confirming/check"),
     :shared_input("POST /_calls/bookings/book", "rooms"),      // Any leader may book any section.
     :shared_input("POST /_calls/bookings/describe", "title"),  // These are free text, and not ids.
     :shared_input("POST /_calls/bookings/describe", "note"),
@@ -127,6 +129,7 @@ fn in_sample_hall(scene: fn()) {
 fn use_the_hall(leader: TestClient, section: Str) {
   need = Need { slot: hours(10, 12), people: 10, noise: :quiet }
   _ = leader.send(Server.offers.find(Search.once(need)))
+  _ = leader.send(Server.confirming.check(Search.once(need), [section], [none]))
   (first, second) =
     (Details { title: "Club" }, Details { title: "Club", note: "Chairs in {section}" })
   [id, next_week] = leader.send(bookings.booking("Club", reserve(section), weeks: 2)) else never

@@ -170,7 +170,7 @@ test "a weekly group is offered the rooms that are free in every week first" wit
       == ["All 3 dates", "All 3 dates", "2 of 3 dates, missing Tue 16 Mar"]
     expect tab.texts(css(".partial strong")) == ["West"]
     tab.click("Choose East")
-    expect tab.is_visible("It's booked for Tue 2 Mar, Tue 9 Mar and Tue 16 Mar.")
+    expect tab.texts(css(".weeks b")) == ["Tue 2 Mar", "Tue 9 Mar", "Tue 16 Mar"]
     tab.type("What's it for?", "Lunch")
     tab.click("Book it")
     expect [9, 16, 23].map(day => ann.send(Server.calendar.week(march(day))).entries.size)

@@ -7,6 +7,7 @@ import ./bookings
 import ./calendar
 import ./canceling
 import ./clearing
+import ./confirming
 import ./floor
 import ./hall
 import ./notice_mail
@@ -30,6 +31,7 @@ pub fn add(edit router: backend.Router) {
   calendar.add_routes(edit router)
   canceling.add_routes(edit router)
   clearing.add_routes(edit router)
+  confirming.add_routes(edit router)
   floor.add_routes(edit router)
   hall.add_routes(edit router)
   offers.add_routes(edit router)

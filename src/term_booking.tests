@@ -1,12 +1,12 @@
 // Booking a term around dates that are taken.
 import test_tabs { BrowserTab, css }
-import server/scenarios { TestClient, move_clock }
-import ../share/clock { date_text }
+import server/scenarios { TestClient, move_clock, wait }
 import ../share/reservation { reserve }
 import ../share/rooms
 import ../share/slot { hours }
 import ./account { joined }
 import ./bookings { booking }
+import ./canceling
 import ./main { play }
 import ./offers { open_finder }
 import ./sample { keeper_of_sample }
@@ -75,6 +75,7 @@ test "a date that's unticked plays no part, and one has to stay" {
       "East: 2 of 3 dates, missing Tue 9 Mar",
     ]
     tab.click("Choose West")
+    expect tab.texts(css(".weeks .left-out")) == ["Tue 2 Mar Left out", "Tue 16 Mar Left out"]
     tab.type("What's it for?", "Yoga")
     tab.click("Book it")
     expect diary(ann) == [9, 23, 30].map(day => "Tue {day} Mar, 10:00–11:00 in West")
@@ -93,5 +94,109 @@ test "a date that has passed refuses the search only while it's ticked" {
 
     tab.type("Repeat", "Just once")
     expect tab.texts(css(".offers")) == ["That time has already passed."]
+  })
+}
+
+// ## The confirmation
+
+// The rooms that a row of the confirmation lists, counting from 1.
+pub fn options(tab: BrowserTab, row: Int) -> List<Text> {
+  tab.texts(css(".weeks li:nth-child({row}) option"))
+}
+
+fn choose_studio_and_garden(ann: TestClient) -> BrowserTab {
+  tab = search_for_yoga(ann)
+  tab.click("Choose Studio")
+  tab.type("What's it for?", "Yoga")
+  tab.type("Room on Tue 9 Mar", "Garden")
+  tab
+}
+
+fn shown_rooms(tab: BrowserTab) -> List<Text> {
+  [2, 9, 16, 23, 30].map(day => tab.value("Room on Tue {day} Mar"))
+}
+
+test "a date that's missed shows what's in the way, and may be given another room" {
+  play(() => {
+    (ann, _) = busy_march()
+    tab = choose_studio_and_garden(ann)
+    expect tab.texts(css(".weeks small")) == [
+      "Studio is a folding wall away from Band, which is loud (10:00–12:00).",
+      "Studio is taken by Polling (08:00–22:00). No other room is free.",
+    ]
+    expect options(tab, 2) == ["Garden", "West", "Left out"] and options(tab, 3) == ["Left out"]
+    expect shown_rooms(tab) == ["studio", "garden", "", "studio", "studio"]
+    expect tab.has_text(css("dialog"), "4 of 5 dates, 10:00–11:00, for 18 people")
+
+    tab.set_network(each(:ok, :lost_reply(1)))
+    tab.click("Book it")
+    wait(45s)
+    expect diary(ann) == [
+      "Tue 2 Mar, 10:00–11:00 in Studio",
+      "Tue 9 Mar, 10:00–11:00 in Garden",
+      "Tue 23 Mar, 10:00–11:00 in Studio",
+      "Tue 30 Mar, 10:00–11:00 in Studio",
+    ]
+    tab.visit("/bookings/{canceling.listed_ids(ann)[0]}")
+    expect tab.is_visible("3 more, until Tue 30 Mar")
+  })
+}
+
+test "if a date is taken meanwhile, nothing is saved, and the leader keeps their choices" {
+  play(() => {
+    (ann, bo) = busy_march()
+    tab = choose_studio_and_garden(ann)
+    _ = bo.send(booking("Chess", reserve("studio", slot: hours(10, 11, day: 30))))
+    wait(each(0s, 5s))  // The page may or may not have heard of it.
+    tab.click("Book it")
+    expect tab.texts(css(".form-error"))
+      == ["“Chess” already has Studio on Tue 30 Mar, 10:00–11:00."]
+    expect diary(ann).is_empty()
+
+    wait(5s)
+    expect tab.value("What's it for?") == "Yoga"
+    expect shown_rooms(tab) == ["studio", "garden", "", "studio", "studio"]
+    expect tab.texts(css(".lost small"))
+      == ["Studio is taken by Chess (10:00–11:00). You can pick another room."]
+    expect options(tab, 5) == ["Studio (not free)", "Garden", "Middle", "West", "East", "Left out"]
+    if each(true, false) {
+      tab.type("Room on Tue 30 Mar", "Left out")
+    } else {
+      tab.click("Back")
+      tab.click("Choose Studio")
+    }
+
+    tab.click("Book it")
+    expect diary(ann) == [
+      "Tue 2 Mar, 10:00–11:00 in Studio",
+      "Tue 9 Mar, 10:00–11:00 in Garden",
+      "Tue 23 Mar, 10:00–11:00 in Studio",
+    ]
+  })
+}
+
+test "a date that comes free stays left out until the leader takes it" {
+  play(() => {
+    (ann, bo) = busy_march()
+    tab = choose_studio_and_garden(ann)
+    for id in canceling.listed_ids(bo) { bo.send(canceling.cancellation(bo, id)) }
+    wait(5s)
+    expect shown_rooms(tab) == ["studio", "garden", "", "studio", "studio"]
+    tab.click("Use Studio on 1 more date")
+    expect shown_rooms(tab) == ["studio", "garden", "studio", "studio", "studio"]
+  })
+}
+
+test "a date that passes during the confirmation is named, and can be left out" {
+  play(() => {
+    (ann, _) = busy_march()
+    tab = choose_studio_and_garden(ann)
+    move_clock(26h)
+    tab.click("Book it")
+    expect tab.texts(css(".form-error"))
+      == ["Tue 2 Mar can't be booked. That time has already passed."]
+    tab.type("Room on Tue 2 Mar", "Left out")
+    tab.click("Book it")
+    expect diary(ann).size == 3 and tab.address() == "/?date=2027-03-09&minute=600"
   })
 }

@@ -4,13 +4,12 @@ import router
 import time { Date }
 import widgets/dialog
 import widgets/toasts
-import ../../share/clock { HallTime, Minute, dates_text, days_after, quarter_hour }
+import ../../share/clock { HallTime, Minute, days_after, quarter_hour }
 import ../../share/hall_settings { Settings }
 import ../../share/plan { Plan }
-import ../../share/reservation { Reservation }
 import ../../share/rooms
 import ../../share/slot { Weeks, max_weeks }
-import ../../share/term { Search, WeeklyRooms }
+import ../../share/term { Search, Week }
 import ../../src/bookings { Details }
 import ../../src/floor
 import ../../src/hall
@@ -19,6 +18,7 @@ import ./layout { Shell }
 import ./need_fields { Asked, NeedFields, NeedIsMissing }
 import ./noise { NoiseBadge }
 import ./offer_list { OfferList }
+import ./week_rooms { Choice, WeekRooms }
 import ./week_ticks { WeekTicks, ticked }
 
 view FindScreen(date: Date? = none, start: Minute? = none) at "/find" in Shell {
@@ -29,7 +29,8 @@ view FindScreen(date: Date? = none, start: Minute? = none) at "/find" in Shell {
   var count: Weeks = 1
   live weeks = if @asked.date is some(first) { term.weekly(first, @count) } else { [] }
   var unticked_ids = List<Text>()
-  var chosen: (Reservation, WeeklyRooms)? = none
+  var choice = Choice {}
+  var is_confirming = false
   var typed = Draft<Details>.blank()  // It's kept here in case they go back for another room.
 
   <title>"Find a room"</title>
@@ -47,28 +48,30 @@ view FindScreen(date: Date? = none, start: Minute? = none) at "/find" in Shell {
       if @weeks.size > 1 { <WeekTicks weeks={@weeks} unticked_ids={edit @unticked_ids}/> }
     </div>
     if @asked.need() is some(need) {
+      search = Search { need, weeks: ticked(@weeks, @unticked_ids) }
       <OfferList
         plan={@plan}
-        search={Search { need, weeks: ticked(@weeks, @unticked_ids) }}
+        search={search}
         on.choose={
-          chosen_rooms = @weeks.map(week => if value.free.has(week) { some(value.room) } else { none })
-          @chosen = (need.in_room(value.room), chosen_rooms)
+          @choice.take_offer(need, value)
+          @is_confirming = true
         }
         on.retime={@asked.start_at(value.start, @settings.closes)}
       />
+      if @is_confirming {
+        <BookDialog
+          plan={@plan}
+          search={search}
+          weeks={@weeks}
+          choice={edit @choice}
+          typed={@typed}
+          on.close={(@is_confirming, @typed) = (false, value)}
+        />
+      }
     } else {
       <NeedIsMissing/>
     }
   </div>
-  if @chosen is some((wanted, chosen_rooms)) {
-    <BookDialog
-      plan={@plan}
-      wanted={wanted}
-      chosen={chosen_rooms}
-      typed={@typed}
-      on.close={(@chosen, @typed) = (none, value)}
-    />
-  }
 }
 
 // The form begins at the quarter hour that was chosen, if that can still be booked.
@@ -92,12 +95,16 @@ fn next_opening(wish: HallTime, now: HallTime, settings: Settings) -> HallTime {
 
 view BookDialog(
   plan: Plan,
-  wanted: Reservation,
-  chosen: WeeklyRooms,
+  search: Search,
+  weeks: List<Week>,
+  edit choice: Choice,
   typed: Draft<Details>,
   on.close: Draft<Details>,
 ) {
-  live name = rooms.name(plan, wanted.room)
+  live name = rooms.name(plan, @choice.room)
+  live need = search.need
+  live booked = weeks.filter(week => @choice.picks.has(week.id))
+  live count = "{@booked.size} of {weeks.size} dates"
   var draft = Draft<Details>.blank().preset((edit new) => { new = typed })
 
   <dialog.Dialog aria-label="Book {@name}" on.close={on.close(@draft)}>
@@ -105,21 +112,22 @@ view BookDialog(
       edits={edit @draft}
       key={1}
       on.submit={
-        _ = await Server.bookings.book(wanted.need(), chosen, form)
-        toasts.show("{@name} is booked.", kind: :success)
-        router.push("/?date={wanted.slot.date}&minute={wanted.slot.start}")
+        _ = await Server.bookings.book(@need, @choice.rooms_for(weeks), form)
+        news: Text = if weeks.size > 1 { "You've booked {@count}." } else { "{@name} is booked." }
+        toasts.show(news, kind: :success)
+        router.push("/?date={@booked[0].date}&minute={@need.slot.start}")
       }
     >
       <h2>"Book {@name}"</h2>
       <p class="row">
-        "{wanted.slot.text()}, for {wanted.people.with_noun("person", "people")}"
-        <NoiseBadge noise={wanted.noise}/>
+        if weeks.size > 1 { "{@count}, {@need.slot.hours_text()}" } else { {@need.slot.text()} }
+        ", for {@need.people.with_noun("person", "people")}"
+        <NoiseBadge noise={@need.noise}/>
       </p>
-      if chosen.size > 1 {
-        weeks = term.placings(wanted.need(), term.weekly(wanted.slot.date, chosen.size), chosen)
-        <p>"It's booked for {dates_text(weeks.map(it => it.reservation.slot.date))}."</p>
-      }
       <DetailsFields details={edit @draft}/>
+      if weeks.size > 1 {
+        <WeekRooms plan={plan} search={search} weeks={weeks} choice={edit @choice}/>
+      }
       <footer>
         <button type="button" on.click={on.close(@draft)}>"Back"</button>
         <button class="primary">"Book it"</button>
