@@ -10,6 +10,7 @@ import ./account { joined, mailed_code, signed_in }
 import ./bookings { Details }
 import ./canceling { cancellation }
 import ./clearing
+import ./later_weeks { seen_weeks }
 import ./main { play }
 import ./people { id_of, invited }
 import ./sample { keeper_of_sample }
@@ -35,6 +36,8 @@ test "each route keeps users apart" with scenarios {
     :shared_input("POST /_calls/bookings/book", "rooms"),      // Any leader may book any section.
     :shared_input("POST /_calls/bookings/describe", "title"),  // These are free text, and not ids.
     :shared_input("POST /_calls/bookings/describe", "note"),
+    :shared_input("POST /_calls/later_weeks/describe", "title"),
+    :shared_input("POST /_calls/later_weeks/describe", "note"),
   ])
 }
 
@@ -135,6 +138,7 @@ fn use_the_hall(leader: TestClient, section: Str) {
   [id, next_week] = leader.send(bookings.booking("Club", reserve(section), weeks: 2)) else never
   leader.send(cancellation(leader, next_week))
   _ = leader.send(Server.bookings.describe(id, Edit.of(first, second)))
+  _ = leader.send(Server.later_weeks.describe(id, seen_weeks(leader, id), Edit.of(second, second)))
   leader.send(Server.bookings.move(id, Seen.of(reserve(section)), reserve(section, people: 9)))
 }
 

@@ -79,8 +79,11 @@ export mutation book(
   ids
 }
 
-// The note is empty for someone who may not read it. `weeks` is this one and those that follow it.
-pub data Shown { entry: Entry, details: Details, allowed: List<Action>, weeks: List<Entry> }
+// The note is empty for someone who may not read it.
+pub data Noted { entry: Entry, note: Text }
+
+// `weeks` is this one and those that follow it.
+pub data Shown { entry: Entry, details: Details, allowed: List<Action>, weeks: List<Noted> }
 
 export query show(user: User, db: State, now: Now, id: Text) -> Shown {
   hall_time = db.hall_time(now)
@@ -88,21 +91,24 @@ export query show(user: User, db: State, now: Now, id: Text) -> Shown {
   Shown {
     entry: calendar.entry(db, user, id, saved),
     details: Details { title: saved.title, note: note_for(db, user, id) },
-    weeks: calendar.weeks_from(db, user, id, saved),
+    weeks: noted_weeks(db, user, id, saved),
     allowed: Action.all.filter(action => access.refusal(user, saved, action, hall_time) is none),
   }
 }
 
-pub data Upcoming { entry: Entry, note: Text }
+pub fn noted_weeks(db: State, user: User, id: Str, first: Booking) -> List<Noted> {
+  weeks = calendar.weeks_from(db, user, id, first)
+  weeks.map(entry => Noted { entry, note: note_for(db, user, entry.id) })
+}
 
 // A long list comes in parts, and `more_from` is the day on which the next begins.
-pub data Listing { rows: List<Upcoming>, more_from: Date? }
+pub data Listing { rows: List<Noted>, more_from: Date? }
 
 // A leader gets their own, and a keeper gets everyone's.
 export query upcoming(user: User, db: State, now: Now, first_day: Date?) -> Listing {
   hall_time = db.hall_time(now)
   (entries, more_from) = calendar.still_to_end(db, user, hall_time, first_day else hall_time.date)
-  rows = entries.map(entry => Upcoming { entry, note: note_for(db, user, entry.id) })
+  rows = entries.map(entry => Noted { entry, note: note_for(db, user, entry.id) })
   Listing { rows, more_from }
 }
 
@@ -147,12 +153,12 @@ export mutation move(
   prove db.hall_time(now) == hall_time  // The rules read the clock again.
 }
 
-fn note_for(db: State, user: User, id: Str) -> NoteText {
+pub fn note_for(db: State, user: User, id: Str) -> NoteText {
   stored = db.notes.get(id) else return ""
   access.opened(user, stored)?.text else ""
 }
 
-fn save_note(edit db: State, leader: User, id: Str, text: NoteText) {
+pub fn save_note(edit db: State, leader: User, id: Str, text: NoteText) {
   if text.is_empty() {
     db.notes.remove(id)
   } else {

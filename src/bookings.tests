@@ -126,7 +126,7 @@ test "each week has its own room or is left out, and they're all one series" {
     ids = ann.send(
       Server.bookings.book(need, [none, ["west"], none, ["garden", "studio"]], details)
     )
-    expect ann.send(Server.bookings.show(ids[0])).weeks.map(it => it.reservation) == [
+    expect ann.send(Server.bookings.show(ids[0])).weeks.map(it => it.entry.reservation) == [
       reserve("west", slot: hours(10, 12, day: 9)),
       reserve("garden studio", slot: hours(10, 12, day: 23)),
     ]

@@ -18,7 +18,7 @@ pub fn cancellation(
   reason: NoteText = "",
   with_later_weeks: Bool = false,
 ) -> ExportCall<()> {
-  weeks = person.send(Server.bookings.show(id)).weeks
+  weeks = person.send(Server.bookings.show(id)).weeks.map(it => it.entry)
   Server.canceling.cancel(id, Seen.of(weeks), Request { reason, with_later_weeks })
 }
 
@@ -83,8 +83,7 @@ test "a week that was moved to the same day or an earlier one stays, as does ano
       Server.bookings.move(ids[2], Seen.of(reserve("west", slot: hours(10, 12, day: 16))), sooner)
     )
 
-    weeks = ann.send(Server.bookings.show(ids[1])).weeks
-    ann.send(Server.canceling.cancel(ids[1], Seen.of(weeks), Request { with_later_weeks: true }))
+    ann.send(cancellation(ann, ids[1], with_later_weeks: true))
     expect listed_ids(ann) == [ids[0], ids[2], lookalike]
   })
 }

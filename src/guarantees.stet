@@ -91,7 +91,7 @@ pub spec fn keeps_the_past(before: State, was: HallTime, after: State, now: Hall
   }
 }
 
-spec fn is_untouched(before: State, after: State, id: Str) -> Bool {
+pub spec fn is_untouched(before: State, after: State, id: Str) -> Bool {
   after.bookings.row(id) == before.bookings.row(id)
     and identical(after.notes.row(id), before.notes.row(id))
 }

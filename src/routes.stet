@@ -10,6 +10,7 @@ import ./clearing
 import ./confirming
 import ./floor
 import ./hall
+import ./later_weeks
 import ./notice_mail
 import ./offers
 import ./people
@@ -34,6 +35,7 @@ pub fn add(edit router: backend.Router) {
   confirming.add_routes(edit router)
   floor.add_routes(edit router)
   hall.add_routes(edit router)
+  later_weeks.add_routes(edit router)
   offers.add_routes(edit router)
   people.add_routes(edit router)
   reset.add_routes(edit router)

@@ -80,7 +80,9 @@ def leaders_calls(ids):
         "bookings/show": {"id": own_id},
         "bookings/describe": {"id": own_id, "change": {"was": details, "now": details}},
         "bookings/move": {"id": own_id, "seen": booked, "wanted": whole_hall},
-        "canceling/cancel": {"id": own_id, "seen": shown["weeks"], "request": {"reason": ""}},
+        "confirming/check": {"search": weekly(wanted), "chosen": ids, "picks": [ids] * 26},
+        "later_weeks/describe": {"id": own_id, "seen": shown["weeks"], "change": {"was": details, "now": details}},
+        "canceling/cancel": {"id": own_id, "seen": [shown["entry"]], "request": {"reason": ""}},
         "canceling/dismiss_notices": {"booking_ids": [own_id]},
     }
 

@@ -1,11 +1,13 @@
 // One booking, with its room on the floor plan.
+import calls { Seen }
 import editing { Draft }
 import widgets/dialog
 import ../../share/clock { date_text, long_date_text }
 import ../../share/plan { Plan }
 import ../../share/rooms
-import ../../src/bookings { Details, Shown }
+import ../../src/bookings { Details, Noted, Shown }
 import ../../src/floor
+import ../../src/later_weeks
 import ./cancel_views { CancelButton }
 import ./details_fields { DetailsFields }
 import ./diagram { RoomDiagram }
@@ -16,6 +18,7 @@ view BookingScreen(id: Text) at "/bookings/{id}" in Shell {
   live shown = await Server.bookings.show(id)
   live plan = await Server.floor.current()
   live slot = @shown.entry.reservation.slot
+  live decision = calls.deciding_on(@shown.weeks)
   var is_editing = false
 
   <title>{@shown.entry.title}</title>
@@ -35,7 +38,7 @@ view BookingScreen(id: Text) at "/bookings/{id}" in Shell {
       <a class="button" href="/bookings/{id}/move">"Move or resize"</a>
     }
     if @shown.allowed.has(:cancel) {
-      <CancelButton entry={@shown.entry} weeks={@shown.weeks}/>
+      <CancelButton entry={@shown.entry} weeks={@shown.weeks.map(it => it.entry)}/>
     }
   </header>
   <div class="with-sidebar">
@@ -43,7 +46,7 @@ view BookingScreen(id: Text) at "/bookings/{id}" in Shell {
     <div class="card"><Facts plan={@plan} shown={@shown}/></div>
   </div>
   if @is_editing {
-    <EditDialog id={id} details={@shown.details} on.close={@is_editing = false}/>
+    <EditDialog id={id} details={@shown.details} weeks={@decision.seen} on.close={@is_editing = false}/>
   }
 }
 
@@ -66,7 +69,7 @@ view Facts(plan: Plan, shown: Shown) {
     <dd>{shown.entry.leader}</dd>
     if shown.weeks.size > 1 and shown.weeks.last() is some(last) {
       <dt>"Repeats"</dt>
-      <dd>"{shown.weeks.size - 1} more, until {date_text(last.reservation.slot.date)}"</dd>
+      <dd>"{shown.weeks.size - 1} more, until {date_text(last.entry.reservation.slot.date)}"</dd>
     }
     if not shown.details.note.is_blank() {
       <dt>"Note"</dt>
@@ -75,20 +78,33 @@ view Facts(plan: Plan, shown: Shown) {
   </dl>
 }
 
-view EditDialog(id: Text, details: Details, on.close) {
+view EditDialog(id: Text, details: Details, weeks: Seen<List<Noted>>, on.close) {
+  live later_count = weeks.value.size - 1
   var draft = Draft.of(details)
+  var with_later_weeks = false
 
   <dialog.Dialog aria-label="Edit this booking" on.close={on.close()}>
     <form
       edits={edit @draft}
       key={id}
       on.submit={
-        await Server.bookings.describe(id, form)
+        if @with_later_weeks {
+          await Server.later_weeks.describe(id, weeks, form)
+        } else {
+          await Server.bookings.describe(id, form)
+        }
+
         on.close()
       }
     >
       <h2>"Edit this booking"</h2>
       <DetailsFields details={edit @draft}/>
+      if @later_count > 0 {
+        <label>
+          <input type="checkbox" checked={edit @with_later_weeks}/>
+          "Make the same change to its {@later_count.with_noun("later week", "later weeks")}"
+        </label>
+      }
       <footer>
         <button type="button" on.click={on.close()}>"Back"</button>
         <button class="primary">"Save"</button>

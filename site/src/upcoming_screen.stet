@@ -7,7 +7,7 @@ import ../../share/plan { Plan }
 import ../../share/reservation { Noise }
 import ../../share/rooms
 import ../../src/account
-import ../../src/bookings { Upcoming }
+import ../../src/bookings { Noted }
 import ../../src/floor
 import ./layout { Shell }
 import ./noise { NoiseBadge }
@@ -26,7 +26,7 @@ data Row {
 
 Row is fields.Fields
 
-fn Row.new(plan: Plan, upcoming: Upcoming) -> Row {
+fn Row.new(plan: Plan, upcoming: Noted) -> Row {
   (entry, booked) = (upcoming.entry, upcoming.entry.reservation)
   Row {
     id: entry.id,

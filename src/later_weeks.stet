@@ -1,0 +1,64 @@
+// Changing a booking together with its later weeks. In each call, `seen` is those weeks as they
+// were shown.
+import calls { Edit, Seen }
+import server/backend { Now, User }
+import ./access
+import ./bookings { Details, Noted }
+import ./calendar { is_later_week }
+import ./guarantees
+import ./state { Booking, State }
+
+// Each later week gets the title or the note only if that's one that the leader changed.
+export mutation describe(
+  user: User,
+  edit db: State,
+  now: Now,
+  id: Text,
+  seen: Seen<List<Noted>>,
+  change: Edit<Details>,
+) -> Details {
+  claim if succeeds { leaves_the_rest(old db, db, id) }
+
+  // A week keeps all but its title, and that too unless the first week's was changed.
+  claim if succeeds {
+    every week_id: Text {
+      if is_among_weeks(old db, week_id, id) and (old db).bookings.row(week_id) is some(was) {
+        is_renamed = (old db).bookings.row(id)?.title != result.title
+        db.bookings.row(week_id)
+          == if is_renamed { Booking { ..was, title: result.title } } else { was }
+      }
+    }
+  }
+
+  claim if succeeds and bookings.note_for(old db, user, id) == result.note {
+    identical(db.notes, (old db).notes)
+  }
+
+  hall_time = db.hall_time(now)
+  weeks = bookings.noted_weeks(db, user, id, access.booking(db, user, id, :describe, hall_time))
+  seen.check_unchanged(weeks)
+  first = Details { title: weeks[0].entry.title, note: weeks[0].note }
+  details = change.over(first)
+  for week in weeks {
+    week_id = week.entry.id
+    saved = access.booking(db, user, week_id, :describe, hall_time)
+    if details.title != first.title {
+      db.bookings.put(week_id, Booking { ..saved, title: details.title })
+    }
+
+    if details.note != first.note { bookings.save_note(edit db, user, week_id, details.note) }
+  }
+
+  details
+}
+
+spec fn is_among_weeks(db: State, id: Str, first_id: Str) -> Bool {
+  id == first_id or is_later_week(db, id, first_id)
+}
+
+// No earlier week and no other series is touched, and nor are their notes.
+spec fn leaves_the_rest(before: State, after: State, first_id: Str) -> Bool {
+  every id: Text {
+    is_among_weeks(before, id, first_id) or guarantees.is_untouched(before, after, id)
+  }
+}
