@@ -26,6 +26,19 @@ pub fn weekly(first: Date, count: Weeks) -> List<Week> {
   })
 }
 
+// Each week moves by the number of days that takes the first one to `date`.
+pub fn shifted(weeks: [Week], date: Date) -> List<Week> {
+  require weeks.size > 0
+  claim result.size == weeks.size
+  claim every i, week in weeks {
+    days = date.day_number() - weeks[0].date.day_number()
+    result[i].id == week.id and if week.date.plus_days(days) is some(to) { result[i].date == to }
+  }
+
+  days = time.days_between(weeks[0].date, date)
+  weeks.map(week => Week { ..week, date: days_after(week.date, days) })
+}
+
 pub type SomeWeeks = List<Week> where it.size <= max_weeks
 
 // A group's need, at the same hours on the date of each week that's ticked.

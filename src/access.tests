@@ -33,7 +33,8 @@ test "each route keeps users apart" with scenarios {
     :shared("/_calls/bookings/show"),
     :shared("/_calls/offers/find"),
     :shared("/_calls/confirming/check"),
-    :shared_input("POST /_calls/bookings/book", "rooms"),      // Any leader may book any section.
+    :shared_input("POST /_calls/bookings/book", "rooms"),  // Any leader may book any section.
+    :shared_input("POST /_calls/later_weeks/move", "rooms"),
     :shared_input("POST /_calls/bookings/describe", "title"),  // These are free text, and not ids.
     :shared_input("POST /_calls/bookings/describe", "note"),
     :shared_input("POST /_calls/later_weeks/describe", "title"),
@@ -140,6 +141,7 @@ fn use_the_hall(leader: TestClient, section: Str) {
   _ = leader.send(Server.bookings.describe(id, Edit.of(first, second)))
   _ = leader.send(Server.later_weeks.describe(id, seen_weeks(leader, id), Edit.of(second, second)))
   leader.send(Server.bookings.move(id, Seen.of(reserve(section)), reserve(section, people: 9)))
+  leader.send(Server.later_weeks.move(id, seen_weeks(leader, id), need, [[section]]))
 }
 
 // List what a lower role may use after `except`, so that a route that's added later is refused too.

@@ -7,6 +7,7 @@ import ../share/plan { Plan }
 import ../share/reservation { Reservation }
 import ../share/room_shape { is_room, seats }
 import ../share/slot { Slot }
+import ../share/term { Placing }
 import ../share/wall_guarantees { take_turns }
 import ./state { State }
 
@@ -78,6 +79,34 @@ pub spec fn bothers_nobody(db: State, id: Str, wanted: Reservation) -> Bool {
       get_along(wanted, other.reservation, db.plan)
     }
   }
+}
+
+// These could all be saved in one change.
+pub spec fn may_all_be_placed(db: State, moves: [Placing], now: HallTime) -> Bool {
+  every move in moves { may_be_placed(db, moves, move, now) }
+}
+
+// Nothing would stand in this one's way, once the others among `moves` had been made.
+pub spec fn may_be_placed(db: State, moves: [Placing], placing: Placing, now: HallTime) -> Bool {
+  is_in_the_year_ahead(placing.reservation.slot, now)
+    and is_housed(placing.reservation, db.plan, db.settings)
+    and bothers_nobody_after(db, moves, placing)
+}
+
+// A booking that moves is at its new place and not at its old one. Every other stays where it is.
+pub spec fn bothers_nobody_after(db: State, moves: [Placing], placing: Placing) -> Bool {
+  (every move in moves {
+    move.id == placing.id or get_along(placing.reservation, move.reservation, db.plan)
+  })
+    and every id: Text {
+      if id != placing.id and not is_moved(moves, id) and db.bookings.row(id) is some(stays) {
+        get_along(placing.reservation, stays.reservation, db.plan)
+      }
+    }
+}
+
+pub spec fn is_moved(moves: [Placing], id: Str) -> Bool {
+  any move in moves { move.id == id }
 }
 
 // A change leaves alone each booking that had ended, and its note. Nor does it end a booking or

@@ -1,12 +1,16 @@
+import calls { ExportCall }
+import tasks
 import test_tabs { BrowserTab, css }
 import server/scenarios { TestClient, checkpoint, wait }
-import ../share/reservation { reserve }
-import ../share/slot { hours }
+import ../share/reservation { Reservation, reserve }
+import ../share/rooms { Room, room_of }
+import ../share/slot { Slot, hours }
 import ./account { joined }
 import ./bookings { booking, refusal }
 import ./canceling { cancellation }
 import ./main { play }
 import ./sample { keeper_of_sample }
+import ./term_booking { diary }
 
 with scenarios, test_tabs
 
@@ -19,9 +23,10 @@ data Cast { keeper: TestClient, ann: TestClient, bo: TestClient, ids: List<Text>
 
 fn yoga_term() -> Cast {
   (keeper, ann, bo) = (keeper_of_sample(), joined("ann"), joined("bo"))
-  yoga = reserve("studio", :quiet, hours(10, 11), people: 18)
-  Cast { keeper, ids: ann.send(booking("Yoga", yoga, weeks: 5)), ann, bo }
+  Cast { keeper, ids: ann.send(booking("Yoga", yoga(hours(10, 11)), weeks: 5)), ann, bo }
 }
+
+fn yoga(slot: Slot) -> Reservation { reserve("studio", :quiet, slot, people: 18) }
 
 // ## Titles and notes
 
@@ -117,5 +122,126 @@ test "only its leader edits a booking's later weeks" {
       call = Server.later_weeks.describe(cast.ids[1], seen_weeks(other, cast.ids[1]), renaming)
       expect refusal(other, call) == "Only its leader can change that booking."
     }
+  })
+}
+
+// ## Moves
+
+// The call that moves a week and its later ones, as Ann now sees them. One whose room is "" stays.
+fn Cast.moving(self, week: Int, to: Slot, names: [Str]) -> ExportCall<()> {
+  chosen: List<Room?> = names.map(it => if it.is_empty() { none } else { some(room_of(it)) })
+  Server.later_weeks.move(@ids[week], seen_weeks(@ann, @ids[week]), yoga(to).need(), chosen)
+}
+
+test "weeks that move keep their titles, notes and series, and one with no room stays as it is" {
+  play(() => {
+    cast = yoga_term()
+    cast.describe_alone(2, Details { title: "Pilates", note: "Bring mats" })
+    _ = cast.ann.send(booking("Tea", reserve("west", slot: hours(10, 11, day: 16))))
+    before = cast.descriptions()
+    bigger = reserve("", :loud, hours(14, 16, day: 10), people: 45)
+    seen = seen_weeks(cast.ann, cast.ids[1])
+    chosen: WeeklyRooms = [["east"], ["garden", "studio"], none, ["east"]]
+    cast.ann.send(Server.later_weeks.move(cast.ids[1], seen, bigger.need(), chosen))
+
+    expect seen_weeks(cast.ann, cast.ids[0]).value.map(it => it.entry.reservation) == [
+      yoga(hours(10, 11)),
+      reserve("east", :loud, hours(14, 16, day: 10), people: 45),
+      reserve("garden studio", :loud, hours(14, 16, day: 17), people: 45),
+      yoga(hours(10, 11, day: 23)),
+      reserve("east", :loud, hours(14, 16, day: 31), people: 45),
+    ]
+    expect cast.descriptions().sorted() == before.sorted()
+    expect diary(cast.ann).has("Tue 16 Mar, 10:00–11:00 in West")
+  })
+}
+
+test "a week may take the place that another leaves, but not that of one which stays" {
+  play(() => {
+    (cast, a_week_on) = (yoga_term(), hours(10, 11, day: 9))
+    before = diary(cast.ann)
+    expect refusal(cast.ann, cast.moving(0, a_week_on, [
+      "studio", "studio", "", "studio", "studio",
+    ])) == "“Yoga” already has Studio on Tue 16 Mar, 10:00–11:00."
+    expect diary(cast.ann) == before
+
+    cast.ann.send(cast.moving(0, a_week_on, ["studio"; 5]))
+    expect diary(cast.ann) == before[1..] + [Text("Tue 6 Apr, 10:00–11:00 in Studio")]
+    cast.ann.send(cast.moving(0, hours(10, 11), ["studio"; 5]))
+    expect diary(cast.ann) == before
+  })
+}
+
+// The week of 16 March goes to the afternoon of 23 March.
+fn Cast.double_up(self) {
+  (was, to) = (yoga(hours(10, 11, day: 16)), yoga(hours(14, 15, day: 23)))
+  @ann.send(Server.bookings.move(@ids[2], Seen.of(was), to))
+}
+
+test "two weeks that land on one date can't share a room" {
+  play(() => {
+    (cast, evening) = (yoga_term(), hours(18, 19, day: 9))
+    cast.double_up()
+    before = diary(cast.ann)
+    expect refusal(cast.ann, cast.moving(1, evening, ["studio"; 4]))
+      == "“Yoga” already has Studio on Tue 23 Mar, 18:00–19:00."
+    expect diary(cast.ann) == before
+
+    (one, other) = each(("garden", "studio"), ("studio", "garden"))
+    cast.ann.send(cast.moving(1, evening, ["studio", one, other, "studio"]))
+    expect diary(cast.ann).count(it => it.contains("18:00–19:00")) == 4
+  })
+}
+
+test "moving later weeks needs their leader, a fresh screen and a booking that hasn't begun" {
+  play(() => {
+    (cast, later) = (yoga_term(), hours(14, 15, day: 10))
+    before = diary(cast.ann)
+    moving = cast.moving(1, later, ["studio", "studio", "", "studio"])
+    for other in [cast.bo, cast.keeper] {
+      expect refusal(other, moving) == "Only its leader can change that booking."
+    }
+
+    expect refusal(cast.ann, cast.moving(1, later, [""; 4])) == "Give at least one date a room."
+    expect refusal(cast.ann, cast.moving(1, later, ["studio"; 5]))
+      == "Those rooms don't fit its weeks."
+    expect refusal(cast.ann, cast.moving(1, hours(8, 9, day: 1), ["studio"; 4]))
+      == "Mon 1 Mar can't be booked. That time has already passed."
+
+    cast.describe_alone(3, Details { title: "Yoga", note: "Bring mats" })
+    expect cast.ann.send(moving) fails e and e.code == "changed_elsewhere"
+    wait(25h + 15m)
+    expect refusal(cast.ann, cast.moving(0, later, ["", "studio", "studio", "studio", "studio"]))
+      == "That booking has already begun."
+    expect diary(cast.ann) == before
+  })
+}
+
+test "a term's move is saved once and whole, even if the server crashes or its disk fails" {
+  set_time_limit(2m)
+  play(() => {
+    cast = yoga_term()
+    before = diary(cast.ann)
+    moving = cast.moving(3, hours(10, 11, day: 30), ["studio", "garden"])
+    _ = simulate(() => cast.ann.post_call(moving))
+    moved: List<Text> = ["Tue 30 Mar, 10:00–11:00 in Studio", "Tue 6 Apr, 10:00–11:00 in Garden"]
+    after = diary(cast.ann)
+    expect after == before or after == before[..3] + moved
+  })
+}
+
+test "of a term's move and a booking that race for one date, just one is saved, and whole" {
+  set_time_limit(2m)
+  play(() => {
+    cast = yoga_term()
+    moving = cast.moving(1, hours(14, 15, day: 10), ["studio"; 4])
+    band = booking("Band", reserve("east", :loud, hours(14, 16, day: 24)))
+    (move_reply, band_reply) = simulate(
+      only: [],
+      () => tasks.all(() => cast.ann.post_call(moving), () => cast.bo.post_call(band)),
+    )
+    moved = diary(cast.ann).count(it => it.contains("14:00–15:00"))
+    expect (move_reply.status() == 200, band_reply.status() == 200, moved) is (true, false, 4)
+      | (false, true, 0)
   })
 }

@@ -37,13 +37,18 @@ pub fn check_reservation(
 ) {
   claim succeeds == guarantees.may_be_booked(db, id, wanted, now)
 
-  if own_problem(db, wanted, now) is some(text) {
-    fail calls.invalid(if is_weekly { dated(wanted.slot.date, text) } else { text })
-  }
+  check_alone(db, wanted, now, is_weekly)
+  check_neighbors(db, id, wanted)
+}
 
-  if availability.obstacle(db, wanted, id) is some(found) {
-    fail calls.invalid(obstacle_text(db, found))
-  }
+pub fn check_alone(db: State, wanted: Reservation, now: HallTime, is_weekly: Bool) {
+  problem = own_problem(db, wanted, now) else return
+  fail calls.invalid(if is_weekly { dated(wanted.slot.date, problem) } else { problem })
+}
+
+pub fn check_neighbors(db: State, id: Str, wanted: Reservation) {
+  found = availability.obstacle(db, wanted, id) else return
+  fail calls.invalid(obstacle_text(db, found))
 }
 
 // Why this couldn't be booked even in an empty hall.

@@ -82,6 +82,7 @@ def leaders_calls(ids):
         "bookings/move": {"id": own_id, "seen": booked, "wanted": whole_hall},
         "confirming/check": {"search": weekly(wanted), "chosen": ids, "picks": [ids] * 26},
         "later_weeks/describe": {"id": own_id, "seen": shown["weeks"], "change": {"was": details, "now": details}},
+        "later_weeks/move": {"id": own_id, "seen": shown["weeks"], "need": wanted, "rooms": [ids]},
         "canceling/cancel": {"id": own_id, "seen": [shown["entry"]], "request": {"reason": ""}},
         "canceling/dismiss_notices": {"booking_ids": [own_id]},
     }
