@@ -5,13 +5,13 @@ import ../share/clock { HallTime }
 import ../share/plan { max_sections }
 import ../share/reservation { Reservation }
 import ../share/rooms { Room }
-import ../share/term { Search, Week, WeeklyRooms }
-import ./guarantees { may_be_booked }
+import ../share/term { Placing, Search, Week, WeeklyRooms }
+import ./guarantees { may_be_placed }
 import ./offers { max_offers }
-import ./openings
+import ./openings { Neighbor }
 import ./refusals
 import ./room_search
-import ./state { Booking, State }
+import ./state { State }
 
 // `problems` say why the week can't have the chosen room, or the one that was picked for it.
 pub data CheckedWeek { key id: Text, problems: List<Text>, free_rooms: List<Room> }
@@ -44,30 +44,54 @@ pub fn check_weeks(
   now: HallTime,
 ) -> Checked {
   require picks.size == search.weeks.size
+
+  // A room that's listed as free is, with the other weeks as they've been picked.
   claim result.weeks.size == search.weeks.size and every i, week in search.weeks {
     result.weeks[i].id == week.id and every room in result.weeks[i].free_rooms {
-      may_be_booked(db, week.id, week.placed_in(room, search.need).reservation, now)
+      may_be_placed(
+        db,
+        term.placings(search.need, search.weeks, picks),
+        week.placed_in(room, search.need),
+        now,
+      )
     }
   }
 
+  moves = term.placings(search.need, search.weeks, picks)
   smallest = room_search.smallest_rooms(db.plan, db.plan.section_ids(), search.need.people)
-  var weeks = List<CheckedWeek>(), freed = List<Week>()
+  var weeks = List<CheckedWeek>()
   for i, week in search.weeks {
-    (need, others) = (search.need.on(week.date), openings.bookings_on(db, week.date, [week.id]))
-    var tried = [chosen] + picks[i..i + 1].filter_map(it => it).filter(it => it != chosen)
+    need = search.need.on(week.date)
+    others = openings.neighbors_on(db, week.date, moves, [week.id])
+    var tried: List<List<Text>> = [chosen]
+    if picks[i] is some(pick) and pick != chosen { tried.push(pick) }
     problems = Set.of(tried.filter_map(room => problem(db, others, need.in_room(room), now))).keys()
     if problem(db, others, need.in_room(chosen), now) is not none {
       usable = openings.usable_sections(db.plan, others, need)
       tried = Set.of(offered_among(smallest, usable) + tried).keys()
-    } else if picks[i] is none {
-      freed.push(week)
     }
 
     free_rooms = tried.filter(room => problem(db, others, need.in_room(room), now) is none)
     weeks.push(CheckedWeek { id: week.id, problems, free_rooms })
   }
 
-  Checked { weeks, freed }
+  Checked { weeks, freed: freed_weeks(db, search, chosen, moves, now) }
+}
+
+// Giving one week another room may make way for a whole run of those that were left out.
+fn freed_weeks(
+  db: State,
+  search: Search,
+  chosen: Room,
+  moves: [Placing],
+  now: HallTime,
+) -> List<Week> {
+  weeks = search.weeks.filter(week => {
+    not moves.any(it => it.id == week.id)
+      and refusals.own_problem(db, search.need.on(week.date).in_room(chosen), now) is none
+  })
+
+  openings.for_search(db, Search { ..search, weeks }, moves).free_weeks(chosen)
 }
 
 // What a search for one day would offer, if those sections were usable then.
@@ -81,11 +105,11 @@ fn offered_among(smallest: [Room], usable: [Text]) -> List<Room> {
   found
 }
 
-fn problem(db: State, others: [Booking], wanted: Reservation, now: HallTime) -> Text? {
+fn problem(db: State, others: [Neighbor], wanted: Reservation, now: HallTime) -> Text? {
   if refusals.own_problem(db, wanted, now) is some(text) { return text }
-  obstacle = try openings.first_obstacle(db.plan, others, wanted)
-  (title, taken) = (obstacle.booking.title, obstacle.booking.reservation)
-  how = match obstacle.clash {
+  (other, clash) = try openings.first_obstacle(db.plan, others, wanted)
+  (title, taken) = (other.title, other.reservation)
+  how = match clash {
     :same_section => "taken by {title}"
     :noise => "a folding wall away from {title}, which is {taken.noise.name}"
   }

@@ -1,6 +1,7 @@
 // Compares what's offered, and what can be booked, with a plain model of the rules. The model calls
 // none of the code that it checks.
 import calls { Seen }
+import time { Date }
 import server/scenarios
 import ../share/clock { HallTime }
 import ../share/hall_settings { Settings }
@@ -12,6 +13,7 @@ import ../share/term { Search, Week }
 import ./account { joined }
 import ./bookings { Details, booking }
 import ./calendar
+import ./confirming
 import ./main { play }
 import ./offers { Offer }
 import ./refusals
@@ -156,19 +158,21 @@ test "offers and refusals agree with trying every room, in every week" (
   is_hopeless = bookable_at(need.slot, db.plan, [], search).is_empty()
   expect (found.refusal is not none) == is_hopeless
 
-  var nearest = List<Slot>()
-  if not has_every_date(bookable) and not is_hopeless {
-    for step in [-15, 15] {
-      shifted = List.filled_by(6, i => shift(need.slot, step * (i + 1)))
-      free = shifted.first_where(it => has_every_date(bookable_at(it, db.plan, others, search)))
-      nearest.push(free else continue)
-    }
+  if is_hopeless {
+    expect found.other_times.is_empty()
+  } else {
+    expect found.other_times == nearest_times(need.slot, slot => {
+      bookable_at(slot, db.plan, others, search).any(it => it.missed.is_empty())
+    })
   }
-
-  expect found.other_times == nearest
 }
 
-fn has_every_date(bookable: [Offer]) -> Bool { bookable.any(it => it.missed.is_empty()) }
+fn nearest_times(asked: Slot, has_every_date: fn(Slot) -> Bool) -> List<Slot> {
+  if has_every_date(asked) { return [] }
+  [-15, 15].filter_map(step => {
+    List.filled_by(6, i => shift(asked, step * (i + 1))).first_where(it => has_every_date(it))
+  })
+}
 
 // What could be booked in `hall_of`'s hours, at 09:15 on 2 March.
 fn bookable_at(slot: Slot, floor: Plan, taken: [Reservation], search: Search) -> List<Offer> {
@@ -184,6 +188,150 @@ fn shift(slot: Slot, minutes: Int) -> Slot {
 fn is_accepted(db: State, need: Need, week: Week, room: [Text], now: HallTime) -> Bool {
   refusals.check_reservation(db, week.id, taking(room, need, week), now) catch _ { return false }
   true
+}
+
+// ## Moving several weeks
+
+// The bookings in `hall_of` once some weeks have gone to the rooms that were picked for them.
+fn calendar_after(db: State, search: Search, picks: [Room?]) -> Map<Text, Reservation> {
+  var all = Map.of(db.bookings.all().to_list(), it => (it.0, it.1.reservation))
+  for i, week in search.weeks {
+    if picks[i] is some(room) { all[week.id] = taking(room, search.need, week) }
+  }
+
+  all
+}
+
+fn could_have(db: State, search: Search, picks: [Room?], at: Int, room: [Text]) -> Bool {
+  week = search.weeks[at]
+  calendar_after(db, search, picks).all((id, taken) => {
+    id == week.id or not is_in_the_way(taken, taking(room, search.need, week), db.plan)
+  })
+}
+
+fn can_be_made(db: State, search: Search, picks: [Room?]) -> Bool {
+  for at, pick in picks {
+    if pick is some(room) and not could_have(db, search, picks, at, room) { return false }
+  }
+
+  true
+}
+
+// The most of the weeks that have no room yet which could go to this one, trying every set of them.
+fn most_that_can_join(db: State, search: Search, picks: [Room?], room: Room) -> Int {
+  var most = 0
+  for joining in subsets(search.weeks.map(it => Text(it.id))) {
+    if joining.size <= most
+        or search.weeks.any(it => joining.has(it.id) and pick_of(search, picks, it) is not none) {
+      continue
+    }
+
+    joined_up = with_room(search, picks, joining, room)
+    are_welcome = search.weeks.all(week => {
+      not joining.has(week.id)
+        or could_have(db, search, joined_up, search.weeks.find(week) else never, room)
+    })
+
+    if are_welcome { most = joining.size }
+  }
+
+  most
+}
+
+fn pick_of(search: Search, picks: [Room?], week: Week) -> Room? {
+  picks[search.weeks.find(week) else never]
+}
+
+fn with_room(search: Search, picks: [Room?], ids: [Text], room: Room) -> List<Room?> {
+  search.weeks.map(week => if ids.has(week.id) { some(room) } else { pick_of(search, picks, week) })
+}
+
+// The first four bookings are taken for a series. They're on any days, so some share a date.
+fn move_in(db: State, asked: Wish, crowd: u8, shift_by: u8) -> Search {
+  days = [7, -7, 0, 14][Int(shift_by) % 4]
+  rows = db.bookings.all().to_list().filter(it => ["0", "1", "2", "3"].has(it.0))
+  weeks =
+    rows.map(it => Week { id: it.0, date: it.1.reservation.slot.date.plus_days(days) else never })
+  var need = asked.need([9], Int(crowd) % 12 + 1)
+  need.slot.end = min(need.slot.end + 15, 645)
+  Search { need, weeks: weeks.sorted_by(it => it.date) }
+}
+
+fn snug_rooms(floor: Plan, people: Int) -> List<Room> {
+  adequate = subsets(floor.sections.map(it => it.id)).filter(it => would_do(floor, it, people))
+  adequate.filter(room => adequate.count(part => part.all(id => room.has(id))) == 1)
+}
+
+const in_february = HallTime { date: Date { year: 2027, month: 2, day: 1 }, minute: 0 }
+
+test "a move's offers have as many dates as any choice of weeks could" (
+  sizes: [u8; 6],
+  wishes: [Wish; 8],
+  asked: Wish,
+  crowd: u8,
+  shift_by: u8,
+) {
+  set_time_limit(2m)
+  db = hall_of(sizes, [0, 11], wishes.map(it => it))
+  search = move_in(db, asked, crowd, shift_by)
+  nobody = List<Room?>.filled(search.weeks.size, none)
+  found = offers.offers_for(db, search, in_february)
+  counts = snug_rooms(db.plan, search.need.people)
+    .map(room => (room, most_that_can_join(db, search, nobody, room)))
+  expect found.rooms.map(it => (it.room, it.free.size)).sorted()
+    == counts.filter(it => it.1 > 0).sorted()
+  for offer in found.rooms {
+    expect can_be_made(
+      db,
+      search,
+      with_room(search, nobody, offer.free.map(it => Text(it.id)), offer.room),
+    )
+    expect offer.missed == search.weeks.filter(it => not offer.free.has(it))
+  }
+
+  if found.refusal is not none { return }
+  expect found.other_times == nearest_times(search.need.slot, slot => {
+    then = Search { ..search, need: Need { ..search.need, slot } }
+    540 <= slot.start
+      and slot.end <= 645
+      and counts.any(it => most_that_can_join(db, then, nobody, it.0) == search.weeks.size)
+  })
+}
+
+test "a confirmation lists just the rooms that are free, whatever has been picked" (
+  sizes: [u8; 6],
+  wishes: [Wish; 8],
+  asked: Wish,
+  crowd: u8,
+  shift_by: u8,
+  drawn: [u8?; 4],
+) {
+  set_time_limit(2m)
+  db = hall_of(sizes, [0, 11], wishes.map(it => it))
+  search = move_in(db, asked, crowd, shift_by)
+  snug = snug_rooms(db.plan, search.need.people)
+  if snug.is_empty() { return }
+  chosen = snug[Int(asked.place) % snug.size]
+  picks = drawn[..search.weeks.size].map(pick => pick.map(it => snug[Int(it) % snug.size]))
+
+  checked = confirming.check_weeks(db, search, chosen, picks, in_february)
+  for at, week in checked.weeks {
+    is_missed = not could_have(db, search, picks, at, chosen)
+    listed = snug.filter(room => is_missed or room == chosen or picks[at] == room)
+    expect week.free_rooms.sorted()
+      == listed.filter(room => could_have(db, search, picks, at, room)).sorted()
+    is_lost = picks[at] is some(room) and not could_have(db, search, picks, at, room)
+    expect week.problems.size == Int(is_missed) + Int(is_lost and picks[at] != chosen)
+  }
+
+  expect checked.freed.size == most_that_can_join(db, search, picks, chosen)
+  if can_be_made(db, search, picks) {
+    expect can_be_made(
+      db,
+      search,
+      with_room(search, picks, checked.freed.map(it => Text(it.id)), chosen),
+    )
+  }
 }
 
 // ## On the server

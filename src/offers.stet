@@ -7,8 +7,8 @@ import ../share/room_shape { is_room, seats }
 import ../share/rooms { Room }
 import ../share/slot { Slot }
 import ../share/term { Search, Week }
-import ./guarantees { is_in_the_year_ahead, may_be_booked }
-import ./openings { Opening }
+import ./guarantees { is_in_the_year_ahead, may_all_be_placed, may_be_booked }
+import ./openings { Opening, Openings }
 import ./refusals
 import ./room_search
 import ./state { State }
@@ -33,10 +33,14 @@ export query find(_user: User, db: State, now: Now, search: Search) -> Offers {
 }
 
 pub fn offers_for(db: State, search: Search, now: HallTime) -> Offers {
+  // An offer's dates can all be had at once, with the weeks that it misses staying where they are.
   claim every offer in result.rooms {
-    offer.free.size > 0 and every week in offer.free {
-      may_be_booked(db, week.id, week.placed_in(offer.room, search.need).reservation, now)
-    }
+    offer.free.size > 0
+      and may_all_be_placed(
+        db,
+        offer.free.map(week => week.placed_in(offer.room, search.need)),
+        now,
+      )
   }
 
   // Unless a date is refused, something is offered if any room could be had in any week.
@@ -55,13 +59,13 @@ pub fn offers_for(db: State, search: Search, now: HallTime) -> Offers {
   refusal = date_problem(db, search, now) else size_problem(db, search)
   if refusal is not none { return Offers { refusal } }
 
-  days = openings.for_search(db, search)
-  found = best_offers(db.plan, search, days)
+  left = openings.for_search(db, search, [])
+  found = best_offers(db.plan, search, left)
   is_whole = found.any(it => it.missed.is_empty())
   Offers {
     rooms: found,
-    blocked: db.plan.section_ids().filter_map(id => blocker(db.plan, search.need, days, id)),
-    other_times: if is_whole { [] } else { nearest_times(db, search.need, days, now) },
+    blocked: db.plan.section_ids().filter_map(id => blocker(db.plan, search.need, left.days, id)),
+    other_times: if is_whole { [] } else { nearest_times(db, search.need, left.days, now) },
   }
 }
 
@@ -87,16 +91,16 @@ fn size_problem(db: State, search: Search) -> Text? {
   if search.need.people > most { "The hall's largest room holds {most}." } else { none }
 }
 
-fn best_offers(plan: Plan, search: Search, days: [Opening]) -> List<Offer> {
-  usable = plan.section_ids().filter(id => days.any(day => day.usable.has(id)))
+fn best_offers(plan: Plan, search: Search, left: Openings) -> List<Offer> {
+  usable = plan.section_ids().filter(id => left.days.any(day => day.usable.has(id)))
   counted = room_search.smallest_rooms(plan, usable, search.need.people)
-    .map(room => (openings.free_weeks(days, room).size, room))
+    .map(room => (left.free_weeks(room).size, room))
 
   // The sort is stable, so rooms that have as many dates stay smallest first.
   var best = counted.filter(it => it.0 > 0).sorted_by(it => -it.0)
   best.truncate(max_offers)
   best.map(((_, room)) => {
-    free = openings.free_weeks(days, room)
+    free = left.free_weeks(room)
     Offer { room, missed: search.weeks.filter(week => not free.has(week)), free }
   })
 }
@@ -104,19 +108,16 @@ fn best_offers(plan: Plan, search: Search, days: [Opening]) -> List<Offer> {
 fn blocker(plan: Plan, need: Need, days: [Opening], section_id: Str) -> Blocked? {
   day = try days.first_where(it => not it.usable.has(section_id))
   wanted = need.on(day.week.date).in_room([section_id])
-  obstacle = try openings.first_obstacle(plan, day.others, wanted)
-  taken = obstacle.booking.reservation
-  Blocked {
-    section_id,
-    clash: obstacle.clash,
-    title: obstacle.booking.title,
-    noise: taken.noise,
-    slot: taken.slot,
-  }
+  (other, clash) = try openings.first_obstacle(plan, day.others, wanted)
+  taken = other.reservation
+  Blocked { section_id, clash, title: other.title, noise: taken.noise, slot: taken.slot }
 }
 
 // The latest earlier hours and the first later ones at which a room is free on every date.
 fn nearest_times(db: State, need: Need, days: [Opening], now: HallTime) -> List<Slot> {
+  // Two weeks that land on one date can't share a room at any time.
+  if Set.of(days.map(day => day.week.date)).size < days.size { return [] }
+
   (asked, length) = (need.slot, need.slot.end - need.slot.start)
   starts = quarters(db.settings.opens, db.settings.closes - length)
   slots = starts.map(start => Slot { date: asked.date, start, end: start + length })
