@@ -10,7 +10,7 @@ import ./bookings { booking, refusal }
 import ./canceling { cancellation }
 import ./main { play }
 import ./sample { keeper_of_sample }
-import ./term_booking { diary }
+import ./term_booking { diary, options, shown_offers }
 
 with scenarios, test_tabs
 
@@ -243,5 +243,174 @@ test "of a term's move and a booking that race for one date, just one is saved, 
     moved = diary(cast.ann).count(it => it.contains("14:00–15:00"))
     expect (move_reply.status() == 200, band_reply.status() == 200, moved) is (true, false, 4)
       | (false, true, 0)
+  })
+}
+
+// ## Moving through the page
+
+fn Cast.open_mover(self, week: Int, date: Str, from: Str) -> BrowserTab {
+  tab = @ann.open_tab("/bookings/{@ids[week]}/move")
+  box = "Also move its {4 - week} later weeks"
+  expect not tab.is_checked(box) and tab.count(css(".ticks")) == 0
+  tab.click(box)
+  tab.type("Date", date)
+  tab.type("From", from)
+  tab
+}
+
+test "a week that the new room misses stays where it is" {
+  play(() => {
+    cast = yoga_term()
+    _ = cast.bo.send(booking("Band", reserve("east", :loud, hours(14, 16, day: 24))))
+    tab = cast.open_mover(1, "2027-03-10", "14:00")
+    expect tab.texts(css(".ticks label"))
+      == [9, 16, 23, 30].map(day => "Wed {day + 1} Mar now Tue {day} Mar, 10:00")
+    expect shown_offers(tab) == [
+      "Garden: All 4 dates",
+      "West: All 4 dates",
+      "Studio: 3 of 4 dates, missing Wed 24 Mar",
+      "Middle: 3 of 4 dates, missing Wed 24 Mar",
+      "East: 3 of 4 dates, missing Wed 24 Mar",
+    ]
+    tab.click("Choose Studio")
+    expect options(tab, 3) == ["Garden", "West", "Stays as it is"]
+    expect tab.texts(css(".left-out small")) == [
+      "Keeps Studio on Tue 23 Mar, 10:00–11:00",
+      "Studio is a folding wall away from Band, which is loud (14:00–16:00). You can pick another room.",
+    ]
+    tab.set_network(each(:ok, :lost_reply(1)))
+    tab.click("Move them")
+    wait(45s)
+    expect tab.is_visible("Wednesday 10 March 2027, 14:00–15:00")
+    expect diary(cast.ann) == [
+      "Tue 2 Mar, 10:00–11:00 in Studio",
+      "Wed 10 Mar, 14:00–15:00 in Studio",
+      "Wed 17 Mar, 14:00–15:00 in Studio",
+      "Tue 23 Mar, 10:00–11:00 in Studio",
+      "Wed 31 Mar, 14:00–15:00 in Studio",
+    ]
+  })
+}
+
+test "a term shifts by a week in its own room" {
+  play(() => {
+    cast = yoga_term()
+    tab = cast.open_mover(0, "2027-03-09", "10:00")
+    expect shown_offers(tab).has("Studio: All 5 dates")
+    tab.click("Choose Studio")
+    tab.click("Move them")
+    expect diary(cast.ann) == ["9 Mar", "16 Mar", "23 Mar", "30 Mar", "6 Apr"].map(
+      it => "Tue {it}, 10:00–11:00 in Studio"
+    )
+  })
+}
+
+test "a week that stays holds up those behind it, until one is given another room" {
+  play(() => {
+    cast = yoga_term()
+    tab = cast.open_mover(0, "2027-03-09", "10:00")
+    tab.click("Tue 23 Mar now Tue 16 Mar, 10:00")
+    expect shown_offers(tab).last() == "Studio: 2 of 4 dates, missing Tue 9 Mar and Tue 16 Mar"
+    tab.click("Choose Studio")
+    expect options(tab, 1) == ["Garden", "Middle", "West", "East", "Stays as it is"]
+    expect tab.texts(css(".problem"))
+      == List<Text>.filled(2, "Studio is taken by Yoga (10:00–11:00). You can pick another room.")
+
+    tab.type("Room on Tue 16 Mar", "Garden")
+    tab.click("Use Studio on 1 more date")
+    tab.type("Room on Tue 16 Mar", "Stays as it is")
+    expect options(tab, 1)[0] == "Studio (not free)"
+    tab.type("Room on Tue 16 Mar", "Garden")
+    tab.click("Move them")
+    expect diary(cast.ann) == [
+      "Tue 9 Mar, 10:00–11:00 in Studio",
+      "Tue 16 Mar, 10:00–11:00 in Garden",
+      "Tue 16 Mar, 10:00–11:00 in Studio",
+      "Tue 30 Mar, 10:00–11:00 in Studio",
+      "Tue 6 Apr, 10:00–11:00 in Studio",
+    ]
+  })
+}
+
+test "of two weeks that land on one date, the second is offered the other rooms" {
+  play(() => {
+    cast = yoga_term()
+    cast.double_up()
+    tab = cast.open_mover(1, "2027-03-09", "18:00")
+    expect shown_offers(tab).has("Studio: 3 of 4 dates, missing Tue 23 Mar")
+    tab.click("Choose Studio")
+    expect options(tab, 3) == ["Garden", "Middle", "West", "East", "Stays as it is"]
+    tab.type(css(".left-out select"), "Garden")
+    tab.click("Move them")
+    expect diary(cast.ann)[1..].sorted() == [
+      "Tue 23 Mar, 18:00–19:00 in Garden",
+      "Tue 23 Mar, 18:00–19:00 in Studio",
+      "Tue 30 Mar, 18:00–19:00 in Studio",
+      "Tue 9 Mar, 18:00–19:00 in Studio",
+    ]
+  })
+}
+
+test "a move waits for another press if a week has changed or gone, and each keeps its own room" {
+  play(() => {
+    cast = yoga_term()
+    _ = cast.bo.send(booking("Tea", reserve("studio", slot: hours(14, 15, day: 30))))
+    tab = cast.open_mover(1, "2027-03-09", "14:00")
+    tab.click("Choose Studio")
+    tab.type("Room on Tue 30 Mar", "West")
+    is_gone = each(true, false)
+    if is_gone {
+      cast.keeper.send(cancellation(cast.keeper, cast.ids[2], "Flooded."))
+    } else {
+      cast.describe_alone(2, Details { title: "Pilates" })
+    }
+
+    before = diary(cast.ann)
+    wait(each(0s, 5s))  // The page may or may not have heard of it.
+    tab.click("Move them")
+    expect diary(cast.ann) == before and tab.count(css(".form-error")) == 1
+
+    wait(5s)
+    tab.click("Move them")
+    days: List<Int> = if is_gone { [9, 23] } else { [9, 16, 23] }
+    expect diary(cast.ann)[1..]
+      == days.map(day => "Tue {day} Mar, 14:00–15:00 in Studio")
+        + [Text("Tue 30 Mar, 14:00–15:00 in West")]
+  })
+}
+
+test "unless its later weeks are asked for, a booking moves alone" {
+  play(() => {
+    cast = yoga_term()
+    var expected = diary(cast.ann)
+    tab = cast.ann.open_tab("/bookings/{cast.ids[1]}/move")
+    tab.type("From", "14:00")
+    tab.click("Choose West")
+    tab.click("Move it")
+    expected[1] = "Tue 9 Mar, 14:00–15:00 in West"
+    expect diary(cast.ann) == expected
+  })
+}
+
+test "booking and moving 26 weeks fit a phone" {
+  set_time_limit(2m)
+  play(() => {
+    cast = yoga_term()
+    title = "Wolverhamptonandsurroundingdistrictsamateurdramaticsociety"
+    id = cast.ann.send(booking(title, reserve("west middle east", people: 120), weeks: 26))[0]
+    tab = cast.ann.open_tab("/bookings/{id}/move")
+    tab.resize(360, 740)
+    tab.click("Also move its 25 later weeks")
+    expect not tab.overflows_horizontally(css("html"))
+    tab.click("Choose West + Middle + East")
+    expect not tab.overflows_horizontally(css("dialog"))
+
+    tab.visit("/find?date=2027-03-03&start=600")
+    tab.type("Repeat", "Weekly, for 26 weeks")
+    _ = cast.bo.send(booking(title, reserve("kitchen", slot: hours(10, 12, day: 10)), weeks: 24))
+    wait(5s)
+    expect not tab.overflows_horizontally(css("html"))
+    tab.click("Choose Kitchen")
+    expect tab.count(css(".problem")) == 24 and not tab.overflows_horizontally(css("dialog"))
   })
 }

@@ -120,7 +120,7 @@ test "a date that's missed shows what's in the way, and may be given another roo
   play(() => {
     (ann, _) = busy_march()
     tab = choose_studio_and_garden(ann)
-    expect tab.texts(css(".weeks small")) == [
+    expect tab.texts(css(".problem")) == [
       "Studio is a folding wall away from Band, which is loud (10:00–12:00).",
       "Studio is taken by Polling (08:00–22:00). No other room is free.",
     ]

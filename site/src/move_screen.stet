@@ -1,16 +1,22 @@
-// Where a leader changes a booking's time, head count, noise level or room. It keeps its old place
-// until the new one is saved.
-import calls
+// Where a leader changes a booking's time, head count, noise level or room, and perhaps those of its
+// later weeks. It keeps its old place until the new one is saved.
+import calls { Seen }
 import router
 import widgets/dialog
+import widgets/toasts
+import ../../share/plan { Plan }
 import ../../share/rooms
-import ../../share/term { Search }
-import ../../src/bookings
+import ../../share/term { Search, Week }
+import ../../src/bookings { Noted }
 import ../../src/floor
 import ../../src/hall
+import ../../src/later_weeks
 import ./layout { Shell }
 import ./need_fields { Asked, NeedFields, NeedIsMissing }
+import ./noise { NoiseBadge }
 import ./offer_list { OfferList }
+import ./week_rooms { Choice, WeekRooms }
+import ./week_ticks { WeekTicks, ticked }
 
 view MoveScreen(id: Text) at "/bookings/{id}/move" in Shell {
   live shown = await Server.bookings.show(id)
@@ -19,6 +25,15 @@ view MoveScreen(id: Text) at "/bookings/{id}/move" in Shell {
   live booked = @shown.entry.reservation
   live decision = calls.deciding_on(@booked)
   var asked = Asked.like(@booked)
+
+  live entries = @shown.weeks.map(it => it.entry)
+  live old_weeks = @entries.map(it => Week { id: it.id, date: it.reservation.slot.date })
+  live weeks = if @asked.date is some(first) { term.shifted(@old_weeks, first) } else { [] }
+  live term_decision = calls.deciding_on(@shown.weeks)
+  var with_later_weeks = false
+  var unticked_ids = List<Text>()
+  var choice = Choice {}
+  var is_confirming = false
 
   <title>"Move {@shown.entry.title}"</title>
   <header>
@@ -31,24 +46,97 @@ view MoveScreen(id: Text) at "/bookings/{id}/move" in Shell {
     <a class="button" href="/bookings/{id}">"Leave it as it is"</a>
   </header>
   <div class="with-sidebar first">
-    <div class="card stack"><NeedFields asked={edit @asked} settings={@settings}/></div>
+    <div class="card stack">
+      <NeedFields asked={edit @asked} settings={@settings}/>
+      if @entries.size > 1 {
+        <label>
+          <input type="checkbox" checked={edit @with_later_weeks}/>
+          "Also move its {(@entries.size - 1).with_noun("later week", "later weeks")}"
+        </label>
+      }
+      if @with_later_weeks and @weeks.size > 1 {
+        <WeekTicks weeks={@weeks} moving={@entries} unticked_ids={edit @unticked_ids}/>
+      }
+    </div>
     if not @shown.allowed.has(:move) {
       <p class="alert warning">"Only its leader can move a booking, and only until it begins."</p>
     } else if @asked.need() is some(need) {
+      search = if @with_later_weeks {
+        Search { need, weeks: ticked(@weeks, @unticked_ids) }
+      } else {
+        Search.once(need, @shown.entry.id)
+      }
+
       <OfferList
         plan={@plan}
-        search={Search.once(need, @shown.entry.id)}
+        search={search}
         on.retime={@asked.start_at(value.start, @settings.closes)}
         on.choose={
           question = "Move it to {rooms.name(@plan, value.room)}?"
-          if await dialog.confirm(question, detail: need.slot.text(), accept: "Move it") {
+          if @with_later_weeks {
+            @choice.take_offer(need, value)
+            @is_confirming = true
+          } else if await dialog.confirm(question, detail: need.slot.text(), accept: "Move it") {
             await Server.bookings.move(id, @decision.seen, need.in_room(value.room))
             router.push("/bookings/{id}")
           }
         }
       />
+      if @is_confirming {
+        <MoveDialog
+          id={id}
+          plan={@plan}
+          seen={@term_decision.seen}
+          search={search}
+          weeks={@weeks}
+          choice={edit @choice}
+          on.close={@is_confirming = false}
+        />
+      }
     } else {
       <NeedIsMissing/>
     }
   </div>
+}
+
+view MoveDialog(
+  id: Text,
+  plan: Plan,
+  seen: Seen<List<Noted>>,
+  search: Search,
+  weeks: List<Week>,
+  edit choice: Choice,
+  on.close,
+) {
+  live heading = "Move to {rooms.name(plan, @choice.room)}"
+  live need = search.need
+  live count = "{weeks.count(week => @choice.picks.has(week.id))} of {weeks.size} dates"
+
+  <dialog.Dialog aria-label={@heading} on.close={on.close()}>
+    <form
+      on.submit={
+        news = "You've moved {@count}."
+        await Server.later_weeks.move(id, seen, @need, @choice.rooms_for(weeks))
+        toasts.show(news, kind: :success)
+        router.push("/bookings/{id}")
+      }
+    >
+      <h2>{@heading}</h2>
+      <p class="row">
+        "{@count}, {@need.slot.hours_text()}, for {@need.people.with_noun("person", "people")}"
+        <NoiseBadge noise={@need.noise}/>
+      </p>
+      <WeekRooms
+        plan={plan}
+        search={search}
+        weeks={weeks}
+        moving={seen.value.map(it => it.entry)}
+        choice={edit @choice}
+      />
+      <footer>
+        <button type="button" on.click={on.close()}>"Back"</button>
+        <button class="primary">"Move them"</button>
+      </footer>
+    </form>
+  </dialog.Dialog>
 }

@@ -2,9 +2,10 @@
 import calls
 import ../../share/clock { date_text }
 import ../../share/plan { Plan }
-import ../../share/reservation { Need }
+import ../../share/reservation { Need, Reservation }
 import ../../share/rooms { Room }
 import ../../share/term { Search, Week }
+import ../../src/calendar { Entry }
 import ../../src/confirming { CheckedWeek }
 import ../../src/offers { Offer }
 
@@ -24,24 +25,23 @@ pub fn Choice.rooms_for(self, weeks: [Week]) -> List<Room?> {
   weeks.map(week => copy @picks.get(week.id))
 }
 
-// `weeks` includes those that were unticked, and `search` doesn't.
-pub view WeekRooms(plan: Plan, search: Search, weeks: [Week], edit choice: Choice) {
+// `weeks` includes those that were unticked, and `search` doesn't. If they're being moved,
+// `moving` has them as they now are.
+pub view WeekRooms(plan: Plan, search: Search, weeks: [Week], moving: [Entry] = [], edit choice: Choice) {
   live latest = Server.confirming.check(search, @choice.room, @choice.rooms_for(search.weeks))
   live checked = calls.keep_previous(@latest)
   live freed = @checked.value?.freed else []
 
   <ul class="weeks">
     for week in weeks {
-      if search.weeks.has(week) {
-        <WeekRow
-          plan={plan}
-          week={week}
-          checked={@checked.value?.weeks.first_where(it => it.id == week.id)}
-          choice={edit @choice}
-        />
-      } else {
-        <li class="left-out"><b>{date_text(week.date)}</b><span>"Left out"</span></li>
-      }
+      <WeekRow
+        plan={plan}
+        week={week}
+        is_ticked={search.weeks.has(week)}
+        was={moving.first_where(it => it.id == week.id)?.reservation}
+        checked={@checked.value?.weeks.first_where(it => it.id == week.id)}
+        choice={edit @choice}
+      />
     }
   </ul>
   if not @freed.is_empty() {
@@ -57,7 +57,8 @@ pub view WeekRooms(plan: Plan, search: Search, weeks: [Week], edit choice: Choic
   }
 }
 
-view WeekRow(plan: Plan, week: Week, checked: CheckedWeek?, edit choice: Choice) {
+view WeekRow(plan: Plan, week: Week, is_ticked: Bool, was: Reservation?, checked: CheckedWeek?, edit choice: Choice) {
+  live left_out = if was is none { "Left out" } else { "Stays as it is" }
   live pick = @choice.picks.get(week.id)
   live free_rooms = checked?.free_rooms else []
   live is_lost = checked is not none and @pick is some(room) and not @free_rooms.has(room)
@@ -72,23 +73,33 @@ view WeekRow(plan: Plan, week: Week, checked: CheckedWeek?, edit choice: Choice)
 
   <li class.left-out={@pick is none} class.lost={@is_lost}>
     <b>{date_text(week.date)}</b>
-    <select
-      aria-label="Room on {date_text(week.date)}"
-      value={@pick?.join(" ") else ""}
-      on.change={pick_room(value)}
-    >
-      if @pick is some(room) and not @free_rooms.has(room) {
-        <option value={room.join(" ")}>
-          "{rooms.name(plan, room)}{if @is_lost { " (not free)" } else { "" }}"
-        </option>
-      }
-      for room in @free_rooms key room.join(" ") {
-        <option value={room.join(" ")}>{rooms.name(plan, room)}</option>
-      }
-      <option value="">"Left out"</option>
-    </select>
+    if is_ticked {
+      <select
+        aria-label="Room on {date_text(week.date)}"
+        value={@pick?.join(" ") else ""}
+        on.change={pick_room(value)}
+      >
+        if @pick is some(room) and not @free_rooms.has(room) {
+          <option value={room.join(" ")}>
+            "{rooms.name(plan, room)}{if @is_lost { " (not free)" } else { "" }}"
+          </option>
+        }
+        for room in @free_rooms key room.join(" ") {
+          <option value={room.join(" ")}>{rooms.name(plan, room)}</option>
+        }
+        <option value="">{@left_out}</option>
+      </select>
+    } else {
+      <span>{@left_out}</span>
+    }
+    if was is some(old_place) {
+      <small class="was muted">
+        if @pick is none { "Keeps " } else { "Leaves " }
+        "{rooms.name(plan, old_place.room)} on {old_place.slot.text()}"
+      </small>
+    }
     if checked is some(found) and not found.problems.is_empty() {
-      <small>
+      <small class="problem">
         {found.problems.join(" ")}
         if found.free_rooms.is_empty() {
           " No other room is free."

@@ -1,8 +1,10 @@
 // The dates of a weekly search, which the leader may untick.
-import ../../share/clock { date_text }
+import ../../share/clock { date_text, time_text }
 import ../../share/term { Week }
+import ../../src/calendar { Entry }
 
-pub view WeekTicks(weeks: [Week], edit unticked_ids: List<Text>) {
+// If the weeks are being moved, `moving` has them as they now are.
+pub view WeekTicks(weeks: [Week], moving: [Entry] = [], edit unticked_ids: List<Text>) {
   <fieldset class="ticks">
     <legend>"Dates"</legend>
     for week in weeks {
@@ -15,7 +17,12 @@ pub view WeekTicks(weeks: [Week], edit unticked_ids: List<Text>) {
             if not checked { @unticked_ids.push(week.id) }
           }
         />
-        <span>{date_text(week.date)}</span>
+        <span>
+          <span class="date">{date_text(week.date)}</span>
+          if moving.first_where(it => it.id == week.id)?.reservation.slot is some(slot) {
+            <small>" now {date_text(slot.date)}, {time_text(slot.start)}"</small>
+          }
+        </span>
       </label>
     }
   </fieldset>
