@@ -20,7 +20,10 @@ pub view WeekTicks(weeks: [Week], moving: [Entry] = [], edit unticked_ids: List<
         <span>
           <span class="date">{date_text(week.date)}</span>
           if moving.first_where(it => it.id == week.id)?.reservation.slot is some(slot) {
-            <small>" now {date_text(slot.date)}, {time_text(slot.start)}"</small>
+            <small>
+              " now {date_text(slot.date)}"
+              if weeks.count(it => it.date == week.date) > 1 { ", {time_text(slot.start)}" }
+            </small>
           }
         </span>
       </label>
