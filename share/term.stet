@@ -68,7 +68,9 @@ pub fn placings(need: Need, weeks: [Week], chosen: [Room?]) -> List<Placing> {
   }
 
   claim every placing in result {
-    any i, week in weeks { chosen[i] is some(room) and placing == week.placed_in(room, need) }
+    any i, week in weeks {
+      chosen[i] is some(room) and placing == week.placed_in(room, need)
+    }
   }
 
   claim if weeks.all_distinct(it => it.id) { result.all_distinct(it => it.id) }

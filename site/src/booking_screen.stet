@@ -46,7 +46,12 @@ view BookingScreen(id: Text) at "/bookings/{id}" in Shell {
     <div class="card"><Facts plan={@plan} shown={@shown}/></div>
   </div>
   if @is_editing {
-    <EditDialog id={id} details={@shown.details} weeks={@decision.seen} on.close={@is_editing = false}/>
+    <EditDialog
+      id={id}
+      details={@shown.details}
+      weeks={@decision.seen}
+      on.close={@is_editing = false}
+    />
   }
 }
 

@@ -45,7 +45,9 @@ view FindScreen(date: Date? = none, start: Minute? = none) at "/find" in Shell {
           for n in 2..=max_weeks { <option value={n}>"Weekly, for {n} weeks"</option> }
         </select>
       </label>
-      if @weeks.size > 1 { <WeekTicks weeks={@weeks} unticked_ids={edit @unticked_ids}/> }
+      if @weeks.size > 1 {
+        <WeekTicks weeks={@weeks} unticked_ids={edit @unticked_ids}/>
+      }
     </div>
     if @asked.need() is some(need) {
       search = Search { need, weeks: ticked(@weeks, @unticked_ids) }

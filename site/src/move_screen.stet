@@ -1,5 +1,5 @@
-// Where a leader changes a booking's time, head count, noise level or room, and perhaps those of its
-// later weeks. It keeps its old place until the new one is saved.
+// Where a leader changes a booking's time, head count, noise level or room, and perhaps those of
+// its later weeks. It keeps its old place until the new one is saved.
 import calls { Seen }
 import router
 import widgets/dialog

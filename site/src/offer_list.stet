@@ -64,7 +64,14 @@ fn heading(search: Search) -> Text {
   }
 }
 
-view OfferCard(plan: Plan, need: Need, offer: Offer, blocked: [Blocked], disabled: Bool, on.choose) {
+view OfferCard(
+  plan: Plan,
+  need: Need,
+  offer: Offer,
+  blocked: [Blocked],
+  disabled: Bool,
+  on.choose,
+) {
   live name = rooms.name(plan, offer.room)
   live walls = rooms.walls_to_open(plan, offer.room).size
   live total = offer.free.size + offer.missed.size

@@ -16,7 +16,9 @@ pub data Choice { need: Need? = none, room: Room = [], picks: Map<Text, Room> = 
 // If they've come back to the same room, the dates that it misses keep their other rooms.
 pub fn Choice.take_offer(edit self, need: Need, offer: Offer) {
   is_same = @need == need and @room == offer.room
-  @picks.retain((id, pick) => is_same and pick != offer.room and offer.missed.any(it => it.id == id))
+  @picks.retain(
+    (id, pick) => is_same and pick != offer.room and offer.missed.any(it => it.id == id)
+  )
   for week in offer.free { @picks[week.id] = offer.room }
   (@need, @room) = (need, offer.room)
 }
@@ -27,7 +29,13 @@ pub fn Choice.rooms_for(self, weeks: [Week]) -> List<Room?> {
 
 // `weeks` includes those that were unticked, and `search` doesn't. If they're being moved,
 // `moving` has them as they now are.
-pub view WeekRooms(plan: Plan, search: Search, weeks: [Week], moving: [Entry] = [], edit choice: Choice) {
+pub view WeekRooms(
+  plan: Plan,
+  search: Search,
+  weeks: [Week],
+  moving: [Entry] = [],
+  edit choice: Choice,
+) {
   live latest = Server.confirming.check(search, @choice.room, @choice.rooms_for(search.weeks))
   live checked = calls.keep_previous(@latest)
   live freed = @checked.value?.freed else []
@@ -57,7 +65,14 @@ pub view WeekRooms(plan: Plan, search: Search, weeks: [Week], moving: [Entry] = 
   }
 }
 
-view WeekRow(plan: Plan, week: Week, is_ticked: Bool, was: Reservation?, checked: CheckedWeek?, edit choice: Choice) {
+view WeekRow(
+  plan: Plan,
+  week: Week,
+  is_ticked: Bool,
+  was: read Reservation?,
+  checked: CheckedWeek?,
+  edit choice: Choice,
+) {
   live left_out = if was is none { "Left out" } else { "Stays as it is" }
   live pick = @choice.picks.get(week.id)
   live free_rooms = checked?.free_rooms else []
