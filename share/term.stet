@@ -3,7 +3,7 @@ import time { Date }
 import ./clock { days_after }
 import ./reservation { Need, Reservation }
 import ./rooms { Room }
-import ./slot { Weeks, max_weeks }
+import ./slot { Slot, Weeks, max_weeks }
 
 // A search copies these many times, so it mustn't be sent a huge one.
 pub type WeekId = Text where it.size <= 100
@@ -56,6 +56,14 @@ pub type WeeklyRooms = List<Room?>
 pub data Placing { id: Text, reservation: Reservation }
 
 pub fn Week.placed_in(self, room: [Text], need: Need) -> Placing {
+  claim result.id == @id
+    and result.reservation == Reservation {
+      slot: Slot { date: @date, start: need.slot.start, end: need.slot.end },
+      people: need.people,
+      noise: need.noise,
+      room,
+    }
+
   Placing { id: @id, reservation: need.on(@date).in_room(room) }
 }
 

@@ -26,12 +26,18 @@ export mutation book(
 ) -> List<Text> {
   spec asked = term.placings(need, term.weekly(need.slot.date, rooms.size), rooms)
 
-  // What's saved is what was asked for, in every week that has a room, and nothing more.
+  // What's saved is what was asked for, in every week that has a room, as one series and nothing
+  // more.
   claim if succeeds {
     result.size == asked.size and series_proofs.has_booked(db, result, asked)
   }
 
   claim if succeeds { series_proofs.only_adds(result, old db, db) }
+  claim if succeeds {
+    every id in result {
+      db.bookings.row(id)?.series_id == db.bookings.row(result[0])?.series_id
+    }
+  }
 
   // It makes no room for itself, even at the cost of the same leader's bookings.
   claim if succeeds { series_proofs.keeps_all(old db, db) }
@@ -51,6 +57,7 @@ export mutation book(
   for at, week in weeks {
     invariant ids.size == at and series_proofs.has_booked(db, ids, weeks)
     invariant series_proofs.keeps_all(old db, db) and series_proofs.only_adds(ids, old db, db)
+    invariant every it in ids { db.bookings.row(it)?.series_id == series_id }
     invariant series_proofs.only_adds_what_fits(old db, db)
     invariant series_proofs.only_adds_good_neighbors(old db, db)
 
@@ -97,6 +104,21 @@ export query show(user: User, db: State, now: Now, id: Text) -> Shown {
 }
 
 pub fn noted_weeks(db: State, user: User, id: Str, first: Booking) -> List<Noted> {
+  proved require db.bookings.row(id) == first
+  claim result.size > 0 and result[0].entry.id == id and result[0].entry.title == first.title
+  claim result[0].note == note_for(db, user, id)
+  claim result.all_distinct(week => week.entry.id)
+  claim every week in result {
+    calendar.is_among_weeks(db, week.entry.id, id)
+      and db.bookings.row(week.entry.id)?.reservation == week.entry.reservation
+  }
+
+  claim every week_id: Text {
+    if calendar.is_among_weeks(db, week_id, id) {
+      any week in result { week.entry.id == week_id }
+    }
+  }
+
   weeks = calendar.weeks_from(db, user, id, first)
   weeks.map(entry => Noted { entry, note: note_for(db, user, entry.id) })
 }

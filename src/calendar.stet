@@ -40,6 +40,12 @@ pub fn weeks_from(db: State, user: User, id: Str, first: Booking) -> List<Entry>
     every week in result { week.id == id or is_later_week(db, week.id, id) }
   }
 
+  claim if db.bookings.row(id) == first { result.all_distinct(week => week.id) }
+  claim result[0].title == first.title
+  claim if db.bookings.row(id) == first {
+    every week in result { db.bookings.row(week.id)?.reservation == week.reservation }
+  }
+
   claim if db.bookings.row(id) == first {
     every later_id: Text {
       if is_later_week(db, later_id, id) {
@@ -67,7 +73,14 @@ pub fn weeks_from(db: State, user: User, id: Str, first: Booking) -> List<Entry>
     every week in later { is_later_week(db, week.id, id) }
   }
 
-  [entry(db, user, id, first)] + earliest_first(later)
+  prove later.all_distinct(week => week.id)
+  in_order = earliest_first(later)
+  prove in_order.all_distinct(week => week.id)
+  prove if db.bookings.row(id) == first {
+    every week in in_order { week.id != id }
+  }
+
+  [entry(db, user, id, first)] + in_order
 }
 
 pub spec fn is_later_week(db: State, id: Str, first_id: Str) -> Bool {
@@ -75,6 +88,10 @@ pub spec fn is_later_week(db: State, id: Str, first_id: Str) -> Bool {
     and db.bookings.row(first_id) is some(first)
     and later.series_id == first.series_id
     and later.reservation.slot.date > first.reservation.slot.date
+}
+
+pub spec fn is_among_weeks(db: State, id: Str, first_id: Str) -> Bool {
+  id == first_id or is_later_week(db, id, first_id)
 }
 
 // A list ends with the day on which it reaches this many bookings.

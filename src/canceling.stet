@@ -40,6 +40,19 @@ export mutation cancel(
     }
   }
 
+  // The booking's one notice covers each of another leader's weeks that goes.
+  claim if succeeds {
+    every other_id: Text {
+      if (old db).bookings.row(other_id) is some(was)
+          and db.bookings.row(other_id) != was
+          and was.leader_id != user.id {
+        access.is_keeper(user)
+          and db.bookings.row(other_id) is none
+          and guarantees.is_covered_by(old db, db, was, id)
+      }
+    }
+  }
+
   hall_time = db.hall_time(tx.now)
   first = access.booking(db, user, id, :cancel, hall_time)
   var weeks = calendar.weeks_from(db, user, id, first)
@@ -47,8 +60,18 @@ export mutation cancel(
   if not request.with_later_weeks { weeks.truncate(1) }
   notice = Notice { text: news_of(db, user, first, weeks[1..], request.reason) }
   var letter = ""
-  for week in weeks {
+  for at, week in weeks {
     invariant guarantees.keeps_the_past(old db, hall_time, db, hall_time)
+    invariant at == 0 or db.bookings.row(id) is none
+    invariant every other_id: Text {
+      if (old db).bookings.row(other_id) is some(was) and db.bookings.row(other_id) != was {
+        db.bookings.row(other_id) is none
+          and db.bookings.row(id) is none
+          and calendar.is_among_weeks(old db, other_id, id)
+          and (was.leader_id == user.id
+            or (access.is_keeper(user) and db.notices.row((was.leader_id, id)) is not none))
+      }
+    }
 
     saved = access.booking(db, user, week.id, :cancel, hall_time)
     if saved.leader_id != user.id {

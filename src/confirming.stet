@@ -3,7 +3,7 @@ import calls
 import server/backend { Now, User }
 import ../share/clock { HallTime }
 import ../share/plan { max_sections }
-import ../share/reservation { Reservation }
+import ../share/reservation { Need, Reservation }
 import ../share/rooms { Room }
 import ../share/term { Placing, Search, Week, WeeklyRooms }
 import ./guarantees { may_be_placed }
@@ -59,23 +59,39 @@ pub fn check_weeks(
 
   moves = term.placings(search.need, search.weeks, picks)
   smallest = room_search.smallest_rooms(db.plan, db.plan.section_ids(), search.need.people)
-  var weeks = List<CheckedWeek>()
-  for i, week in search.weeks {
-    need = search.need.on(week.date)
-    others = openings.neighbors_on(db, week.date, moves, [week.id])
-    var tried: List<List<Text>> = [chosen]
-    if picks[i] is some(pick) and pick != chosen { tried.push(pick) }
-    problems = Set.of(tried.filter_map(room => problem(db, others, need.in_room(room), now))).keys()
-    if problem(db, others, need.in_room(chosen), now) is not none {
-      usable = openings.usable_sections(db.plan, others, need)
-      tried = Set.of(offered_among(smallest, usable) + tried).keys()
-    }
-
-    free_rooms = tried.filter(room => problem(db, others, need.in_room(room), now) is none)
-    weeks.push(CheckedWeek { id: week.id, problems, free_rooms })
-  }
+  weeks = List.filled_by(picks.size, i => {
+    check_week(db, search.need, search.weeks[i], chosen, picks[i], moves, smallest, now)
+  })
 
   Checked { weeks, freed: freed_weeks(db, search, chosen, moves, now) }
+}
+
+fn check_week(
+  db: State,
+  asked: Need,
+  week: Week,
+  chosen: Room,
+  pick: Room?,
+  moves: [Placing],
+  smallest: [Room],
+  now: HallTime,
+) -> CheckedWeek {
+  claim result.id == week.id
+  claim every room in result.free_rooms {
+    may_be_placed(db, moves, week.placed_in(room, asked), now)
+  }
+
+  (need, others) = (asked.on(week.date), openings.neighbors_on(db, week.date, moves, [week]))
+  var tried: List<Room> = [chosen]
+  if pick is some(room) and room != chosen { tried.push(room) }
+  problems = Set.of(tried.filter_map(room => problem(db, others, need.in_room(room), now))).keys()
+  if problem(db, others, need.in_room(chosen), now) is not none {
+    usable = openings.usable_sections(db.plan, others, need)
+    tried = Set.of(offered_among(smallest, usable) + tried).keys()
+  }
+
+  free_rooms = tried.filter(room => problem(db, others, need.in_room(room), now) is none)
+  CheckedWeek { id: week.id, problems, free_rooms }
 }
 
 // Giving one week another room may make way for a whole run of those that were left out.
@@ -106,6 +122,11 @@ fn offered_among(smallest: [Room], usable: [Text]) -> List<Room> {
 }
 
 fn problem(db: State, others: [Neighbor], wanted: Reservation, now: HallTime) -> Text? {
+  claim (result is none)
+    == (guarantees.is_in_the_year_ahead(wanted.slot, now)
+      and guarantees.is_housed(wanted, db.plan, db.settings)
+      and openings.is_clear(db.plan, others, wanted))
+
   if refusals.own_problem(db, wanted, now) is some(text) { return text }
   (other, clash) = try openings.first_obstacle(db.plan, others, wanted)
   (title, taken) = (other.title, other.reservation)

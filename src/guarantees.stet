@@ -9,7 +9,7 @@ import ../share/room_shape { is_room, seats }
 import ../share/slot { Slot }
 import ../share/term { Placing }
 import ../share/wall_guarantees { take_turns }
-import ./state { State }
+import ./state { Booking, State }
 
 // No two bookings that have yet to end get in each other's way.
 pub spec fn is_peaceful(db: State, now: HallTime) -> Bool {
@@ -133,6 +133,19 @@ pub spec fn books_only_ahead(before: State, after: State, now: HallTime) -> Bool
       now.date < made.slot.date or (now.date == made.slot.date and now.minute <= made.slot.start)
     }
   }
+}
+
+// Its leader has a notice for this booking, or for an earlier week that went with it.
+pub spec fn is_told_of(before: State, after: State, canceled: Booking) -> Bool {
+  any id: Text { is_covered_by(before, after, canceled, id) }
+}
+
+pub spec fn is_covered_by(before: State, after: State, canceled: Booking, id: Text) -> Bool {
+  before.bookings.row(id) is some(week)
+    and week.series_id == canceled.series_id
+    and week.reservation.slot.date <= canceled.reservation.slot.date
+    and after.bookings.row(id) is none
+    and after.notices.row((canceled.leader_id, id)) is not none
 }
 
 // Each booking and its note are as they were, or else both are gone, and it was one of this

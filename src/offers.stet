@@ -3,11 +3,12 @@ import server/backend { Now, User }
 import ../share/clock { HallTime, quarters }
 import ../share/plan { Plan, max_sections }
 import ../share/reservation { Clash, Need, Noise }
-import ../share/room_shape { is_room, seats }
+import ../share/room_shape { is_room, is_within, seats }
 import ../share/rooms { Room }
 import ../share/slot { Slot }
 import ../share/term { Search, Week }
 import ./guarantees { is_in_the_year_ahead, may_all_be_placed, may_be_booked }
+import ./offer_proofs
 import ./openings { Opening, Openings }
 import ./refusals
 import ./room_search
@@ -60,7 +61,13 @@ pub fn offers_for(db: State, search: Search, now: HallTime) -> Offers {
   if refusal is not none { return Offers { refusal } }
 
   left = openings.for_search(db, search, [])
-  found = best_offers(db.plan, search, left)
+  found = best_offers(db, search, left)
+  prove every offer in found {
+    may_all_be_placed(db, offer.free.map(week => week.placed_in(offer.room, search.need)), now)
+  } by {
+    offer_proofs.shared_weeks_may_be_placed(db, search, offer.room, offer.free, now)
+  }
+
   is_whole = found.any(it => it.missed.is_empty())
   Offers {
     rooms: found,
@@ -70,6 +77,11 @@ pub fn offers_for(db: State, search: Search, now: HallTime) -> Offers {
 }
 
 fn date_problem(db: State, search: Search, now: HallTime) -> Text? {
+  claim (result is none)
+    == (search.weeks.size > 0
+      and db.settings.is_open_for(search.need.slot)
+      and every week in search.weeks { is_in_the_year_ahead(search.need.on(week.date).slot, now) })
+
   if search.weeks.is_empty() { return "Tick at least one date." }
   for week in search.weeks {
     problem = refusals.time_problem(db, search.need.on(week.date).slot, now) else continue
@@ -91,18 +103,57 @@ fn size_problem(db: State, search: Search) -> Text? {
   if search.need.people > most { "The hall's largest room holds {most}." } else { none }
 }
 
-fn best_offers(plan: Plan, search: Search, left: Openings) -> List<Offer> {
-  usable = plan.section_ids().filter(id => left.days.any(day => day.usable.has(id)))
-  counted = room_search.smallest_rooms(plan, usable, search.need.people)
-    .map(room => (left.free_weeks(room).size, room))
+fn best_offers(db: State, search: Search, left: Openings) -> List<Offer> {
+  proved require offer_proofs.describes(left, db, search, [])
+  claim every offer in result {
+    is_room(db.plan, offer.room)
+      and seats(db.plan, offer.room) >= search.need.people
+      and offer.free.size > 0
+      and offer_proofs.can_share(db, search, offer.room, offer.free)
+  }
+
+  claim every room: Room {
+    if is_room(db.plan, room)
+        and seats(db.plan, room) >= search.need.people
+        and offer_proofs.has_a_week(db, search, room) {
+      not result.is_empty()
+    }
+  }
+
+  usable = db.plan.section_ids().filter(id => left.days.any(day => day.usable.has(id)))
+  smallest = room_search.smallest_rooms(db.plan, usable, search.need.people)
+  all = smallest.map(room => offer_of(db, search, left, room))
+  prove every room: Room {
+    if is_room(db.plan, room)
+        and seats(db.plan, room) >= search.need.people
+        and offer_proofs.has_a_week(db, search, room) {
+      any offer in all { offer.free.size > 0 }
+    }
+  } by {
+    offer_proofs.a_room_with_a_week_is_usable(left, db, search, room)
+    prove room_search.suits(db.plan, usable, search.need.people, room)
+    prove every i, part in smallest {
+      if is_within(part, room) { all[i].free.size > 0 }
+    } by {
+      offer_proofs.a_part_has_the_weeks_of_the_whole(db, search, part, room)
+    }
+  }
 
   // The sort is stable, so rooms that have as many dates stay smallest first.
-  var best = counted.filter(it => it.0 > 0).sorted_by(it => -it.0)
+  var best = all.filter(it => it.free.size > 0).sorted_by(it => it.missed.size)
   best.truncate(max_offers)
-  best.map(((_, room)) => {
-    free = left.free_weeks(room)
-    Offer { room, missed: search.weeks.filter(week => not free.has(week)), free }
-  })
+  best
+}
+
+fn offer_of(db: State, search: Search, left: Openings, room: Room) -> Offer {
+  proved require offer_proofs.describes(left, db, search, []) and is_room(db.plan, room)
+  claim result.room == room and offer_proofs.can_share(db, search, room, result.free)
+  claim if offer_proofs.has_a_week(db, search, room) { result.free.size > 0 }
+  claim every week in search.weeks { result.free.has(week) != result.missed.has(week) }
+
+  free = left.free_weeks(room)
+  proof offer_proofs.turns_are_fair(left, db, search, room, free)
+  Offer { room, missed: search.weeks.filter(week => not free.has(week)), free }
 }
 
 fn blocker(plan: Plan, need: Need, days: [Opening], section_id: Str) -> Blocked? {

@@ -25,6 +25,8 @@ pub State is saved_state.Stored {
     private_row_rules(before, after, edit tx)
 
     if not tx.skips_proof {
+      proof series_proofs.good_neighbors_keep_the_peace(before, after, now)
+
       // A change to the hall looks at every booking again, so it ends well however it began.
       proved require if not is_same_hall(before, after) or guarantees.is_peaceful(before, now) {
         guarantees.is_peaceful(after, now)
@@ -127,6 +129,8 @@ fn ownership_rules(before: State, after: State, edit tx: saved_state.Tx) {
 
 // Whether its leader has a notice for this booking, or for an earlier week that went with it.
 fn has_notice(before: State, after: State, canceled: Booking) -> Bool {
+  claim result == guarantees.is_told_of(before, after, canceled)
+
   series = before.bookings.all_with_key(it => it.series, canceled.series_id).to_list()
   series.any(((id, week)) => {
     after.notices.has((canceled.leader_id, id))

@@ -1,5 +1,6 @@
 // Steps for proving that several weeks can be booked in one change. Each week is checked only
 // against what's saved before it, and that's enough because a clash goes both ways.
+import ../share/clock { HallTime }
 import ../share/reservation { Reservation }
 import ../share/term { Placing }
 import ./availability
@@ -8,9 +9,8 @@ import ./state { State }
 
 // Each id has the booking for its own week.
 pub spec fn has_booked(db: State, ids: [Text], weeks: [Placing]) -> Bool {
-  ids.size <= weeks.size and every i, id in ids {
-    db.bookings.row(id)?.reservation == weeks[i].reservation
-  }
+  ids.size <= weeks.size
+    and every i, id in ids { db.bookings.row(id)?.reservation == weeks[i].reservation }
 }
 
 // Every booking that there was `before` is still there, unchanged.
@@ -68,5 +68,17 @@ pub proof fn additions_can_stand(before: State, after: State) {
         and before.bookings.row(id)?.reservation != added.reservation {
       availability.can_stand(after, id, added.reservation)
     }
+  }
+}
+
+pub proof fn good_neighbors_keep_the_peace(before: State, after: State, now: HallTime) {
+  claim if only_adds_good_neighbors(before, after) and guarantees.is_never_double_booked(before) {
+    guarantees.is_never_double_booked(after)
+  }
+
+  claim if only_adds_good_neighbors(before, after)
+      and after.plan == before.plan
+      and guarantees.is_peaceful(before, now) {
+    guarantees.is_peaceful(after, now)
   }
 }

@@ -15,6 +15,7 @@ import ./availability
 import ./guarantees
 import ./hall_clock
 import ./roles { Role }
+import ./series_proofs
 
 // A form shows the message that follows each `where`.
 pub type UserName = Text

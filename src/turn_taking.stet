@@ -1,4 +1,5 @@
-// Which weeks of a series can have one room, when some of them have to leave before others can come.
+// Which weeks of a series can have one room, when some of them have to leave before others can
+// come.
 import ../share/term { Week }
 
 // `wanted` are weeks on their new dates, which nothing outside the series keeps from the room.
@@ -18,10 +19,27 @@ pub fn movable(wanted: [Week], in_the_way: [Week]) -> List<Week> {
 }
 
 fn move_all(edit moved: List<Week>, wanted: [Week], in_the_way: [Week]) {
+  proved require take_turns(moved, in_the_way)
+  claim take_turns(moved, in_the_way)
+  claim every week in moved { wanted.has(week) or (old moved).has(week) }
+  claim every week in wanted { not can_come(week, in_the_way, moved) }
+
   var is_backward = false
   loop {
+    invariant take_turns(moved, in_the_way)
+    invariant every week in moved { wanted.has(week) or (old moved).has(week) }
+
     count = moved.size
     for step in 0..wanted.size {
+      invariant take_turns(moved, in_the_way) and moved.size >= count
+      invariant every week in moved { wanted.has(week) or (old moved).has(week) }
+      invariant if moved.size == count {
+        every i, week in wanted {
+          is_tried = if is_backward { i >= wanted.size - step } else { i < step }
+          if is_tried { not can_come(week, in_the_way, moved) }
+        }
+      }
+
       week = wanted[if is_backward { wanted.size - 1 - step } else { step }]
       if can_come(week, in_the_way, moved) { moved.push(week) }
     }
@@ -31,6 +49,11 @@ fn move_all(edit moved: List<Week>, wanted: [Week], in_the_way: [Week]) {
     // Weeks that shift later make way from the last one back, and the others from the first on.
     is_backward = not is_backward
   }
+}
+
+spec fn take_turns(moved: [Week], in_the_way: [Week]) -> Bool {
+  moved.all_distinct(week => week.date)
+    and every week in moved { is_unblocked(week, in_the_way, moved) }
 }
 
 pub fn can_come(week: Week, in_the_way: [Week], moved: [Week]) -> Bool {
