@@ -72,6 +72,22 @@ test "of a loud and a quiet request that come together, just one stands" {
   })
 }
 
+test "of two terms that race for one date, just one is saved, and whole" {
+  set_time_limit(2m)
+  play(() => {
+    _ = keeper_of_sample()
+    leaders = [joined("ann"), joined("bo")]
+    (need, details) = (reserve("").need(), Details { title: "Club" })
+    requests = [
+      Server.bookings.book(need, [["west"], none, ["garden"]], details),
+      Server.bookings.book(need, [["east"], ["east"], ["garden", "studio"]], details),
+    ]
+    _ = simulate(only: [], () => tasks.map_index(2, i => leaders[i].post_call(requests[i])))
+    counts = leaders.map(it => it.send(Server.bookings.upcoming(none)).rows.size)
+    expect counts == [2, 0] or counts == [0, 3]
+  })
+}
+
 test "a room that the hall doesn't have, or that's too small, is refused" {
   play(() => {
     (_, ann) = (keeper_of_sample(), joined("ann"))

@@ -83,6 +83,25 @@ test "weeks that run past the year ahead are neither offered nor booked" {
   })
 }
 
+test "of more than 16 rooms, those with the most dates are kept, however large" {
+  var db = State { plan: room_search.chessboard(4, List.filled_by(16, i => 10 + i)) }
+  for i in 0..14 {
+    reservation = reserve("{i}", slot: hours(10, 12, day: 9))
+    db.bookings.insert("{i}", state.Booking {
+      leader_id: "bo",
+      series_id: "{i}",
+      title: "Club",
+      reservation,
+    })
+  }
+
+  need = Need { slot: hours(10, 12), people: 26, noise: :ordinary }
+  search = Search { need, weeks: term.weekly(march(2), 2) }
+  found = offers_for(db, search, HallTime { date: march(1), minute: 0 })
+  expect found.rooms.size == 16 and found.names()[..3] == ["14 15", "1 5", "2 6"]
+  expect found.rooms.map(it => it.free.size) == [2][..] + [1; 15]
+}
+
 // ## Through the page
 
 // Asks for Tuesday from 10:00 to 11:00.
