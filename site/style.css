@@ -68,7 +68,7 @@ a.toned:hover { box-shadow: inset 0 0 0 1px var(--tone-edge) }
   text-decoration: none;
   overflow-wrap: anywhere;
 }
-.tile small { color: inherit; font-size: 0.85em; opacity: 0.85 }
+.tile small { color: inherit; font-size: max(0.85em, min(1em, 0.75rem)); opacity: 0.85 }
 .tile .detail { display: flex; align-items: center; gap: 0.3em }
 @container (max-width: 6rem) { .tile .detail { display: none } }
 
