@@ -1,7 +1,7 @@
 # Notes
 
 ## Open questions
-None.
+- Should a move offer a room that's free only if some week is given another room? Say that a term shifts a week later at the same hours, and someone has its room on the new last date. That week then stays, and so holds up every week before it. For now the room counts as having no dates and isn't offered, which keeps rule 11. The leader can move the last week by itself first, and then untick it.
 
 ## Rules that always hold
 1. No section is booked twice at once. A joined room is free only when every section in it is free.
@@ -39,7 +39,7 @@ None.
 - If no room is free on every ticked date, the nearest earlier and later times at which one is are suggested.
 - The little plans hatch each section that's ruled out on any ticked date.
 - The confirmation shows every date with its room, or as left out. A date that the chosen room misses shows the booking in the way, and is left out unless it's given a room that a search for that day alone would offer. What's booked is one series.
-- Only the leader changes the rooms in a confirmation. A date that's taken meanwhile is marked, and nothing is saved until it's left out or given another room. One that comes free stays left out, and one press gives the chosen room to all of those.
+- Only the leader changes the rooms in a confirmation. A date that's taken meanwhile is marked, and nothing is saved until it's left out or given another room. One that comes free stays left out, and one press gives the chosen room to all of those. Going back and choosing the same room keeps the other rooms that were picked.
 - A booking is edited, moved or canceled alone, unless its later weeks are asked for. Those are all the bookings of its series that are now on a later day, however they've been changed.
 - Later weeks that move shift by the same number of days as the booking, take its new hours, head count, noise level and room, and keep their titles, notes and series. They're searched for and confirmed as a weekly booking is, but one that's unticked or left out stays exactly as it is.
 - A move is judged by the calendar that it would leave. So an offer counts the weeks that it misses as staying, and also misses any date on which one of those is in the way. Of two weeks that would land on one date, it has at most one.
