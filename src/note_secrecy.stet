@@ -4,6 +4,7 @@ import time { Date }
 import server/backend { Now, User }
 import server/private_rows { Private }
 import ./bookings
+import ./calendar
 import ./roles { Role }
 import ./state { Note, State }
 
@@ -20,6 +21,24 @@ pub fn show_hides_notes(
 
   before = answer_to(() => bookings.show(user, db, now, asked_id))
   swap_hidden_note(edit db, user, id, note)
+  prove every week_id: Text {
+    bookings.note_for(db, user, week_id) == bookings.note_for(old db, user, week_id)
+  }
+
+  prove if db.bookings.row(asked_id) is some(first) {
+    identical(
+      calendar.weeks_from(db, user, asked_id, first),
+      calendar.weeks_from(old db, user, asked_id, first),
+    )
+  }
+
+  prove if db.bookings.row(asked_id) is some(first) {
+    identical(
+      bookings.noted_weeks(db, user, asked_id, first),
+      bookings.noted_weeks(old db, user, asked_id, first),
+    )
+  }
+
   after = answer_to(() => bookings.show(user, db, now, asked_id))
   proof_only(identical(before, after))
 }
