@@ -37,7 +37,7 @@
 - A weekly search lists up to 26 dates, all ticked. Those that are unticked play no part, and at least one has to stay. A ticked one that has passed or is too far ahead refuses the search, which names it.
 - A room is offered if it has no section to spare and is free on a ticked date. Those free on the most dates come first, then those with the fewest sections, then the snuggest, up to 16 in all. An offer says how many dates it has, and which it misses.
 - If no room is free on every ticked date, the nearest earlier and later times at which one is are suggested.
-- The little plans hatch each section that's ruled out on any ticked date.
+- The little plans hatch each section that's ruled out on any ticked date, by a booking other than the weeks being moved.
 - The confirmation shows every date with its room, or as left out. A date that the chosen room misses shows the booking in the way, and is left out unless it's given a room that a search for that day alone would offer. What's booked is one series.
 - Only the leader changes the rooms in a confirmation. A date that's taken meanwhile is marked, and nothing is saved until it's left out or given another room. One that comes free stays left out, and one press gives the chosen room to all of those. Going back and choosing the same room keeps the other rooms that were picked.
 - A booking is edited, moved or canceled alone, unless its later weeks are asked for. Those are all the bookings of its series that are now on a later day, however they've been changed.
