@@ -1,7 +1,7 @@
 # Notes
 
 ## Open questions
-- Should a move offer a room that's free only if some week is given another room? Say that a term shifts a week later at the same hours, and someone has its room on the new last date. That week then stays, and so holds up every week before it. For now the room counts as having no dates and isn't offered, which keeps rule 11. The leader can move the last week by itself first, and then untick it.
+None.
 
 ## Rules that always hold
 1. No section is booked twice at once. A joined room is free only when every section in it is free.
@@ -16,6 +16,9 @@
 10. What's saved is exactly the dates and rooms that the leader confirmed, all of them or none, even through a race or a crash.
 11. A room is never shown as free on a date when a booking that stays rules it out.
 12. Changing later weeks touches no earlier week and no other series.
+13. A room that's free only if some week is given another room isn't offered.
+14. One press of "Stay 15 minutes longer" adds exactly one quarter hour or nothing, even if its reply is lost and it's sent again.
+15. Staying longer changes that booking's end, and nothing else.
 
 ## Who may do what
 - A **visitor** sees only the sign-in screen. Anyone who confirms their email address can join as a leader, with no approval and no quota. Setting `anyone_may_join` to false in share/joining.stet makes it by invitation only.
@@ -43,10 +46,13 @@
 - A booking is edited, moved or canceled alone, unless its later weeks are asked for. Those are all the bookings of its series that are now on a later day, however they've been changed.
 - Later weeks that move shift by the same number of days as the booking, take its new hours, head count, noise level and room, and keep their titles, notes and series. They're searched for and confirmed as a weekly booking is, but one that's unticked or left out stays exactly as it is.
 - A move is judged by the calendar that it would leave. So an offer counts the weeks that it misses as staying, and also misses any date on which one of those is in the way. Of two weeks that would land on one date, it has at most one.
+- In a move's list of dates, a week shows its old date only if that differs, or if another week lands on the same date. It then shows its old start too, and its room if they began together.
 - Editing a title or a note with the later weeks copies only a field that was changed, even if it's a note that was emptied.
 - If a booking or one of its later weeks has changed or gone since it was shown, even just its note, moving or editing them together has to be confirmed again.
-- Once its first quarter hour is over, a booking can be renamed or canceled, but not moved. A canceled one leaves the calendar.
-- A keeper has to give a reason to cancel someone else's booking. For each cancellation its leader gets one email, and one notice with its dates and the reason, which is on every screen until they dismiss it.
+- Once its first quarter hour is over, a booking can be renamed, canceled or made longer, but not moved. A canceled one leaves the calendar.
+- From the minute that a booking begins until it ends, its leader alone can stay 15 minutes longer, with one press and as often as they like. Its other weeks keep their hours.
+- Staying is refused, with the reason, if the hall would be closed or the extra quarter hour would break rule 1 or 2. So is a press on a screen that doesn't yet show the booking's latest hours, room, head count or noise level. The button stays on the screen even when a press would be refused.
+- A keeper has to give a reason to cancel someone else's booking. For each cancellation its leader gets one email, and one notice with its dates and the reason, which is on every screen until they dismiss it. A notice for several weeks gives the reason before the dates.
 - The list of bookings stops with the day on which it reaches 3,000, and links to the later ones. Its search and sorting cover only the part that's shown.
 - Disabling someone cancels nothing. People shows how many bookings each disabled person has that haven't ended, and a keeper can clear them all with one confirmation, which shows that number and needs a reason. If the number has changed meanwhile, they have to confirm again.
 - A clearing takes a booking that's under way too, and each booking's note. The person gets one email and one notice for all of it, which say who canceled and why.
