@@ -1,5 +1,6 @@
 // What a booking takes up, and when two of them can't both stand.
 import time { Date }
+import ./clock { Minute, quarter_hour }
 import ./plan { HeadCount, Plan }
 import ./rooms { Room }
 import ./slot { Slot }
@@ -9,6 +10,11 @@ pub type Noise = quiet | ordinary | loud
 pub data Reservation { slot: Slot, people: HeadCount, noise: Noise, room: Room }
 
 pub fn Reservation.at(self, slot: Slot) -> Reservation { Reservation { ..self, slot } }
+
+// The same with a quarter hour more at its end, or none if that would be after midnight.
+pub fn Reservation.extended(self) -> Reservation? {
+  @at(Slot { ..@slot, end: try Minute.of(@slot.end + quarter_hour) })
+}
 
 // What a leader asks for, before they've chosen a room.
 pub data Need { slot: Slot, people: HeadCount, noise: Noise }

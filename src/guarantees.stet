@@ -125,14 +125,29 @@ pub spec fn is_untouched(before: State, after: State, id: Str) -> Bool {
     and identical(after.notes.row(id), before.notes.row(id))
 }
 
-// Whatever a change books or moves begins now or later.
+// Whatever a change books or moves begins now or later, unless a group is only staying longer.
 pub spec fn books_only_ahead(before: State, after: State, now: HallTime) -> Bool {
   every id: Text {
     if after.bookings.row(id)?.reservation is some(made)
         and before.bookings.row(id)?.reservation != made {
-      now.date < made.slot.date or (now.date == made.slot.date and now.minute <= made.slot.start)
+      now.date < made.slot.date
+        or (now.date == made.slot.date and now.minute <= made.slot.start)
+        or (before.bookings.row(id)?.reservation is some(was)
+          and is_under_way(was, now)
+          and is_15_minutes_longer(made, was))
     }
   }
+}
+
+pub spec fn is_under_way(group: Reservation, now: HallTime) -> Bool {
+  now.date == group.slot.date and group.slot.start <= now.minute < group.slot.end
+}
+
+pub spec fn is_15_minutes_longer(longer: Reservation, was: Reservation) -> Bool {
+  longer.slot.end == was.slot.end + 15
+    and longer.slot.date == was.slot.date
+    and longer.slot.start == was.slot.start
+    and Reservation { ..longer, slot: was.slot } == was
 }
 
 // Its leader has a notice for this booking, or for an earlier week that went with it.

@@ -82,11 +82,15 @@ fn booking_rules(before: State, after: State, now: HallTime, edit tx: saved_stat
 
   none_had_ended =
     after.bookings.all_old_rows(before.bookings, it => not it.reservation.slot.has_ended(now))
-  none_is_late = after.bookings.all_new_values(
-    before.bookings,
-    it => it.reservation,
-    it => not it.slot.began_before(now),
-  )
+  none_is_late = after.bookings.all_changes(before.bookings, (_, old_booking, new_booking) => {
+    wanted = new_booking?.reservation else return true
+    if not wanted.slot.began_before(now) { return true }
+
+    // One that's under way may gain a quarter hour, which is still to come.
+    was = old_booking?.reservation else return false
+    was == wanted or was.extended() == wanted
+  })
+
   kept_past_is_fixed = tx.keeps_rule("the past doesn't change", none_had_ended and none_is_late)
   proved require kept_past_is_fixed
 

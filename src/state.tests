@@ -1,8 +1,8 @@
 // These tests break each rule in `State.rules` on purpose. The mutations never do, so nothing else
 // would notice if a rule were weakened or removed. The same works for a rule that you add.
-import ../share/reservation { reserve }
+import ../share/reservation { Reservation, reserve }
 import ../share/rooms { row_of_four }
-import ../share/slot { hours, march }
+import ../share/slot { Slot, hours, march }
 
 // Returns whether the rules let `user_id` make this edit at 09:00 on Monday, or `later`. Ann has
 // one booking that's over, a loud one on Tuesday, and perhaps a `second`.
@@ -88,6 +88,32 @@ test "the past doesn't change" {
   expect not is_allowed("ann", current => current.bookings.remove("over"))
   expect not may_put("ann", "over", booked_by("ann", reserve("d")))
   expect not may_put("ann", "new", booked_by("ann", reserve("d", slot: hours(8, 10, day: 1))))
+}
+
+// Whether Ann may give the band this reservation, so long after 09:00 on Monday.
+fn may_become(wanted: Reservation, later: Duration, second: Booking? = none) -> Bool {
+  is_allowed("ann", later: later, second: second, current => {
+    current.bookings.put("band", booked_by("ann", wanted))
+  })
+}
+
+test "a booking that's under way may gain a quarter hour at its end, and nothing else" {
+  longer = reserve("a b", :loud, Slot { ..hours(10, 12), end: 735 })
+  expect may_become(longer, each(25h + 15m, 26h + 59m))
+  expect not may_become(longer, 27h)
+  expect not may_become(longer, 26h, second: booked_by("bo", reserve("c", :quiet, hours(12, 13))))
+
+  others = [
+    longer.at(Slot { ..longer.slot, end: 750 }),
+    longer.at(Slot { ..longer.slot, end: 705 }),
+    longer.at(Slot { ..longer.slot, start: 585 }),
+    longer.at(Slot { ..longer.slot, start: 615 }),
+    longer.at(Slot { ..longer.slot, date: march(1) }),
+    reserve("a", :loud, longer.slot),
+    reserve("a b", :quiet, longer.slot),
+    reserve("a b", :loud, longer.slot, people: 11),
+  ]
+  for other in others { expect not may_become(other, 26h) }
 }
 
 test "a note doesn't change once its booking has ended" {
