@@ -22,9 +22,9 @@ pub fn opened<T>(user: User, stored: Private<T>) -> read T? {
 // Whether a booking belongs in this user's list.
 pub fn is_listed_for(user: User, saved: Booking) -> Bool { relation(user, saved) != :bystander }
 
-pub type Action = see | describe | move | cancel
+pub type Action = see | describe | move | stay | cancel
 type Relation = its_leader | keeper | bystander
-type Stage = upcoming | under_way | over
+type Stage = upcoming | first_quarter | under_way | over
 
 // Returns why `user` may not do this, or none if they may. The page asks too, so that it offers
 // only what the server would allow.
@@ -37,6 +37,7 @@ table booking_rules(action: Action, who: Relation, progress: Stage) -> Str? {
   :see    | _           | _          => none
   _       | _           | :over      => "That booking has already ended."
   :move   | _           | :under_way => "That booking has already begun."
+  :stay   | :its_leader | :upcoming  => "That booking hasn't begun yet."
   _       | :its_leader | _          => none
   :cancel | :keeper     | _          => none
   :cancel | _           | _          => "Only its leader or a keeper can cancel that booking."
@@ -55,7 +56,9 @@ fn relation(user: User, saved: Booking) -> Relation {
 
 fn stage(saved: Booking, now: HallTime) -> Stage {
   slot = saved.reservation.slot
-  if slot.has_ended(now) { :over } else if slot.began_before(now) { :under_way } else { :upcoming }
+  if slot.has_ended(now) { return :over }
+  if slot.began_before(now) { return :under_way }
+  if slot.covers(now) { :first_quarter } else { :upcoming }
 }
 
 // Returns the booking if `user` may do this to it, and otherwise fails with the reason.

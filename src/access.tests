@@ -142,6 +142,9 @@ fn use_the_hall(leader: TestClient, section: Str) {
   _ = leader.send(Server.later_weeks.describe(id, seen_weeks(leader, id), Edit.of(second, second)))
   leader.send(Server.bookings.move(id, Seen.of(reserve(section)), reserve(section, people: 9)))
   leader.send(Server.later_weeks.move(id, seen_weeks(leader, id), need, [[section]]))
+  under_way = reserve(section, slot: hours(9, 10, day: 1))
+  talk_id = leader.send(bookings.booking("Talk", under_way))[0]
+  _ = leader.send(Server.bookings.stay_longer(talk_id, Seen.of(under_way)))
 }
 
 // List what a lower role may use after `except`, so that a route that's added later is refused too.

@@ -3,6 +3,7 @@ import calls { Edit, Seen }
 import time { Date }
 import server/backend { Now, Tx, User }
 import server/private_rows { Private }
+import ../share/clock { Minute }
 import ../share/reservation { Need, Reservation }
 import ../share/term { WeeklyRooms }
 import ./access { Action }
@@ -173,6 +174,22 @@ export mutation move(
   refusals.check_reservation(db, id, wanted, hall_time)
   db.bookings.put(id, Booking { ..saved, reservation: wanted })
   prove db.hall_time(now) == hall_time  // The rules read the clock again.
+}
+
+// Makes a booking end a quarter hour later than it was `seen` to, and returns the new end.
+export mutation stay_longer(
+  user: User,
+  edit db: State,
+  now: Now,
+  id: Text,
+  seen: Seen<Reservation>,
+) -> Minute {
+  hall_time = db.hall_time(now)
+  saved = access.booking(db, user, id, :stay, hall_time)
+  seen.check_unchanged(saved.reservation)
+  longer = refusals.checked_extension(db, id, saved.reservation)
+  db.bookings.put(id, Booking { ..saved, reservation: longer })
+  longer.slot.end
 }
 
 pub fn note_for(db: State, user: User, id: Str) -> NoteText {

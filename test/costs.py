@@ -80,6 +80,7 @@ def leaders_calls(ids):
         "bookings/show": {"id": own_id},
         "bookings/describe": {"id": own_id, "change": {"was": details, "now": details}},
         "bookings/move": {"id": own_id, "seen": booked, "wanted": whole_hall},
+        "bookings/stay_longer": {"id": own_id, "seen": booked},
         "confirming/check": {"search": weekly(wanted), "chosen": ids, "picks": [ids] * 26},
         "later_weeks/describe": {"id": own_id, "seen": shown["weeks"], "change": {"was": details, "now": details}},
         "later_weeks/move": {"id": own_id, "seen": shown["weeks"], "need": wanted, "rooms": [ids]},
