@@ -1,7 +1,8 @@
 // Staying 15 minutes longer.
 import calls { ExportCall, Seen }
 import tasks
-import server/scenarios { TestClient, kill, move_clock, start }
+import test_tabs { BrowserTab, css }
+import server/scenarios { TestClient, kill, move_clock, start, wait }
 import ../share/clock { Minute }
 import ../share/hall_settings { Settings }
 import ../share/reservation { Reservation, reserve }
@@ -14,7 +15,7 @@ import ./main { play }
 import ./sample { keeper_of_sample }
 import ./term_booking { diary }
 
-with scenarios
+with scenarios, test_tabs
 
 // `ids` are those of Yoga, which Ann has in Studio from 10:00 to 11:00 on 1, 8 and 15 March.
 data Cast { keeper: TestClient, ann: TestClient, bo: TestClient, ids: List<Text> }
@@ -176,5 +177,159 @@ test "a press that's sent again adds one quarter hour, even if the server crashe
     _ = simulate(() => ann.post_call(press))
     expect ann.send(press) == 675
     cast.expect_end("11:15")
+  })
+}
+
+// ## On the page
+
+const button = "Stay 15 minutes longer"
+
+// Opens the first week's screen for Ann, so long after 09:00.
+fn Cast.open_after(self, time: Duration) -> BrowserTab {
+  move_clock(time)
+  @ann.open_tab("/bookings/{@ids[0]}")
+}
+
+fn errors(tab: BrowserTab) -> List<Text> {
+  tab.texts(css("#notices p")).map(it => it.replace(" Dismiss", ""))
+}
+
+test "one press shows the new end, which the floor, the timeline and the week follow" {
+  play(() => {
+    cast = yoga_term()
+    tab = cast.open_after(1h + 50m)
+    tab.click(button)
+    expect tab.is_visible("Monday 1 March 2027, 10:00–11:15")
+    expect tab.is_visible("You can stay until 11:15.")
+    expect tab.texts(css("dd")) == [
+      "Studio",
+      "None",
+      "18, with room for 25",
+      "Quiet",
+      "ann",
+      "2 more, until Mon 15 Mar",
+      "Bring mats",
+    ]
+    cast.expect_end("11:15")
+
+    tab.visit("/?minute=660")
+    expect tab.is_visible("The floor at 11:00")
+    expect tab.texts(css(".section.quiet small:first-child")) == ["Studio"]
+    expect tab.texts(css(".section strong")) == ["Yoga"]
+    expect tab.attribute(css(".bar"), "data-tip") == "Yoga, 10:00–11:15, ann"
+    tab.type("Slide the time", "675")
+    expect tab.is_visible("The floor at 11:15") and tab.count(css(".tile small", text: "Free")) == 8
+
+    tab.visit("/week")
+    expect tab.texts(css(".entry .hours")) == ["10:00–11:15"]
+  })
+}
+
+test "it can be pressed again in the time that was added, when the booking can't be moved" {
+  play(() => {
+    cast = yoga_term()
+    tab = cast.open_after(1h)
+    tab.click(button)
+    move_clock(70m)
+    wait(5s)
+    tab.click(button)
+    expect tab.is_visible("Monday 1 March 2027, 10:00–11:30")
+      and not tab.is_visible("Move or resize")
+    moving = Server.bookings.move(cast.ids[0], Seen.of(yoga_until(690)), reserve("studio"))
+    expect refusal(cast.ann, moving) == "That booking has already begun."
+    cast.expect_end("11:30")
+  })
+}
+
+test "the button comes and goes with the clock, and only for that week's leader" {
+  play(() => {
+    cast = yoga_term()
+    tab = cast.open_after(59m)
+    expect not tab.is_visible(button)
+    wait(65s)
+    expect tab.is_visible(button)
+
+    move_clock(30m)
+    for (person, week) in [(cast.ann, 1), (cast.bo, 0), (cast.keeper, 0)] {
+      other = person.open_tab("/bookings/{cast.ids[week]}")
+      expect other.texts(css("h1")) == ["Yoga"] and not other.is_visible(button)
+    }
+
+    move_clock(29m)
+    wait(5s)
+    expect tab.is_visible(button)
+    wait(1m)
+    expect not tab.is_visible(button)
+  })
+}
+
+test "a press whose reply is lost or late adds one quarter hour, with no error" {
+  play(() => {
+    cast = yoga_term()
+    tab = cast.open_after(90m)
+    tab.set_network(
+      each(:lost_reply(1), :lost_request(1), :late_reply(5s), :late_request(5s), :repeat(20s))
+    )
+    tab.click(button)
+    wait(45s)
+    expect tab.is_visible("Monday 1 March 2027, 10:00–11:15") and errors(tab).is_empty()
+    cast.expect_end("11:15")
+
+    tab.click(button)
+    cast.expect_end("11:30")
+  })
+}
+
+test "a press that arrives after the end is refused, and the leader is told why" {
+  play(() => {
+    cast = yoga_term()
+    tab = cast.open_after(1h + 59m + 50s)
+    tab.set_network(:offline)
+    tab.click(button)
+    wait(12s)
+    tab.set_network(:ok)
+    wait(15s)
+    expect errors(tab) == ["That booking has already ended."]
+    expect tab.is_visible("Monday 1 March 2027, 10:00–11:00") and not tab.is_visible(button)
+  })
+}
+
+test "after staying, the leader can edit or cancel without being asked twice" {
+  play(() => {
+    cast = yoga_term()
+    tab = cast.open_after(90m)
+    tab.click(button)
+    if each(true, false) {
+      tab.click("Edit title or note")
+      tab.type("What's it for?", "Pilates")
+      tab.click("Make the same change to its 2 later weeks")
+      tab.click("Save")
+      expect tab.texts(css("h1")) == ["Pilates"]
+      cast.expect_end("11:15")
+    } else {
+      tab.click("Cancel booking")
+      tab.click("Cancel it")
+      expect diary(cast.ann).size == 2
+    }
+  })
+}
+
+test "a group stays until closing time and no longer, and its wall stays open for it" {
+  play(() => {
+    (_, bo) = (keeper_of_sample(), joined("bo"))
+    evening = Slot { ..hours(20, 22, day: 1), end: 21 * 60 + 45 }
+    id = bo.send(booking("Supper", reserve("west middle", slot: evening, people: 60)))[0]
+    move_clock(12h + 30m)
+    tab = bo.open_tab("/bookings/{id}")
+    tab.click(button)
+    tab.click(button)
+    expect errors(tab) == ["The hall closes at 22:00."]
+    expect tab.is_visible("Monday 1 March 2027, 20:00–22:00")
+
+    move_clock(15m)
+    tab.visit("/")
+    expect tab.texts(css(".wall-moves span")) == ["Open West / Middle", "Close West / Middle"]
+    expect tab.texts(css(".wall-moves small")) == ["By 20:00", "After 22:00"]
+    expect tab.is_visible("Check at 21:45") and tab.texts(css(".wall-check b")) == ["Open"]
   })
 }

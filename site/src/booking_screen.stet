@@ -2,7 +2,8 @@
 import calls { Seen }
 import editing { Draft }
 import widgets/dialog
-import ../../share/clock { date_text, long_date_text }
+import widgets/toasts
+import ../../share/clock { date_text, long_date_text, time_text }
 import ../../share/plan { Plan }
 import ../../share/rooms
 import ../../src/bookings { Details, Noted, Shown }
@@ -31,6 +32,17 @@ view BookingScreen(id: Text) at "/bookings/{id}" in Shell {
         </a>
       </p>
     </hgroup>
+    if @shown.allowed.has(:stay) {
+      <button
+        class="primary"
+        on.click={
+          end = await Server.bookings.stay_longer(id, Seen.of(@shown.entry.reservation))
+          toasts.show("You can stay until {time_text(end)}.", kind: :success)
+        }
+      >
+        "Stay 15 minutes longer"
+      </button>
+    }
     if @shown.allowed.has(:describe) {
       <button on.click={@is_editing = true}>"Edit title or note"</button>
     }
