@@ -92,14 +92,14 @@ export mutation cancel(
 }
 
 fn news_of(db: State, keeper: User, canceled: Booking, later: [Entry], reason: Str) -> Text {
-  var place =
-    "{rooms.name(db.plan, canceled.reservation.room)} on {canceled.reservation.slot.text()}"
-  if not later.is_empty() {
-    dates = dates_text(later.map(it => it.reservation.slot.date))
-    place += ", and its later {if later.size == 1 { "week" } else { "weeks" }} on {dates}"
-  }
+  news = "{account.name_of(db, keeper.id)} canceled “{canceled.title}”"
+  place = "{rooms.name(db.plan, canceled.reservation.room)} on {canceled.reservation.slot.text()}"
+  if later.is_empty() { return "{news} in {place}: {reason}" }
 
-  "{account.name_of(db, keeper.id)} canceled “{canceled.title}” in {place}: {reason}"
+  // The reason would be lost behind a term's dates.
+  weeks = later.size.with_noun("later week", "later weeks")
+  dates = dates_text(later.map(it => it.reservation.slot.date))
+  "{news} and its {weeks}: {reason}\nIt was booked in {place}, and again on {dates}."
 }
 
 // A clearing's notice has its own id in place of a booking's.

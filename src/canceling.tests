@@ -153,13 +153,27 @@ test "each cancellation leaves one notice, with its dates and the reason once" w
     keeper.send(cancellation(keeper, ids[0], "Roof repairs", with_later_weeks: true))
     tab = ann.open_tab("/")
     expect tab.texts(css(".cancellations p")) == [
-      "Admin canceled “Yoga” in West on Tue 2 Mar, 10:00–12:00, and its later weeks on Tue 9 Mar, Tue 16 Mar and Tue 23 Mar: Roof repairs",
-      "Admin canceled “Yoga” in West on Tue 30 Mar, 10:00–12:00, and its later week on Tue 6 Apr: Flooded.",
+      "Admin canceled “Yoga” and its 3 later weeks: Roof repairs It was booked in West on Tue 2 Mar, 10:00–12:00, and again on Tue 9 Mar, Tue 16 Mar and Tue 23 Mar.",
+      "Admin canceled “Yoga” and its 1 later week: Flooded. It was booked in West on Tue 30 Mar, 10:00–12:00, and again on Tue 6 Apr.",
     ]
     tab.click("Got it")
     expect tab.count(css(".cancellations")) == 0
 
     wait(20s)
     expect since.outgoing_calls("MAIL ann@example.com").size == 2
+  })
+}
+
+test "a term's notice gives the reason first, and then its dates on a line of their own" {
+  play(() => {
+    (keeper, ann) = (keeper_of_sample(), joined("ann"))
+    yoga = reserve("studio", :quiet, hours(10, 11, day: 1), people: 18)
+    ids = ann.send(booking("Yoga", yoga, weeks: 3, note: "Bring mats"))
+    keeper.send(cancellation(keeper, ids[0], "Roof repairs", with_later_weeks: true))
+    [notice] = ann.send(Server.canceling.my_notices()) else never
+    expect notice.text.lines() == [
+      "Admin canceled “Yoga” and its 2 later weeks: Roof repairs",
+      "It was booked in Studio on Mon 1 Mar, 10:00–11:00, and again on Mon 8 Mar and Mon 15 Mar.",
+    ]
   })
 }

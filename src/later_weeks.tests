@@ -64,7 +64,7 @@ test "renaming later weeks leaves their notes, and canceling them leaves one not
     wait(20s)
     expect since.outgoing_calls("MAIL ann@example.com").size == 1
     expect tab.texts(css(".cancellations p")) == [
-      "Admin canceled “Pilates” in Studio on Tue 9 Mar, 10:00–11:00, and its later weeks on Tue 16 Mar, Tue 23 Mar and Tue 30 Mar: Roof repairs",
+      "Admin canceled “Pilates” and its 3 later weeks: Roof repairs It was booked in Studio on Tue 9 Mar, 10:00–11:00, and again on Tue 16 Mar, Tue 23 Mar and Tue 30 Mar.",
     ]
   })
 }

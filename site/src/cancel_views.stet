@@ -51,7 +51,7 @@ pub view CancellationNotices() {
   if not unread.is_empty() {
     <div class="alert warning" role="alert">
       <div class="stack cancellations">
-        for notice in unread { <p>{notice.text}</p> }
+        for notice in unread { <p style.white-space="pre-line">{notice.text}</p> }
         <div>
           <button
             on.click={await Server.canceling.dismiss_notices(unread.map(it => it.booking_id))}
