@@ -264,7 +264,7 @@ test "a week that the new room misses stays where it is" {
     _ = cast.bo.send(booking("Band", reserve("east", :loud, hours(14, 16, day: 24))))
     tab = cast.open_mover(1, "2027-03-10", "14:00")
     expect tab.texts(css(".ticks label"))
-      == [9, 16, 23, 30].map(day => "Wed {day + 1} Mar now Tue {day} Mar")
+      == [9, 16, 23, 30].map(day => "Wed {day + 1} Mar instead of Tue {day} Mar")
     expect shown_offers(tab) == [
       "Garden: All 4 dates",
       "West: All 4 dates",
@@ -309,7 +309,7 @@ test "a week that stays holds up those behind it, until one is given another roo
   play(() => {
     cast = yoga_term()
     tab = cast.open_mover(0, "2027-03-09", "10:00")
-    tab.click("Tue 23 Mar now Tue 16 Mar")
+    tab.click("Tue 23 Mar instead of Tue 16 Mar")
     expect shown_offers(tab).last() == "Studio: 2 of 4 dates, missing Tue 9 Mar and Tue 16 Mar"
     tab.click("Choose Studio")
     expect options(tab, 1) == ["Garden", "Middle", "West", "East", "Stays as it is"]
@@ -337,8 +337,12 @@ test "of two weeks that land on one date, the second is offered the other rooms"
     cast = yoga_term()
     cast.double_up()
     tab = cast.open_mover(1, "2027-03-09", "18:00")
-    expect tab.texts(css(".ticks small"))[1..3]
-      == ["now Tue 23 Mar, 10:00", "now Tue 23 Mar, 14:00"]
+    expect tab.texts(css(".ticks label")) == [
+      "Tue 9 Mar",
+      "Tue 23 Mar instead of Tue 23 Mar, 10:00",
+      "Tue 23 Mar instead of Tue 23 Mar, 14:00",
+      "Tue 30 Mar",
+    ]
     expect shown_offers(tab).has("Studio: 3 of 4 dates, missing Tue 23 Mar")
     tab.click("Choose Studio")
     expect options(tab, 3) == ["Garden", "Middle", "West", "East", "Stays as it is"]
@@ -349,6 +353,23 @@ test "of two weeks that land on one date, the second is offered the other rooms"
       "Tue 23 Mar, 18:00–19:00 in Studio",
       "Tue 30 Mar, 18:00–19:00 in Studio",
       "Tue 9 Mar, 18:00–19:00 in Studio",
+    ]
+  })
+}
+
+test "a week that keeps its date shows the old one only to tell it from another" {
+  play(() => {
+    cast = yoga_term()
+    tab = cast.open_mover(2, "2027-03-16", "14:00")
+    expect tab.texts(css(".ticks label")) == ["Tue 16 Mar", "Tue 23 Mar", "Tue 30 Mar"]
+
+    (was, to) = (yoga(hours(10, 11, day: 30)), reserve("garden", slot: hours(10, 11, day: 23)))
+    cast.ann.send(Server.bookings.move(cast.ids[4], Seen.of(was), to))
+    wait(5s)
+    expect tab.texts(css(".ticks label")) == [
+      "Tue 16 Mar",
+      "Tue 23 Mar instead of Tue 23 Mar, 10:00 in Studio",
+      "Tue 23 Mar instead of Tue 23 Mar, 10:00 in Garden",
     ]
   })
 }

@@ -46,7 +46,7 @@ view FindScreen(date: Date? = none, start: Minute? = none) at "/find" in Shell {
         </select>
       </label>
       if @weeks.size > 1 {
-        <WeekTicks weeks={@weeks} unticked_ids={edit @unticked_ids}/>
+        <WeekTicks plan={@plan} weeks={@weeks} unticked_ids={edit @unticked_ids}/>
       }
     </div>
     if @asked.need() is some(need) {

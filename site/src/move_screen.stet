@@ -55,7 +55,7 @@ view MoveScreen(id: Text) at "/bookings/{id}/move" in Shell {
         </label>
       }
       if @with_later_weeks and @weeks.size > 1 {
-        <WeekTicks weeks={@weeks} moving={@entries} unticked_ids={edit @unticked_ids}/>
+        <WeekTicks plan={@plan} weeks={@weeks} moving={@entries} unticked_ids={edit @unticked_ids}/>
       }
     </div>
     if not @shown.allowed.has(:move) {

@@ -1,10 +1,12 @@
 // The dates of a weekly search, which the leader may untick.
 import ../../share/clock { date_text, time_text }
+import ../../share/plan { Plan }
+import ../../share/rooms
 import ../../share/term { Week }
 import ../../src/calendar { Entry }
 
 // If the weeks are being moved, `moving` has them as they now are.
-pub view WeekTicks(weeks: [Week], moving: [Entry] = [], edit unticked_ids: List<Text>) {
+pub view WeekTicks(plan: Plan, weeks: [Week], moving: [Entry] = [], edit unticked_ids: List<Text>) {
   <fieldset class="ticks">
     <legend>"Dates"</legend>
     for week in weeks {
@@ -19,16 +21,25 @@ pub view WeekTicks(weeks: [Week], moving: [Entry] = [], edit unticked_ids: List<
         />
         <span>
           <span class="date">{date_text(week.date)}</span>
-          if moving.first_where(it => it.id == week.id)?.reservation.slot is some(slot) {
-            <small>
-              " now {date_text(slot.date)}"
-              if weeks.count(it => it.date == week.date) > 1 { ", {time_text(slot.start)}" }
-            </small>
-          }
+          if origin(plan, week, moving) is some(text) { <small>" instead of {text}"</small> }
         </span>
       </label>
     }
   </fieldset>
+}
+
+// A week's old date, if that differs, with just enough to tell it from another on the same day.
+fn origin(plan: Plan, week: Week, moving: [Entry]) -> Text? {
+  was = (try moving.first_where(it => it.id == week.id)).reservation
+  same_day = moving.map(it => it.reservation.slot).filter(it => it.date == was.slot.date)
+  if same_day.size == 1 and was.slot.date == week.date { return none }
+  var text = date_text(was.slot.date)
+  if same_day.size > 1 { text += ", {time_text(was.slot.start)}" }
+  if same_day.count(it => it.start == was.slot.start) > 1 {
+    text += " in {rooms.name(plan, was.room)}"
+  }
+
+  text
 }
 
 // A date that's alone has no box to tick.
