@@ -48,6 +48,17 @@ a.toned:hover { box-shadow: inset 0 0 0 1px var(--tone-edge) }
 .facts dt { margin: 0; font-size: inherit; line-height: inherit; overflow-wrap: anywhere }
 .facts dd { margin: 0; overflow-wrap: anywhere }
 
+/* A term's dates scroll under its confirmation's buttons. */
+dialog:has(.weeks) { padding-bottom: 0; scroll-padding-bottom: 5rem }
+dialog:has(.weeks) footer {
+  position: sticky;
+  bottom: 0;
+  padding-block: 0.75rem;
+  border-top: 1px solid var(--border);
+  background: var(--popover);
+}
+dialog:has(.weeks) .form-error { margin-bottom: 1rem }
+
 .wall-switches { display: grid; grid-template-columns: repeat(auto-fill, minmax(17rem, 1fr)); gap: 0.75rem }
 
 /* What's written on a section of a diagram. */
