@@ -305,6 +305,20 @@ test "a term shifts by a week in its own room" {
   })
 }
 
+test "a room that's free only if some week is given another room isn't offered" {
+  play(() => {
+    cast = yoga_term()
+    sixth_of_april = Slot {
+      ..hours(10, 11),
+      date: hours(10, 11, day: 30).date.plus_days(7) else never,
+    }
+
+    _ = cast.bo.send(booking("Tea", reserve("studio", slot: sixth_of_april)))
+    expect shown_offers(cast.open_mover(0, "2027-03-09", "10:00"))
+      == ["Garden", "Middle", "West", "East"].map(name => "{name}: All 5 dates")
+  })
+}
+
 test "a week that stays holds up those behind it, until one is given another room" {
   play(() => {
     cast = yoga_term()
