@@ -1,6 +1,6 @@
 // What a booking takes up, and when two of them can't both stand.
 import time { Date }
-import ./clock { Minute, quarter_hour }
+import ./clock { Minute, midnight, quarter_hour }
 import ./plan { HeadCount, Plan }
 import ./rooms { Room }
 import ./slot { Slot }
@@ -13,6 +13,8 @@ pub fn Reservation.at(self, slot: Slot) -> Reservation { Reservation { ..self, s
 
 // The same with a quarter hour more at its end, or none if that would be after midnight.
 pub fn Reservation.extended(self) -> Reservation? {
+  claim (result is none) == (@slot.end == midnight)
+
   @at(Slot { ..@slot, end: try Minute.of(@slot.end + quarter_hour) })
 }
 

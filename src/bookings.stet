@@ -184,11 +184,44 @@ export mutation stay_longer(
   id: Text,
   seen: Seen<Reservation>,
 ) -> Minute {
+  // That booking gains exactly a quarter hour, and nothing else changes.
+  claim if succeeds {
+    (old db).bookings.row(id) is some(was)
+      and db.bookings.row(id)?.reservation is some(made)
+      and guarantees.is_15_minutes_longer(made, was.reservation)
+      and db.bookings.row(id) == Booking { ..was, reservation: made }
+      and result == made.slot.end
+  }
+
+  claim db.bookings.differs_only_at(old db.bookings, id)
+  claim identical(db, State { ..old db, bookings: db.bookings })
+  claim if fails { identical(db, old db) }
+
+  // However often a press is sent, the end is never more than a quarter hour past the one it saw.
+  claim if succeeds { result == seen.value.slot.end + 15 }
+
+  // Nobody finds this group in their room or across their wall, or has to keep the hall open for
+  // it.
+  claim if succeeds and db.bookings.row(id)?.reservation is some(made) {
+    guarantees.bothers_nobody(db, id, made) and made.slot.end <= db.settings.closes
+  }
+
+  // Its leader can stay while it's under way, if that breaks no rule.
+  claim succeeds
+    == ((old db).bookings.row(id) is some(was)
+      and was.leader_id == user.id
+      and guarantees.is_under_way(was.reservation, (old db).hall_time(now))
+      and was.reservation == seen.value
+      and was.reservation.extended() is some(wanted)
+      and guarantees.is_housed(wanted, (old db).plan, (old db).settings)
+      and guarantees.bothers_nobody(old db, id, wanted))
+
   hall_time = db.hall_time(now)
   saved = access.booking(db, user, id, :stay, hall_time)
   seen.check_unchanged(saved.reservation)
   longer = refusals.checked_extension(db, id, saved.reservation)
   db.bookings.put(id, Booking { ..saved, reservation: longer })
+  prove db.hall_time(now) == hall_time  // The rules read the clock again.
   longer.slot.end
 }
 

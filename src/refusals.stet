@@ -54,7 +54,10 @@ pub fn check_neighbors(db: State, id: Str, wanted: Reservation) {
 // Returns a booking's reservation with a quarter hour more, or fails with what's in the way.
 pub fn checked_extension(db: State, id: Str, booked: Reservation) -> Reservation {
   closes = db.settings.closes
-  if booked.slot.end >= closes { fail calls.invalid("The hall closes at {time_text(closes)}.") }
+  if booked.slot.end >= closes {
+    fail calls.invalid("The hall closes at {time_text(closes)}.")
+  }
+
   longer = booked.extended() else panic("the hall closes by midnight")
   if reason(db, id, longer) is some(why) { fail calls.invalid(why) }
   longer
