@@ -36,6 +36,7 @@ view BookingScreen(id: Text) at "/bookings/{id}" in Shell {
       <button
         class="primary"
         on.click={
+          // allow(unchecked-edit): only the leader can have changed it, and one press has to do.
           end = await Server.bookings.stay_longer(id, Seen.of(@shown.entry.reservation))
           toasts.show("You can stay until {time_text(end)}.", kind: :success)
         }
