@@ -87,7 +87,7 @@ test "the past stays past when the clocks go back" {
       expect refusal(ann, cancellation(ann, toast)) == "That booking has already ended."
       expect refusal(ann, booking("Tea", reserve("kitchen", slot: half_hour)))
         == "That time has already passed."
-      expect ann.send(Server.bookings.show(dance)).allowed == [:see, :describe, :cancel]
+      expect ann.send(Server.bookings.show(dance)).allowed == [:see, :describe, :stay, :cancel]
     }
 
     wait(30m)
