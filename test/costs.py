@@ -7,7 +7,7 @@ import json
 import time
 import urllib.error
 
-from hall_server import book, call, draw_four_by_four, need, running, weekly
+from hall_server import book, book_now, call, draw_four_by_four, need, running, weekly
 
 SLACK = 0.05  # seconds
 PADDING = 1_900_000  # bytes
@@ -74,13 +74,15 @@ def leaders_calls(ids):
     (booked, details) = (shown["entry"]["reservation"], shown["details"])
     wanted = need(10 * 60, 160, minutes=15, day=1)
     whole_hall = {**wanted, "room": ids}
+    begun_id = book_now(ids)
+    begun = call("bookings/show", id=begun_id)["entry"]["reservation"]
     return {
         "offers/find": {"search": weekly(wanted)},
         "bookings/book": {"need": wanted, "rooms": [ids] * 26, "details": details},
         "bookings/show": {"id": own_id},
         "bookings/describe": {"id": own_id, "change": {"was": details, "now": details}},
         "bookings/move": {"id": own_id, "seen": booked, "wanted": whole_hall},
-        "bookings/stay_longer": {"id": own_id, "seen": booked},
+        "bookings/stay_longer": {"id": begun_id, "seen": begun},
         "confirming/check": {"search": weekly(wanted), "chosen": ids, "picks": [ids] * 26},
         "later_weeks/describe": {"id": own_id, "seen": shown["weeks"], "change": {"was": details, "now": details}},
         "later_weeks/move": {"id": own_id, "seen": shown["weeks"], "need": wanted, "rooms": [ids]},

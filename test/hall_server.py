@@ -85,3 +85,16 @@ def weekly(wanted, weeks=26):
 
 def book(wanted, section, weeks=26, note="", by=keeper):
     return call("bookings/book", by, need=wanted, rooms=[[section]] * weeks, details={"title": "Club", "note": note})
+
+
+def book_now(room):
+    """Puts the hall in a zone where it's about noon, and returns the id of a booking that's under way."""
+    was = call("hall/settings")
+    zone = f"Etc/GMT{time.gmtime().tm_hour - 12:+}"
+    call("hall/change_settings", change={"was": was, "now": {**was, "time_zone": zone}})
+    if time.time() % 900 > 890:
+        time.sleep(11)  # so that the quarter hour doesn't pass before it's booked
+    now = call("hall/time_now")
+    wanted = need(now["minute"])
+    wanted["slot"]["date"] = now["date"]
+    return call("bookings/book", need=wanted, rooms=[room], details={"title": "Fair"})[0]

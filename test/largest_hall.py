@@ -1,6 +1,6 @@
 #!/usr/bin/env python3
-"""Fills the largest hall that's allowed, on the built server, and makes its hardest searches."""
-from hall_server import book, call, draw_four_by_four, need, running, timed, weekly
+"""Fills the largest hall that's allowed, on the built server, and makes its hardest calls."""
+from hall_server import book, book_now, call, draw_four_by_four, need, running, timed, weekly
 
 with running():
     ids = draw_four_by_four()
@@ -33,3 +33,13 @@ with running():
         part = call("bookings/upcoming", first_day=part["more_from"])
         listed += [row["entry"]["id"] for row in part["rows"]]
     assert len(listed) == len(set(listed)) == (4 + 40 + 13 * 14) * 16 * 26
+
+    # The whole hall stays longer, up to where the day's other bookings begin.
+    own_id = book_now(ids)
+    slot = call("bookings/show", id=own_id)["entry"]["reservation"]["slot"]
+    for start in range(slot["end"] + 30, 22 * 60, 15):
+        for section in ids:
+            book({**need(start), "slot": {**slot, "start": start, "end": start + 15}}, section, weeks=1)
+    for minutes in (15, 30):
+        seen = call("bookings/show", id=own_id)["entry"]["reservation"]
+        assert timed("bookings/stay_longer", id=own_id, seen=seen) == slot["end"] + minutes
