@@ -1,5 +1,37 @@
 # Reviews
 
+## 8 January 2027, a second review, of commit 4f5979c
+I found one bug, in drawing the floor plan by touch. I found none that double-books a room, puts loud beside quiet or loses a booking. The code hasn't changed since the review below, so its bug and its questions are still open.
+
+### Bug: on a phone, scrolling over the grid moves a section and shrinks it to one square
+- **Input.** In the sample hall, on a touch screen of 390 by 800, a keeper opens **Floor plan** and taps Library. Save is out of sight, so they swipe up to scroll, with the finger starting on the empty square at column 9, row 10. They change "People it holds" to 14, and tap Save.
+- **Right answer.** Library holds 14, and is still 3 by 3 squares at column 5, row 6. They only scrolled, and marked nothing out.
+- **What it did.** The page scrolled, and the form's four numbers changed too. Library was saved as one square at column 9, row 10, outside the building, with no warning. Its old place isn't kept anywhere.
+- **Adding a section goes wrong too.** Tap column 2, row 9 and then column 5, row 10, which marks out 4 by 2. A swipe from column 13, row 10 replaces that with one square. Tapping the same two corners again then gives 12 by 2 after the first tap, and one square after the second.
+- **So does a drag.** The form says "Drag across the grid", but a finger that's dragged from column 2 to column 9 of row 1 marks just the first square. A mouse marks all eight.
+
+I saw these in Chromium with emulated touch, on the built server, and not on a real phone.
+
+### For the owner to decide
+I saw each of these.
+1. **Should a keeper be able to tell which account made a booking?** Anyone can take any name, even "Admin", and a booking shows only the name. With two leaders called "Smith, Ann", the list's Leader filter counted them as one. A keeper who means to disable and clear one of them has to guess which it is under People.
+2. **Should a cancellation's email be tried for longer, or the keeper be told that it failed?** With the relay down for 48 hours, a clearing's email still came. After 82 hours it never did, though NOTES.md says that the person gets one. Someone who is disabled can't sign in to read the notice, so they aren't told at all.
+3. **Should a clearing's email say that some bookings may stand?** A leader was enabled when 1,000 of their 2,500 had been cleared. The notice added "except any that are still on the calendar", but the email said only "kim canceled your bookings: Closed". They may stay away from the 1,500 that are still held for them.
+4. **Should a term's move close its confirmation once it's known to be saved?** Ann moves three Tuesdays to Wednesday with the first unticked, and the replies are lost for 40 minutes. The move is saved, but the confirmation stays open, now with Thursdays in it. Her next press says "Your earlier try was saved", and the one after that moves the two weeks again, to Thursday.
+5. **Should the Move screen say that a move is waiting to be sent?** With no connection, Ann presses "Move it" and then "Leave it as it is". The screen still says "It keeps East", with no warning, and the booking moves when the connection comes back.
+6. **Should a printed week leave out the reader's notices?** One that hasn't been dismissed is printed above the program, with the keeper's reason, such as "You haven't paid your fees". That page may go on the notice board.
+7. **Should the timeline on a phone follow the slider?** On a day with one booking, at 19:00, the floor opens at 19:00 but the timeline shows the empty morning until it's scrolled sideways.
+
+### What I tried
+- **Clearing:** 1, 999, 1,000, 2,000 and 2,001 bookings in Chromium, and a disabled admin's by a keeper. With 2,500 on a slow connection, I tried Back, Escape, a kill between parts and enabling the person meanwhile. Each clearing gave one email.
+- **The clocks changing:** both of Santiago's changes in 2027, which are at midnight, with a booking that stays until 24:00 and three screens left open. Also a browser in another zone than the hall's, and unknown zone names.
+- **A release:** it built, and opened data that was saved before clearings were added, with its bookings, notes and notice whole. It refused to start on a log that was cut short or had a bit flipped, on a folder in use, and on a missing one with DATA_THERE set. The older build refused the newer data.
+- **A save that's waiting:** typing, changing a date's room, Back and "Keep it", while offline or on a slow connection.
+- **Accounts:** being disabled with a screen open and someone else signing in there, Back after signing out, inviting an address twice, and double clicks under People.
+- **The rest of the page:** odd head counts and addresses, section names that look alike, a booking's screen as a keeper cancels it, printing, and a dark phone.
+
+I couldn't try a backup, `stet deploy docker` or a release's `--verify`, since this copy of the toolchain lacks their tools. The issue left out the check of what README.md calls proved.
+
 ## 8 January 2027, of commit 42f7a61
 I found one small bug, and none that double-books a room, puts loud beside quiet, loses a booking or shows a private note.
 
