@@ -1,6 +1,6 @@
 // Marking out a section on the grid, and scrolling past it.
 import test_tabs { BrowserTab, css }
-import server/scenarios { TestClient }
+import server/scenarios { TestClient, wait }
 import ../share/grid { Area }
 import ./main { play }
 import ./sample { keeper_of_sample }
@@ -59,5 +59,89 @@ test "a swipe between two taps or after them leaves a new section's marking" {
 
     tab.drag(at(2, 1), at(9, 1))
     expect marked(tab) == ["2", "1", "8", "1"]
+  })
+}
+
+// ## Any mix of taps and scrolling
+
+// Some empty squares of the sample hall.
+table Square | column: Int | row: Int {
+  top_left   | 1           | 1
+  right_edge | 16          | 5
+  low_left   | 2           | 9
+  low_right  | 13          | 10
+}
+
+type Gesture = tap | swipe_up | swipe_down | swipe_sideways | pinch | interrupted_touch | wheel
+type Gestures = List<(Gesture, Square)> where it.size <= 8
+
+fn make(tab: BrowserTab, gesture: Gesture, square: Square) {
+  target = at(square.column, square.row)
+  match gesture {
+    :tap => tab.tap(target)
+    :swipe_up => swipe(tab, target, 0.0, -150.0)
+    :swipe_down => swipe(tab, target, 0.0, 150.0)
+    :swipe_sideways => swipe(tab, target, if square.column < 8 { 150.0 } else { -150.0 }, 0.0)
+    :pinch => {
+      tab.finger_down(at(8, 1), 10.0, 10.0, finger: 2)
+      swipe(tab, target, 0.0, 60.0)
+      tab.finger_up(finger: 2)
+    }
+    :interrupted_touch => {
+      tab.finger_down(target, 10.0, 10.0)
+      tab.cancel_touch()
+    }
+    :wheel => tab.scroll_by(target, 0.0, 60.0)
+  }
+}
+
+// The first tap of each pair marks one square, and the second marks from there.
+fn marked_by(taps: [Square]) -> List<Text> {
+  last = taps.last() else return ["", "", "", ""]
+  first = if taps.size % 2 == 0 { taps[taps.size - 2] } else { last }
+  [
+    min(first.column, last.column),
+    min(first.row, last.row),
+    (first.column - last.column).abs() + 1,
+    (first.row - last.row).abs() + 1,
+  ].map(it => "{it}")
+}
+
+fn expect_only_taps_to_mark(gestures: [(Gesture, Square)]) {
+  tab = open_on_a_phone(keeper_of_sample())
+  var taps = List<Square>()
+  for (gesture, square) in gestures {
+    make(tab, gesture, square)
+    if gesture is :tap { taps.push(square) }
+    expect marked(tab) == marked_by(taps)
+  }
+}
+
+test "only taps mark out a section, whatever comes between them" (gestures: Gestures) {
+  set_time_limit(2m)
+  play(() => expect_only_taps_to_mark(gestures))
+}
+
+test "no way of scrolling changes what's marked, or which corner comes next" {
+  set_time_limit(2m)
+  play(() => {
+    scroll = (Gesture.all[each(1..7)], Square.low_right)
+    one = (Gesture.tap, Square.low_left)
+    other = (Gesture.tap, Square.right_edge)
+    expect_only_taps_to_mark([scroll, one, scroll, other, scroll, one])
+  })
+}
+
+test "a mouse's marking follows it between two clicks, but not the page that scrolls under it" {
+  set_time_limit(2m)
+  play(() => {
+    tab = open_on_a_phone(keeper_of_sample())
+    tab.click(at(1, 1))
+    tab.hover(at(16, 2))
+    expect marked(tab) == ["1", "1", "16", "2"]
+    top = top_of_grid(tab)
+    tab.scroll_by(at(16, 2), 0.0, 60.0)
+    wait(1s)
+    expect top_of_grid(tab) < top - 50.0 and marked(tab) == ["1", "1", "16", "2"]
   })
 }
