@@ -19,6 +19,7 @@ None.
 13. A room that's free only if some week is given another room isn't offered.
 14. One press of "Stay 15 minutes longer" adds exactly one quarter hour or nothing, even if its reply is lost and it's sent again.
 15. Staying longer changes that booking's end, and nothing else.
+16. Scrolling never changes a section.
 
 ## Who may do what
 - A **visitor** sees only the sign-in screen. Anyone who confirms their email address can join as a leader, with no approval and no quota. Setting `anyone_may_join` to false in share/joining.stet makes it by invitation only.
@@ -58,6 +59,7 @@ None.
 - A clearing takes a booking that's under way too, and each booking's note. The person gets one email and one notice for all of it, which say who canceled and why.
 - A long clearing goes in parts, earliest first, for as long as the keeper has the app open. If it's cut short, or the person is enabled meanwhile, what's left stands, and they're still told. Clearing the rest takes a new confirmation, and tells them again.
 - A hall has up to 16 sections, each a rectangle with its own name. Only sections that touch can have a folding wall, so make that wall solid before moving them apart. A wall can't be made to fold between a loud booking and a quiet one that overlap until both have ended.
+- A finger or a pen marks out a section by tapping two opposite corners, and only scrolls when it moves. A mouse can also drag. Scrolling, even by the wheel, changes neither what's marked nor which corner comes next. A tap or a move of the mouse outside the grid forgets a first corner.
 - The list of walls to move takes every wall to be closed at the start and end of the day, and moves one only when a booking needs it. The diagram draws a wall open only while it has to be.
 - That list follows the bookings as they now are, and nothing records which walls were really moved. So today's also says where each wall should be by now, unless it's time to move it.
 - Past days are drawn on today's floor plan.

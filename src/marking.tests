@@ -16,10 +16,12 @@ fn open_on_a_phone(keeper: TestClient) -> BrowserTab {
 
 fn at(column: Int, row: Int) -> Text { css(`[data-square="` + "{column},{row}" + `"]`) }
 
-// Slides a finger from a square, by so many pixels to the right and down.
+// Slides a finger from a square, by so many pixels to the right and down. If that would take it off
+// the top or the bottom of the screen, it goes the other way.
 fn swipe(tab: BrowserTab, from: Str, right: F64, down: F64) {
   tab.finger_down(from, 10.0, 10.0)
-  tab.finger_move(from, 10.0 + right, 10.0 + down)
+  has_room = 0.0 < tab.bounding_box(from).y + 10.0 + down < 800.0
+  tab.finger_move(from, 10.0 + right, 10.0 + if has_room { down } else { -down })
   tab.finger_up()
 }
 
@@ -49,6 +51,7 @@ test "a swipe between two taps or after them leaves a new section's marking" {
   set_time_limit(2m)
   play(() => {
     tab = open_on_a_phone(keeper_of_sample())
+    expect tab.has_text(css("form"), "Tap two opposite corners, or drag with a mouse.")
     tab.tap(at(2, 9))
     swipe(tab, at(13, 10), 0.0, -200.0)
     swipe(tab, at(13, 10), 0.0, 200.0)
@@ -112,6 +115,7 @@ fn expect_only_taps_to_mark(gestures: [(Gesture, Square)]) {
   var taps = List<Square>()
   for (gesture, square) in gestures {
     make(tab, gesture, square)
+    wait(100ms)  // The browser works out what's under the mouse a frame after a scroll.
     if gesture is :tap { taps.push(square) }
     expect marked(tab) == marked_by(taps)
   }
@@ -143,5 +147,28 @@ test "a mouse's marking follows it between two clicks, but not the page that scr
     tab.scroll_by(at(16, 2), 0.0, 60.0)
     wait(1s)
     expect top_of_grid(tab) < top - 50.0 and marked(tab) == ["1", "1", "16", "2"]
+  })
+}
+
+test "a corner outlasts a swipe that takes the grid from under a mouse, but not going elsewhere" {
+  set_time_limit(2m)
+  play(() => {
+    (tab, is_tapped) = (open_on_a_phone(keeper_of_sample()), each(true, false))
+    tab.hover(at(6, 10))
+    if is_tapped { tab.tap(at(2, 9)) } else { tab.click(at(2, 9)) }
+    for down in [-200.0, 200.0] {
+      swipe(tab, at(13, 10), 0.0, down)
+      wait(1s)
+    }
+
+    tab.tap(at(5, 10))
+    expect marked(tab) == ["2", "9", "4", "2"]
+
+    tab.tap(at(1, 1))
+    swipe(tab, at(13, 10), 0.0, -200.0)
+    wait(1s)
+    if is_tapped { tab.tap("Name") } else { tab.hover("Name") }
+    tab.tap(at(3, 1))
+    expect marked(tab) == ["3", "1", "1", "1"]
   })
 }

@@ -9,6 +9,20 @@ import ./diagram { Diagram, Placed, SectionLabel }
 pub view DrawingBoard(plan: Plan, edit area: Draft<Area>, on.choose: Text) {
   var first_corner: Area? = none
   var is_second_press = false
+  var is_outside = false
+
+  // Whether the last press was a mouse's. A finger or a pen that comes down may be about to scroll,
+  // so only its click counts.
+  var is_mouse = true
+
+  // Scrolling can take the grid from under a mouse that's at rest, so leaving it isn't enough. A
+  // tap elsewhere counts as a move there.
+  task forget_corner {
+    run while @is_outside
+
+    await Window.wait_for(["mousemove"])
+    @first_corner = none
+  }
 
   fn stretch_to(square: Area) {
     if @first_corner is some(corner) { @area.set(corner.stretched_over(square)) }
@@ -24,7 +38,13 @@ pub view DrawingBoard(plan: Plan, edit area: Draft<Area>, on.choose: Text) {
     if @is_second_press or @first_corner != square { @first_corner = none }
   }
 
-  <Diagram plan={plan} frame={grid.whole} class="board" on.mouseleave={@first_corner = none}>
+  <Diagram
+    plan={plan}
+    frame={grid.whole}
+    class="board"
+    on.mouseenter={@is_outside = false}
+    on.mouseleave={@is_outside = true}
+  >
     view label(section) {
       <button
         type="button"
@@ -41,9 +61,18 @@ pub view DrawingBoard(plan: Plan, edit area: Draft<Area>, on.choose: Text) {
         frame={grid.whole}
         class="square"
         data-square="{square.column},{square.row}"
-        on.pointerdown={press(square)}
-        on.pointerenter={stretch_to(square)}
-        on.pointerup={release(square)}
+        on.pointerdown={
+          @is_mouse = not (event.touch or event.pen)
+          if @is_mouse { press(square) }
+        }
+        on.mousemove={if @is_mouse { stretch_to(square) }}
+        on.pointerup={if @is_mouse { release(square) }}
+        on.click={
+          if not @is_mouse {
+            press(square)
+            release(square)
+          }
+        }
       />
     }
     if @area.value() is some(marked) and marked.is_on_grid() {

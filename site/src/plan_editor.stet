@@ -38,7 +38,7 @@ view AddSection(plan: Plan, on.choose: Text) {
     >
       <h2>"Add a section"</h2>
       <p class="muted">
-        "Drag across the grid, or tap two opposite corners. To change a section, choose it."
+        "Tap two opposite corners, or drag with a mouse. To change a section, choose it."
       </p>
       <SectionFields section={edit @draft}/>
       <footer><button class="primary">"Add section"</button></footer>
