@@ -76,3 +76,68 @@ test "a confirmation closes when another tab moves one of its weeks to another d
     expect mover.warnings().is_empty()
   })
 }
+
+// ## Any mix of presses and changes
+
+type WeekNumber = Int where 0 <= it <= 2
+type Day = Int where 2 <= it <= 16
+type Step = elsewhere(WeekNumber, Day) | catch_up | press | press_and_lose_replies
+type Steps = List<Step> where it.size <= 8
+
+// Each week has its own afternoon hour elsewhere, so that no move there is refused.
+fn Mover.take_step(self, step: Step) {
+  match step {
+    :elsewhere(week, day) => {
+      @move_elsewhere(week, Reservation {
+        ..yoga_on(day),
+        slot: hours(13 + week, 14 + week, day: day),
+      })
+    }
+    :catch_up => wait(5s)
+    :press | :press_and_lose_replies => {
+      if @listed().is_empty() { return }
+      if step is :press_and_lose_replies {
+        @tab.set_network(:lost_reply(every_time), optional: true)
+      }
+
+      @tab.click("Move them")
+      wait(1m)
+      @tab.set_network(:ok)
+    }
+  }
+}
+
+test "a confirmation moves a week at most once, and only to the date that it first showed" (
+  begins_with_second: Bool,
+  to: Day,
+  keeps_first: Bool,
+  steps: Steps,
+) {
+  set_time_limit(2m)
+  play(() => {
+    first = if begins_with_second { 1 } else { 0 }
+    mover = about_to_move(first, "2027-03-{to.zero_pad(2)}")
+    if keeps_first { mover.tab.click(css(".ticks label:first-of-type")) }
+    mover.tab.click("Choose West")
+    first_listed = mover.listed()
+
+    // The day that each week may still be moved to.
+    var allowed = List<Int?>.filled_by(3, week => if week >= first {
+      some(to + 7 * (week - first))
+    } else {
+      none
+    })
+
+    for step in steps {
+      before = mover.days()
+      mover.take_step(step)
+      expect mover.listed().all(it => first_listed.has(it))
+      if step is :elsewhere(_, _) { continue }
+      for week, day in mover.days() {
+        if day == before[week] { continue }
+        expect allowed[week] == day
+        allowed[week] = none
+      }
+    }
+  })
+}
