@@ -20,6 +20,7 @@ None.
 14. One press of "Stay 15 minutes longer" adds exactly one quarter hour or nothing, even if its reply is lost and it's sent again.
 15. Staying longer changes that booking's end, and nothing else.
 16. Scrolling never changes a section.
+17. One confirmation moves a week at most once, and only to the date that it first showed.
 
 ## Who may do what
 - A **visitor** sees only the sign-in screen. Anyone who confirms their email address can join as a leader, with no approval and no quota. Setting `anyone_may_join` to false in share/joining.stet makes it by invitation only.
@@ -50,6 +51,7 @@ None.
 - In a move's list of dates, a week shows its old date only if that differs, or if another week lands on the same date. It then shows its old start too, and its room if they began together.
 - Editing a title or a note with the later weeks copies only a field that was changed, even if it's a note that was emptied.
 - If a booking or one of its later weeks has changed or gone since it was shown, even just its note, moving or editing them together has to be confirmed again.
+- A term's confirmation closes once the page sees that one of its weeks has changed date, even to before the first, or that an earlier week has become a later one. A message gives the dates as they now are, until a room is chosen again. A move whose reply arrives says only that it was made.
 - Once its first quarter hour is over, a booking can be renamed, canceled or made longer, but not moved. A canceled one leaves the calendar.
 - From the minute that a booking begins until it ends, its leader alone can stay 15 minutes longer, with one press and as often as they like. Its other weeks keep their hours.
 - Staying is refused, with the reason, if the hall would be closed or the extra quarter hour would break rule 1 or 2. So is a press on a screen that doesn't yet show the booking's latest hours, room, head count or noise level. The button stays on the screen even when a press would be refused.

@@ -5,7 +5,7 @@ import server/backend { Now, Tx, User }
 import server/private_rows { Private }
 import ../share/clock { Minute }
 import ../share/reservation { Need, Reservation }
-import ../share/term { WeeklyRooms }
+import ../share/term { Week, WeeklyRooms }
 import ./access { Action }
 import ./calendar { Entry }
 import ./guarantees { may_be_booked, would_break_a_rule }
@@ -90,8 +90,15 @@ export mutation book(
 // The note is empty for someone who may not read it.
 pub data Noted { entry: Entry, note: Text }
 
-// `weeks` is this one and those that follow it.
-pub data Shown { entry: Entry, details: Details, allowed: List<Action>, weeks: List<Noted> }
+// `weeks` is this one and those that follow it. `series` has the date of every week, so that a page
+// can tell one that has moved to an earlier day from one that was canceled.
+pub data Shown {
+  entry: Entry,
+  details: Details,
+  allowed: List<Action>,
+  weeks: List<Noted>,
+  series: List<Week>,
+}
 
 export query show(user: User, db: State, now: Now, id: Text) -> Shown {
   hall_time = db.hall_time(now)
@@ -100,8 +107,14 @@ export query show(user: User, db: State, now: Now, id: Text) -> Shown {
     entry: calendar.entry(db, user, id, saved),
     details: Details { title: saved.title, note: note_for(db, user, id) },
     weeks: noted_weeks(db, user, id, saved),
+    series: series_dates(db, saved.series_id),
     allowed: Action.all.filter(action => access.refusal(user, saved, action, hall_time) is none),
   }
+}
+
+fn series_dates(db: State, series_id: Text) -> List<Week> {
+  rows = db.bookings.all_with_key(it => it.series, series_id).to_list()
+  rows.map(row => Week { id: row.0, date: row.1.reservation.slot.date }).sorted_by(it => it.date)
 }
 
 pub fn noted_weeks(db: State, user: User, id: Str, first: Booking) -> List<Noted> {

@@ -2,7 +2,7 @@
 import calls { Seen }
 import test_server { every_time }
 import test_tabs { BrowserTab, css }
-import server/scenarios { TestClient, wait }
+import server/scenarios { TestClient, becomes_true, wait }
 import ../share/reservation { Reservation, reserve }
 import ../share/slot { hours }
 import ./account { joined }
@@ -74,6 +74,67 @@ test "a confirmation closes when another tab moves one of its weeks to another d
     mover.tab.click("Choose Studio")
     expect mover.listed() == ["Wed 3 Mar", "Sat 13 Mar", "Wed 17 Mar"]
     expect mover.warnings().is_empty()
+  })
+}
+
+test "on a phone, the message is in sight once the confirmation has closed" {
+  set_time_limit(2m)
+  play(() => {
+    mover = about_to_move(0, "2027-03-03")
+    mover.tab.resize(390, 800)
+    mover.tab.click("Choose East")
+    mover.move_elsewhere(1, yoga_on(12))
+    wait(5s)
+    message = mover.tab.bounding_box(css("main .alert"))
+    expect 0.0 <= message.y and message.y + message.height <= 800.0
+  })
+}
+
+test "a confirmation closes when a week leaves the later ones or joins them, and stays closed" {
+  play(() => {
+    mover = about_to_move(1, "2027-03-10")
+    mover.tab.click("Choose Studio")
+    (week, day, dates) =
+      each((2, 5, "Fri 5 Mar and Tue 9 Mar"), (0, 12, "Tue 9 Mar, Fri 12 Mar and Tue 16 Mar"))
+    mover.move_elsewhere(week, yoga_on(day))
+    wait(5s)
+    expect mover.listed().is_empty() and mover.warnings() == [closed_message(dates)]
+
+    mover.move_elsewhere(week, yoga_on(2 + 7 * week))
+    wait(5s)
+    expect mover.listed().is_empty()
+  })
+}
+
+test "a confirmation stays open if a week changes just its room, or an earlier one moves" {
+  play(() => {
+    mover = about_to_move(1, "2027-03-10")
+    mover.tab.click("Choose Studio")
+    mover.move_elsewhere(0, yoga_on(4))
+    mover.move_elsewhere(2, Reservation { ..yoga_on(16), room: ["west"] })
+    wait(5s)
+    mover.tab.click("Move them")
+    expect mover.days() == [4, 9, 16] and mover.tab.count(css(".form-error")) == 1
+    mover.tab.click("Move them")
+    expect mover.days() == [4, 10, 17]
+  })
+}
+
+test "a move whose reply arrives, however late, never shows the warning" {
+  play(() => {
+    mover = about_to_move(0, "2027-03-03")
+    tab = mover.tab
+    tab.click("Wed 3 Mar instead of Tue 2 Mar")
+    tab.click("Choose Studio")
+    tab.set_network(each(:ok, :late_reply(1s), :lost_reply(3)))
+    always(
+      () => mover.warnings().is_empty(),
+      () => {
+        tab.click("Move them")
+        expect becomes_true(30s, () => tab.is_visible("You've moved 2 of 3 dates."))
+      },
+    )
+    expect tab.address() == "/bookings/{mover.ids[0]}" and mover.days() == [2, 10, 17]
   })
 }
 

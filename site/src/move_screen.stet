@@ -4,6 +4,7 @@ import calls { Seen }
 import router
 import widgets/dialog
 import widgets/toasts
+import ../../share/clock { dates_text }
 import ../../share/plan { Plan }
 import ../../share/rooms
 import ../../share/term { Search, Week }
@@ -17,6 +18,9 @@ import ./noise { NoiseBadge }
 import ./offer_list { OfferList }
 import ./week_rooms { Choice, WeekRooms }
 import ./week_ticks { WeekTicks, ticked }
+
+// A term's confirmation is `outdated` if it had to close because one of its weeks changed date.
+type Confirmation = closed | open | outdated
 
 view MoveScreen(id: Text) at "/bookings/{id}/move" in Shell {
   live shown = await Server.bookings.show(id)
@@ -33,7 +37,20 @@ view MoveScreen(id: Text) at "/bookings/{id}/move" in Shell {
   var with_later_weeks = false
   var unticked_ids = List<Text>()
   var choice = Choice {}
-  var is_confirming = false
+  var confirmation = Confirmation.closed
+
+  // The dates to move to are worked out from the weeks' own, so a confirmation holds only while
+  // those are as it found them. A week may also have left the later ones, or joined them.
+  var found_weeks = List<Week>()
+  live its_weeks =
+    @shown.series.filter(week => @old_weeks.has(week) or @found_weeks.any(it => it.id == week.id))
+  live has_same_dates = @its_weeks.all(week => @found_weeks.has(week))
+
+  task close_when_outdated {
+    run while @confirmation is :open and not @has_same_dates
+
+    @confirmation = :outdated
+  }
 
   <title>"Move {@shown.entry.title}"</title>
   <header>
@@ -45,6 +62,12 @@ view MoveScreen(id: Text) at "/bookings/{id}/move" in Shell {
     </hgroup>
     <a class="button" href="/bookings/{id}">"Leave it as it is"</a>
   </header>
+  if @confirmation is :outdated {
+    <p class="alert warning" role="alert" tabindex="-1" autofocus>
+      "The confirmation was closed because the dates have changed. "
+      "They're now {dates_text(@its_weeks.map(it => it.date))}. To move them again, choose a room."
+    </p>
+  }
   <div class="with-sidebar first">
     <div class="card stack">
       <NeedFields asked={edit @asked} settings={@settings}/>
@@ -75,14 +98,14 @@ view MoveScreen(id: Text) at "/bookings/{id}/move" in Shell {
           question = "Move it to {rooms.name(@plan, value.room)}?"
           if @with_later_weeks {
             @choice.take_offer(need, value)
-            @is_confirming = true
+            (@confirmation, @found_weeks) = (:open, @old_weeks)
           } else if await dialog.confirm(question, detail: need.slot.text(), accept: "Move it") {
             await Server.bookings.move(id, @decision.seen, need.in_room(value.room))
             router.push("/bookings/{id}")
           }
         }
       />
-      if @is_confirming {
+      if @confirmation is :open and @has_same_dates {
         <MoveDialog
           id={id}
           plan={@plan}
@@ -90,7 +113,7 @@ view MoveScreen(id: Text) at "/bookings/{id}/move" in Shell {
           search={search}
           weeks={@weeks}
           choice={edit @choice}
-          on.close={@is_confirming = false}
+          on.close={@confirmation = :closed}
         />
       }
     } else {
@@ -117,6 +140,7 @@ view MoveDialog(
       on.submit={
         news = "You've moved {@count}."
         await Server.later_weeks.move(id, seen, @need, @choice.rooms_for(weeks))
+        await on.close()  // The new dates are no surprise, so they need no warning.
         toasts.show(news, kind: :success)
         router.push("/bookings/{id}")
       }
