@@ -60,6 +60,7 @@ pub view DrawingBoard(plan: Plan, edit area: Draft<Area>, on.choose: Text) {
         area={square}
         frame={grid.whole}
         class="square"
+        role="presentation"
         data-square="{square.column},{square.row}"
         on.pointerdown={
           @is_mouse = not (event.touch or event.pen)
