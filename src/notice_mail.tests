@@ -50,3 +50,50 @@ test "a cancellation's email outlasts a week without the relay, and a restart" {
     expect emails_after_the_outage(since) == [true]
   })
 }
+
+// Hours since the cancellation, up to just short of 30 days.
+type Hours = Int where 0 <= it < 720
+type Restarts = List<Hours> where it.size <= 3
+
+test "any cancellation's email comes once, after any outage of under 30 days" (
+  taken: Taken,
+  says_not_now: Bool,
+  restarts_at: Restarts,
+  back_at: Hours,
+) {
+  set_time_limit(2m)
+  play(() => {
+    since = cancel_in_an_outage(taken)
+    wait(1m)
+    if says_not_now { set_peer("smtp", :status(451), optional: true) }
+    var passed = 0
+    for at in restarts_at.filter(it => it < back_at).sorted() {
+      wait((at - passed) * 1h)
+      passed = at
+      kill()
+      start([])
+    }
+
+    wait((back_at - passed) * 1h)
+    expect emails_after_the_outage(since) == [true]
+  })
+}
+
+test "an email is tried for 30 days and no longer" {
+  set_time_limit(2m)
+  play(() => {
+    since = cancel_in_an_outage(:cleared)
+    (outage, count) = each((30 * day - 30m, 1), (30 * day + 1h, 0))
+    wait(outage)
+    expect emails_after_the_outage(since).size == count
+  })
+}
+
+test "an email that the relay refuses for good isn't tried again" {
+  play(() => {
+    _ = cancel_in_an_outage(:one_week)
+    set_peer("smtp", :status(550))
+    wait(1m)
+    expect emails_after_the_outage(checkpoint()).is_empty()
+  })
+}
