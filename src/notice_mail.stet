@@ -19,6 +19,9 @@ Letters is jobs.Queue {
   Value = Letter
 }
 
+// Someone who is disabled can't sign in to read their notice, so the mail is all that they get.
+const try_for = 30 * 24h
+
 // The mail is saved in the same change as the cancellation, so a crash can't lose it.
 pub fn queue(edit tx: Tx, leader_id: Str, text: Str) {
   Letters {}.add(edit tx, leader_id, Letter { leader_id, text })
@@ -27,7 +30,9 @@ pub fn queue(edit tx: Tx, leader_id: Str, text: Str) {
 // Runs until the server stops. If the mail settings are wrong, account_mail.stet logs that.
 pub fn send_queued() {
   mailer = mail_settings.mailer() catch _ { return }
-  Letters {}.run_calls(database, :one_peer, job => send(mailer, job))
+  Letters {}.run_calls(database, :one_peer, job => send(mailer, job), options: jobs.Options {
+    give_up: :after(try_for),
+  })
 }
 
 fn send(mailer: Mailer, job: jobs.Job<Letter>) {
