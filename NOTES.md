@@ -21,6 +21,7 @@ None.
 15. Staying longer changes that booking's end, and nothing else.
 16. Scrolling never changes a section.
 17. One confirmation moves a week at most once, and only to the date that it first showed.
+18. A search for a row's date, as the list shows it, finds that row.
 
 ## Who may do what
 - A **visitor** sees only the sign-in screen. Anyone who confirms their email address can join as a leader, with no approval and no quota. Setting `anyone_may_join` to false in share/joining.stet makes it by invitation only.
@@ -57,6 +58,7 @@ None.
 - Staying is refused, with the reason, if the hall would be closed or the extra quarter hour would break rule 1 or 2. So is a press on a screen that doesn't yet show the booking's latest hours, room, head count or noise level. The button stays on the screen even when a press would be refused.
 - A keeper has to give a reason to cancel someone else's booking. For each cancellation its leader gets one email, and one notice with its dates and the reason, which is on every screen until they dismiss it. A notice for several weeks gives the reason before the dates.
 - The list of bookings stops with the day on which it reaches 3,000, and links to the later ones. Its search and sorting cover only the part that's shown.
+- A search of that list for just a date in its form, such as "Tue 2 Mar" or "2 mar", lists just the rows whose date reads so. One for just a weekday, such as "Tue", finds every row that shows it, in its date or elsewhere. Any other search, such as "Yoga Tue", ignores the date's weekday.
 - Disabling someone cancels nothing. People shows how many bookings each disabled person has that haven't ended, and a keeper can clear them all with one confirmation, which shows that number and needs a reason. If the number has changed meanwhile, they have to confirm again.
 - A clearing takes a booking that's under way too, and each booking's note. The person gets one email and one notice for all of it, which say who canceled and why.
 - A long clearing goes in parts, earliest first, for as long as the keeper has the app open. If it's cut short, or the person is enabled meanwhile, what's left stands, and they're still told. Clearing the rest takes a new confirmation, and tells them again.

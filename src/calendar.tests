@@ -149,6 +149,10 @@ test "a list of thousands stops at the end of a day, and leads to the rest" {
     expect not office.is_visible("Later bookings")
     office.click("Begin with today")
     expect office.texts(css("tbody td"))[1] == "Tue 2 Mar"
+
+    office.click("Next page")
+    office.type("Search", "10 Aug")
+    expect office.is_visible("1–25 of 64")
   })
 }
 

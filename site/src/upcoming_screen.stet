@@ -1,7 +1,7 @@
 // The bookings that haven't ended. A leader sees their own, and a keeper sees everyone's.
 import fields
 import time { Date }
-import extra/data_table { DataTable }
+import extra/data_table { DataTable, Query }
 import ../../share/clock { date_text, long_date_text }
 import ../../share/plan { Plan }
 import ../../share/reservation { Noise }
@@ -9,6 +9,7 @@ import ../../share/rooms
 import ../../src/account
 import ../../src/bookings { Noted }
 import ../../src/floor
+import ./date_search
 import ./layout { Shell }
 import ./noise { NoiseBadge }
 
@@ -16,6 +17,7 @@ data Row {
   id: Text,
   title: Text,
   date: Date,
+  shown_date: Text,
   hours: Text,
   room: Text,
   people: Int,
@@ -32,6 +34,7 @@ fn Row.new(plan: Plan, upcoming: Noted) -> Row {
     id: entry.id,
     title: entry.title,
     date: booked.slot.date,
+    shown_date: date_text(booked.slot.date),
     hours: booked.slot.hours_text(),
     room: rooms.name(plan, booked.room),
     people: booked.people,
@@ -71,9 +74,23 @@ view UpcomingScreen(date: Date? = none) at "/bookings" in Shell {
 }
 
 view BookingTable(rows: List<Row>, label: Str, shows_leaders: Bool) {
+  var query = Query {}
+
+  // The table looks for each word anywhere in a row, so "2 Mar" would find all of March 2027.
+  live words = @query.search_words()
+  live is_date = date_search.is_date(@words)
+  live candidates = rows.filter(row => not @is_date or date_search.reads_as(row.shown_date, @words))
+
+  // Other searches leave out the weekday, or "at" would find every Saturday.
+  live date_fields: List<Text> = if @is_date or date_search.is_weekday(@words) {
+    ["shown_date"]
+  } else {
+    []
+  }
+
   live columns = [
     data_table.column("title", "What", cell_class: "wrap"),
-    data_table.column("date", "Date"),
+    data_table.column("date", "Date", also_shows: @date_fields),
     data_table.column("hours", "Time"),
     data_table.column("room", "Room", cell_class: "wrap"),
     data_table.column("people", "People"),
@@ -81,13 +98,20 @@ view BookingTable(rows: List<Row>, label: Str, shows_leaders: Bool) {
     data_table.column("leader", "Leader", filter: shows_leaders, hidden: not shows_leaders),
     data_table.column("note", "Note", cell_class: "wrap"),
   ]
-  live table = data_table.table(rows, row => row.id, @columns, default_sort: "date")
+  live table = data_table.table(
+    @candidates,
+    row => row.id,
+    @columns,
+    @query,
+    default_sort: "date",
+    on.query: @query = value,
+  )
 
   <DataTable table={@table} label={label} empty="Nothing is booked yet.">
     view cell(row, field) {
       match field {
         "title" => <a class="row-link" href="/bookings/{row.id}">{row.title}</a>
-        "date" => "{date_text(row.date)}"
+        "date" => "{row.shown_date}"
         "noise" => <NoiseBadge noise={row.noise}/>
         else => "{@table.cell_text(row, field)}"
       }
