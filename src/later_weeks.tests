@@ -91,6 +91,37 @@ test "a note that's changed or emptied is copied, but not the title, nor to anot
   })
 }
 
+const nothing_to_copy = "You haven't changed anything, so there's nothing to copy. To pass on an earlier change, edit the next week instead."
+
+test "an edit of later weeks that changes nothing stays open, and says what to do" {
+  play(() => {
+    (_, ann) = (keeper_of_sample(), joined("ann"))
+    ids = ann.send(booking("Yoga", yoga(hours(10, 11)), weeks: 3))
+    tab = ann.open_tab("/bookings/{ids[0]}")
+    tab.click("Edit title or note")
+    tab.type("What's it for?", "Pilates")
+    tab.click("Save")
+
+    tab.click("Edit title or note")
+    tab.click("Make the same change to its 2 later weeks")
+    tab.click("Save")
+    expect tab.texts(css("dialog .form-error")) == [nothing_to_copy]
+    expect tab.has_text(css("dialog"), "Only a field that you change now is copied.")
+    expect seen_weeks(ann, ids[0]).value.map(it => it.entry.title) == ["Pilates", "Yoga", "Yoga"]
+
+    tab.click("Make the same change to its 2 later weeks")
+    tab.click("Save")
+    expect tab.count(css("dialog[open]")) == 0
+
+    tab.visit("/bookings/{ids[1]}")
+    tab.click("Edit title or note")
+    tab.type("What's it for?", "Pilates")
+    tab.click("Make the same change to its 1 later week")
+    tab.click("Save")
+    expect seen_weeks(ann, ids[0]).value.all(it => it.entry.title == "Pilates")
+  })
+}
+
 test "an edit waits for another press if a later week has changed or gone" {
   play(() => {
     cast = yoga_term()
