@@ -39,6 +39,17 @@ export mutation describe(
     identical(db.notes, (old db).notes)
   }
 
+  // It never passes for done while a later week has been given nothing.
+  claim if succeeds {
+    every later_id: Text {
+      if calendar.is_later_week(old db, later_id, id) {
+        (db.bookings.row(later_id)?.title == result.title
+            and (old db).bookings.row(id)?.title != result.title)
+          or bookings.note_for(old db, user, id) != result.note
+      }
+    }
+  }
+
   hall_time = db.hall_time(now)
   weeks = bookings.noted_weeks(db, user, id, access.booking(db, user, id, :describe, hall_time))
   seen.check_unchanged(weeks)

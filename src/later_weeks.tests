@@ -122,6 +122,21 @@ test "an edit of later weeks that changes nothing stays open, and says what to d
   })
 }
 
+test "an edit of later weeks closes its form just when it has a field to copy to them" {
+  play(() => {
+    cast = yoga_term()
+    cast.describe_alone(1, Details { title: "Pilates", note: "Mats" })
+    (tab, title, note) = (cast.open_editor(), each("Pilates", "Dance"), each("Mats", "Shoes", ""))
+    tab.type("What's it for?", title)
+    tab.type("Note for the keeper", note)
+    tab.click("Save")
+    later =
+      "{if title == "Pilates" { "Yoga" } else { title }}/{if note == "Mats" { "" } else { note }}"
+    expect cast.descriptions() == ["Yoga/", "{title}/{note}", later, later, later]
+    expect tab.is_visible("Save") == (title == "Pilates" and note == "Mats")
+  })
+}
+
 test "an edit waits for another press if a later week has changed or gone" {
   play(() => {
     cast = yoga_term()
