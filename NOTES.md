@@ -50,7 +50,7 @@ None.
 - Later weeks that move shift by the same number of days as the booking, take its new hours, head count, noise level and room, and keep their titles, notes and series. They're searched for and confirmed as a weekly booking is, but one that's unticked or left out stays exactly as it is.
 - A move is judged by the calendar that it would leave. So an offer counts the weeks that it misses as staying, and also misses any date on which one of those is in the way. Of two weeks that would land on one date, it has at most one.
 - In a move's list of dates, a week shows its old date only if that differs, or if another week lands on the same date. It then shows its old start too, and its room if they began together.
-- Editing a title or a note with the later weeks copies only a field that was changed, even if it's a note that was emptied.
+- Editing a title or a note with the later weeks copies only a field that was changed, even if it's a note that was emptied, and the form says so by the tick. With the tick and nothing changed, it stays open, and says to edit the next week instead.
 - If a booking or one of its later weeks has changed or gone since it was shown, even just its note, moving or editing them together has to be confirmed again.
 - A term's confirmation closes once the page sees that one of its weeks has changed date, even to before the first, or that an earlier week has become a later one. A message gives the dates as they now are, until a room is chosen again. A move whose reply arrives says only that it was made.
 - Once its first quarter hour is over, a booking can be renamed, canceled or made longer, but not moved. A canceled one leaves the calendar.

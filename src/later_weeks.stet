@@ -55,6 +55,12 @@ export mutation describe(
   seen.check_unchanged(weeks)
   first = Details { title: weeks[0].entry.title, note: weeks[0].note }
   details = change.over(first)
+  if details == first and weeks.size > 1 {
+    fail calls.invalid(
+      "You haven't changed anything, so there's nothing to copy. To pass on an earlier change, edit the next week instead."
+    )
+  }
+
   for at, week in weeks {
     invariant every i, it in weeks {
       (old db).bookings.row(it.entry.id) is some(was)

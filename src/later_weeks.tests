@@ -137,6 +137,19 @@ test "an edit of later weeks closes its form just when it has a field to copy to
   })
 }
 
+test "an unchanged form closes if its later weeks have gone since the tick" {
+  play(() => {
+    cast = yoga_term()
+    tab = cast.open_editor()
+    cast.ann.send(cancellation(cast.ann, cast.ids[2], with_later_weeks: true))
+    wait(5s)
+    tab.click("Save")
+    expect tab.has_text(css(".form-error"), "this has changed")
+    tab.click("Save")
+    expect not tab.is_visible("Save")
+  })
+}
+
 test "an edit waits for another press if a later week has changed or gone" {
   play(() => {
     cast = yoga_term()

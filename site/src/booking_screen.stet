@@ -118,10 +118,13 @@ view EditDialog(id: Text, details: Details, weeks: Seen<List<Noted>>, on.close) 
       <h2>"Edit this booking"</h2>
       <DetailsFields details={edit @draft}/>
       if @later_count > 0 {
-        <label>
-          <input type="checkbox" checked={edit @with_later_weeks}/>
-          "Make the same change to its {@later_count.with_noun("later week", "later weeks")}"
-        </label>
+        <div>
+          <label>
+            <input type="checkbox" checked={edit @with_later_weeks} aria-describedby="copied"/>
+            "Make the same change to its {@later_count.with_noun("later week", "later weeks")}"
+          </label>
+          <small id="copied" class="muted">"Only a field that you change now is copied."</small>
+        </div>
       }
       <footer>
         <button type="button" on.click={on.close()}>"Back"</button>
