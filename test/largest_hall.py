@@ -34,6 +34,13 @@ with running():
         listed += [row["entry"]["id"] for row in part["rows"]]
     assert len(listed) == len(set(listed)) == (4 + 40 + 13 * 14) * 16 * 26
 
+    # The longest series is shown, and all its weeks get the longest title and note.
+    shown = timed("bookings/show", id=listed[0])
+    assert [week["id"] for week in shown["series"]] == [week["entry"]["id"] for week in shown["weeks"]]
+    change = {"was": shown["details"], "now": {"title": "\x02" * 60, "note": "\x02" * 500}}
+    timed("later_weeks/describe", id=listed[0], seen=shown["weeks"], change=change)
+    assert [week["note"] for week in call("bookings/show", id=listed[0])["weeks"]] == ["\x02" * 500] * 26
+
     # The whole hall stays longer, up to where the day's other bookings begin.
     own_id = book_now(ids)
     slot = call("bookings/show", id=own_id)["entry"]["reservation"]["slot"]
