@@ -1,5 +1,7 @@
 # Reviews
 
+Nothing below is still open. Both bugs are fixed, and so are the first review's question 1 and the second's 2 and 4. The owner has settled that the other things stay as they are.
+
 ## 8 January 2027, a second review, of commit 4f5979c
 I found one bug, in drawing the floor plan by touch. I found none that double-books a room, puts loud beside quiet or loses a booking. The code hasn't changed since the review below, so its bug and its questions are still open.
 
