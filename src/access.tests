@@ -8,12 +8,11 @@ import ../share/slot { hours }
 import ../share/term { Search }
 import ./account { joined, mailed_code, signed_in }
 import ./bookings { Details }
-import ./canceling { cancellation }
 import ./clearing
-import ./later_weeks { seen_weeks }
+import ./helpers { cancellation, keeper_of_sample, seen_weeks, square }
+import ./later_weeks
 import ./main { play }
 import ./people { id_of, invited }
-import ./sample { keeper_of_sample }
 import ./confirming
 import ./offers
 import ./floor
@@ -63,7 +62,7 @@ test "another leader can't tell whether a booking has a note" with scenarios {
   two_worlds.run(play, worlds => {
     (_, ann, bo) = (keeper_of_sample(), joined("ann"), joined("bo"))
     (plain, noted) = (Details { title: "Band" }, Details { title: "Band", note: "Ring 555 0100" })
-    id = ann.send(bookings.booking("Band", reserve("west")))[0]
+    id = ann.send(helpers.booking("Band", reserve("west")))[0]
     _ = worlds.secretly(
       owner: ann,
       outsiders: [copy bo, anonymous()],
@@ -78,7 +77,7 @@ test "another leader can't tell why a keeper canceled a booking" with scenarios 
   set_time_limit(5m)
   two_worlds.run(play, worlds => {
     (keeper, ann, bo) = (keeper_of_sample(), joined("ann"), joined("bo"))
-    id = ann.send(bookings.booking("Band", reserve("west")))[0]
+    id = ann.send(helpers.booking("Band", reserve("west")))[0]
     _ = worlds.secretly_either(
       owner: ann,
       outsiders: [copy bo, anonymous()],
@@ -93,7 +92,7 @@ test "a keeper who is demoted or disabled is sent no more notes, even on an open
     with scenarios, test_tabs {
   play(() => {
     (admin, (kim, kim_id), ann) = (keeper_of_sample(), invited("kim", :keeper), joined("ann"))
-    _ = ann.send(bookings.booking("Band", reserve("west"), note: "Early note"))
+    _ = ann.send(helpers.booking("Band", reserve("west"), note: "Early note"))
     office = kim.open_tab("/bookings")
     expect office.is_visible("Early note")
 
@@ -103,7 +102,7 @@ test "a keeper who is demoted or disabled is sent no more notes, even on an open
       admin.send(Server.people.set_disabled(kim_id, true))
     }
 
-    id = ann.send(bookings.booking("Tea", reserve("east"), note: "Late note"))[0]
+    id = ann.send(helpers.booking("Tea", reserve("east"), note: "Late note"))[0]
     wait(5s)
     expect not office.screen().contains("Late note")
     expect not kim.post_call(Server.bookings.show(id)).contains("Late note")
@@ -113,7 +112,7 @@ test "a keeper who is demoted or disabled is sent no more notes, even on an open
 // Makes calls that two_worlds can't make up for an outsider.
 fn pry(outsider: TestClient) {
   use_the_hall(outsider, "east")
-  _ = outsider.post_call(Server.floor.add_section(floor.square("Den", 5, 1)))
+  _ = outsider.post_call(Server.floor.add_section(square("Den", 5, 1)))
   (_, since) = (joined("cy"), checkpoint())
   outsider.send(Server.reset.send_link("cy@example.com"))
   outsider.send(Server.reset.set_password(mailed_code("cy", since), "another-password"))
@@ -136,14 +135,14 @@ fn use_the_hall(leader: TestClient, section: Str) {
   _ = leader.send(Server.confirming.check(Search.once(need), [section], [none]))
   (first, second) =
     (Details { title: "Club" }, Details { title: "Club", note: "Chairs in {section}" })
-  [id, next_week] = leader.send(bookings.booking("Club", reserve(section), weeks: 2)) else never
+  [id, next_week] = leader.send(helpers.booking("Club", reserve(section), weeks: 2)) else never
   leader.send(cancellation(leader, next_week))
   _ = leader.send(Server.bookings.describe(id, Edit.of(first, second)))
   _ = leader.send(Server.later_weeks.describe(id, seen_weeks(leader, id), Edit.of(second, second)))
   leader.send(Server.bookings.move(id, Seen.of(reserve(section)), reserve(section, people: 9)))
   leader.send(Server.later_weeks.move(id, seen_weeks(leader, id), need, [[section]]))
   under_way = reserve(section, slot: hours(9, 10, day: 1))
-  talk_id = leader.send(bookings.booking("Talk", under_way))[0]
+  talk_id = leader.send(helpers.booking("Talk", under_way))[0]
   _ = leader.send(Server.bookings.stay_longer(talk_id, Seen.of(under_way)))
 }
 
@@ -162,7 +161,7 @@ fn set_up_users(name: Str) -> Customer {
     (invited("clerk-{name}", :keeper), invited("left-{name}", :keeper))
   is_first = name == access_test.names[0]
   party = reserve("garden studio", :loud, if is_first { hours(14, 15) } else { hours(16, 17) })
-  _ = user.send(bookings.booking("Party", party))
+  _ = user.send(helpers.booking("Party", party))
   use_the_hall(user, if is_first { "west" } else { "east" })
   Customer {
     people: [user],

@@ -1,36 +1,18 @@
-import calls { Edit, ExportCall, Seen }
+import calls { Edit, Seen }
 import tasks
 import test_tabs { css }
-import server/scenarios { TestClient, anonymous, kill, start, wait }
+import server/scenarios { anonymous, kill, start, wait }
 import ../share/hall_settings { Settings }
 import ../share/plan { SectionDetails }
 import ../share/reservation { reserve }
-import ../share/slot { Slot, Weeks, hours, march }
+import ../share/slot { Slot, hours, march }
 import ./account { joined }
-import ./hall { changing_to }
+import ./helpers { booking, changing_to, keeper_of_sample, refusal }
 import ./main { play }
-import ./sample { keeper_of_sample }
+import ./sample
 import ./floor
 
 with scenarios
-
-pub fn booking(
-  title: Title,
-  wanted: Reservation,
-  weeks: Weeks = 1,
-  note: NoteText = "",
-) -> ExportCall<List<Text>> {
-  Server.bookings.book(wanted.need(), List.filled(weeks, some(wanted.room)), Details {
-    title,
-    note,
-  })
-}
-
-// Sends a call that should be refused, and returns what the person is told.
-pub fn refusal<T: Owned>(person: TestClient, call: ExportCall<T>) -> Text {
-  _ = person.send(call) catch error { return error.message }
-  "It wasn't refused."
-}
 
 test "a joined room is free only when every section in it is" {
   play(() => {

@@ -3,14 +3,15 @@ import server/scenarios { TestClient, wait }
 import ../share/reservation { reserve }
 import ../share/slot { hours }
 import ./account { joined, signed_in }
-import ./bookings { booking }
+import ./bookings
+import ./helpers { booking, keeper_of_sample }
 import ./main { play }
-import ./sample { keeper_of_sample }
+import ./sample
 
 with scenarios, test_tabs
 
 // Makes three bookings on Tuesday, one on Sunday and one on the next Monday. Returns Ann and Bo.
-pub fn busy_week() -> (TestClient, TestClient) {
+fn busy_week() -> (TestClient, TestClient) {
   (_, ann, bo) = (keeper_of_sample(), joined("ann"), joined("bo"))
   _ = bo.send(booking("Fair", reserve("middle east studio", slot: hours(14, 17), people: 90)))
   _ = ann.send(booking("Band", reserve("west middle", :loud)))

@@ -1,26 +1,15 @@
-import calls { Edit, ExportCall }
+import calls { Edit }
 import test_tabs { css }
-import server/scenarios { TestClient, checkpoint, last_as_reply, wait }
+import server/scenarios { checkpoint, last_as_reply, wait }
 import ../share/reservation { Reservation, reserve }
 import ../share/slot { hours, march }
 import ./account { joined }
-import ./bookings { Details, booking, refusal }
+import ./bookings { Details }
+import ./helpers { booking, cancellation, keeper_of_sample, listed_ids, refusal }
 import ./main { play }
-import ./sample { keeper_of_sample }
 import ./state { Title }
 
 with scenarios
-
-// The call that cancels a booking as this person now sees it.
-pub fn cancellation(
-  person: TestClient,
-  id: Str,
-  reason: NoteText = "",
-  with_later_weeks: Bool = false,
-) -> ExportCall<()> {
-  weeks = person.send(Server.bookings.show(id)).weeks.map(it => it.entry)
-  Server.canceling.cancel(id, Seen.of(weeks), Request { reason, with_later_weeks })
-}
 
 test "a leader cancels one week, or that and the later ones" with test_tabs {
   play(() => {
@@ -67,10 +56,6 @@ test "a later week goes with the rest, however it was changed" with test_tabs {
     tab.click("Cancel it")
     expect listed_ids(ann) == [ids[0]]
   })
-}
-
-pub fn listed_ids(person: TestClient) -> List<Text> {
-  person.send(Server.bookings.upcoming(none)).rows.map(it => it.entry.id)
 }
 
 test "a week that was moved to the same day or an earlier one stays, as does another series" {

@@ -8,12 +8,11 @@ import server/scenarios {
 import ../share/reservation { reserve }
 import ../share/slot { hours }
 import ./account { joined, signed_in }
-import ./bookings { booking, refusal }
 import ./calendar
-import ./canceling { listed_ids }
+import ./canceling
+import ./helpers { booking, keeper_of_sample, listed_ids, refusal }
 import ./main { play }
 import ./people { id_of }
-import ./sample { keeper_of_sample }
 
 with scenarios
 

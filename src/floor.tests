@@ -1,21 +1,10 @@
 import test_tabs { css }
 import server/scenarios { anonymous }
-import ../share/grid { Across, Area, Down }
-import ../share/plan { HeadCount, SectionName }
 import ./account { joined, signed_in }
+import ./helpers { square }
 import ./main { play }
 
 with scenarios
-
-// A section that's three squares each way.
-pub fn square(
-  name: SectionName,
-  capacity: HeadCount,
-  column: Across,
-  row: Down = 1,
-) -> SectionDetails {
-  SectionDetails { name, capacity, area: Area { column, row, width: 3, depth: 3 } }
-}
 
 test "a keeper adds a section, a leader only sees it, and a visitor doesn't" {
   play(() => {

@@ -8,11 +8,10 @@ import ../share/reservation { Need, reserve }
 import ../share/slot { Slot, hours, march }
 import ../share/term { Search }
 import ./account { joined }
-import ./bookings { booking }
-import ./hall { changing_to }
+import ./hall
+import ./helpers { booking, changing_to, keeper_of_sample }
 import ./main { play }
 import ./offers
-import ./sample { keeper_of_sample }
 
 with scenarios, test_tabs
 

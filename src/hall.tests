@@ -5,10 +5,9 @@ import ../share/clock { date_text, time_text }
 import ../share/reservation { reserve }
 import ../share/slot { Slot, hours }
 import ./account { joined, signed_in }
-import ./bookings { booking, refusal }
-import ./canceling { cancellation }
+import ./bookings
+import ./helpers { booking, cancellation, changing_to, keeper_of_sample, refusal }
 import ./main { play }
-import ./sample { keeper_of_sample }
 
 with scenarios
 
@@ -39,11 +38,6 @@ test "settings that make no sense are refused, and so is a leader" {
       and e.message == "Choose a time zone from the list."
     expect ann.send(changing_to(Settings { name: "Ann's" })) fails e and e.kind is :forbidden
   })
-}
-
-// The call that changes a new hall's settings.
-pub fn changing_to(changed: Settings) -> calls.ExportCall<Settings> {
-  Server.hall.change_settings(Edit.of(Settings {}, changed))
 }
 
 // ## The clock, with bookings

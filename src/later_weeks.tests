@@ -6,17 +6,13 @@ import ../share/reservation { Reservation, reserve }
 import ../share/rooms { Room, room_of }
 import ../share/slot { Slot, hours }
 import ./account { joined }
-import ./bookings { booking, refusal }
-import ./canceling { cancellation }
+import ./bookings
+import ./helpers {
+  booking, cancellation, diary, keeper_of_sample, options, refusal, seen_weeks, shown_offers,
+}
 import ./main { play }
-import ./sample { keeper_of_sample }
-import ./term_booking { diary, options, shown_offers }
 
 with scenarios, test_tabs
-
-pub fn seen_weeks(person: TestClient, id: Str) -> Seen<List<Noted>> {
-  Seen.of(person.send(Server.bookings.show(id)).weeks)
-}
 
 // `ids` are those of Yoga, which Ann has in Studio on the five Tuesdays in March.
 data Cast { keeper: TestClient, ann: TestClient, bo: TestClient, ids: List<Text> }

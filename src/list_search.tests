@@ -5,9 +5,8 @@ import ../share/clock { date_text, days_after }
 import ../share/reservation { reserve }
 import ../share/slot { Slot, hours, march }
 import ./account { joined }
-import ./bookings { booking }
+import ./helpers { booking, keeper_of_sample }
 import ./main { play }
-import ./sample { keeper_of_sample }
 
 with scenarios, test_tabs
 

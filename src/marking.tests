@@ -2,8 +2,8 @@
 import test_tabs { BrowserTab, css }
 import server/scenarios { TestClient, wait }
 import ../share/grid { Area }
+import ./helpers { keeper_of_sample }
 import ./main { play }
-import ./sample { keeper_of_sample }
 import ./floor
 
 with scenarios, test_tabs

@@ -6,9 +6,9 @@ import server/scenarios { TestClient, becomes_true, wait }
 import ../share/reservation { Reservation, reserve }
 import ../share/slot { hours }
 import ./account { joined }
-import ./bookings { booking }
+import ./bookings
+import ./helpers { booking, keeper_of_sample }
 import ./main { play }
-import ./sample { keeper_of_sample }
 
 with scenarios, test_tabs
 

@@ -2,11 +2,9 @@ import calls { Seen }
 import server/scenarios { Checkpoint, checkpoint, day, kill, set_peer, start, wait }
 import ../share/reservation { reserve }
 import ./account { joined }
-import ./bookings { booking }
-import ./canceling { cancellation }
+import ./helpers { booking, cancellation, keeper_of_sample }
 import ./main { play }
 import ./people { id_of }
-import ./sample { keeper_of_sample }
 import ./clearing
 
 with scenarios

@@ -11,14 +11,15 @@ import ../share/rooms { Room }
 import ../share/slot { Slot, march }
 import ../share/term { Search, Week }
 import ./account { joined }
-import ./bookings { Details, booking }
+import ./bookings { Details }
 import ./calendar
 import ./confirming
+import ./helpers { booking, keeper_of_sample }
 import ./main { play }
 import ./offers { Offer }
 import ./refusals
 import ./room_search { chessboard, subsets, would_do }
-import ./sample { keeper_of_sample }
+import ./sample
 import ./state { Booking, State }
 
 // ## The model

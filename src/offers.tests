@@ -1,12 +1,11 @@
-import test_tabs { BrowserTab, css }
+import test_tabs { css }
 import server/scenarios { TestClient, wait }
 import ../share/plan { HeadCount }
 import ../share/reservation { reserve }
 import ../share/slot { hours, march }
 import ./account { joined }
-import ./bookings { booking, refusal }
+import ./helpers { booking, keeper_of_sample, open_finder, refusal }
 import ./main { play }
-import ./sample { keeper_of_sample }
 import ./calendar
 
 with scenarios
@@ -103,14 +102,6 @@ test "of more than 16 rooms, those with the most dates are kept, however large" 
 }
 
 // ## Through the page
-
-// Asks for Tuesday from 10:00 to 11:00.
-pub fn open_finder(leader: TestClient, people: Int, noise: Str) -> BrowserTab {
-  tab = leader.open_tab("/find?date=2027-03-02&start=600")
-  tab.type("People", "{people}")
-  tab.click(noise)
-  tab
-}
 
 test "a leader books a joined room once, even if the reply is lost" with test_tabs {
   play(() => {

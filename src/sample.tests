@@ -1,16 +1,9 @@
 import test_tabs { css }
-import server/scenarios { TestClient }
+import server/scenarios
 import ./account { joined, signed_in }
 import ./main { play }
 
 with scenarios
-
-// Loads the sample hall, which most scenes are set in, and returns its keeper.
-pub fn keeper_of_sample() -> TestClient {
-  keeper = signed_in("admin")
-  keeper.send(Server.sample.load())
-  keeper
-}
 
 test "a keeper loads the sample hall, but never over their own" with test_tabs {
   play(() => {

@@ -8,12 +8,9 @@ import ../share/hall_settings { Settings }
 import ../share/reservation { Reservation, reserve }
 import ../share/slot { Slot, hours }
 import ./account { joined }
-import ./bookings { booking, refusal }
-import ./canceling { cancellation }
-import ./hall { changing_to }
+import ./bookings
+import ./helpers { booking, cancellation, changing_to, diary, keeper_of_sample, refusal }
 import ./main { play }
-import ./sample { keeper_of_sample }
-import ./term_booking { diary }
 
 with scenarios, test_tabs
 

@@ -2,14 +2,12 @@
 import test_tabs { BrowserTab, css }
 import server/scenarios { TestClient, move_clock, wait }
 import ../share/reservation { reserve }
-import ../share/rooms
 import ../share/slot { hours }
 import ./account { joined }
-import ./bookings { booking }
-import ./canceling
+import ./helpers {
+  booking, cancellation, diary, keeper_of_sample, listed_ids, open_finder, options, shown_offers,
+}
 import ./main { play }
-import ./offers { open_finder }
-import ./sample { keeper_of_sample }
 
 with scenarios, test_tabs
 
@@ -27,20 +25,6 @@ fn search_for_yoga(ann: TestClient) -> BrowserTab {
   tab = open_finder(ann, 18, "Quiet")
   tab.type("Repeat", "Weekly, for 5 weeks")
   tab
-}
-
-// Each as in "West: 4 of 5 dates, missing Tue 16 Mar".
-pub fn shown_offers(tab: BrowserTab) -> List<Text> {
-  (names, dates) = (tab.texts(css(".offer strong")), tab.texts(css(".offer .dates")))
-  List.filled_by(names.size, i => "{names[i]}: {dates[i]}")
-}
-
-// A leader's bookings, each as in "Tue 2 Mar, 10:00–11:00 in Studio".
-pub fn diary(leader: TestClient) -> List<Text> {
-  leader.send(Server.bookings.upcoming(none)).rows.map(row => {
-    booked = row.entry.reservation
-    "{booked.slot.text()} in {rooms.name(sample.floor_plan(), booked.room)}"
-  })
 }
 
 test "the rooms that have the most dates come first, and say which they miss" {
@@ -99,11 +83,6 @@ test "a date that has passed refuses the search only while it's ticked" {
 
 // ## The confirmation
 
-// The rooms that a row of the confirmation lists, counting from 1.
-pub fn options(tab: BrowserTab, row: Int) -> List<Text> {
-  tab.texts(css(".weeks li:nth-child({row}) option"))
-}
-
 fn choose_studio_and_garden(ann: TestClient) -> BrowserTab {
   tab = search_for_yoga(ann)
   tab.click("Choose Studio")
@@ -137,7 +116,7 @@ test "a date that's missed shows what's in the way, and may be given another roo
       "Tue 23 Mar, 10:00–11:00 in Studio",
       "Tue 30 Mar, 10:00–11:00 in Studio",
     ]
-    tab.visit("/bookings/{canceling.listed_ids(ann)[0]}")
+    tab.visit("/bookings/{listed_ids(ann)[0]}")
     expect tab.is_visible("3 more, until Tue 30 Mar")
   })
 }
@@ -179,7 +158,7 @@ test "a date that comes free stays left out until the leader takes it" {
   play(() => {
     (ann, bo) = busy_march()
     tab = choose_studio_and_garden(ann)
-    for id in canceling.listed_ids(bo) { bo.send(canceling.cancellation(bo, id)) }
+    for id in listed_ids(bo) { bo.send(cancellation(bo, id)) }
     wait(5s)
     expect shown_rooms(tab) == ["studio", "garden", "", "studio", "studio"]
     tab.click("Use Studio on 1 more date")

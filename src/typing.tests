@@ -3,10 +3,9 @@ import test_tabs { BrowserTab }
 import server/scenarios { wait }
 import ../share/reservation { reserve }
 import ./account { joined }
-import ./bookings { booking }
+import ./bookings
+import ./helpers { booking, keeper_of_sample, open_finder }
 import ./main { play }
-import ./offers { open_finder }
-import ./sample { keeper_of_sample }
 
 with scenarios, test_tabs
 

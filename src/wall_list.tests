@@ -4,11 +4,11 @@ import server/scenarios { TestClient, move_clock }
 import ../share/reservation { reserve }
 import ../share/slot { hours }
 import ./account { joined }
-import ./bookings { booking }
+import ./bookings
 import ./calendar
-import ./canceling { cancellation }
+import ./helpers { booking, cancellation, keeper_of_sample }
 import ./main { play }
-import ./sample { keeper_of_sample }
+import ./sample
 
 with scenarios, test_tabs
 
