@@ -5,7 +5,9 @@ import ../share/reservation { Reservation, reserve }
 import ../share/slot { hours, march }
 import ./account { joined }
 import ./bookings { Details }
-import ./helpers { booking, cancellation, keeper_of_sample, listed_ids, refusal }
+import ./helpers {
+  Cast, booking, cancellation, keeper_of_sample, listed_ids, moving, refusal, yoga_term,
+}
 import ./main { play }
 import ./state { Title }
 
@@ -43,9 +45,7 @@ test "a later week goes with the rest, however it was changed" with test_tabs {
       ("Pilates", reserve("west", slot: hours(10, 12, day: 16))),
     ]
     (title, third) = changes[each(0..7)]
-    ann.send(
-      Server.bookings.move(ids[2], Seen.of(reserve("west", slot: hours(10, 12, day: 16))), third)
-    )
+    ann.send(moving(ann, ids[2], third))
     _ = ann.send(
       Server.bookings.describe(ids[2], Edit.of(Details { title: "Yoga" }, Details { title }))
     )
@@ -64,9 +64,7 @@ test "a week that was moved to the same day or an earlier one stays, as does ano
     ids = ann.send(booking("Yoga", reserve("west"), weeks: 4))
     lookalike = ann.send(booking("Yoga", reserve("west", slot: hours(10, 12, day: 30))))[0]
     sooner = reserve("west", slot: hours(14, 15, day: if each(true, false) { 9 } else { 8 }))
-    ann.send(
-      Server.bookings.move(ids[2], Seen.of(reserve("west", slot: hours(10, 12, day: 16))), sooner)
-    )
+    ann.send(moving(ann, ids[2], sooner))
 
     ann.send(cancellation(ann, ids[1], with_later_weeks: true))
     expect listed_ids(ann) == [ids[0], ids[2], lookalike]
@@ -103,13 +101,7 @@ test "a cancellation needs the right person, a fresh screen and a booking that h
     expect refusal(keeper, cancellation(keeper, id, " ")) == "Tell its leader why."
 
     from_an_old_screen = cancellation(keeper, id, "West is closed.")
-    ann.send(
-      Server.bookings.move(
-        id,
-        Seen.of(reserve("west")),
-        reserve("east", slot: hours(9, 10, day: 1)),
-      )
-    )
+    ann.send(moving(ann, id, reserve("east", slot: hours(9, 10, day: 1))))
     expect keeper.send(from_an_old_screen) fails e and e.code == "changed_elsewhere"
     wait(1h)
     expect refusal(ann, cancellation(ann, id)) == "That booking has already ended."
@@ -151,9 +143,7 @@ test "each cancellation leaves one notice, with its dates and the reason once" w
 
 test "a term's notice gives the reason first, and then its dates on a line of their own" {
   play(() => {
-    (keeper, ann) = (keeper_of_sample(), joined("ann"))
-    yoga = reserve("studio", :quiet, hours(10, 11, day: 1), people: 18)
-    ids = ann.send(booking("Yoga", yoga, weeks: 3, note: "Bring mats"))
+    Cast { keeper, ann, ids, .. } = yoga_term(3, day: 1, note: "Bring mats")
     keeper.send(cancellation(keeper, ids[0], "Roof repairs", with_later_weeks: true))
     [notice] = ann.send(Server.canceling.my_notices()) else never
     expect notice.text.lines() == [

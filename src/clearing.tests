@@ -7,16 +7,14 @@ import server/scenarios {
 }
 import ../share/reservation { reserve }
 import ../share/slot { hours }
-import ./account { joined, signed_in }
+import ./account { signed_in }
 import ./calendar
 import ./canceling
-import ./helpers { booking, keeper_of_sample, listed_ids, refusal }
+import ./helpers { Cast, booking, listed_ids, refusal }
 import ./main { play }
-import ./people { id_of }
+import ./people
 
 with scenarios
-
-data Cast { keeper: TestClient, ann: TestClient, bo: TestClient, ann_id: Text }
 
 fn Cast.set_ann_disabled(self, is_disabled: Bool) {
   @keeper.send(Server.people.set_disabled(@ann_id, is_disabled))
@@ -24,13 +22,14 @@ fn Cast.set_ann_disabled(self, is_disabled: Bool) {
 
 // It's 10:30. Of Ann's bookings, one has ended, one is under way and 26 are to come.
 fn mid_morning() -> Cast {
-  (keeper, ann, bo) = (keeper_of_sample(), joined("ann"), joined("bo"))
+  cast = Cast()
+  Cast { ann, bo, .. } = cast
   _ = ann.send(booking("Club", reserve("kitchen", slot: hours(9, 10, day: 1)), note: "Chairs"))
   _ = ann.send(booking("Club", reserve("west", slot: hours(10, 12, day: 1)), note: "Chairs"))
   _ = ann.send(booking("Club", reserve("studio", slot: hours(10, 11)), weeks: 26, note: "Chairs"))
   _ = bo.send(booking("Band", reserve("east")))
   move_clock(90m)
-  Cast { keeper, ann, bo, ann_id: id_of(keeper, "ann") }
+  cast
 }
 
 fn disabled_people(office: BrowserTab) -> List<Text> {
@@ -140,14 +139,13 @@ test "the count isn't cut off on a phone" with test_tabs {
 
 // Ann is disabled. By default, she has more bookings than go in one part.
 fn crowded_hall(series: Int = 40) -> Cast {
-  (keeper, ann, bo) = (keeper_of_sample(), joined("ann"), joined("bo"))
+  cast = Cast()
   for i in 0..series {
     slot = hours(8 + i / 7, 9 + i / 7, day: 2 + i % 7)
-    _ = ann.send(booking("Club", reserve("west", slot: slot), weeks: 26))
+    _ = cast.ann.send(booking("Club", reserve("west", slot: slot), weeks: 26))
   }
 
-  _ = bo.send(booking("Band", reserve("east")))
-  cast = Cast { keeper, ann, bo, ann_id: id_of(keeper, "ann") }
+  _ = cast.bo.send(booking("Band", reserve("east")))
   cast.set_ann_disabled(true)
   cast
 }

@@ -1,39 +1,18 @@
 import calls { ExportCall }
 import tasks
 import test_tabs { BrowserTab, css }
-import server/scenarios { TestClient, checkpoint, wait }
+import server/scenarios { checkpoint, wait }
 import ../share/reservation { Reservation, reserve }
 import ../share/rooms { Room, room_of }
 import ../share/slot { Slot, hours }
-import ./account { joined }
-import ./bookings
 import ./helpers {
-  booking, cancellation, diary, keeper_of_sample, options, refusal, seen_weeks, shown_offers,
+  Cast, booking, cancellation, diary, options, refusal, seen_weeks, shown_offers, yoga, yoga_term,
 }
 import ./main { play }
 
 with scenarios, test_tabs
 
-// `ids` are those of Yoga, which Ann has in Studio on the five Tuesdays in March.
-data Cast { keeper: TestClient, ann: TestClient, bo: TestClient, ids: List<Text> }
-
-fn yoga_term() -> Cast {
-  (keeper, ann, bo) = (keeper_of_sample(), joined("ann"), joined("bo"))
-  Cast { keeper, ids: ann.send(booking("Yoga", yoga(hours(10, 11)), weeks: 5)), ann, bo }
-}
-
-fn yoga(slot: Slot) -> Reservation { reserve("studio", :quiet, slot, people: 18) }
-
 // ## Titles and notes
-
-fn Cast.describe_alone(self, week: Int, details: Details) {
-  was = @ann.send(Server.bookings.show(@ids[week])).details
-  _ = @ann.send(Server.bookings.describe(@ids[week], Edit.of(was, details)))
-}
-
-fn Cast.descriptions(self) -> List<Text> {
-  @ann.send(Server.bookings.upcoming(none)).rows.map(it => "{it.entry.title}/{it.note}")
-}
 
 // Opens the editor for 9 March, and asks for its later weeks too.
 fn Cast.open_editor(self) -> BrowserTab {
@@ -46,7 +25,7 @@ fn Cast.open_editor(self) -> BrowserTab {
 
 test "renaming later weeks leaves their notes, and canceling them leaves one notice" {
   play(() => {
-    cast = yoga_term()
+    cast = yoga_term(5)
     cast.describe_alone(3, Details { title: "Yoga", note: "Bring mats" })
     tab = cast.open_editor()
     tab.type("What's it for?", "Pilates")
@@ -67,7 +46,7 @@ test "renaming later weeks leaves their notes, and canceling them leaves one not
 
 test "a note that's changed or emptied is copied, but not the title, nor to another series" {
   play(() => {
-    cast = yoga_term()
+    cast = yoga_term(5)
     _ = cast.ann.send(booking("Yoga", reserve("west", slot: hours(10, 11, day: 31)), note: "Other"))
     for week in 0..3 {
       cast.describe_alone(week, Details { title: "Yoga {week}", note: "Old" })
@@ -91,8 +70,7 @@ const nothing_to_copy = "You haven't changed anything, so there's nothing to cop
 
 test "an edit of later weeks that changes nothing stays open, and says what to do" {
   play(() => {
-    (_, ann) = (keeper_of_sample(), joined("ann"))
-    ids = ann.send(booking("Yoga", yoga(hours(10, 11)), weeks: 3))
+    Cast { ann, ids, .. } = yoga_term(3)
     tab = ann.open_tab("/bookings/{ids[0]}")
     tab.click("Edit title or note")
     tab.type("What's it for?", "Pilates")
@@ -120,7 +98,7 @@ test "an edit of later weeks that changes nothing stays open, and says what to d
 
 test "an edit of later weeks closes its form just when it has a field to copy to them" {
   play(() => {
-    cast = yoga_term()
+    cast = yoga_term(5)
     cast.describe_alone(1, Details { title: "Pilates", note: "Mats" })
     (tab, title, note) = (cast.open_editor(), each("Pilates", "Dance"), each("Mats", "Shoes", ""))
     tab.type("What's it for?", title)
@@ -135,7 +113,7 @@ test "an edit of later weeks closes its form just when it has a field to copy to
 
 test "an unchanged form closes if its later weeks have gone since the tick" {
   play(() => {
-    cast = yoga_term()
+    cast = yoga_term(5)
     tab = cast.open_editor()
     cast.ann.send(cancellation(cast.ann, cast.ids[2], with_later_weeks: true))
     wait(5s)
@@ -148,7 +126,7 @@ test "an unchanged form closes if its later weeks have gone since the tick" {
 
 test "an edit waits for another press if a later week has changed or gone" {
   play(() => {
-    cast = yoga_term()
+    cast = yoga_term(5)
     tab = cast.open_editor()
     tab.type("Note for the keeper", "Mats")
     if each(true, false) {
@@ -171,7 +149,7 @@ test "an edit waits for another press if a later week has changed or gone" {
 
 test "only its leader edits a booking's later weeks" {
   play(() => {
-    cast = yoga_term()
+    cast = yoga_term(5)
     renaming = Edit.of(Details { title: "Yoga" }, Details { title: "Mine" })
     for other in [cast.bo, cast.keeper] {
       call = Server.later_weeks.describe(cast.ids[1], seen_weeks(other, cast.ids[1]), renaming)
@@ -183,14 +161,14 @@ test "only its leader edits a booking's later weeks" {
 // ## Moves
 
 // The call that moves a week and its later ones, as Ann now sees them. One whose room is "" stays.
-fn Cast.moving(self, week: Int, to: Slot, names: [Str]) -> ExportCall<()> {
+fn Cast.moving_term(self, week: Int, to: Reservation, names: [Str]) -> ExportCall<()> {
   chosen: List<Room?> = names.map(it => if it.is_empty() { none } else { some(room_of(it)) })
-  Server.later_weeks.move(@ids[week], seen_weeks(@ann, @ids[week]), yoga(to).need(), chosen)
+  Server.later_weeks.move(@ids[week], seen_weeks(@ann, @ids[week]), to.need(), chosen)
 }
 
 test "weeks that move keep their titles, notes and series, and one with no room stays as it is" {
   play(() => {
-    cast = yoga_term()
+    cast = yoga_term(5)
     cast.describe_alone(2, Details { title: "Pilates", note: "Bring mats" })
     _ = cast.ann.send(booking("Tea", reserve("west", slot: hours(10, 11, day: 16))))
     before = cast.descriptions()
@@ -200,10 +178,10 @@ test "weeks that move keep their titles, notes and series, and one with no room 
     cast.ann.send(Server.later_weeks.move(cast.ids[1], seen, bigger.need(), chosen))
 
     expect seen_weeks(cast.ann, cast.ids[0]).value.map(it => it.entry.reservation) == [
-      yoga(hours(10, 11)),
+      yoga(),
       reserve("east", :loud, hours(14, 16, day: 10), people: 45),
       reserve("garden studio", :loud, hours(14, 16, day: 17), people: 45),
-      yoga(hours(10, 11, day: 23)),
+      yoga(day: 23),
       reserve("east", :loud, hours(14, 16, day: 31), people: 45),
     ]
     expect cast.descriptions().sorted() == before.sorted()
@@ -213,61 +191,57 @@ test "weeks that move keep their titles, notes and series, and one with no room 
 
 test "a week may take the place that another leaves, but not that of one which stays" {
   play(() => {
-    (cast, a_week_on) = (yoga_term(), hours(10, 11, day: 9))
+    (cast, a_week_on) = (yoga_term(5), yoga(day: 9))
     before = diary(cast.ann)
-    expect refusal(cast.ann, cast.moving(0, a_week_on, [
+    expect refusal(cast.ann, cast.moving_term(0, a_week_on, [
       "studio", "studio", "", "studio", "studio",
     ])) == "“Yoga” already has Studio on Tue 16 Mar, 10:00–11:00."
     expect diary(cast.ann) == before
 
-    cast.ann.send(cast.moving(0, a_week_on, ["studio"; 5]))
+    cast.ann.send(cast.moving_term(0, a_week_on, ["studio"; 5]))
     expect diary(cast.ann) == before[1..] + [Text("Tue 6 Apr, 10:00–11:00 in Studio")]
-    cast.ann.send(cast.moving(0, hours(10, 11), ["studio"; 5]))
+    cast.ann.send(cast.moving_term(0, yoga(), ["studio"; 5]))
     expect diary(cast.ann) == before
   })
 }
 
-// The week of 16 March goes to the afternoon of 23 March.
-fn Cast.double_up(self) {
-  (was, to) = (yoga(hours(10, 11, day: 16)), yoga(hours(14, 15, day: 23)))
-  @ann.send(Server.bookings.move(@ids[2], Seen.of(was), to))
-}
-
 test "two weeks that land on one date can't share a room" {
   play(() => {
-    (cast, evening) = (yoga_term(), hours(18, 19, day: 9))
-    cast.double_up()
+    (cast, evening) = (yoga_term(5), yoga(day: 9, hour: 18))
+    cast.move_alone(2, yoga(day: 23, hour: 14))
     before = diary(cast.ann)
-    expect refusal(cast.ann, cast.moving(1, evening, ["studio"; 4]))
+    expect refusal(cast.ann, cast.moving_term(1, evening, ["studio"; 4]))
       == "“Yoga” already has Studio on Tue 23 Mar, 18:00–19:00."
     expect diary(cast.ann) == before
 
     (one, other) = each(("garden", "studio"), ("studio", "garden"))
-    cast.ann.send(cast.moving(1, evening, ["studio", one, other, "studio"]))
+    cast.ann.send(cast.moving_term(1, evening, ["studio", one, other, "studio"]))
     expect diary(cast.ann).count(it => it.contains("18:00–19:00")) == 4
   })
 }
 
 test "moving later weeks needs their leader, a fresh screen and a booking that hasn't begun" {
   play(() => {
-    (cast, later) = (yoga_term(), hours(14, 15, day: 10))
+    (cast, later) = (yoga_term(5), yoga(day: 10, hour: 14))
     before = diary(cast.ann)
-    moving = cast.moving(1, later, ["studio", "studio", "", "studio"])
+    moving = cast.moving_term(1, later, ["studio", "studio", "", "studio"])
     for other in [cast.bo, cast.keeper] {
       expect refusal(other, moving) == "Only its leader can change that booking."
     }
 
-    expect refusal(cast.ann, cast.moving(1, later, [""; 4])) == "Give at least one date a room."
-    expect refusal(cast.ann, cast.moving(1, later, ["studio"; 5]))
+    expect refusal(cast.ann, cast.moving_term(1, later, [""; 4]))
+      == "Give at least one date a room."
+    expect refusal(cast.ann, cast.moving_term(1, later, ["studio"; 5]))
       == "Those rooms don't fit its weeks."
-    expect refusal(cast.ann, cast.moving(1, hours(8, 9, day: 1), ["studio"; 4]))
+    expect refusal(cast.ann, cast.moving_term(1, yoga(day: 1, hour: 8), ["studio"; 4]))
       == "Mon 1 Mar can't be booked. That time has already passed."
 
     cast.describe_alone(3, Details { title: "Yoga", note: "Bring mats" })
     expect cast.ann.send(moving) fails e and e.code == "changed_elsewhere"
     wait(25h + 15m)
-    expect refusal(cast.ann, cast.moving(0, later, ["", "studio", "studio", "studio", "studio"]))
-      == "That booking has already begun."
+    expect refusal(cast.ann, cast.moving_term(0, later, [
+      "", "studio", "studio", "studio", "studio",
+    ])) == "That booking has already begun."
     expect diary(cast.ann) == before
   })
 }
@@ -275,9 +249,9 @@ test "moving later weeks needs their leader, a fresh screen and a booking that h
 test "a term's move is saved once and whole, even if the server crashes or its disk fails" {
   set_time_limit(2m)
   play(() => {
-    cast = yoga_term()
+    cast = yoga_term(5)
     before = diary(cast.ann)
-    moving = cast.moving(3, hours(10, 11, day: 30), ["studio", "garden"])
+    moving = cast.moving_term(3, yoga(day: 30), ["studio", "garden"])
     _ = simulate(() => cast.ann.post_call(moving))
     moved: List<Text> = ["Tue 30 Mar, 10:00–11:00 in Studio", "Tue 6 Apr, 10:00–11:00 in Garden"]
     after = diary(cast.ann)
@@ -288,8 +262,8 @@ test "a term's move is saved once and whole, even if the server crashes or its d
 test "of a term's move and a booking that race for one date, just one is saved, and whole" {
   set_time_limit(2m)
   play(() => {
-    cast = yoga_term()
-    moving = cast.moving(1, hours(14, 15, day: 10), ["studio"; 4])
+    cast = yoga_term(5)
+    moving = cast.moving_term(1, yoga(day: 10, hour: 14), ["studio"; 4])
     band = booking("Band", reserve("east", :loud, hours(14, 16, day: 24)))
     (move_reply, band_reply) = simulate(
       only: [],
@@ -303,19 +277,9 @@ test "of a term's move and a booking that race for one date, just one is saved, 
 
 // ## Moving through the page
 
-fn Cast.open_mover(self, week: Int, date: Str, from: Str) -> BrowserTab {
-  tab = @ann.open_tab("/bookings/{@ids[week]}/move")
-  box = "Also move its {4 - week} later weeks"
-  expect not tab.is_checked(box) and tab.count(css(".ticks")) == 0
-  tab.click(box)
-  tab.type("Date", date)
-  tab.type("From", from)
-  tab
-}
-
 test "a week that the new room misses stays where it is" {
   play(() => {
-    cast = yoga_term()
+    cast = yoga_term(5)
     _ = cast.bo.send(booking("Band", reserve("east", :loud, hours(14, 16, day: 24))))
     tab = cast.open_mover(1, "2027-03-10", "14:00")
     expect tab.texts(css(".ticks label"))
@@ -349,7 +313,7 @@ test "a week that the new room misses stays where it is" {
 
 test "a term shifts by a week in its own room" {
   play(() => {
-    cast = yoga_term()
+    cast = yoga_term(5)
     tab = cast.open_mover(0, "2027-03-09", "10:00")
     expect shown_offers(tab).has("Studio: All 5 dates")
     tab.click("Choose Studio")
@@ -362,7 +326,7 @@ test "a term shifts by a week in its own room" {
 
 test "a room that's free only if some week is given another room isn't offered" {
   play(() => {
-    cast = yoga_term()
+    cast = yoga_term(5)
     sixth_of_april = Slot {
       ..hours(10, 11),
       date: hours(10, 11, day: 30).date.plus_days(7) else never,
@@ -376,7 +340,7 @@ test "a room that's free only if some week is given another room isn't offered" 
 
 test "a week that stays holds up those behind it, until one is given another room" {
   play(() => {
-    cast = yoga_term()
+    cast = yoga_term(5)
     tab = cast.open_mover(0, "2027-03-09", "10:00")
     tab.click("Tue 23 Mar instead of Tue 16 Mar")
     expect shown_offers(tab).last() == "Studio: 2 of 4 dates, missing Tue 9 Mar and Tue 16 Mar"
@@ -403,8 +367,8 @@ test "a week that stays holds up those behind it, until one is given another roo
 
 test "of two weeks that land on one date, the second is offered the other rooms" {
   play(() => {
-    cast = yoga_term()
-    cast.double_up()
+    cast = yoga_term(5)
+    cast.move_alone(2, yoga(day: 23, hour: 14))
     tab = cast.open_mover(1, "2027-03-09", "18:00")
     expect tab.texts(css(".ticks label")) == [
       "Tue 9 Mar",
@@ -428,12 +392,11 @@ test "of two weeks that land on one date, the second is offered the other rooms"
 
 test "a week that keeps its date shows the old one only to tell it from another" {
   play(() => {
-    cast = yoga_term()
+    cast = yoga_term(5)
     tab = cast.open_mover(2, "2027-03-16", "14:00")
     expect tab.texts(css(".ticks label")) == ["Tue 16 Mar", "Tue 23 Mar", "Tue 30 Mar"]
 
-    (was, to) = (yoga(hours(10, 11, day: 30)), reserve("garden", slot: hours(10, 11, day: 23)))
-    cast.ann.send(Server.bookings.move(cast.ids[4], Seen.of(was), to))
+    cast.move_alone(4, reserve("garden", slot: hours(10, 11, day: 23)))
     wait(5s)
     expect tab.texts(css(".ticks label")) == [
       "Tue 16 Mar",
@@ -445,7 +408,7 @@ test "a week that keeps its date shows the old one only to tell it from another"
 
 test "a move waits for another press if a week has changed or gone, and each keeps its own room" {
   play(() => {
-    cast = yoga_term()
+    cast = yoga_term(5)
     _ = cast.bo.send(booking("Tea", reserve("studio", slot: hours(14, 15, day: 30))))
     tab = cast.open_mover(1, "2027-03-09", "14:00")
     tab.click("Choose Studio")
@@ -473,7 +436,7 @@ test "a move waits for another press if a week has changed or gone, and each kee
 
 test "unless its later weeks are asked for, a booking moves alone" {
   play(() => {
-    cast = yoga_term()
+    cast = yoga_term(5)
     var expected = diary(cast.ann)
     tab = cast.ann.open_tab("/bookings/{cast.ids[1]}/move")
     tab.type("From", "14:00")
@@ -493,7 +456,7 @@ fn is_in_sight(tab: BrowserTab, target: Str) -> Bool {
 test "a confirmation of 26 dates keeps its buttons in sight on a phone, and a refusal too" {
   set_time_limit(2m)
   play(() => {
-    cast = yoga_term()
+    cast = yoga_term(5)
     id = cast.ann.send(booking("Choir", reserve("west"), weeks: 26))[0]
     tab = cast.ann.open_tab("/find?date=2027-03-02&start=600")
     tab.resize(360, 740)
@@ -532,7 +495,7 @@ test "a confirmation of 26 dates keeps its buttons in sight on a phone, and a re
 test "booking and moving 26 weeks fit a phone" {
   set_time_limit(2m)
   play(() => {
-    cast = yoga_term()
+    cast = yoga_term(5)
     title = "Wolverhamptonandsurroundingdistrictsamateurdramaticsociety"
     id = cast.ann.send(booking(title, reserve("west middle east", people: 120), weeks: 26))[0]
     tab = cast.ann.open_tab("/bookings/{id}/move")

@@ -4,16 +4,14 @@ import server/scenarios
 import ../share/clock { date_text, days_after }
 import ../share/reservation { reserve }
 import ../share/slot { Slot, hours, march }
-import ./account { joined }
-import ./helpers { booking, keeper_of_sample }
+import ./helpers { Cast, booking, keeper_of_sample, yoga_term }
 import ./main { play }
 
 with scenarios, test_tabs
 
 // The keeper's list, with Ann's Yoga on three Tuesdays and Bo's Band on Wednesday 3 March.
 fn open_list() -> BrowserTab {
-  (keeper, ann, bo) = (keeper_of_sample(), joined("ann"), joined("bo"))
-  _ = ann.send(booking("Yoga", reserve("studio", :quiet, hours(10, 11), people: 18), weeks: 3))
+  Cast { keeper, bo, .. } = yoga_term(3)
   _ = bo.send(booking("Band", reserve("east", slot: hours(12, 14, day: 3), people: 20)))
   keeper.open_tab("/bookings")
 }

@@ -1,10 +1,8 @@
 import calls { Seen }
 import server/scenarios { Checkpoint, checkpoint, day, kill, set_peer, start, wait }
-import ../share/reservation { reserve }
-import ./account { joined }
-import ./helpers { booking, cancellation, keeper_of_sample }
+import ./helpers { Cast, cancellation, yoga_term }
 import ./main { play }
-import ./people { id_of }
+import ./people
 import ./clearing
 
 with scenarios
@@ -13,12 +11,10 @@ type Taken = one_week | later_weeks | cleared
 
 // Ann has three weeks of Yoga, and a keeper takes some away while the relay is down.
 fn cancel_in_an_outage(taken: Taken) -> Checkpoint {
-  (keeper, ann) = (keeper_of_sample(), joined("ann"))
-  ids = ann.send(booking("Yoga", reserve("studio"), weeks: 3))
+  Cast { keeper, ann_id, ids, .. } = yoga_term(3)
   set_peer("smtp", :down)
   since = checkpoint()
   if taken is :cleared {
-    ann_id = id_of(keeper, "ann")
     keeper.send(Server.people.set_disabled(ann_id, true))
     expect keeper.send(Server.clearing.begin(ann_id, Seen.of(3), "Roof repairs"))
   } else {

@@ -1,32 +1,21 @@
-// Staying 15 minutes longer.
+// Staying 15 minutes longer. A scene begins at 09:00 on the first day of Ann's Yoga.
 import calls { ExportCall, Seen }
 import tasks
 import test_tabs { BrowserTab, css }
 import server/scenarios { TestClient, kill, move_clock, start, wait }
 import ../share/clock { Minute }
 import ../share/hall_settings { Settings }
-import ../share/reservation { Reservation, reserve }
+import ../share/reservation { reserve }
 import ../share/slot { Slot, hours }
 import ./account { joined }
 import ./bookings
-import ./helpers { booking, cancellation, changing_to, diary, keeper_of_sample, refusal }
+import ./helpers {
+  Cast, booking, cancellation, changing_to, diary, keeper_of_sample, moving, refusal, yoga,
+  yoga_term,
+}
 import ./main { play }
 
 with scenarios, test_tabs
-
-// `ids` are those of Yoga, which Ann has in Studio from 10:00 to 11:00 on 1, 8 and 15 March.
-data Cast { keeper: TestClient, ann: TestClient, bo: TestClient, ids: List<Text> }
-
-// It's 09:00 on the first of those days.
-fn yoga_term() -> Cast {
-  (keeper, ann, bo) = (keeper_of_sample(), joined("ann"), joined("bo"))
-  ids = ann.send(booking("Yoga", yoga_until(660), weeks: 3, note: "Bring mats"))
-  Cast { keeper, ann, bo, ids }
-}
-
-fn yoga_until(end: Minute) -> Reservation {
-  reserve("studio", :quiet, Slot { ..hours(10, 11, day: 1), end }, people: 18)
-}
 
 // The call that a press makes, for a booking as this person now sees it.
 fn staying(person: TestClient, id: Str) -> ExportCall<Minute> {
@@ -44,23 +33,24 @@ fn Cast.expect_end(self, end: Str) {
 
 test "staying changes a booking's end and nothing else, and that outlasts a restart" {
   play(() => {
-    cast = yoga_term()
+    cast = yoga_term(3, day: 1, note: "Bring mats")
     move_clock(each(1h, 1h + 59m))
     var expected = cast.ann.send(Server.bookings.show(cast.ids[0]))
     expect cast.ann.send(staying(cast.ann, cast.ids[0])) == 675
-    expected.entry.reservation = yoga_until(675)
-    expected.weeks[0].entry.reservation = yoga_until(675)
+    expected.entry.reservation = yoga(day: 1, minutes: 75)
+    expected.weeks[0].entry.reservation = yoga(day: 1, minutes: 75)
     expect cast.ann.send(Server.bookings.show(cast.ids[0])) == expected
 
     kill()
     start([])
-    expect cast.bo.send(Server.bookings.show(cast.ids[0])).entry.reservation == yoga_until(675)
+    expect cast.bo.send(Server.bookings.show(cast.ids[0])).entry.reservation
+      == yoga(day: 1, minutes: 75)
   })
 }
 
 test "only its leader can stay, and only while the booking is under way" {
   play(() => {
-    cast = yoga_term()
+    cast = yoga_term(3, day: 1, note: "Bring mats")
     (ann, id) = (cast.ann, cast.ids[0])
     before = ann.send(Server.bookings.show(id)).weeks
     move_clock(59m)
@@ -80,20 +70,21 @@ test "only its leader can stay, and only while the booking is under way" {
 
 test "a booking that's made longer can still be moved in its first quarter hour, and not after" {
   play(() => {
-    cast = yoga_term()
+    cast = yoga_term(3, day: 1, note: "Bring mats")
     (ann, id) = (cast.ann, cast.ids[0])
     move_clock(1h + 14m)
     _ = ann.send(staying(ann, id))
-    ann.send(Server.bookings.move(id, Seen.of(yoga_until(675)), yoga_until(660)))
+    expect ann.send(Server.bookings.show(id)).entry.reservation == yoga(day: 1, minutes: 75)
+    cast.move_alone(0, yoga(day: 1))
     move_clock(1m)
-    expect refusal(ann, Server.bookings.move(id, Seen.of(yoga_until(660)), yoga_until(675)))
+    expect refusal(ann, moving(ann, id, yoga(day: 1, minutes: 75)))
       == "That booking has already begun."
   })
 }
 
 test "nobody stays into another's booking, or beside a group that they'd clash with" {
   play(() => {
-    cast = yoga_term()
+    cast = yoga_term(3, day: 1, note: "Bring mats")
     (ann, id, next) = (cast.ann, cast.ids[0], Slot { ..hours(11, 12, day: 1), start: 675 })
     (wanted, why) = each(
       (
@@ -137,7 +128,7 @@ test "in a hall that's open until midnight, a booking never runs into the next d
 test "two presses on screens that show the same end add one quarter hour" {
   set_time_limit(2m)
   play(() => {
-    cast = yoga_term()
+    cast = yoga_term(3, day: 1, note: "Bring mats")
     move_clock(90m)
     press = staying(cast.ann, cast.ids[0])
     replies = simulate(only: [], () => tasks.map_index(2, _ => cast.ann.post_call(press)))
@@ -150,7 +141,7 @@ test "two presses on screens that show the same end add one quarter hour" {
 test "of a press and a booking that race for one quarter hour, just one stands" {
   set_time_limit(2m)
   play(() => {
-    cast = yoga_term()
+    cast = yoga_term(3, day: 1, note: "Bring mats")
     move_clock(90m)
     press = staying(cast.ann, cast.ids[0])
     band = booking("Band", reserve("east", :loud, hours(11, 12, day: 1)))
@@ -167,7 +158,7 @@ test "of a press and a booking that race for one quarter hour, just one stands" 
 test "a press that's sent again adds one quarter hour, even if the server crashes or its disk fails" {
   set_time_limit(2m)
   play(() => {
-    cast = yoga_term()
+    cast = yoga_term(3, day: 1, note: "Bring mats")
     move_clock(90m)
     press = staying(cast.ann, cast.ids[0])
     ann = cast.ann.with_header("idempotency-key", "first-press")
@@ -193,7 +184,7 @@ fn errors(tab: BrowserTab) -> List<Text> {
 
 test "one press shows the new end, which the floor, the timeline and the week follow" {
   play(() => {
-    cast = yoga_term()
+    cast = yoga_term(3, day: 1, note: "Bring mats")
     tab = cast.open_after(1h + 50m)
     tab.click(button)
     expect tab.is_visible("Monday 1 March 2027, 10:00–11:15")
@@ -224,7 +215,7 @@ test "one press shows the new end, which the floor, the timeline and the week fo
 
 test "it can be pressed again in the time that was added, when the booking can't be moved" {
   play(() => {
-    cast = yoga_term()
+    cast = yoga_term(3, day: 1, note: "Bring mats")
     tab = cast.open_after(1h)
     tab.click(button)
     move_clock(70m)
@@ -232,15 +223,15 @@ test "it can be pressed again in the time that was added, when the booking can't
     tab.click(button)
     expect tab.is_visible("Monday 1 March 2027, 10:00–11:30")
       and not tab.is_visible("Move or resize")
-    moving = Server.bookings.move(cast.ids[0], Seen.of(yoga_until(690)), reserve("studio"))
-    expect refusal(cast.ann, moving) == "That booking has already begun."
+    expect refusal(cast.ann, moving(cast.ann, cast.ids[0], reserve("studio")))
+      == "That booking has already begun."
     cast.expect_end("11:30")
   })
 }
 
 test "the button comes and goes with the clock, and only for that week's leader" {
   play(() => {
-    cast = yoga_term()
+    cast = yoga_term(3, day: 1, note: "Bring mats")
     tab = cast.open_after(59m)
     expect not tab.is_visible(button)
     wait(65s)
@@ -262,7 +253,7 @@ test "the button comes and goes with the clock, and only for that week's leader"
 
 test "a press whose reply is lost or late adds one quarter hour, with no error" {
   play(() => {
-    cast = yoga_term()
+    cast = yoga_term(3, day: 1, note: "Bring mats")
     tab = cast.open_after(90m)
     tab.set_network(
       each(:lost_reply(1), :lost_request(1), :late_reply(5s), :late_request(5s), :repeat(20s))
@@ -279,7 +270,7 @@ test "a press whose reply is lost or late adds one quarter hour, with no error" 
 
 test "a press that arrives after the end is refused, and the leader is told why" {
   play(() => {
-    cast = yoga_term()
+    cast = yoga_term(3, day: 1, note: "Bring mats")
     tab = cast.open_after(1h + 59m + 50s)
     tab.set_network(:offline)
     tab.click(button)
@@ -293,7 +284,7 @@ test "a press that arrives after the end is refused, and the leader is told why"
 
 test "after staying, the leader can edit or cancel without being asked twice" {
   play(() => {
-    cast = yoga_term()
+    cast = yoga_term(3, day: 1, note: "Bring mats")
     tab = cast.open_after(90m)
     tab.click(button)
     if each(true, false) {
