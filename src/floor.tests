@@ -119,12 +119,3 @@ test "a keeper marks out a section by dragging or by two clicks, changes it and 
     expect tab.count(css(".section")) == 0
   })
 }
-
-test "a finger marks out a section with two taps" with test_tabs {
-  play(() => {
-    tab = signed_in("admin").open_tab("/plan")
-    tab.tap(css(`[data-square="2,3"]`))
-    tab.tap(css(`[data-square="5,4"]`))
-    expect tab.value("Squares across") == "4" and tab.value("Squares down") == "2"
-  })
-}

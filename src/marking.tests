@@ -2,6 +2,7 @@
 import test_tabs { BrowserTab, css }
 import server/scenarios { TestClient, wait }
 import ../share/grid { Area }
+import ./account { signed_in }
 import ./helpers { keeper_of_sample }
 import ./main { play }
 import ./floor
@@ -30,6 +31,15 @@ fn marked(tab: BrowserTab) -> List<Text> {
 }
 
 fn top_of_grid(tab: BrowserTab) -> F64 { tab.bounding_box(css(".board")).y }
+
+test "a finger marks out a section with two taps" {
+  play(() => {
+    tab = signed_in("admin").open_tab("/plan")
+    tab.tap(at(2, 3))
+    tab.tap(at(5, 4))
+    expect tab.value("Squares across") == "4" and tab.value("Squares down") == "2"
+  })
+}
 
 test "a keeper who swipes over the grid to reach Save doesn't move the section" {
   set_time_limit(2m)
