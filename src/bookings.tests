@@ -7,7 +7,7 @@ import ../share/plan { SectionDetails }
 import ../share/reservation { reserve }
 import ../share/slot { Slot, hours, march }
 import ./account { joined }
-import ./helpers { booking, changing_to, keeper_of_sample, refusal }
+import ./helpers { Cast, booking, changing_to, keeper_of_sample, refusal, yoga_term }
 import ./main { play }
 import ./sample
 import ./floor
@@ -169,6 +169,16 @@ test "a keeper can't change the hall under a booking until it has ended" {
     for change in rebuilding { expect refusal(keeper, change).starts_with(because) }
     wait(1h)
     for change in rebuilding { keeper.send(change) }
+  })
+}
+
+test "a wall can't be made to fold between a loud group and a quiet one, and both are named" {
+  play(() => {
+    Cast { keeper, ann, bo, .. } = yoga_term(3)
+    _ = bo.send(booking("Band", reserve("middle", :loud, hours(9, 12, day: 9), people: 20)))
+    _ = ann.send(booking("Chess", reserve("garden", :quiet, hours(10, 11, day: 9))))
+    expect refusal(keeper, Server.floor.set_wall("middle", "garden", true))
+      == "With that change, “Band” couldn't go ahead on Tue 9 Mar, 09:00–12:00. “Chess” is quiet, and already has Garden on Tue 9 Mar, 10:00–11:00, with only a folding wall between."
   })
 }
 

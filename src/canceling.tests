@@ -6,7 +6,7 @@ import ../share/slot { hours, march }
 import ./account { joined }
 import ./bookings { Details }
 import ./helpers {
-  Cast, booking, cancellation, keeper_of_sample, listed_ids, moving, refusal, yoga_term,
+  Cast, booking, cancellation, keeper_of_sample, listed_ids, moving, refusal, yoga, yoga_term,
 }
 import ./main { play }
 import ./state { Title }
@@ -150,5 +150,46 @@ test "a term's notice gives the reason first, and then its dates on a line of th
       "Admin canceled “Yoga” and its 2 later weeks: Roof repairs",
       "It was booked in Studio on Mon 1 Mar, 10:00–11:00, and again on Mon 8 Mar and Mon 15 Mar.",
     ]
+  })
+}
+
+test "the email gives each week's own room and hours, and the notice just the first's" {
+  play(() => {
+    cast = yoga_term(3)
+    cast.move_alone(1, Reservation { ..yoga(day: 10, hour: 18), room: ["west"] })
+    since = checkpoint()
+    cast.keeper.send(cancellation(cast.keeper, cast.ids[0], "Roof repairs", with_later_weeks: true))
+    wait(20s)
+    letters = since.outgoing_calls("MAIL ann@example.com")
+    expect letters.size == 1
+      and last_as_reply(letters).body.lines() == [
+        "Admin canceled “Yoga” in Studio on Tue 2 Mar, 10:00–11:00: Roof repairs",
+        "Admin canceled “Yoga” in West on Wed 10 Mar, 18:00–19:00: Roof repairs",
+        "Admin canceled “Yoga” in Studio on Tue 16 Mar, 10:00–11:00: Roof repairs",
+      ]
+    [notice] = cast.ann.send(Server.canceling.my_notices()) else never
+    expect notice.text.lines() == [
+      "Admin canceled “Yoga” and its 2 later weeks: Roof repairs",
+      "It was booked in Studio on Tue 2 Mar, 10:00–11:00, and again on Wed 10 Mar and Tue 16 Mar.",
+    ]
+  })
+}
+
+test "a dismissal that arrives late leaves a notice that has come since" with test_tabs {
+  play(() => {
+    Cast { keeper, ann, ids, .. } = yoga_term(3)
+    keeper.send(cancellation(keeper, ids[0], "Roof repairs"))
+    tab = ann.open_tab("/")
+    expect tab.texts(css(".cancellations p"))
+      == ["Admin canceled “Yoga” in Studio on Tue 2 Mar, 10:00–11:00: Roof repairs"]
+
+    tab.set_network(:offline)
+    tab.click("Got it")
+    keeper.send(cancellation(keeper, ids[1], "Roof repairs"))
+    wait(5s)
+    tab.set_network(:ok)
+    wait(30s)
+    expect tab.texts(css(".cancellations p"))
+      == ["Admin canceled “Yoga” in Studio on Tue 9 Mar, 10:00–11:00: Roof repairs"]
   })
 }

@@ -178,3 +178,43 @@ test "unless its later weeks are asked for, a booking moves alone" {
     expect diary(cast.ann) == expected
   })
 }
+
+test "a term that misses a date is offered other times, and a search needs a head count" {
+  play(() => {
+    cast = yoga_term(3)
+    _ = cast.bo.send(booking("Band", reserve("middle", slot: hours(10, 12, day: 9), people: 20)))
+    tab = cast.open_mover(0, "2027-03-02")
+    tab.type("People", "180")
+    expect tab.texts(css(".offer .dates")) == ["2 of 3 dates, missing Tue 9 Mar"]
+    expect tab.texts(css(".other-times button")) == ["Try 09:00–10:00", "Try 12:00–13:00"]
+    tab.click("Try 12:00–13:00")
+    expect tab.texts(css(".offer .dates")) == ["All 3 dates"]
+
+    tab.type("People", "")
+    expect tab.is_visible("Enter a date, and a number of people from 1 to 5,000.")
+    expect tab.count(css(".offer")) == 0
+  })
+}
+
+test "nobody but its leader is offered a room to move a booking to" {
+  play(() => {
+    cast = yoga_term(3)
+    for other in [cast.bo, cast.keeper] {
+      tab = other.open_tab("/bookings/{cast.ids[0]}/move")
+      expect tab.is_visible("Only its leader can move a booking, and only until it begins.")
+      expect tab.count(css(".offer")) == 0
+    }
+  })
+}
+
+test "a confirmation still counts its dates once the later weeks have gone" {
+  play(() => {
+    cast = yoga_term(3)
+    tab = cast.open_mover(0, "2027-03-03")
+    cast.ann.send(cancellation(cast.ann, cast.ids[1], with_later_weeks: true))
+    wait(5s)
+    tab.click("Choose West")
+    expect tab.has_text(css("dialog"), "1 of 1 dates, 10:00–11:00, for 18 people")
+    expect tab.value("Room on Wed 3 Mar") == "west"
+  })
+}

@@ -112,6 +112,7 @@ test "a leader books a joined room once, even if the reply is lost" with test_ta
     expect tab.texts(css(".offer strong")) == ["West + Middle", "East + Studio", "Middle + East"]
     expect tab.texts(css(".offer small")) == [70, 75, 80].map(it => "Holds {it}, with 1 wall open")
     tab.click("Choose East + Studio")
+    expect tab.has_text(css("dialog"), "Tue 2 Mar, 18:00–20:00, for 70 people")
     tab.type("What's it for?", "Ceilidh")
     tab.set_network(each(:ok, :lost_reply(1)))
     tab.click("Book it")

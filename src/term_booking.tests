@@ -5,7 +5,8 @@ import ../share/reservation { reserve }
 import ../share/slot { hours }
 import ./account { joined }
 import ./helpers {
-  booking, cancellation, diary, keeper_of_sample, listed_ids, open_finder, options, shown_offers,
+  Cast, booking, cancellation, diary, keeper_of_sample, listed_ids, open_finder, options,
+  shown_offers, yoga_term,
 }
 import ./main { play }
 
@@ -177,5 +178,40 @@ test "a date that passes during the confirmation is named, and can be left out" 
     tab.type("Room on Tue 2 Mar", "Left out")
     tab.click("Book it")
     expect diary(ann).size == 3 and tab.address() == "/?date=2027-03-09&minute=600"
+  })
+}
+
+// Ann is confirming three afternoons in Studio. She has given 9 March Garden, to get away from Bo.
+fn avoid_the_band(cast: Cast) -> BrowserTab {
+  _ = cast.bo.send(booking("Band", reserve("east", :loud, hours(14, 16, day: 9), people: 20)))
+  tab = open_finder(cast.ann, 18, "Quiet")
+  tab.type("From", "14:00")
+  tab.type("Repeat", "Weekly, for 3 weeks")
+  tab.click("Choose Studio")
+  tab.type("Room on Tue 9 Mar", "Garden")
+  tab
+}
+
+test "going back for another room forgets the rooms that were picked" {
+  play(() => {
+    tab = avoid_the_band(yoga_term(3))
+    tab.click("Back")
+    tab.click("Choose Middle")
+    expect tab.has_text(css("dialog"), "2 of 3 dates, 14:00–15:00, for 18 people")
+    expect [2, 9, 16].map(day => tab.value("Room on Tue {day} Mar")) == ["middle", "", "middle"]
+    expect tab.texts(css(".left-out b")) == ["Tue 9 Mar"]
+  })
+}
+
+test "a date whose other room is taken too gives both reasons" {
+  play(() => {
+    cast = yoga_term(3)
+    tab = avoid_the_band(cast)
+    _ = cast.bo.send(booking("Crafts", reserve("garden", slot: hours(14, 15, day: 9))))
+    wait(5s)
+    expect tab.texts(css(".problem")) == [
+      "Studio is a folding wall away from Band, which is loud (14:00–16:00). Garden is taken by Crafts (14:00–15:00). You can pick another room.",
+    ]
+    expect options(tab, 2) == ["Garden (not free)", "West", "Left out"]
   })
 }
