@@ -13,14 +13,12 @@ import ../../src/floor
 import ../../src/hall
 import ../../src/later_weeks
 import ./layout { Shell }
+import ./move_confirmation { move_confirmation }
 import ./need_fields { Asked, NeedFields, NeedIsMissing }
 import ./noise { NoiseBadge }
 import ./offer_list { OfferList }
 import ./week_rooms { Choice, WeekRooms }
 import ./week_ticks { WeekTicks, ticked }
-
-// A term's confirmation is `outdated` if it had to close because one of its weeks changed date.
-type Confirmation = closed | open | outdated
 
 view MoveScreen(id: Text) at "/bookings/{id}/move" in Shell {
   live shown = await Server.bookings.show(id)
@@ -37,20 +35,7 @@ view MoveScreen(id: Text) at "/bookings/{id}/move" in Shell {
   var with_later_weeks = false
   var unticked_ids = List<Text>()
   var choice = Choice {}
-  var confirmation = Confirmation.closed
-
-  // The dates to move to are worked out from the weeks' own, so a confirmation holds only while
-  // those are as it found them. A week may also have left the later ones, or joined them.
-  var found_weeks = List<Week>()
-  live its_weeks =
-    @shown.series.filter(week => @old_weeks.has(week) or @found_weeks.any(it => it.id == week.id))
-  live has_same_dates = @its_weeks.all(week => @found_weeks.has(week))
-
-  task close_when_outdated {
-    run while @confirmation is :open and not @has_same_dates
-
-    @confirmation = :outdated
-  }
+  live confirmation = move_confirmation(@shown)
 
   <title>"Move {@shown.entry.title}"</title>
   <header>
@@ -62,10 +47,10 @@ view MoveScreen(id: Text) at "/bookings/{id}/move" in Shell {
     </hgroup>
     <a class="button" href="/bookings/{id}">"Leave it as it is"</a>
   </header>
-  if @confirmation is :outdated {
+  if @confirmation.changed_dates is some(dates) {
     <p class="alert warning" role="alert" tabindex="-1" autofocus>
       "The confirmation was closed because the dates have changed. "
-      "They're now {dates_text(@its_weeks.map(it => it.date))}. To move them again, choose a room."
+      "They're now {dates_text(dates)}. To move them again, choose a room."
     </p>
   }
   <div class="with-sidebar first">
@@ -98,14 +83,14 @@ view MoveScreen(id: Text) at "/bookings/{id}/move" in Shell {
           question = "Move it to {rooms.name(@plan, value.room)}?"
           if @with_later_weeks {
             @choice.take_offer(need, value)
-            (@confirmation, @found_weeks) = (:open, @old_weeks)
+            @confirmation.open()
           } else if await dialog.confirm(question, detail: need.slot.text(), accept: "Move it") {
             await Server.bookings.move(id, @decision.seen, need.in_room(value.room))
             router.push("/bookings/{id}")
           }
         }
       />
-      if @confirmation is :open and @has_same_dates {
+      if @confirmation.is_open {
         <MoveDialog
           id={id}
           plan={@plan}
@@ -113,7 +98,7 @@ view MoveScreen(id: Text) at "/bookings/{id}/move" in Shell {
           search={search}
           weeks={@weeks}
           choice={edit @choice}
-          on.close={@confirmation = :closed}
+          on.close={@confirmation.close()}
         />
       }
     } else {
