@@ -15,29 +15,34 @@ import ../../src/floor
 import ../../src/hall
 import ./details_fields { DetailsFields }
 import ./layout { Shell }
-import ./need_fields { Asked, NeedFields, NeedIsMissing }
+import ./need_fields { Asked }
 import ./noise { NoiseBadge }
-import ./offer_list { OfferList }
+import ./room_finder { RoomFinder }
 import ./week_rooms { Choice, WeekRooms }
-import ./week_ticks { WeekTicks, ticked }
 
 view FindScreen(date: Date? = none, start: Minute? = none) at "/find" in Shell {
   live plan = await Server.floor.current()
   live settings = await Server.hall.settings()
   live now = await Server.hall.time_now()
-  var asked = first_guess(date else @now.date, start, @now, @settings)
   var count: Weeks = 1
-  live weeks = if @asked.date is some(first) { term.weekly(first, @count) } else { [] }
-  var unticked_ids = List<Text>()
   var choice = Choice {}
   var is_confirming = false
   var typed = Draft<Details>.blank()  // It's kept here in case they go back for another room.
 
   <title>"Find a room"</title>
   <h1>"Find a room"</h1>
-  <div class="with-sidebar first">
-    <div class="card stack">
-      <NeedFields asked={edit @asked} settings={@settings}/>
+  <RoomFinder
+    plan={@plan}
+    settings={@settings}
+    first_asked={first_guess(date else @now.date, start, @now, @settings)}
+    weeks_from={first => term.weekly(first, @count)}
+    on.choose={
+      (need, offer) = value
+      @choice.take_offer(need, offer)
+      @is_confirming = true
+    }
+  >
+    view repeat() {
       <label>
         "Repeat"
         <select value={edit @count}>
@@ -45,35 +50,20 @@ view FindScreen(date: Date? = none, start: Minute? = none) at "/find" in Shell {
           for n in 2..=max_weeks { <option value={n}>"Weekly, for {n} weeks"</option> }
         </select>
       </label>
-      if @weeks.size > 1 {
-        <WeekTicks plan={@plan} weeks={@weeks} unticked_ids={edit @unticked_ids}/>
-      }
-    </div>
-    if @asked.need() is some(need) {
-      search = Search { need, weeks: ticked(@weeks, @unticked_ids) }
-      <OfferList
-        plan={@plan}
-        search={search}
-        on.choose={
-          @choice.take_offer(need, value)
-          @is_confirming = true
-        }
-        on.retime={@asked.start_at(value.start, @settings.closes)}
-      />
+    }
+    view confirm(search, weeks) {
       if @is_confirming {
         <BookDialog
           plan={@plan}
           search={search}
-          weeks={@weeks}
+          weeks={weeks}
           choice={edit @choice}
           typed={@typed}
           on.close={(@is_confirming, @typed) = (false, value)}
         />
       }
-    } else {
-      <NeedIsMissing/>
     }
-  </div>
+  </RoomFinder>
 }
 
 // The form begins at the quarter hour that was chosen, if that can still be booked.

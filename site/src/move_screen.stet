@@ -2,23 +2,25 @@
 // its later weeks. It keeps its old place until the new one is saved.
 import calls { Seen }
 import router
+import time { Date }
 import widgets/dialog
 import widgets/toasts
 import ../../share/clock { dates_text }
 import ../../share/plan { Plan }
+import ../../share/reservation { Reservation }
 import ../../share/rooms
 import ../../share/term { Search, Week }
 import ../../src/bookings { Noted }
+import ../../src/calendar { Entry }
 import ../../src/floor
 import ../../src/hall
 import ../../src/later_weeks
 import ./layout { Shell }
 import ./move_confirmation { move_confirmation }
-import ./need_fields { Asked, NeedFields, NeedIsMissing }
+import ./need_fields { Asked }
 import ./noise { NoiseBadge }
-import ./offer_list { OfferList }
+import ./room_finder { RoomFinder }
 import ./week_rooms { Choice, WeekRooms }
-import ./week_ticks { WeekTicks, ticked }
 
 view MoveScreen(id: Text) at "/bookings/{id}/move" in Shell {
   live shown = await Server.bookings.show(id)
@@ -26,16 +28,19 @@ view MoveScreen(id: Text) at "/bookings/{id}/move" in Shell {
   live settings = await Server.hall.settings()
   live booked = @shown.entry.reservation
   live decision = calls.deciding_on(@booked)
-  var asked = Asked.like(@booked)
-
-  live entries = @shown.weeks.map(it => it.entry)
-  live old_weeks = @entries.map(it => Week { id: it.id, date: it.reservation.slot.date })
-  live weeks = if @asked.date is some(first) { term.shifted(@old_weeks, first) } else { [] }
   live term_decision = calls.deciding_on(@shown.weeks)
-  var with_later_weeks = false
-  var unticked_ids = List<Text>()
-  var choice = Choice {}
   live confirmation = move_confirmation(@shown)
+  var choice = Choice {}
+  var with_later_weeks = false
+  live moving = if @with_later_weeks { @shown.weeks.map(it => it.entry) } else { [@shown.entry] }
+
+  fn move_alone(to: Reservation) {
+    question = "Move it to {rooms.name(@plan, to.room)}?"
+    if await dialog.confirm(question, detail: to.slot.text(), accept: "Move it") {
+      await Server.bookings.move(id, @decision.seen, to)
+      router.push("/bookings/{id}")
+    }
+  }
 
   <title>"Move {@shown.entry.title}"</title>
   <header>
@@ -53,58 +58,51 @@ view MoveScreen(id: Text) at "/bookings/{id}/move" in Shell {
       "They're now {dates_text(dates)}. To move them again, choose a room."
     </p>
   }
-  <div class="with-sidebar first">
-    <div class="card stack">
-      <NeedFields asked={edit @asked} settings={@settings}/>
-      if @entries.size > 1 {
+  <RoomFinder
+    plan={@plan}
+    settings={@settings}
+    first_asked={Asked.like(@booked)}
+    weeks_from={first => shifted_to(first, @moving)}
+    moving={@moving}
+    refusal={if @shown.allowed.has(:move) { none } else { cannot_move }}
+    on.choose={
+      (need, offer) = value
+      if @with_later_weeks {
+        @choice.take_offer(need, offer)
+        @confirmation.open()
+      } else {
+        await move_alone(need.in_room(offer.room))
+      }
+    }
+  >
+    view repeat() {
+      if @shown.weeks.size > 1 {
         <label>
           <input type="checkbox" checked={edit @with_later_weeks}/>
-          "Also move its {(@entries.size - 1).with_noun("later week", "later weeks")}"
+          "Also move its {(@shown.weeks.size - 1).with_noun("later week", "later weeks")}"
         </label>
       }
-      if @with_later_weeks and @weeks.size > 1 {
-        <WeekTicks plan={@plan} weeks={@weeks} moving={@entries} unticked_ids={edit @unticked_ids}/>
-      }
-    </div>
-    if not @shown.allowed.has(:move) {
-      <p class="alert warning">"Only its leader can move a booking, and only until it begins."</p>
-    } else if @asked.need() is some(need) {
-      search = if @with_later_weeks {
-        Search { need, weeks: ticked(@weeks, @unticked_ids) }
-      } else {
-        Search.once(need, @shown.entry.id)
-      }
-
-      <OfferList
-        plan={@plan}
-        search={search}
-        on.retime={@asked.start_at(value.start, @settings.closes)}
-        on.choose={
-          question = "Move it to {rooms.name(@plan, value.room)}?"
-          if @with_later_weeks {
-            @choice.take_offer(need, value)
-            @confirmation.open()
-          } else if await dialog.confirm(question, detail: need.slot.text(), accept: "Move it") {
-            await Server.bookings.move(id, @decision.seen, need.in_room(value.room))
-            router.push("/bookings/{id}")
-          }
-        }
-      />
+    }
+    view confirm(search, weeks) {
       if @confirmation.is_open {
         <MoveDialog
           id={id}
           plan={@plan}
           seen={@term_decision.seen}
           search={search}
-          weeks={@weeks}
+          weeks={weeks}
           choice={edit @choice}
           on.close={@confirmation.close()}
         />
       }
-    } else {
-      <NeedIsMissing/>
     }
-  </div>
+  </RoomFinder>
+}
+
+const cannot_move = "Only its leader can move a booking, and only until it begins."
+
+fn shifted_to(first: Date, moving: [Entry]) -> List<Week> {
+  term.shifted(moving.map(it => Week { id: it.id, date: it.reservation.slot.date }), first)
 }
 
 view MoveDialog(

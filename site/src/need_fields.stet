@@ -81,7 +81,3 @@ table examples(level: Noise) -> Str {
   :ordinary => "Talk, crafts or a meal"
   :loud     => "Music, sport or a party"
 }
-
-pub view NeedIsMissing() {
-  <p class="empty">"Enter a date, and a number of people from 1 to 5,000."</p>
-}
