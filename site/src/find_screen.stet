@@ -16,9 +16,8 @@ import ../../src/hall
 import ./details_fields { DetailsFields }
 import ./layout { Shell }
 import ./need_fields { Asked }
-import ./noise { NoiseBadge }
 import ./room_finder { RoomFinder }
-import ./week_rooms { Choice, WeekRooms }
+import ./week_rooms { Choice, Summary, WeekRooms }
 
 view FindScreen(date: Date? = none, start: Minute? = none) at "/find" in Shell {
   live plan = await Server.floor.current()
@@ -96,7 +95,7 @@ view BookDialog(
   live name = rooms.name(plan, @choice.room)
   live need = search.need
   live booked = weeks.filter(week => @choice.picks.has(week.id))
-  live count = "{@booked.size} of {weeks.size} dates"
+  live count = @choice.count_text(weeks)
   var draft = Draft<Details>.blank().preset((edit new) => { new = typed })
 
   <dialog.Dialog aria-label="Book {@name}" on.close={on.close(@draft)}>
@@ -111,11 +110,7 @@ view BookDialog(
       }
     >
       <h2>"Book {@name}"</h2>
-      <p class="row">
-        if weeks.size > 1 { "{@count}, {@need.slot.hours_text()}" } else { {@need.slot.text()} }
-        ", for {@need.people.with_noun("person", "people")}"
-        <NoiseBadge noise={@need.noise}/>
-      </p>
+      <Summary need={@need} count={if weeks.size > 1 { @count } else { none }}/>
       <DetailsFields details={edit @draft}/>
       if weeks.size > 1 {
         <WeekRooms plan={plan} search={search} weeks={weeks} choice={edit @choice}/>

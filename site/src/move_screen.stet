@@ -18,9 +18,8 @@ import ../../src/later_weeks
 import ./layout { Shell }
 import ./move_confirmation { move_confirmation }
 import ./need_fields { Asked }
-import ./noise { NoiseBadge }
 import ./room_finder { RoomFinder }
-import ./week_rooms { Choice, WeekRooms }
+import ./week_rooms { Choice, Summary, WeekRooms }
 
 view MoveScreen(id: Text) at "/bookings/{id}/move" in Shell {
   live shown = await Server.bookings.show(id)
@@ -115,24 +114,20 @@ view MoveDialog(
   on.close,
 ) {
   live heading = "Move to {rooms.name(plan, @choice.room)}"
-  live need = search.need
-  live count = "{weeks.count(week => @choice.picks.has(week.id))} of {weeks.size} dates"
+  live count = @choice.count_text(weeks)
 
   <dialog.Dialog aria-label={@heading} on.close={on.close()}>
     <form
       on.submit={
         news = "You've moved {@count}."
-        await Server.later_weeks.move(id, seen, @need, @choice.rooms_for(weeks))
+        await Server.later_weeks.move(id, seen, search.need, @choice.rooms_for(weeks))
         await on.close()  // The new dates are no surprise, so they need no warning.
         toasts.show(news, kind: :success)
         router.push("/bookings/{id}")
       }
     >
       <h2>{@heading}</h2>
-      <p class="row">
-        "{@count}, {@need.slot.hours_text()}, for {@need.people.with_noun("person", "people")}"
-        <NoiseBadge noise={@need.noise}/>
-      </p>
+      <Summary need={search.need} count={@count}/>
       <WeekRooms
         plan={plan}
         search={search}

@@ -1,4 +1,5 @@
-// The list in a confirmation that gives each date its room, or leaves it out.
+// What the confirmations for booking and moving share: the summary, and the list that gives each
+// date its room or leaves it out.
 import calls
 import ../../share/clock { date_text }
 import ../../share/plan { Plan }
@@ -8,6 +9,7 @@ import ../../share/term { Search, Week }
 import ../../src/calendar { Entry }
 import ../../src/confirming { CheckedWeek }
 import ../../src/offers { Offer }
+import ./noise { NoiseBadge }
 
 // The room that was chosen, and by a week's id, the room of each week that has one. Only the leader
 // changes this, so that nothing that they haven't seen can be saved.
@@ -25,6 +27,20 @@ pub fn Choice.take_offer(edit self, need: Need, offer: Offer) {
 
 pub fn Choice.rooms_for(self, weeks: [Week]) -> List<Room?> {
   weeks.map(week => copy @picks.get(week.id))
+}
+
+// As in "4 of 5 dates".
+pub fn Choice.count_text(self, weeks: [Week]) -> Text {
+  "{weeks.count(week => @picks.has(week.id))} of {weeks.size} dates"
+}
+
+// A term's summary has its `count` in place of the date.
+pub view Summary(need: Need, count: Text?) {
+  <p class="row">
+    if count is some(dates) { "{dates}, {need.slot.hours_text()}" } else { {need.slot.text()} }
+    ", for {need.people.with_noun("person", "people")}"
+    <NoiseBadge noise={need.noise}/>
+  </p>
 }
 
 // `weeks` includes those that were unticked, and `search` doesn't. If they're being moved,
