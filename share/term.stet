@@ -44,10 +44,6 @@ pub type SomeWeeks = List<Week> where it.size <= max_weeks
 // A group's need, at the same hours on the date of each week that's ticked.
 pub data Search { need: Need, weeks: SomeWeeks }
 
-pub fn Search.once(need: Need, moving_id: WeekId = "") -> Search {
-  Search { need, weeks: [Week { id: moving_id, date: need.slot.date }] }
-}
-
 // The room for each week in turn, or none for one that's left out.
 pub type WeeklyRooms = List<Room?>
   where 1 <= it.size <= max_weeks, "A booking can repeat for up to 26 weeks."

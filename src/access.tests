@@ -5,11 +5,10 @@ import server/scenarios { TestClient, anonymous, checkpoint, wait }
 import server/two_worlds
 import ../share/reservation { Need, reserve }
 import ../share/slot { hours }
-import ../share/term { Search }
 import ./account { joined, mailed_code, signed_in }
 import ./bookings { Details }
 import ./clearing
-import ./helpers { cancellation, keeper_of_sample, seen_weeks, square }
+import ./helpers { cancellation, keeper_of_sample, one_day, seen_weeks, square }
 import ./later_weeks
 import ./main { play }
 import ./people { id_of, invited }
@@ -131,8 +130,8 @@ fn in_sample_hall(scene: fn()) {
 // Makes each of a leader's calls once, since these tests can't make up arguments that would work.
 fn use_the_hall(leader: TestClient, section: Str) {
   need = Need { slot: hours(10, 12), people: 10, noise: :quiet }
-  _ = leader.send(Server.offers.find(Search.once(need)))
-  _ = leader.send(Server.confirming.check(Search.once(need), [section], [none]))
+  _ = leader.send(Server.offers.find(one_day(need)))
+  _ = leader.send(Server.confirming.check(one_day(need), [section], [none]))
   (first, second) =
     (Details { title: "Club" }, Details { title: "Club", note: "Chairs in {section}" })
   [id, next_week] = leader.send(helpers.booking("Club", reserve(section), weeks: 2)) else never

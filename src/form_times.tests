@@ -6,10 +6,9 @@ import ../share/clock { Minute, time_text }
 import ../share/hall_settings { Settings }
 import ../share/reservation { Need, reserve }
 import ../share/slot { Slot, hours, march }
-import ../share/term { Search }
 import ./account { joined }
 import ./hall
-import ./helpers { booking, changing_to, keeper_of_sample }
+import ./helpers { booking, changing_to, keeper_of_sample, one_day }
 import ./main { play }
 import ./offers
 
@@ -78,7 +77,7 @@ test "whatever the hours and the clock, the form begins at a chosen time that ca
 
 fn can_be_booked(leader: TestClient, slot: Slot) -> Bool {
   need = Need { slot, people: 10, noise: :ordinary }
-  leader.send(Server.offers.find(Search.once(need))).refusal is none
+  leader.send(Server.offers.find(one_day(need))).refusal is none
 }
 
 // ## When the hours change

@@ -6,9 +6,10 @@ import server/scenarios { TestClient }
 import ../share/grid { Across, Area, Down }
 import ../share/hall_settings { Settings }
 import ../share/plan { HeadCount, SectionDetails, SectionName }
-import ../share/reservation { Reservation, reserve }
+import ../share/reservation { Need, Reservation, reserve }
 import ../share/rooms
 import ../share/slot { Slot, Weeks, march }
+import ../share/term { Search, Week }
 import ./account { joined, signed_in }
 import ./bookings { Details, Noted }
 import ./canceling { Request }
@@ -63,6 +64,11 @@ pub fn square(
   row: Down = 1,
 ) -> SectionDetails {
   SectionDetails { name, capacity, area: Area { column, row, width: 3, depth: 3 } }
+}
+
+// A search for just the date of `need`.
+pub fn one_day(need: Need) -> Search {
+  Search { need, weeks: [Week { id: "", date: need.slot.date }] }
 }
 
 // ## Calls to send

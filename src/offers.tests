@@ -4,7 +4,7 @@ import ../share/plan { HeadCount }
 import ../share/reservation { reserve }
 import ../share/slot { hours, march }
 import ./account { joined }
-import ./helpers { booking, keeper_of_sample, open_finder, refusal }
+import ./helpers { booking, keeper_of_sample, one_day, open_finder, refusal }
 import ./main { play }
 import ./calendar
 
@@ -17,7 +17,7 @@ fn ask(
   slot: Slot? = none,
 ) -> Offers {
   need = Need { slot: slot else hours(10, 12), people, noise }
-  leader.send(Server.offers.find(Search.once(need)))
+  leader.send(Server.offers.find(one_day(need)))
 }
 
 fn Offers.names(self) -> List<Text> { @rooms.map(it => it.room.join(" ")) }
