@@ -30,10 +30,6 @@ pub fn Slot.has_ended(self, now: HallTime) -> Bool {
   (@date, @end) <= (now.date, now.minute)
 }
 
-pub const max_weeks = 26
-
-pub type Weeks = Int where 1 <= it <= max_weeks, "A booking can repeat for up to 26 weeks."
-
 // As in 10:00–11:30.
 pub fn Slot.hours_text(self) -> Text { "{time_text(@start)}–{time_text(@end)}" }
 

@@ -3,7 +3,11 @@ import time { Date }
 import ./clock { days_after }
 import ./reservation { Need, Reservation }
 import ./rooms { Room }
-import ./slot { Slot, Weeks, max_weeks }
+import ./slot { Slot }
+
+pub const max_weeks = 26
+
+pub type WeekCount = Int where 1 <= it <= max_weeks, "A booking can repeat for up to 26 weeks."
 
 // A search copies these many times, so it mustn't be sent a huge one.
 pub type WeekId = Text where it.size <= 100
@@ -12,7 +16,7 @@ pub type WeekId = Text where it.size <= 100
 // tells it from the others.
 pub data Week { key id: WeekId, date: Date }
 
-pub fn weekly(first: Date, count: Weeks) -> List<Week> {
+pub fn weekly(first: Date, count: WeekCount) -> List<Week> {
   claim result.size == count
   claim every i, week in result {
     if first.plus_days(7 * i) is some(date) { week.date == date }

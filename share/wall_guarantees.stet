@@ -8,12 +8,12 @@ import ./wall_moves { Move }
 // The server sees to this.
 pub spec fn has_no_double_booking(day: [Reservation]) -> Bool {
   every one in day {
-    every other in day { one == other or take_turns(one, other) }
+    every other in day { one == other or never_meet(one, other) }
   }
 }
 
 // On one day, these two are never in the same section at once.
-pub spec fn take_turns(one: Reservation, other: Reservation) -> Bool {
+pub spec fn never_meet(one: Reservation, other: Reservation) -> Bool {
   one.slot.end <= other.slot.start
     or other.slot.end <= one.slot.start
     or every id in one.room { not other.room.has(id) }

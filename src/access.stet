@@ -24,7 +24,9 @@ pub fn is_listed_for(user: User, saved: Booking) -> Bool { relation(user, saved)
 
 pub type Action = see | describe | move | stay | cancel
 type Relation = its_leader | keeper | bystander
-type Stage = upcoming | first_quarter | under_way | over
+
+// A booking is under way in both of the middle stages, but can be moved only in the first of them.
+type Stage = upcoming | first_quarter | past_first_quarter | over
 
 // Returns why `user` may not do this, or none if they may. The page asks too, so that it offers
 // only what the server would allow.
@@ -36,7 +38,7 @@ pub fn refusal(user: User, saved: Booking, action: Action, now: HallTime) -> Str
 table booking_rules(action: Action, who: Relation, progress: Stage) -> Str? {
   :see    | _           | _          => none
   _       | _           | :over      => "That booking has already ended."
-  :move   | _           | :under_way => "That booking has already begun."
+  :move   | _           | :past_first_quarter => "That booking has already begun."
   :stay   | :its_leader | :upcoming  => "That booking hasn't begun yet."
   _       | :its_leader | _          => none
   :cancel | :keeper     | _          => none
@@ -57,7 +59,7 @@ fn relation(user: User, saved: Booking) -> Relation {
 fn stage(saved: Booking, now: HallTime) -> Stage {
   slot = saved.reservation.slot
   if slot.has_ended(now) { return :over }
-  if slot.began_before(now) { return :under_way }
+  if slot.began_before(now) { return :past_first_quarter }
   if slot.covers(now) { :first_quarter } else { :upcoming }
 }
 

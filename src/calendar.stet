@@ -20,17 +20,17 @@ pub fn entry(db: State, user: User, id: Str, booking: Booking) -> Entry {
   }
 }
 
-// `entries` run from the Monday to the Sunday around `date`, earliest first.
-pub data Week { now: HallTime, date: Date, plan: Plan, entries: List<Entry> }
+// The bookings from the Monday to the Sunday around `date`, earliest first.
+pub data Program { now: HallTime, date: Date, plan: Plan, entries: List<Entry> }
 
 // With no date, it's the hall's today.
-export query week(user: User, db: State, now: Now, date: Date?) -> Week {
+export query week(user: User, db: State, now: Now, date: Date?) -> Program {
   hall_time = db.hall_time(now)
   chosen = date else hall_time.date
   rows =
     db.bookings.all_by(it => it.date).from(chosen.monday()).through(days_after(chosen.monday(), 6))
   entries = rows.map(row => entry(db, user, row.key(), row.value()))
-  Week { now: hall_time, date: chosen, plan: db.plan, entries: earliest_first(entries) }
+  Program { now: hall_time, date: chosen, plan: db.plan, entries: earliest_first(entries) }
 }
 
 // A booking, and then those of its series that are on later days.

@@ -8,7 +8,7 @@ import ../share/reservation { Reservation }
 import ../share/room_shape { is_room, seats }
 import ../share/slot { Slot }
 import ../share/term { Placing }
-import ../share/wall_guarantees { take_turns }
+import ../share/wall_guarantees { never_meet }
 import ./state { Booking, State }
 
 // No two bookings that have yet to end get in each other's way.
@@ -35,7 +35,7 @@ pub spec fn is_never_double_booked(db: State) -> Bool {
           and db.bookings.row(one_id)?.reservation is some(one)
           and db.bookings.row(other_id)?.reservation is some(other)
           and one.slot.date == other.slot.date {
-        take_turns(one, other)
+        never_meet(one, other)
       }
     }
   }

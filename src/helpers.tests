@@ -8,8 +8,8 @@ import ../share/hall_settings { Settings }
 import ../share/plan { HeadCount, SectionDetails, SectionName }
 import ../share/reservation { Need, Reservation, reserve }
 import ../share/rooms
-import ../share/slot { Slot, Weeks, march }
-import ../share/term { Search, Week }
+import ../share/slot { Slot, march }
+import ../share/term { Search, Week, WeekCount }
 import ./account { joined, signed_in }
 import ./bookings { Details, Noted }
 import ./canceling { Request }
@@ -42,7 +42,7 @@ pub fn yoga(day: time.Day = 2, hour: Int = 10, minutes: Int = 60) -> Reservation
 }
 
 // Ann has Yoga from 10:00 to 11:00, weekly from that day.
-pub fn yoga_term(weeks: Weeks, day: time.Day = 2, note: NoteText = "") -> Cast {
+pub fn yoga_term(weeks: WeekCount, day: time.Day = 2, note: NoteText = "") -> Cast {
   var cast = Cast()
   cast.ids = cast.ann.send(booking("Yoga", yoga(day: day), weeks, note))
   cast
@@ -83,7 +83,7 @@ pub fn refusal<T: Owned>(person: TestClient, call: ExportCall<T>) -> Text {
 pub fn booking(
   title: Title,
   wanted: Reservation,
-  weeks: Weeks = 1,
+  weeks: WeekCount = 1,
   note: NoteText = "",
 ) -> ExportCall<List<Text>> {
   Server.bookings.book(wanted.need(), List.filled(weeks, some(wanted.room)), Details {

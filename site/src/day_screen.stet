@@ -7,7 +7,7 @@ import ../../share/clock {
 }
 import ../../share/hall_settings { Settings }
 import ../../share/slot { Slot }
-import ../../src/calendar { Entry, Week }
+import ../../src/calendar { Entry, Program }
 import ../../src/hall
 import ./floor_at { FloorAt }
 import ./layout { Shell }
@@ -74,7 +74,7 @@ fn hours_to_show(date: Date, settings: Settings, entries: [Entry]) -> Slot {
 }
 
 // Today opens at the present time, and any other day at its first booking.
-fn first_minute(week: Week, entries: [Entry]) -> Minute {
+fn first_minute(week: Program, entries: [Entry]) -> Minute {
   if week.date == week.now.date {
     week.now.minute
   } else {
@@ -100,7 +100,7 @@ view DayButtons(date: Date) {
   </div>
 }
 
-view WeekStrip(week: Week) {
+view WeekStrip(week: Program) {
   <nav class="week-strip" aria-label="This week">
     for day in week_of(week.date) key day {
       entries = week.entries.filter(entry => entry.reservation.slot.date == day)

@@ -8,8 +8,7 @@ import ../../share/clock { HallTime, Minute, days_after, quarter_hour }
 import ../../share/hall_settings { Settings }
 import ../../share/plan { Plan }
 import ../../share/rooms
-import ../../share/slot { Weeks, max_weeks }
-import ../../share/term { Search, Week }
+import ../../share/term { Search, Week, WeekCount, max_weeks }
 import ../../src/bookings { Details }
 import ../../src/floor
 import ../../src/hall
@@ -23,7 +22,7 @@ view FindScreen(date: Date? = none, start: Minute? = none) at "/find" in Shell {
   live plan = await Server.floor.current()
   live settings = await Server.hall.settings()
   live now = await Server.hall.time_now()
-  var count: Weeks = 1
+  var count: WeekCount = 1
   var choice = Choice {}
   var is_confirming = false
   var typed = Draft<Details>.blank()  // It's kept here in case they go back for another room.
