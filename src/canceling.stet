@@ -102,21 +102,21 @@ fn news_of(db: State, keeper: User, canceled: Booking, later: [Entry], reason: S
   "{news} and its {weeks}: {reason}\nIt was booked in {place}, and again on {dates}."
 }
 
-// A clearing's notice has its own id in place of a booking's.
-pub data ShownNotice { key booking_id: Text, text: Text }
+// `id` is that of the canceled booking, or of the clearing.
+pub data ShownNotice { key id: Text, text: Text }
 
 export query my_notices(user: User, db: State) -> List<ShownNotice> {
   var shown = List<ShownNotice>()
   for row in db.notices.all().under(user.id) {
     stored = row.value()
     notice = access.opened(user, stored) else continue
-    shown.push(ShownNotice { booking_id: row.key().1, text: notice.text })
+    shown.push(ShownNotice { id: row.key().1, text: notice.text })
   }
 
   shown
 }
 
 // This takes the ids that were shown, so that a notice which has just come isn't lost unread.
-export mutation dismiss_notices(user: User, edit db: State, booking_ids: List<Text>) {
-  for id in booking_ids { db.notices.remove((user.id, id)) }
+export mutation dismiss_notices(user: User, edit db: State, ids: List<Text>) {
+  for id in ids { db.notices.remove((user.id, id)) }
 }

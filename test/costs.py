@@ -87,7 +87,7 @@ def leaders_calls(ids):
         "later_weeks/describe": {"id": own_id, "seen": shown["weeks"], "change": {"was": details, "now": details}},
         "later_weeks/move": {"id": own_id, "seen": shown["weeks"], "need": wanted, "rooms": [ids]},
         "canceling/cancel": {"id": own_id, "seen": [shown["entry"]], "request": {"reason": ""}},
-        "canceling/dismiss_notices": {"booking_ids": [own_id]},
+        "canceling/dismiss_notices": {"ids": [own_id]},
     }
 
 

@@ -54,7 +54,7 @@ pub view CancellationNotices() {
         for notice in unread { <p style.white-space="pre-line">{notice.text}</p> }
         <div>
           <button
-            on.click={await Server.canceling.dismiss_notices(unread.map(it => it.booking_id))}
+            on.click={await Server.canceling.dismiss_notices(unread.map(it => it.id))}
           >
             "Got it"
           </button>
