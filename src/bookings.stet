@@ -9,8 +9,8 @@ import ../share/term { Week, WeeklyRooms }
 import ./access { Action }
 import ./calendar { Entry }
 import ./guarantees { may_be_booked, would_break_a_rule }
+import ./placing_proofs
 import ./refusals
-import ./series_proofs
 import ./state { Booking, Note, NoteText, State, Title }
 
 pub data Details { title: Title, note: NoteText = "" }
@@ -30,10 +30,10 @@ export mutation book(
   // What's saved is what was asked for, in every week that has a room, as one series and nothing
   // more.
   claim if succeeds {
-    result.size == asked.size and series_proofs.has_booked(db, result, asked)
+    result.size == asked.size and placing_proofs.has_booked(db, result, asked)
   }
 
-  claim if succeeds { series_proofs.only_adds(result, old db, db) }
+  claim if succeeds { placing_proofs.only_adds(result, old db, db) }
   claim if succeeds {
     every id in result {
       db.bookings.row(id)?.series_id == db.bookings.row(result[0])?.series_id
@@ -41,7 +41,7 @@ export mutation book(
   }
 
   // It makes no room for itself, even at the cost of the same leader's bookings.
-  claim if succeeds { series_proofs.keeps_all(old db, db) }
+  claim if succeeds { placing_proofs.keeps_all(old db, db) }
 
   // It's refused only if there are no weeks, one of them would break a rule, or the calendar is
   // about to run out.
@@ -56,11 +56,11 @@ export mutation book(
   if weeks.is_empty() { fail calls.invalid("Give at least one date a room.") }
   var ids = List<Text>()
   for at, week in weeks {
-    invariant ids.size == at and series_proofs.has_booked(db, ids, weeks)
-    invariant series_proofs.keeps_all(old db, db) and series_proofs.only_adds(ids, old db, db)
+    invariant ids.size == at and placing_proofs.has_booked(db, ids, weeks)
+    invariant placing_proofs.keeps_all(old db, db) and placing_proofs.only_adds(ids, old db, db)
     invariant every it in ids { db.bookings.row(it)?.series_id == series_id }
-    invariant series_proofs.only_adds_what_fits(old db, db)
-    invariant series_proofs.only_adds_good_neighbors(old db, db)
+    invariant placing_proofs.places_only_what_fits(old db, db)
+    invariant placing_proofs.places_only_good_neighbors(old db, db)
 
     (id, wanted) = (tx.new_id(), week.reservation)
 
@@ -71,7 +71,7 @@ export mutation book(
 
     prove now == (old db).hall_time(tx.now)
     refusals.check_reservation(db, id, wanted, now, is_weekly: rooms.size > 1)
-    proof series_proofs.no_obstacle_means_good_neighbor(db, id, wanted)
+    proof placing_proofs.no_obstacle_means_good_neighbor(db, id, wanted)
     db.bookings.insert(id, Booking {
       leader_id: user.id,
       series_id,
@@ -83,7 +83,7 @@ export mutation book(
     ids.push(id)
   }
 
-  proof series_proofs.additions_can_stand(old db, db)
+  proof placing_proofs.what_is_placed_can_stand(old db, db)
   ids
 }
 

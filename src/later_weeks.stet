@@ -9,8 +9,8 @@ import ./access
 import ./bookings { Details, Noted }
 import ./calendar { is_among_weeks }
 import ./guarantees { is_moved, may_all_be_placed }
+import ./placing_proofs
 import ./refusals
-import ./series_proofs
 import ./state { Booking, State }
 
 // Each later week gets the title or the note only if that's one that the leader changed.
@@ -105,7 +105,7 @@ export mutation move(
   }
 
   // Weeks that land on one date don't clash, with each other or with one that stays.
-  claim if succeeds { series_proofs.only_adds_good_neighbors(old db, db) }
+  claim if succeeds { placing_proofs.places_only_good_neighbors(old db, db) }
 
   // Its leader can move them until it begins, if they've seen them as they are, and the calendar
   // that's left would break no rule.
@@ -206,7 +206,7 @@ proof fn the_calendar_is_as_foreseen(before: State, after: State, moves: [Placin
 proof fn moves_are_good_neighbors(before: State, after: State, moves: [Placing]) {
   require has_moved(before, after, moves)
   require every move in moves { guarantees.bothers_nobody(after, move.id, move.reservation) }
-  claim series_proofs.only_adds_good_neighbors(before, after)
+  claim placing_proofs.places_only_good_neighbors(before, after)
 }
 
 spec fn only_bookings_differ(before: State, after: State) -> Bool {

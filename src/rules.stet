@@ -25,7 +25,7 @@ pub State is saved_state.Stored {
     private_row_rules(before, after, edit tx)
 
     if not tx.skips_proof {
-      proof series_proofs.good_neighbors_keep_the_peace(before, after, now)
+      proof placing_proofs.good_neighbors_keep_the_peace(before, after, now)
 
       // A change to the hall looks at every booking again, so it ends well however it began.
       proved require if not is_same_hall(before, after) or guarantees.is_peaceful(before, now) {

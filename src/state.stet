@@ -14,8 +14,8 @@ import ../share/reservation { Reservation }
 import ./availability
 import ./guarantees
 import ./hall_clock
+import ./placing_proofs
 import ./roles { Role }
-import ./series_proofs
 
 // A form shows the message that follows each `where`.
 pub type UserName = Text

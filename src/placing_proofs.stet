@@ -1,11 +1,13 @@
-// Steps for proving that several weeks can be booked in one change. Each week is checked only
-// against what's saved before it, and that's enough because a clash goes both ways.
+// Steps for proving that a change keeps the hall's promises when it places bookings, by making,
+// moving or lengthening them. Booking, moving later weeks and `State.rules` all rely on these.
 import ../share/clock { HallTime }
 import ../share/reservation { Reservation }
 import ../share/term { Placing }
 import ./availability
 import ./guarantees { get_along }
 import ./state { State }
+
+// ## Making new bookings
 
 // Each id has the booking for its own week.
 pub spec fn has_booked(db: State, ids: [Text], weeks: [Placing]) -> Bool {
@@ -27,18 +29,20 @@ pub spec fn only_adds(ids: [Text], before: State, after: State) -> Bool {
   }
 }
 
-// Every booking is either as it was `before`, or suits the hall.
-pub spec fn only_adds_what_fits(before: State, after: State) -> Bool {
+// ## Placing any booking
+
+// Every booking either has the reservation that it had `before`, or suits the hall.
+pub spec fn places_only_what_fits(before: State, after: State) -> Bool {
   every id: Text {
-    if after.bookings.row(id) is some(added)
-        and before.bookings.row(id)?.reservation != added.reservation {
-      availability.misfit(after.plan, after.settings, added.reservation) is none
+    if after.bookings.row(id) is some(placed)
+        and before.bookings.row(id)?.reservation != placed.reservation {
+      availability.misfit(after.plan, after.settings, placed.reservation) is none
     }
   }
 }
 
-// Every booking is either as it was `before`, or gets along with all the others.
-pub spec fn only_adds_good_neighbors(before: State, after: State) -> Bool {
+// Every booking either has the reservation that it had `before`, or gets along with all the others.
+pub spec fn places_only_good_neighbors(before: State, after: State) -> Bool {
   every one_id: Text {
     every other_id: Text {
       if one_id != other_id
@@ -51,6 +55,7 @@ pub spec fn only_adds_good_neighbors(before: State, after: State) -> Bool {
   }
 }
 
+// A clash goes both ways, so each new week need only be checked against what's saved before it.
 pub proof fn no_obstacle_means_good_neighbor(db: State, id: Str, wanted: Reservation) {
   require guarantees.bothers_nobody(db, id, wanted)
   claim every other_id: Text {
@@ -61,22 +66,22 @@ pub proof fn no_obstacle_means_good_neighbor(db: State, id: Str, wanted: Reserva
   }
 }
 
-pub proof fn additions_can_stand(before: State, after: State) {
-  require only_adds_what_fits(before, after) and only_adds_good_neighbors(before, after)
+pub proof fn what_is_placed_can_stand(before: State, after: State) {
+  require places_only_what_fits(before, after) and places_only_good_neighbors(before, after)
   claim every id: Text {
-    if after.bookings.row(id) is some(added)
-        and before.bookings.row(id)?.reservation != added.reservation {
-      availability.can_stand(after, id, added.reservation)
+    if after.bookings.row(id) is some(placed)
+        and before.bookings.row(id)?.reservation != placed.reservation {
+      availability.can_stand(after, id, placed.reservation)
     }
   }
 }
 
 pub proof fn good_neighbors_keep_the_peace(before: State, after: State, now: HallTime) {
-  claim if only_adds_good_neighbors(before, after) and guarantees.is_never_double_booked(before) {
+  claim if places_only_good_neighbors(before, after) and guarantees.is_never_double_booked(before) {
     guarantees.is_never_double_booked(after)
   }
 
-  claim if only_adds_good_neighbors(before, after)
+  claim if places_only_good_neighbors(before, after)
       and after.plan == before.plan
       and guarantees.is_peaceful(before, now) {
     guarantees.is_peaceful(after, now)
