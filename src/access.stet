@@ -36,14 +36,14 @@ pub fn refusal(user: User, saved: Booking, action: Action, now: HallTime) -> Str
 
 // The first row that matches wins.
 table booking_rules(action: Action, who: Relation, progress: Stage) -> Str? {
-  :see    | _           | _          => none
-  _       | _           | :over      => "That booking has already ended."
+  :see    | _           | _                   => none
+  _       | _           | :over               => "That booking has already ended."
   :move   | _           | :past_first_quarter => "That booking has already begun."
-  :stay   | :its_leader | :upcoming  => "That booking hasn't begun yet."
-  _       | :its_leader | _          => none
-  :cancel | :keeper     | _          => none
-  :cancel | _           | _          => "Only its leader or a keeper can cancel that booking."
-  _       | _           | _          => "Only its leader can change that booking."
+  :stay   | :its_leader | :upcoming           => "That booking hasn't begun yet."
+  _       | :its_leader | _                   => none
+  :cancel | :keeper     | _                   => none
+  :cancel | _           | _                   => "Only its leader or a keeper can cancel that booking."
+  _       | _           | _                   => "Only its leader can change that booking."
 }
 
 fn relation(user: User, saved: Booking) -> Relation {

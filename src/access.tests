@@ -145,14 +145,13 @@ fn use_the_hall(leader: TestClient, section: Str) {
   _ = leader.send(Server.bookings.stay_longer(talk_id, Seen.of(under_way)))
 }
 
-// List what a lower role may use after `except`, so that a route that's added later is refused too.
+// This names what a keeper may use, so that a route that's added later has to be refused them too.
 const only_for_admins = """
   /_calls/people/* except /_calls/people/list /_calls/people/invite /_calls/people/withdraw
   /_calls/people/set_disabled
   """
 
-// This is called for each of two users, on one server. If the test can't make an export work, it
-// prints a line to add here, and a release waits for that.
+// This is called for each of two leaders, on one server.
 fn set_up_users(name: Str) -> Customer {
   (user, signed_out, admin) = (joined(name), joined("old-{name}"), signed_in("admin"))
   expect signed_out.post("/_calls/sign_out", "").status() == 204

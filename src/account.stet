@@ -23,9 +23,7 @@ export query is_keeper(user: User) -> Bool { access.is_keeper(user) }
 export query is_admin(user: User) -> Bool { user.role >= Role.admin.rank() }
 
 // The page calls this twice: the first call mails a code, and the second brings it. Without that, a
-// stranger could take someone's address, and be given their records by staff who go by it. The
-// function that's passed last runs in the transaction that adds the user. It can refuse them or
-// save rows.
+// stranger could join under someone else's address.
 export mutation join(
   edit session: Session,
   name: UserName,

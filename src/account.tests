@@ -1,4 +1,4 @@
-// Scenes get their users from `joined`, `signed_in` and `join_by_form`, and from people.tests.
+// Scenes get their users from `joined` and `signed_in`, and from `invited` in people.tests.
 import test_tabs { BrowserTab, open_tab }
 import server/scenarios {
   Checkpoint, Reply, TestClient, anonymous, as_user, becomes_true, checkpoint, last_as_reply,
@@ -32,22 +32,6 @@ pub fn mailed_code(name: Str, since: Checkpoint) -> Text {
 pub fn signed_in(name: Str) -> TestClient {
   signing_in = Server.account.sign_in("{name}@example.com", "a-password")
   as_user(name).with_login(anonymous().post_call(signing_in))
-}
-
-pub fn join_by_form(tab: BrowserTab, name: Str) {
-  if not anyone_may_join {
-    _ = invited(name)
-    return sign_in_by_form(tab, name, "a-password")
-  }
-
-  tab.click("Create an account")
-  tab.type("Email", "{name}@example.com")
-  tab.type("Name", name)
-  tab.type("Password", "a-password")
-  since = checkpoint()
-  tab.click("Join")
-  tab.type("Code", mailed_code(name, since))
-  tab.click("Join")
 }
 
 pub fn sign_in_by_form(tab: BrowserTab, name: Str, password: Str) {

@@ -173,7 +173,7 @@ export mutation move(
   claim if succeeds { db.bookings.row(id)?.reservation == wanted }
   claim db.bookings.differs_only_at(old db.bookings, id)
 
-  // Its leader can move it until it begins, to anywhere that breaks no rule.
+  // Its leader can move it until its first quarter hour is over, to anywhere that breaks no rule.
   claim succeeds
     == ((old db).bookings.row(id) is some(was)
       and was.leader_id == user.id

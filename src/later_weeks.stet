@@ -107,8 +107,8 @@ export mutation move(
   // Weeks that land on one date don't clash, with each other or with one that stays.
   claim if succeeds { placing_proofs.places_only_good_neighbors(old db, db) }
 
-  // Its leader can move them until it begins, if they've seen them as they are, and the calendar
-  // that's left would break no rule.
+  // Its leader can move them until its first quarter hour is over, if they've seen them as they
+  // are, and the calendar that's left would break no rule.
   spec clock = (old db).hall_time(now)
   claim succeeds
     == (is_movable(old db, user, id, clock)
@@ -213,7 +213,7 @@ spec fn only_bookings_differ(before: State, after: State) -> Bool {
   identical(after, State { ..before, bookings: after.bookings })
 }
 
-// Each is this leader's, and hasn't begun.
+// Each is this leader's, and its first quarter hour isn't over.
 spec fn are_movable(db: State, user: User, moves: [Placing], now: HallTime) -> Bool {
   every move in moves { is_movable(db, user, move.id, now) }
 }

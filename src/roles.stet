@@ -4,7 +4,7 @@ import calls
 
 pub type Role = leader | keeper | admin
 
-// The gap is for roles that you add later, since a saved rank can't change its meaning.
+// A saved rank can't change its meaning, so the gap leaves room for a role between these.
 pub table Role.rank(self) -> Int {
   :leader => 0
   :keeper => 1

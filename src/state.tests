@@ -1,5 +1,5 @@
 // These tests break each rule in `State.rules` on purpose. The mutations never do, so nothing else
-// would notice if a rule were weakened or removed. The same works for a rule that you add.
+// would notice if a rule were weakened or removed.
 import ../share/reservation { Reservation, reserve }
 import ../share/rooms { row_of_four }
 import ../share/slot { Slot, hours, march }
@@ -22,7 +22,7 @@ fn is_allowed(
   var after = copy before, tx = saved_state.fake_tx(user_id, now, role)
   make_edit(edit after)
   saved_state.run_rules(before, after, edit tx)
-  tx.broken_rule is none  // It's an Error, whose text() is the rule's message, or else its name.
+  tx.broken_rule is none
 }
 
 test "only a keeper can set someone else's name" {

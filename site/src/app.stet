@@ -16,7 +16,7 @@ import ./upcoming_screen
 import ./week_screen
 import ./welcome { Welcome }
 
-// The page's settings, which an ordinary app leaves as they are.
+// Stet reads the page's settings from this. The hall needs only the defaults.
 const config = site.Config {}
 
 // This takes a screen's place if there's no such address, or if a query that the screen awaits is

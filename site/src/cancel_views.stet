@@ -53,9 +53,7 @@ pub view CancellationNotices() {
       <div class="stack cancellations">
         for notice in unread { <p style.white-space="pre-line">{notice.text}</p> }
         <div>
-          <button
-            on.click={await Server.canceling.dismiss_notices(unread.map(it => it.id))}
-          >
+          <button on.click={await Server.canceling.dismiss_notices(unread.map(it => it.id))}>
             "Got it"
           </button>
         </div>
