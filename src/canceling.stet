@@ -3,13 +3,14 @@ import calls { Seen }
 import server/backend { Tx, User }
 import server/private_rows { Private }
 import ../share/clock { dates_text }
+import ../share/plan { Plan }
 import ../share/rooms
 import ./access
 import ./account
 import ./calendar { Entry }
 import ./guarantees
 import ./notice_mail
-import ./state { Booking, NoteText, Notice, State }
+import ./state { NoteText, Notice, State }
 
 pub data Request { with_later_weeks: Bool = false, reason: NoteText = "" }
 
@@ -58,48 +59,60 @@ export mutation cancel(
   var weeks = calendar.weeks_from(db, user, id, first)
   seen.check_unchanged(weeks)
   if not request.with_later_weeks { weeks.truncate(1) }
-  notice = Notice { text: news_of(db, user, first, weeks[1..], request.reason) }
-  var letter = ""
-  for at, week in weeks {
-    invariant guarantees.keeps_the_past(old db, hall_time, db, hall_time)
-    invariant at == 0 or db.bookings.row(id) is none
-    invariant every other_id: Text {
-      if (old db).bookings.row(other_id) is some(was) and db.bookings.row(other_id) != was {
-        db.bookings.row(other_id) is none
-          and db.bookings.row(id) is none
-          and calendar.is_among_weeks(old db, other_id, id)
-          and (was.leader_id == user.id
-            or (access.is_keeper(user) and db.notices.row((was.leader_id, id)) is not none))
-      }
-    }
 
-    saved = access.booking(db, user, week.id, :cancel, hall_time)
-    if saved.leader_id != user.id {
-      if request.reason.is_blank() { fail calls.invalid("Tell its leader why.", field: "reason") }
-
-      // The letter has a line for each week, but they all share one notice.
-      letter += "{news_of(db, user, saved, [], request.reason)}\n"
-      db.notices.put((saved.leader_id, id), Private(saved.leader_id, notice))
-    }
-
-    db.bookings.remove(week.id)
-    db.notes.remove(week.id)
+  // Leaders who cancel their own bookings need no reason, and are told nothing.
+  if first.leader_id != user.id {
+    if request.reason.is_blank() { fail calls.invalid("Tell its leader why.", field: "reason") }
+    tell_leader(edit db, edit tx, user, first.leader_id, weeks, request.reason)
   }
 
-  if not letter.is_empty() { notice_mail.queue(edit tx, first.leader_id, letter) }
+  remove_weeks(edit db, first.leader_id, weeks)
   prove db.settings == (old db).settings and db.hall_time(tx.now) == hall_time  // for the rules
   prove guarantees.keeps_the_past(old db, hall_time, db, hall_time)
 }
 
-fn news_of(db: State, keeper: User, canceled: Booking, later: [Entry], reason: Str) -> Text {
-  news = "{account.name_of(db, keeper.id)} canceled “{canceled.title}”"
-  place = "{rooms.name(db.plan, canceled.reservation.room)} on {canceled.reservation.slot.text()}"
-  if later.is_empty() { return "{news} in {place}: {reason}" }
+fn remove_weeks(edit db: State, leader_id: Str, weeks: [Entry]) {
+  for week in weeks {
+    if db.bookings.get(week.id)?.leader_id != leader_id { panic("a series has one leader") }
+    db.bookings.remove(week.id)
+    db.notes.remove(week.id)
+  }
+}
+
+// The leader gets one notice for all of the weeks, and one email with a line for each.
+fn tell_leader(
+  edit db: State,
+  edit tx: Tx,
+  keeper: User,
+  leader_id: Text,
+  weeks: [Entry],
+  reason: Str,
+) {
+  keeper_name = account.name_of(db, keeper.id)
+  notice = Notice { text: notice_text(db.plan, keeper_name, weeks, reason) }
+  db.notices.put((leader_id, weeks[0].id), Private(leader_id, notice))
+
+  lines = weeks.map(week => "{week_text(db.plan, keeper_name, week, reason)}\n")
+  notice_mail.queue(edit tx, leader_id, lines.join(""))
+}
+
+fn notice_text(plan: Plan, keeper_name: Str, weeks: [Entry], reason: Str) -> Text {
+  (first, later) = (weeks[0], weeks[1..])
+  if later.is_empty() { return week_text(plan, keeper_name, first, reason) }
 
   // The reason would be lost behind a term's dates.
-  weeks = later.size.with_noun("later week", "later weeks")
+  count = later.size.with_noun("later week", "later weeks")
   dates = dates_text(later.map(it => it.reservation.slot.date))
-  "{news} and its {weeks}: {reason}\nIt was booked in {place}, and again on {dates}."
+  news = "{keeper_name} canceled “{first.title}” and its {count}: {reason}"
+  "{news}\nIt was booked in {place_text(plan, first)}, and again on {dates}."
+}
+
+fn week_text(plan: Plan, keeper_name: Str, week: Entry, reason: Str) -> Text {
+  "{keeper_name} canceled “{week.title}” in {place_text(plan, week)}: {reason}"
+}
+
+fn place_text(plan: Plan, week: Entry) -> Text {
+  "{rooms.name(plan, week.reservation.room)} on {week.reservation.slot.text()}"
 }
 
 // `id` is that of the canceled booking, or of the clearing.
