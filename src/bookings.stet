@@ -3,7 +3,7 @@ import calls { Edit, Seen }
 import time { Date }
 import server/backend { Now, Tx, User }
 import server/private_rows { Private }
-import ../share/clock { Minute }
+import ../share/clock { Minute, time_text }
 import ../share/reservation { Need, Reservation }
 import ../share/term { Week, WeeklyRooms }
 import ./access { Action }
@@ -70,7 +70,7 @@ export mutation book(
     }
 
     prove now == (old db).hall_time(tx.now)
-    refusals.check_reservation(db, id, wanted, now, is_weekly: rooms.size > 1)
+    refusals.check_time_fit_and_clash(db, id, wanted, now, names_date: rooms.size > 1)
     proof placing_proofs.no_obstacle_means_good_neighbor(db, id, wanted)
     db.bookings.insert(id, Booking {
       leader_id: user.id,
@@ -184,7 +184,7 @@ export mutation move(
   hall_time = db.hall_time(now)
   saved = access.booking(db, user, id, :move, hall_time)
   seen.check_unchanged(saved.reservation)
-  refusals.check_reservation(db, id, wanted, hall_time)
+  refusals.check_time_fit_and_clash(db, id, wanted, hall_time)
   db.bookings.put(id, Booking { ..saved, reservation: wanted })
   prove db.hall_time(now) == hall_time  // The rules read the clock again.
 }
@@ -232,7 +232,15 @@ export mutation stay_longer(
   hall_time = db.hall_time(now)
   saved = access.booking(db, user, id, :stay, hall_time)
   seen.check_unchanged(saved.reservation)
-  longer = refusals.checked_extension(db, id, saved.reservation)
+  if saved.reservation.slot.end >= db.settings.closes {
+    fail calls.invalid("The hall closes at {time_text(db.settings.closes)}.")
+  }
+
+  // Its time isn't checked, since a booking that began before this quarter hour would be refused as
+  // having passed. The quarter hour that it gains is still to come, as it hasn't ended.
+  longer = saved.reservation.extended() else panic("the hall closes by midnight")
+  problem = refusals.fit_problem(db, longer) else refusals.clash_problem(db, id, longer)
+  if problem is some(why) { fail calls.invalid(why) }
   db.bookings.put(id, Booking { ..saved, reservation: longer })
   prove db.hall_time(now) == hall_time  // The rules read the clock again.
   longer.slot.end

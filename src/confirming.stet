@@ -104,7 +104,7 @@ fn freed_weeks(
 ) -> List<Week> {
   weeks = search.weeks.filter(week => {
     not moves.any(it => it.id == week.id)
-      and refusals.own_problem(db, search.need.on(week.date).in_room(chosen), now) is none
+      and refusals.time_or_fit_problem(db, search.need.on(week.date).in_room(chosen), now) is none
   })
 
   openings.for_search(db, Search { ..search, weeks }, moves).free_weeks(chosen)
@@ -127,7 +127,7 @@ fn problem(db: State, others: [Neighbor], wanted: Reservation, now: HallTime) ->
       and guarantees.is_housed(wanted, db.plan, db.settings)
       and openings.is_clear(db.plan, others, wanted))
 
-  if refusals.own_problem(db, wanted, now) is some(text) { return text }
+  if refusals.time_or_fit_problem(db, wanted, now) is some(text) { return text }
   (other, clash) = try openings.first_obstacle(db.plan, others, wanted)
   (title, taken) = (other.title, other.reservation)
   how = match clash {

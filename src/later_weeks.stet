@@ -151,6 +151,8 @@ fn moves_of(weeks: [Noted], need: Need, rooms: WeeklyRooms) -> List<Placing> {
   term.placings(need, term.shifted(now_on, need.slot.date), rooms)
 }
 
+// A refusal names its date even if just one week moves, since the confirmation lists the others
+// too.
 fn make_moves(edit db: State, user: User, moves: [Placing], now: HallTime) {
   proved require moves.all_distinct(it => it.id)
   claim succeeds
@@ -166,11 +168,16 @@ fn make_moves(edit db: State, user: User, moves: [Placing], now: HallTime) {
   for at, move in moves {
     invariant only_bookings_differ(old db, db) and has_moved(old db, db, moves[..at])
     invariant are_movable(old db, user, moves[..at], now)
-    invariant every it in moves[..at] { refusals.own_problem(old db, it.reservation, now) is none }
+    invariant every it in moves[..at] {
+      refusals.time_or_fit_problem(old db, it.reservation, now) is none
+    }
 
     prove not is_moved(moves[..at], move.id)
     saved = access.booking(db, user, move.id, :move, now)
-    refusals.check_alone(db, move.reservation, now, is_weekly: true)
+    if refusals.time_or_fit_problem(db, move.reservation, now) is some(problem) {
+      fail calls.invalid(refusals.dated(move.reservation.slot.date, problem))
+    }
+
     db.bookings.put(move.id, Booking { ..saved, reservation: move.reservation })
   }
 
@@ -190,7 +197,9 @@ fn make_moves(edit db: State, user: User, moves: [Placing], now: HallTime) {
   for at, move in moves {
     invariant every it in moves[..at] { guarantees.bothers_nobody(db, it.id, it.reservation) }
 
-    refusals.check_neighbors(db, move.id, move.reservation)
+    if refusals.clash_problem(db, move.id, move.reservation) is some(problem) {
+      fail calls.invalid(problem)
+    }
   }
 
   prove every move in moves { guarantees.bothers_nobody(db, move.id, move.reservation) }

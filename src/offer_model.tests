@@ -187,7 +187,10 @@ fn shift(slot: Slot, minutes: Int) -> Slot {
 }
 
 fn is_accepted(db: State, need: Need, week: Week, room: [Text], now: HallTime) -> Bool {
-  refusals.check_reservation(db, week.id, taking(room, need, week), now) catch _ { return false }
+  refusals.check_time_fit_and_clash(db, week.id, taking(room, need, week), now) catch _ {
+    return false
+  }
+
   true
 }
 
