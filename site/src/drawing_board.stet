@@ -2,18 +2,20 @@
 import editing { Draft }
 import ../../share/grid { Area }
 import ../../share/plan { Plan }
+import ./corners { Marking, Motion, Pointer }
 import ./diagram { Diagram, Placed, SectionLabel }
 
-// A mouse can drag from corner to corner, and a finger can tap each of them. With a keyboard, the
-// form's fields do the same job.
+// corners.stet has the rule for marking. With a keyboard, the form's fields do the same job.
 pub view DrawingBoard(plan: Plan, edit area: Draft<Area>, on.choose: Text) {
-  var first_corner: Area? = none
-  var is_second_press = false
+  var marking = Marking.idle
+  var pointer = Pointer.mouse  // Only a press says which it is, so this is the last that pressed.
   var is_outside = false
 
-  // Whether the last press was a mouse's. A finger or a pen that comes down may be about to scroll,
-  // so only its click counts.
-  var is_mouse = true
+  fn follow(motion: Motion, square: Area) {
+    (next, marked) = @marking.after(@pointer, motion, square)
+    @marking = next
+    if marked is some(changed) { @area.set(changed) }
+  }
 
   // Scrolling can take the grid from under a mouse that's at rest, so leaving it isn't enough. A
   // tap elsewhere counts as a move there.
@@ -21,21 +23,7 @@ pub view DrawingBoard(plan: Plan, edit area: Draft<Area>, on.choose: Text) {
     run while @is_outside
 
     await Window.wait_for(["mousemove"])
-    @first_corner = none
-  }
-
-  fn stretch_to(square: Area) {
-    if @first_corner is some(corner) { @area.set(corner.stretched_over(square)) }
-  }
-
-  fn press(square: Area) {
-    @is_second_press = @first_corner is not none
-    if not @is_second_press { @first_corner = square }
-    stretch_to(square)
-  }
-
-  fn release(square: Area) {
-    if @is_second_press or @first_corner != square { @first_corner = none }
+    @marking = :idle
   }
 
   <Diagram
@@ -63,17 +51,12 @@ pub view DrawingBoard(plan: Plan, edit area: Draft<Area>, on.choose: Text) {
         role="presentation"
         data-square="{square.column},{square.row}"
         on.pointerdown={
-          @is_mouse = not (event.touch or event.pen)
-          if @is_mouse { press(square) }
+          @pointer = if event.touch or event.pen { :finger } else { :mouse }
+          follow(:down, square)
         }
-        on.mousemove={if @is_mouse { stretch_to(square) }}
-        on.pointerup={if @is_mouse { release(square) }}
-        on.click={
-          if not @is_mouse {
-            press(square)
-            release(square)
-          }
-        }
+        on.mousemove={follow(:move, square)}
+        on.pointerup={follow(:up, square)}
+        on.click={follow(:click, square)}
       />
     }
     if @area.value() is some(marked) and marked.is_on_grid() {
