@@ -2,22 +2,21 @@
 import fields
 import time { Date }
 import extra/data_table { DataTable, Query }
-import ../../share/clock { date_text, long_date_text }
+import ../../share/clock { long_date_text }
 import ../../share/plan { Plan }
 import ../../share/reservation { Noise }
 import ../../share/rooms
 import ../../src/account
 import ../../src/bookings { Noted }
 import ../../src/floor
-import ./date_search
+import ./date_search { DateSearch, ShownDate }
 import ./layout { Shell }
 import ./noise { NoiseBadge }
 
 data Row {
   id: Text,
   title: Text,
-  date: Date,
-  shown_date: Text,
+  date: ShownDate,
   hours: Text,
   room: Text,
   people: Int,
@@ -33,8 +32,7 @@ fn Row.new(plan: Plan, upcoming: Noted) -> Row {
   Row {
     id: entry.id,
     title: entry.title,
-    date: booked.slot.date,
-    shown_date: date_text(booked.slot.date),
+    date: ShownDate(booked.slot.date),
     hours: booked.slot.hours_text(),
     room: rooms.name(plan, booked.room),
     people: booked.people,
@@ -75,22 +73,10 @@ view UpcomingScreen(date: Date? = none) at "/bookings" in Shell {
 
 view BookingTable(rows: List<Row>, label: Str, shows_leaders: Bool) {
   var query = Query {}
-
-  // The table looks for each word anywhere in a row, so "2 Mar" would find all of March 2027.
-  live words = @query.search_words()
-  live is_date = date_search.is_date(@words)
-  live candidates = rows.filter(row => not @is_date or date_search.reads_as(row.shown_date, @words))
-
-  // Other searches leave out the weekday, or "at" would find every Saturday.
-  live date_fields: List<Text> = if @is_date or date_search.is_weekday(@words) {
-    ["shown_date"]
-  } else {
-    []
-  }
-
+  live search = DateSearch(@query)
   live columns = [
     data_table.column("title", "What", cell_class: "wrap"),
-    data_table.column("date", "Date", also_shows: @date_fields),
+    @search.column("Date"),
     data_table.column("hours", "Time"),
     data_table.column("room", "Room", cell_class: "wrap"),
     data_table.column("people", "People"),
@@ -99,11 +85,11 @@ view BookingTable(rows: List<Row>, label: Str, shows_leaders: Bool) {
     data_table.column("note", "Note", cell_class: "wrap"),
   ]
   live table = data_table.table(
-    @candidates,
+    rows.filter(row => @search.admits(row.date)),
     row => row.id,
     @columns,
     @query,
-    default_sort: "date",
+    default_sort: date_search.date_field,
     on.query: @query = value,
   )
 
@@ -111,7 +97,7 @@ view BookingTable(rows: List<Row>, label: Str, shows_leaders: Bool) {
     view cell(row, field) {
       match field {
         "title" => <a class="row-link" href="/bookings/{row.id}">{row.title}</a>
-        "date" => "{row.shown_date}"
+        date_search.date_field => "{row.date.text}"
         "noise" => <NoiseBadge noise={row.noise}/>
         else => "{@table.cell_text(row, field)}"
       }
