@@ -74,6 +74,7 @@ view UpcomingScreen(date: Date? = none) at "/bookings" in Shell {
 view BookingTable(rows: List<Row>, label: Str, shows_leaders: Bool) {
   var query = Query {}
   live search = DateSearch(@query)
+  live candidates = rows.filter(row => @search.admits(row.date))
   live columns = [
     data_table.column("title", "What", cell_class: "wrap"),
     @search.column("Date"),
@@ -85,7 +86,7 @@ view BookingTable(rows: List<Row>, label: Str, shows_leaders: Bool) {
     data_table.column("note", "Note", cell_class: "wrap"),
   ]
   live table = data_table.table(
-    rows.filter(row => @search.admits(row.date)),
+    @candidates,
     row => row.id,
     @columns,
     @query,
