@@ -18,7 +18,7 @@ None.
 12. Changing later weeks touches no earlier week and no other series.
 13. One press of "Stay 15 minutes longer" adds exactly one quarter hour to that booking's end, or nothing, and changes nothing else, even if its reply is lost and it's sent again.
 14. One confirmation moves a week at most once, and only to the date that it first showed. So it closes once the page sees that one of its weeks has changed date, or that an earlier week has become a later one. Unless its own move's reply has come, a message then gives the dates as they now are, until a room is chosen again.
-15. A section is marked out by tapping or clicking two opposite corners, or by dragging a mouse. Scrolling never changes what's marked, or which corner comes next. A tap or a move of the mouse outside the grid forgets a first corner.
+15. A section is marked out by tapping or clicking two opposite corners, or by dragging a mouse. A finger or a pen that moves only scrolls, and scrolling never changes what's marked, or which corner comes next. A tap or a move of the mouse outside the grid forgets a first corner.
 16. A search of the list of bookings for a date as it's shown, such as "Tue 2 Mar" or "2 mar", finds just that date's rows. One for a weekday, such as "Tue", finds every row that shows it anywhere, and only those two kinds look at a date's weekday.
 
 ## Other rules that a user would notice
