@@ -2,8 +2,7 @@ import calls { ExportCall }
 import tasks
 import test_tabs { BrowserTab, css }
 import server/scenarios {
-  Checkpoint, TestClient, becomes_true, checkpoint, move_clock, power_loss, set_peer, start,
-  stored_rows, wait,
+  Checkpoint, becomes_true, checkpoint, move_clock, power_loss, set_peer, start, stored_rows, wait,
 }
 import ../share/reservation { reserve }
 import ../share/slot { hours }

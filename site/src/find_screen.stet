@@ -4,7 +4,7 @@ import router
 import time { Date }
 import widgets/dialog
 import widgets/toasts
-import ../../share/clock { HallTime, Minute, days_after, quarter_hour }
+import ../../share/clock { HallTime, Minute, days_after }
 import ../../share/hall_settings { Settings }
 import ../../share/plan { Plan }
 import ../../share/rooms
